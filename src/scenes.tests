@@ -1,0 +1,21 @@
+// Steps for the tests that run the real server on a simulated network, disk and clock. Each scene
+// starts on 2027-03-01, just after 09:00 UTC.
+import json
+import server/scenarios { TestClient, anonymous, as_user }
+import ./main
+
+pub fn with_server(scene: fn()) {
+  scenarios.run(main.main, settings: ["OFFICER_NAME=olive", "OFFICER_PASSWORD={password}"], scene)
+}
+
+pub const password = "a long password"
+
+pub fn credentials(name: Str) -> Text {
+  json.object().put("name", name).put("password", password).finish()
+}
+
+pub fn log_in(name: Str) -> TestClient {
+  as_user(name).with_login(anonymous().post("/login", credentials(name)))
+}
+
+pub fn log_in_officer() -> TestClient { log_in("olive") }
