@@ -19,3 +19,17 @@ pub fn log_in(name: Str) -> TestClient {
 }
 
 pub fn log_in_officer() -> TestClient { log_in("olive") }
+
+// Returns the new pharmacist's id.
+pub fn hire(officer: TestClient, pharmacy: Str, name: Str) -> Text {
+  body = json.object().put("pharmacy", pharmacy).put("name", name).put("password", password)
+  officer.post("/pharmacists", body.finish()).text_at("id")
+}
+
+// Registers a pharmacy, and returns a pharmacist who is signed in there.
+pub fn open_pharmacy(officer: TestClient, code: Str) -> TestClient {
+  body = json.object().put("code", code).put("name", "{code} Pharmacy")
+  expect officer.post("/pharmacies", body.finish()).status() == 201
+  _ = hire(officer, code, code.lower_ascii())
+  log_in(code.lower_ascii())
+}

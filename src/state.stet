@@ -1,4 +1,5 @@
 // The stored data, and the rules that every change to it has to pass.
+import error
 import server/saved_state { Tx }
 import server/store
 
@@ -14,12 +15,19 @@ fn is_code(text: Str) -> Bool {
 pub type Name = Text where 1 <= it.size <= 200
 
 pub data Pharmacy { name: Name }
+pub data Pharmacist { pharmacy: Text, name: Name }
 
 pub type State {
-  pub pharmacies: store.Table<Text, Pharmacy> = store.Table(),  // by code
+  pub pharmacies: store.Table<Text, Pharmacy> = store.Table(),     // by code
+  pub pharmacists: store.Table<Text, Pharmacist> = store.Table(),  // by the id of their account
 }
 
 pub State is store.Tables
+
+// Fails with 400, naming the request's `field`, unless there's such a pharmacy.
+pub fn State.check_pharmacy(self, field: Str, code: Str) {
+  _ = error.check_field(field, @pharmacies.get(code), "isn't a registered pharmacy")
+}
 
 pub const database = saved_state.Database<State>.new()
 
@@ -28,12 +36,17 @@ pub State is saved_state.Stored {
 
   fn rules(before: State, after: State, edit tx: Tx) {
     // A new table won't compile until it's listed here.
-    State { pharmacies } = after
+    State { pharmacies, pharmacists } = after
     is_officer = tx.role >= officer_role
 
     tx.guard_rule(
       "only an officer registers a pharmacy, and it's never removed",
       pharmacies.all_changes(before.pharmacies, (_, _, row) => is_officer and row is not none),
+    )
+
+    tx.guard_rule(
+      "only an officer says where a pharmacist works",
+      pharmacists.all_changes(before.pharmacists, (_, _, _) => is_officer),
     )
   }
 }

@@ -6,6 +6,10 @@ const pharmacy = Pharmacy { name: "A pharmacy" }
 fn example_state() -> State {
   var state = State {}
   for code in ["ALDER", "BIRCH", "CEDAR"] { state.pharmacies.put(code, pharmacy) }
+  for (name, code) in [("ann", "ALDER"), ("bo", "BIRCH"), ("cy", "CEDAR")] {
+    state.pharmacists.put(name, Pharmacist { pharmacy: code, name })
+  }
+
   state
 }
 
@@ -23,4 +27,10 @@ test "only an officer registers a pharmacy, and it's never removed" {
   expect is_allowed("olive", state => state.pharmacies.put("ELM", pharmacy))
   expect not is_allowed("ann", state => state.pharmacies.put("ELM", pharmacy))
   expect not is_allowed("olive", state => state.pharmacies.remove("ALDER"))
+}
+
+test "only an officer says where a pharmacist works" {
+  moved = Pharmacist { pharmacy: "BIRCH", name: "ann" }
+  expect is_allowed("olive", state => state.pharmacists.put("ann", moved))
+  expect not is_allowed("ann", state => state.pharmacists.put("ann", moved))
 }
