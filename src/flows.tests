@@ -1,0 +1,62 @@
+import random
+
+test "ten units that split two ways" {
+  edges: List<Edge> = [
+    Edge { from: 0, to: 1, least: 10, most: 10 },
+    Edge { from: 1, to: 0, least: 0, most: 4 },
+    Edge { from: 1, to: 0, least: 0, most: 99 },
+  ]
+  var circulation = Circulation(2, edges, [10, 0, 10])
+  expect circulation.range_of(0) == Range { least: 10, most: 10 }
+  expect circulation.range_of(1) == Range { least: 0, most: 4 }
+  expect circulation.range_of(2) == Range { least: 6, most: 10 }
+}
+
+// Tries every amount on every edge.
+fn every_circulation(node_count: Int, edges: [Edge]) -> List<List<Int>> {
+  var choices: List<List<Int>> = [[]]
+  for edge in edges {
+    var longer = List<List<Int>>()
+    for choice in choices {
+      for amount in edge.least..=edge.most { longer.push(choice + [Int(amount)]) }
+    }
+
+    choices = longer
+  }
+
+  choices.filter(amounts => {
+    var balances = List.filled(node_count, 0)
+    for index, edge in edges {
+      balances[edge.from] -= amounts[index]
+      balances[edge.to] += amounts[index]
+    }
+
+    balances.all(balance => balance == 0)
+  })
+}
+
+test "each range is exactly what the circulations of a small network allow" {
+  var rng = random.new(1), tried = 0
+  for _ in 0..1_000 {
+    var edges = List<Edge>()
+    for _ in 0..7 {
+      (from, least) = (rng.below(4), rng.below(4) / 3)
+      edges.push(Edge {
+        from,
+        to: (from + 1 + rng.below(3)) % 4,
+        least: u32(least),
+        most: u32(least + rng.below(4)),
+      })
+    }
+
+    all = every_circulation(4, edges)
+    var circulation = Circulation(4, edges, rng.choice(all) else continue)
+    tried += 1
+    for index in 0..edges.size {
+      (range, amounts) = (circulation.range_of(index), all.map(it => it[index]))
+      expect amounts.min() == range.least and amounts.max() == range.most
+    }
+  }
+
+  expect tried > 300
+}
