@@ -7,7 +7,7 @@
 import graph
 import time { Date }
 import ./flows { Circulation, Edge }
-import ./records { Records }
+import ./records { Count, Loan, Records, Shipment }
 
 // The nodes that every network has. Cartons start at `source`, and all of them reach `sink`.
 const source = 0
@@ -20,42 +20,67 @@ const sink_to_source = 1
 
 const unlimited = u32.max_value()
 
+// How far a pharmacy's count is believed.
+pub type Belief =
+  | complete  // It found all that was there.
+  | partial   // It may have missed some.
+  | ignored
+  | unexplained  // It's ignored, but as many cartons may have come by a way that isn't recorded.
+
 pub type Network {
   node_count: Size = 3,
   edges: List<Edge> = [],
-  // For each pharmacy that the records name, the edge that carries what's left there.
+  // For each pharmacy that the records name, the edge that carries what's left there uncounted.
   pub readonly leftover_edges: Map<Text, Size> = Map(),
-  shelves: Map<(Text, Date), Size> = Map(),
+  days: Map<(Text, Date), Day> = Map(),
+  counted_shelves: Map<Text, Size> = Map(),
 }
 
-pub fn Network.new(records: Records) -> Network {
+// Cartons arrive at `door`, and are lent or counted from `shelf`. These are one node, except on the
+// day of a complete count, when those at the door may have come too late to be counted.
+data Day { door: Size, shelf: Size }
+
+pub fn Network.new(records: Records, belief_in: fn(Str) -> Belief) -> Network {
   var network = Network {}
   network.connect(unfound, sink)
   network.connect(sink, source)
-  for pharmacy, dates in eventful_days(records) {
-    network.add_pharmacy(pharmacy, dates.keys().sorted())
+  first_date = records.first_date() else return network
+  loans = records.loans.filter(loan => loan.date >= first_date)
+  for pharmacy, dates in eventful_days(records.shipments, loans, records.counts) {
+    network.add_pharmacy(
+      pharmacy,
+      dates.keys().sorted(),
+      records.counts.get(pharmacy),
+      belief_in(pharmacy),
+    )
   }
 
   for shipment in records.shipments {
-    shelf = network.shelf(shipment.pharmacy, shipment.date)
-    network.connect(source, shelf, least: shipment.cartons, most: shipment.cartons)
+    door = network.day(shipment.pharmacy, shipment.date).door
+    network.connect(source, door, least: shipment.cartons, most: shipment.cartons)
   }
 
-  for loan in records.loans {
-    (from, to) = (network.shelf(loan.lender, loan.date), network.shelf(loan.borrower, loan.date))
-    network.connect(from, to, most: loan.cartons)
+  for loan in loans {
+    (lender, borrower) =
+      (network.day(loan.lender, loan.date), network.day(loan.borrower, loan.date))
+    network.connect(lender.shelf, borrower.door, most: loan.cartons)
   }
 
   network
 }
 
-fn eventful_days(records: Records) -> Map<Text, Set<Date>> {
+fn eventful_days(
+  shipments: [Shipment],
+  loans: [Loan],
+  counts: Map<Text, Count>,
+) -> Map<Text, Set<Date>> {
   var days = Map<Text, Set<Date>>()
-  for shipment in records.shipments {
+  for shipment in shipments {
     days.get_or_insert(shipment.pharmacy, Set()).add(shipment.date)
   }
 
-  for loan in records.loans {
+  for pharmacy, count in counts { days.get_or_insert(pharmacy, Set()).add(count.date) }
+  for loan in loans {
     days.get_or_insert(loan.lender, Set()).add(loan.date)
     days.get_or_insert(loan.borrower, Set()).add(loan.date)
   }
@@ -63,17 +88,31 @@ fn eventful_days(records: Records) -> Map<Text, Set<Date>> {
   days
 }
 
-fn Network.add_pharmacy(edit self, pharmacy: Str, dates: [Date]) {
-  var overnight: Size? = none  // The node whose cartons may still be here on the next day.
+fn Network.add_pharmacy(edit self, pharmacy: Str, dates: [Date], reply: Count?, belief: Belief) {
+  var overnight = @add_node()  // The node whose cartons may still be here on the next day.
+  if reply is some(count) and belief is :unexplained {
+    @connect(source, overnight, most: count.found)
+  }
+
   for date in dates {
     shelf = @add_node()
-    @shelves[(pharmacy, date)] = shelf
-    if overnight is some(earlier) { @connect(earlier, shelf) }
-    overnight = shelf
+    @connect(overnight, shelf)
+    var door = shelf
+    if reply is some(count) and count.date == date and belief is :complete | :partial {
+      @counted_shelves[pharmacy] = shelf
+      @connect(shelf, sink, least: count.found, most: count.found)
+      if belief is :complete {
+        door = @add_node()
+        @connect(door, shelf)
+      }
+    }
+
+    @days[(pharmacy, date)] = Day { door, shelf }
+    overnight = door
   }
 
   @leftover_edges[pharmacy] = @edges.size
-  @connect(overnight else panic("a pharmacy in the records has a day"), unfound)
+  @connect(overnight, unfound)
 }
 
 fn Network.add_node(edit self) -> Size {
@@ -85,13 +124,14 @@ fn Network.connect(edit self, from: Size, to: Size, least: u32 = 0, most: u32 = 
   @edges.push(Edge { from, to, least, most })
 }
 
-fn Network.shelf(self, pharmacy: Str, date: Date) -> Size {
-  @shelves.get((pharmacy, date)) else panic("each day in the records has a node")
+fn Network.day(self, pharmacy: Str, date: Date) -> Day {
+  @days.get((pharmacy, date)) else panic("each day in the records has a node")
 }
 
-// The edges' capacities for a maximum flow, in which at most `unfound_limit` cartons are left over.
+// The edges' capacities for a maximum flow of the cartons that were shipped, in which at most
+// `unfound_limit` are left over.
 fn Network.capacities(self, unfound_limit: Int) -> List<u32> {
-  var capacities = @edges.map(edge => edge.most)
+  var capacities = @edges.map(edge => if edge.from == source { edge.least } else { edge.most })
   capacities[unfound_to_sink] = u32(unfound_limit)
   capacities[sink_to_source] = 0
   capacities
@@ -100,6 +140,32 @@ fn Network.capacities(self, unfound_limit: Int) -> List<u32> {
 fn Network.to_graph(self) -> graph.Network {
   graph.Network.from_edges(@node_count, @edges.map(edge => (Int(edge.from), Int(edge.to))))
     else panic("each edge joins two of the nodes")
+}
+
+// A number of cartons by which the counts are off, and the pharmacies whose counts may be the
+// cause.
+pub data Mismatch { cartons: Int, pharmacies: Set<Text> }
+
+// The fewest of the `found` cartons that can't have reached the pharmacies that counted them.
+pub fn Network.excess(self, found: Int) -> Mismatch {
+  // Searching backward leaves the counts that can't all be met on the near side of the cut.
+  flow = @to_graph().reversed().max_flow(sink, source, @capacities(0))
+  Mismatch { cartons: found - flow.total, pharmacies: @counted_before_cut(flow) }
+}
+
+// The fewest cartons that have to be at pharmacies that didn't find them. There must be no excess.
+pub fn Network.shortfall(self, shipped: Int, found: Int) -> Mismatch {
+  flow = @to_graph().max_flow(source, sink, @capacities(shipped - found))
+  Mismatch { cartons: shipped - flow.total, pharmacies: @counted_before_cut(flow) }
+}
+
+fn Network.counted_before_cut(self, flow: graph.Flow) -> Set<Text> {
+  var pharmacies = Set<Text>()
+  for pharmacy, shelf in @counted_shelves {
+    if flow.is_source_side[shelf] { pharmacies.add(pharmacy) }
+  }
+
+  pharmacies
 }
 
 // One way in which the cartons could have moved, given how many are left over.

@@ -5,6 +5,7 @@ import time { Date }
 pub const max_cartons = 1_000_000_000
 
 pub type Cartons = u32 where 1 <= it <= max_cartons
+pub type Found = u32 where it <= max_cartons
 
 // `date` is the first day on which the pharmacy could have had the cartons.
 pub data Shipment { pharmacy: Text, date: Date, cartons: Cartons }
@@ -12,5 +13,18 @@ pub data Shipment { pharmacy: Text, date: Date, cartons: Cartons }
 // Any number of a loan's cartons, from none to all, may be of the batch.
 pub data Loan { lender: Text, borrower: Text, date: Date, cartons: Cartons }
 
-// The shipments are of the batch, and the loans are of its product. Neither need be in order.
-pub data Records { shipments: List<Shipment>, loans: List<Loan> = [] }
+// A pharmacy searched on `date`, and by then had set aside `found` of the batch's cartons in all.
+pub data Count { date: Date, found: Found }
+
+// The shipments are of the batch, and the loans are of its product. Neither need be in order. The
+// counts are by pharmacy.
+pub data Records {
+  shipments: List<Shipment>,
+  loans: List<Loan> = [],
+  counts: Map<Text, Count> = Map(),
+}
+
+// The first day on which any pharmacy could have had the batch.
+pub fn Records.first_date(self) -> Date? {
+  (@shipments.map(shipment => shipment.date) + @counts.map((_, count) => count.date)).min()
+}

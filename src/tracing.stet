@@ -1,7 +1,7 @@
 // Works out from a batch's records what each pharmacy's share can be, and which notice it gets.
 import ./flows { Circulation, Range }
-import ./network { Network }
-import ./records { Records }
+import ./network { Mismatch, Network }
+import ./records { Count, Records }
 
 pub type Status = definite | precautionary | cleared
 
@@ -15,28 +15,82 @@ pub fn Share.status(self) -> Status {
   if @at_least > 0 { :definite } else if @at_most > 0 { :precautionary } else { :cleared }
 }
 
+// How the counts compare with the shipments and loans.
+pub type Verdict =
+  | consistent
+  // Cartons weren't found where they have to be, perhaps because they were dispensed. The
+  // pharmacies that could have them aren't cleared by their counts.
+  | shortfall(Mismatch)
+  // More were found than were shipped, or than could have got there. Any of the records may be
+  // wrong, so no count narrows anything.
+  | contradiction(Mismatch)
+
 pub type Trace {
   pub readonly shipped: Int,
+  pub readonly found: Int,
+  pub readonly verdict: Verdict,
+  pub readonly counts: Map<Text, Count>,
   circulation: Circulation,
   leftover_edges: Map<Text, Size>,
 }
 
 pub fn Trace.new(records: Records) -> Trace {
+  claim result.shipped == records.shipments.sum(shipment => Int(shipment.cartons))
+  claim result.found == records.counts.values().sum(count => Int(count.found))
+  claim identical(result.counts, records.counts)
+  claim if result.found > result.shipped { result.verdict is :contradiction(_) }
+
   shipped = records.shipments.sum(shipment => Int(shipment.cartons))
-  network = Network(records)
+  found = records.counts.values().sum(count => Int(count.found))
+  trusting = Network(records, _ => :complete)
+  verdict = judge(trusting, shipped, found)
+  network = match verdict {
+    :consistent => trusting
+    :shortfall(short) =>
+      Network(records, code => if short.pharmacies.has(code) { :partial } else { :complete })
+    :contradiction(excess) =>
+      Network(records, code => if excess.pharmacies.has(code) { :unexplained } else { :ignored })
+  }
+
+  leftover = if verdict is :contradiction(_) { shipped } else { shipped - found }
   Trace {
     shipped,
-    circulation: network.circulation(shipped),
+    found,
+    verdict,
+    counts: records.counts,
+    circulation: network.circulation(leftover),
     leftover_edges: network.leftover_edges,
   }
 }
 
+fn judge(network: Network, shipped: Int, found: Int) -> Verdict {
+  excess = network.excess(found)
+  if found > shipped or excess.cartons > 0 { return :contradiction(excess) }
+  short = network.shortfall(shipped, found)
+  if short.cartons > 0 { :shortfall(short) } else { :consistent }
+}
+
+// A count that's too high doesn't account for cartons that can't have been there.
+pub fn Trace.unaccounted(self) -> Int {
+  @shipped - @found + (if @verdict is :contradiction(excess) { excess.cartons } else { 0 })
+}
+
 // This edits only the trace's working state, so the order of calls doesn't matter.
 pub fn Trace.share_of(edit self, pharmacy: Str) -> Share {
+  // Whatever the other records say, a pharmacy's share includes what it found.
+  claim if (old @counts).get(pharmacy) is some(count) { result.at_least >= count.found }
+
   leftover = match @leftover_edges.get(pharmacy) {
     some(edge) => @circulation.range_of(edge)
     none => Range { least: 0, most: 0 }
   }
 
-  Share { at_least: leftover.least, at_most: leftover.most }
+  uncounted = Share { at_least: leftover.least, at_most: leftover.most }
+  found = Int(@counts.get(pharmacy)?.found else 0)
+  if @verdict is :contradiction(_) {
+    // The network left the counts out, so the cartons that were found are among these.
+    Share { at_least: max(uncounted.at_least, found), at_most: max(uncounted.at_most, found) }
+  } else {
+    Share { at_least: uncounted.at_least + found, at_most: uncounted.at_most + found }
+  }
 }
