@@ -11,11 +11,15 @@ import server/members
 import server/saved_state
 import ./accounts
 import ./pharmacies
+import ./products
+import ./shipments
 import ./state { database, officer_role }
 
 fn add_routes(edit router: http.Router<Text>) {
   accounts.add_routes(edit router)
   pharmacies.add_routes(edit router)
+  products.add_routes(edit router)
+  shipments.add_routes(edit router)
   router.health("/healthz", () => true)
 }
 

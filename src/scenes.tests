@@ -1,7 +1,7 @@
 // Steps for the tests that run the real server on a simulated network, disk and clock. Each scene
 // starts on 2027-03-01, just after 09:00 UTC.
 import json
-import server/scenarios { TestClient, anonymous, as_user }
+import server/scenarios { Reply, TestClient, anonymous, as_user }
 import ./main
 
 pub fn with_server(scene: fn()) {
@@ -32,4 +32,32 @@ pub fn open_pharmacy(officer: TestClient, code: Str) -> TestClient {
   expect officer.post("/pharmacies", body.finish()).status() == 201
   _ = hire(officer, code, code.lower_ascii())
   log_in(code.lower_ascii())
+}
+
+// The officer, and a pharmacist at each of three pharmacies.
+pub data Town { officer: TestClient, alder: TestClient, birch: TestClient, cedar: TestClient }
+
+// This also registers two products, AMOX and IBU.
+pub fn open_town() -> Town {
+  officer = log_in_officer()
+  expect officer.post("/products", `{"code":"AMOX","name":"Amoxicillin"}`).status() == 201
+  expect officer.post("/products", `{"code":"IBU","name":"Ibuprofen"}`).status() == 201
+  Town {
+    alder: open_pharmacy(officer, "ALDER"),
+    birch: open_pharmacy(officer, "BIRCH"),
+    cedar: open_pharmacy(officer, "CEDAR"),
+    officer,
+  }
+}
+
+pub fn Town.ship(
+  self,
+  pharmacy: Str,
+  cartons: Int,
+  date: Str,
+  batch: Str = "B7",
+  product: Str = "AMOX",
+) -> Reply {
+  body = json.object().put("product", product).put("batch", batch).put("pharmacy", pharmacy)
+  @officer.post("/shipments", body.put("date", date).put("cartons", cartons).finish())
 }

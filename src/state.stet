@@ -2,6 +2,7 @@
 import error
 import server/saved_state { Tx }
 import server/store
+import ./records { Shipment }
 
 pub const officer_role = 1
 
@@ -16,10 +17,39 @@ pub type Name = Text where 1 <= it.size <= 200
 
 pub data Pharmacy { name: Name }
 pub data Pharmacist { pharmacy: Text, name: Name }
+pub data Product { name: Name }
+
+pub type BatchNumber = Text
+  where is_batch_number(it), "must be 1 to 40 ASCII characters, with no spaces"
+
+fn is_batch_number(text: Str) -> Bool {
+  1 <= text.size <= 40 and text.bytes.all(byte => byte is '!'..='~')
+}
+
+// Two products may use the same batch number.
+pub data Batch { product: Text, number: Text }
+pub Batch is Ordered
+
+pub fn Batch.new(product: Str, number: Str) -> Batch {
+  Batch { product, number: number.upper_ascii() }
+}
+
+// A void row was a mistake. It's kept on file, and recalls ignore it.
+pub data ShipmentRow { batch: Batch, shipment: Shipment, is_void: Bool = false }
+
+pub data ShipmentIndexes { batch: store.Index<Batch> }
+
+pub ShipmentIndexes is store.Indexes<Text, ShipmentRow> {
+  fn add_keys(edit self, _id: Text, row: ShipmentRow) {
+    if not row.is_void { @batch.add_amount(row.batch, row.shipment.cartons) }
+  }
+}
 
 pub type State {
   pub pharmacies: store.Table<Text, Pharmacy> = store.Table(),     // by code
   pub pharmacists: store.Table<Text, Pharmacist> = store.Table(),  // by the id of their account
+  pub products: store.Table<Text, Product> = store.Table(),        // by code
+  pub shipments: store.Table<Text, ShipmentRow, store.InMemory, ShipmentIndexes> = store.Table(),
 }
 
 pub State is store.Tables
@@ -29,6 +59,14 @@ pub fn State.check_pharmacy(self, field: Str, code: Str) {
   _ = error.check_field(field, @pharmacies.get(code), "isn't a registered pharmacy")
 }
 
+pub fn State.check_product(self, code: Str) {
+  _ = error.check_field("product", @products.get(code), "isn't a registered product")
+}
+
+pub fn State.cartons_shipped(self, batch: Batch) -> Size {
+  @shipments.sum_by(it => it.batch, batch)
+}
+
 pub const database = saved_state.Database<State>.new()
 
 pub State is saved_state.Stored {
@@ -36,7 +74,7 @@ pub State is saved_state.Stored {
 
   fn rules(before: State, after: State, edit tx: Tx) {
     // A new table won't compile until it's listed here.
-    State { pharmacies, pharmacists } = after
+    State { pharmacies, pharmacists, products, shipments } = after
     is_officer = tx.role >= officer_role
 
     tx.guard_rule(
@@ -47,6 +85,19 @@ pub State is saved_state.Stored {
     tx.guard_rule(
       "only an officer says where a pharmacist works",
       pharmacists.all_changes(before.pharmacists, (_, _, _) => is_officer),
+    )
+
+    tx.guard_rule(
+      "only an officer registers a product, and it's never removed",
+      products.all_changes(before.products, (_, _, row) => is_officer and row is not none),
+    )
+
+    tx.guard_rule(
+      "only an officer records a shipment, and after that it can only be voided",
+      shipments.all_changes(before.shipments, (_, old_row, row) => match old_row {
+        none => is_officer
+        some(recorded) => is_officer and row == ShipmentRow { ..recorded, is_void: true }
+      }),
     )
   }
 }

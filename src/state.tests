@@ -1,7 +1,15 @@
 // These tests break each rule in `State.rules` on purpose. The routes never do, so nothing else
 // would notice if a rule were weakened or removed.
+import time { Date }
 
+const date = Date { year: 2027, month: 2, day: 5 }
 const pharmacy = Pharmacy { name: "A pharmacy" }
+const product = Product { name: "A medicine" }
+
+const shipment = ShipmentRow {
+  batch: Batch("AMOX", "B7"),
+  shipment: Shipment { pharmacy: "ALDER", date, cartons: 10 },
+}
 
 fn example_state() -> State {
   var state = State {}
@@ -10,6 +18,8 @@ fn example_state() -> State {
     state.pharmacists.put(name, Pharmacist { pharmacy: code, name })
   }
 
+  state.products.put("AMOX", product)
+  state.shipments.put("1", shipment)
   state
 }
 
@@ -33,4 +43,21 @@ test "only an officer says where a pharmacist works" {
   moved = Pharmacist { pharmacy: "BIRCH", name: "ann" }
   expect is_allowed("olive", state => state.pharmacists.put("ann", moved))
   expect not is_allowed("ann", state => state.pharmacists.put("ann", moved))
+}
+
+test "only an officer registers a product, and it's never removed" {
+  expect is_allowed("olive", state => state.products.put("IBU", product))
+  expect not is_allowed("ann", state => state.products.put("IBU", product))
+  expect not is_allowed("olive", state => state.products.remove("AMOX"))
+}
+
+test "only an officer records a shipment, and after that it can only be voided" {
+  voided = ShipmentRow { ..shipment, is_void: true }
+  altered = ShipmentRow { ..shipment, batch: Batch("AMOX", "B8") }
+  expect is_allowed("olive", state => state.shipments.put("2", shipment))
+  expect is_allowed("olive", state => state.shipments.put("1", voided))
+  expect not is_allowed("ann", state => state.shipments.put("2", shipment))
+  expect not is_allowed("ann", state => state.shipments.put("1", voided))
+  expect not is_allowed("olive", state => state.shipments.put("1", altered))
+  expect not is_allowed("olive", state => state.shipments.remove("1"))
 }
