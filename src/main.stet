@@ -10,6 +10,7 @@ import server/http
 import server/members
 import server/saved_state
 import ./accounts
+import ./loans
 import ./pharmacies
 import ./products
 import ./shipments
@@ -20,6 +21,7 @@ fn add_routes(edit router: http.Router<Text>) {
   pharmacies.add_routes(edit router)
   products.add_routes(edit router)
   shipments.add_routes(edit router)
+  loans.add_routes(edit router)
   router.health("/healthz", () => true)
 }
 

@@ -13,6 +13,8 @@ pub data Shipment { pharmacy: Text, date: Date, cartons: Cartons }
 // Any number of a loan's cartons, from none to all, may be of the batch.
 pub data Loan { lender: Text, borrower: Text, date: Date, cartons: Cartons }
 
+pub fn Loan.involves(self, pharmacy: Str) -> Bool { pharmacy == @lender or pharmacy == @borrower }
+
 // A pharmacy searched on `date`, and by then had set aside `found` of the batch's cartons in all.
 pub data Count { date: Date, found: Found }
 

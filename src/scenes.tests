@@ -61,3 +61,15 @@ pub fn Town.ship(
   body = json.object().put("product", product).put("batch", batch).put("pharmacy", pharmacy)
   @officer.post("/shipments", body.put("date", date).put("cartons", cartons).finish())
 }
+
+pub fn lend(
+  client: TestClient,
+  lender: Str,
+  borrower: Str,
+  cartons: Int,
+  date: Str,
+  product: Str = "AMOX",
+) -> Reply {
+  body = json.object().put("product", product).put("lender", lender).put("borrower", borrower)
+  client.post("/loans", body.put("date", date).put("cartons", cartons).finish())
+}

@@ -1,10 +1,13 @@
 // The stored data, and the rules that every change to it has to pass.
 import error
+import time { Date }
 import server/saved_state { Tx }
 import server/store
-import ./records { Shipment }
+import ./records { Loan, Shipment }
 
 pub const officer_role = 1
+
+const max_loans_per_pharmacist = 20_000
 
 // The wholesaler's own identifier for a pharmacy or a product. It's safe to put in a path.
 pub type Code = Text where is_code(it), "must be 1 to 40 capital letters, digits or hyphens"
@@ -45,11 +48,29 @@ pub ShipmentIndexes is store.Indexes<Text, ShipmentRow> {
   }
 }
 
+pub data LoanRow { product: Text, loan: Loan, recorded_by: Text, is_void: Bool = false }
+
+pub data LoanIndexes {
+  product_and_date: store.Index<(Text, Date)>,
+  party: store.Index<Text>,
+  recorder: store.Index<Text>,
+}
+
+pub LoanIndexes is store.Indexes<Text, LoanRow> {
+  fn add_keys(edit self, _id: Text, row: LoanRow) {
+    if not row.is_void { @product_and_date.add((row.product, row.loan.date)) }
+    @party.add(row.loan.lender)
+    @party.add(row.loan.borrower)
+    @recorder.add(row.recorded_by)
+  }
+}
+
 pub type State {
   pub pharmacies: store.Table<Text, Pharmacy> = store.Table(),     // by code
   pub pharmacists: store.Table<Text, Pharmacist> = store.Table(),  // by the id of their account
   pub products: store.Table<Text, Product> = store.Table(),        // by code
   pub shipments: store.Table<Text, ShipmentRow, store.InMemory, ShipmentIndexes> = store.Table(),
+  pub loans: store.Table<Text, LoanRow, store.InMemory, LoanIndexes> = store.Table(),
 }
 
 pub State is store.Tables
@@ -74,7 +95,7 @@ pub State is saved_state.Stored {
 
   fn rules(before: State, after: State, edit tx: Tx) {
     // A new table won't compile until it's listed here.
-    State { pharmacies, pharmacists, products, shipments } = after
+    State { pharmacies, pharmacists, products, shipments, loans } = after
     is_officer = tx.role >= officer_role
 
     tx.guard_rule(
@@ -98,6 +119,22 @@ pub State is saved_state.Stored {
         none => is_officer
         some(recorded) => is_officer and row == ShipmentRow { ..recorded, is_void: true }
       }),
+    )
+
+    workplace = before.pharmacists.get(tx.user_id)?.pharmacy
+    tx.guard_rule(
+      "an officer or a party records a loan, and after that an officer can only void it",
+      loans.all_changes(before.loans, (_, old_row, row) => match (old_row, row) {
+        (_, none) => false
+        (none, some(new)) => is_officer or (workplace is some(code) and new.loan.involves(code))
+        (some(recorded), some(new)) => is_officer and new == LoanRow { ..recorded, is_void: true }
+      }),
+    )
+
+    tx.guard_rule(
+      "a pharmacist's loans are within their quota",
+      is_officer or loans.count_by(it => it.recorder, tx.user_id) <= max_loans_per_pharmacist,
+      message: "You have recorded too many loans.",
     )
   }
 }

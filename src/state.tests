@@ -11,6 +11,12 @@ const shipment = ShipmentRow {
   shipment: Shipment { pharmacy: "ALDER", date, cartons: 10 },
 }
 
+const loan = LoanRow {
+  product: "AMOX",
+  loan: Loan { lender: "ALDER", borrower: "BIRCH", date, cartons: 4 },
+  recorded_by: "ann",
+}
+
 fn example_state() -> State {
   var state = State {}
   for code in ["ALDER", "BIRCH", "CEDAR"] { state.pharmacies.put(code, pharmacy) }
@@ -20,6 +26,7 @@ fn example_state() -> State {
 
   state.products.put("AMOX", product)
   state.shipments.put("1", shipment)
+  state.loans.put("1", loan)
   state
 }
 
@@ -60,4 +67,22 @@ test "only an officer records a shipment, and after that it can only be voided" 
   expect not is_allowed("ann", state => state.shipments.put("1", voided))
   expect not is_allowed("olive", state => state.shipments.put("1", altered))
   expect not is_allowed("olive", state => state.shipments.remove("1"))
+}
+
+test "an officer or a party records a loan, and after that an officer can only void it" {
+  voided = LoanRow { ..loan, is_void: true }
+  for user in ["olive", "ann", "bo"] {
+    expect is_allowed(user, state => state.loans.put("2", loan))
+  }
+
+  expect is_allowed("olive", state => state.loans.put("1", voided))
+  expect not is_allowed("cy", state => state.loans.put("2", loan))
+  expect not is_allowed("ann", state => state.loans.put("1", voided))
+  expect not is_allowed("olive", state => state.loans.put("1", LoanRow { ..loan, product: "IBU" }))
+  expect not is_allowed("olive", state => state.loans.remove("1"))
+}
+
+test "a pharmacist records at most 20,000 loans" {
+  expect is_allowed("ann", state => for id in 1..=20_000 { state.loans.put("{id}", loan) })
+  expect not is_allowed("ann", state => for id in 1..=20_001 { state.loans.put("{id}", loan) })
 }

@@ -1,0 +1,22 @@
+// What a pharmacist may do. The routes that are only for officers take `http.Staff` instead.
+import error
+import ./records { Loan }
+import ./state { officer_role, State }
+
+pub type Viewer = officer | pharmacist(pharmacy: Text)
+
+pub fn viewer(state: State, user_id: Str, role: Int) -> Viewer {
+  if role >= officer_role { :officer } else { :pharmacist(own_pharmacy(state, user_id)) }
+}
+
+// The code of the pharmacy where this user works. Anyone else gets 403, even an officer.
+pub fn own_pharmacy(state: State, user_id: Str) -> Text {
+  pharmacist = state.pharmacists.get(user_id) else fail error.forbidden(code: "not_a_pharmacist")
+  pharmacist.pharmacy
+}
+
+pub fn Viewer.check_may_record(self, loan: Loan) {
+  if self is :pharmacist(pharmacy) and not loan.involves(pharmacy) {
+    fail error.forbidden("your pharmacy has to be the lender or the borrower", code: "not_a_party")
+  }
+}

@@ -1,0 +1,76 @@
+// The routes for loans between pharmacies.
+import error
+import json { Json }
+import time { Date }
+import server/http { Created, Reply, Request, Response, SignedIn, Staff }
+import server/verbs { Verbs }
+import ./access
+import ./calendar
+import ./paging { Page, Wanted }
+import ./records { Cartons, Loan }
+import ./state { Code, database, LoanRow }
+
+pub fn add_routes(edit router: http.Router<Text>) {
+  router.write("POST /loans", record)
+  router.read("GET /loans", list)
+  router.write("POST /loans/:id/void", void)
+}
+
+data NewLoan is Json { product: Code, lender: Code, borrower: Code, date: Date, cartons: Cartons }
+
+data LoanView is Json {
+  id: Text,
+  product: Text,
+  lender: Text,
+  borrower: Text,
+  date: Date,
+  cartons: Int,
+  is_void: Bool,
+}
+
+fn view(id: Str, row: LoanRow) -> LoanView {
+  Loan { lender, borrower, date, cartons } = row.loan
+  LoanView { id, product: row.product, lender, borrower, date, cartons, is_void: row.is_void }
+}
+
+fn record(caller: SignedIn<Text>, request: Request, new: NewLoan) -> Response {
+  database.write(request, caller, (state, tx) => {
+    loan = Loan { lender: new.lender, borrower: new.borrower, date: new.date, cartons: new.cartons }
+    access.viewer(state, tx.user_id, tx.role).check_may_record(loan)
+    state.check_product(new.product)
+    state.check_pharmacy("lender", loan.lender)
+    state.check_pharmacy("borrower", loan.borrower)
+    calendar.check_not_future(loan.date, tx.now)
+    if loan.lender == loan.borrower {
+      fail error.with_field(error.bad_request("can't be the lender"), "borrower")
+    }
+
+    id = tx.new_id()
+    row = LoanRow { product: new.product, loan, recorded_by: tx.user_id }
+    state.loans.insert(id, row)
+    Created(view(id, row)).respond()
+  })
+}
+
+fn list(caller: SignedIn<Text>, request: Request, wanted: Wanted) -> Page<LoanView> {
+  database.read(request, state => {
+    page = match access.viewer(state, caller.id, caller.role) {
+      :officer =>
+        state.loans.all().reversed().page(wanted.from, wanted.limit, (id, row) => view(id, row))
+      :pharmacist(pharmacy) => {
+        rows = state.loans.all_with_key(it => it.party, pharmacy).reversed()
+        rows.page(wanted.from, wanted.limit, (id, row) => view(id, row))
+      }
+    }
+
+    paging.reply(page)
+  })
+}
+
+// This is for officers, since voiding a loan can clear a pharmacy.
+fn void(officer: Staff<Text>, request: Request, id: Str) -> Response {
+  database.write(request, officer, (state, _) => {
+    if not state.loans.update(id, row => { row.is_void = true }) { fail error.not_found() }
+    http.empty(204)
+  })
+}

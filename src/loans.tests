@@ -1,0 +1,42 @@
+import server/scenarios
+import ./scenes { lend, open_town, with_server }
+
+test "a loan is recorded and seen by its two pharmacies and the officer, and nobody else"
+    with scenarios {
+  with_server(() => {
+    town = open_town()
+    for client in [town.alder, town.birch, town.officer] {
+      id = lend(client, "ALDER", "BIRCH", 4, "2027-02-06").text_at("id")
+      for reader in [town.alder, town.birch, town.officer] {
+        expect reader.get("/loans").text_at("items.0.id") == id
+      }
+    }
+
+    expect lend(town.cedar, "ALDER", "BIRCH", 4, "2027-02-06").status() == 403
+    expect town.cedar.get("/loans").int_at("items.size") == 0
+  })
+}
+
+test "a loan with a bad field is refused" with scenarios {
+  with_server(() => {
+    alder = open_town().alder
+    expect lend(alder, "ELM", "ALDER", 4, "2027-02-06").text_at("field") == "lender"
+    expect lend(alder, "ALDER", "ELM", 4, "2027-02-06").text_at("field") == "borrower"
+    expect lend(alder, "ALDER", "ALDER", 4, "2027-02-06").text_at("field") == "borrower"
+    expect lend(alder, "ALDER", "BIRCH", -4, "2027-02-06").text_at("field") == "cartons"
+    expect lend(alder, "ALDER", "BIRCH", 4, "2072-02-06").text_at("field") == "date"
+    expect lend(alder, "ALDER", "BIRCH", 4, "2027-02-06", product: "AMOXX").text_at("field")
+      == "product"
+    expect alder.get("/loans").int_at("items.size") == 0
+  })
+}
+
+test "only an officer voids a loan" with scenarios {
+  with_server(() => {
+    town = open_town()
+    id = lend(town.alder, "ALDER", "BIRCH", 4, "2027-02-06").text_at("id")
+    expect town.alder.post("/loans/{id}/void", "").status() == 403
+    expect town.officer.post("/loans/{id}/void", "").status() == 204
+    expect town.birch.get("/loans").json_at("items.0.is_void") == "true"
+  })
+}
