@@ -13,6 +13,7 @@ import ./accounts
 import ./loans
 import ./pharmacies
 import ./products
+import ./recalls
 import ./shipments
 import ./state { database, officer_role }
 
@@ -22,6 +23,7 @@ fn add_routes(edit router: http.Router<Text>) {
   products.add_routes(edit router)
   shipments.add_routes(edit router)
   loans.add_routes(edit router)
+  recalls.add_routes(edit router)
   router.health("/healthz", () => true)
 }
 

@@ -73,3 +73,28 @@ pub fn lend(
   body = json.object().put("product", product).put("lender", lender).put("borrower", borrower)
   client.post("/loans", body.put("date", date).put("cartons", cartons).finish())
 }
+
+pub fn Town.recall(self, batch: Str) -> Reply {
+  body = json.object().put("product", "AMOX").put("batch", batch).put("reason", "Wrong label")
+  @officer.post("/recalls", body.finish())
+}
+
+// Alder gets ten cartons of B7 and lends four cartons to Birch. Returns the id of B7's recall.
+pub fn Town.recall_after_a_loan(self) -> Text {
+  expect @ship("ALDER", 10, "2027-02-05").status() == 201
+  expect lend(@alder, "ALDER", "BIRCH", 4, "2027-02-06").status() == 201
+  @recall("B7").text_at("id")
+}
+
+// What the officer's report says of Alder, Birch and Cedar.
+pub fn Town.standings(self, recall_id: Str) -> Text {
+  report = @officer.get("/recalls/{recall_id}")
+  var lines = List<Text>()
+  for index in 0..report.int_at("pharmacies.size") {
+    line = "pharmacies.{index}"
+    (least, most) = (report.int_at("{line}.at_least"), report.int_at("{line}.at_most"))
+    lines.push("{report.text_at("{line}.status")} {least}-{most}")
+  }
+
+  lines.join(", ")
+}

@@ -3,7 +3,7 @@ import error
 import time { Date }
 import server/saved_state { Tx }
 import server/store
-import ./records { Loan, Shipment }
+import ./records { Loan, Records, Shipment }
 
 pub const officer_role = 1
 
@@ -65,12 +65,22 @@ pub LoanIndexes is store.Indexes<Text, LoanRow> {
   }
 }
 
+pub type Reason = Text where 1 <= it.size <= 4_000
+pub data Recall { batch: Batch, reason: Reason, posted_at: Moment }
+
+pub data RecallIndexes { batch: store.Index<Batch> }
+
+pub RecallIndexes is store.Indexes<Text, Recall> {
+  fn add_keys(edit self, _id: Text, recall: Recall) { @batch.add_unique(recall.batch) }
+}
+
 pub type State {
   pub pharmacies: store.Table<Text, Pharmacy> = store.Table(),     // by code
   pub pharmacists: store.Table<Text, Pharmacist> = store.Table(),  // by the id of their account
   pub products: store.Table<Text, Product> = store.Table(),        // by code
   pub shipments: store.Table<Text, ShipmentRow, store.InMemory, ShipmentIndexes> = store.Table(),
   pub loans: store.Table<Text, LoanRow, store.InMemory, LoanIndexes> = store.Table(),
+  pub recalls: store.Table<Text, Recall, store.InMemory, RecallIndexes> = store.Table(),
 }
 
 pub State is store.Tables
@@ -88,6 +98,18 @@ pub fn State.cartons_shipped(self, batch: Batch) -> Size {
   @shipments.sum_by(it => it.batch, batch)
 }
 
+pub fn State.records_of(self, recall: Recall) -> Records {
+  shipments = @shipments.all_with_key(it => it.batch, recall.batch).values()
+  var known = Records { shipments: shipments.map(row => row.shipment) }
+  if known.first_date() is some(first_date) {
+    product = recall.batch.product
+    loans = @loans.all_by(it => it.product_and_date).under(product).from((product, first_date))
+    known.loans = loans.values().map(row => row.loan)
+  }
+
+  known
+}
+
 pub const database = saved_state.Database<State>.new()
 
 pub State is saved_state.Stored {
@@ -95,7 +117,7 @@ pub State is saved_state.Stored {
 
   fn rules(before: State, after: State, edit tx: Tx) {
     // A new table won't compile until it's listed here.
-    State { pharmacies, pharmacists, products, shipments, loans } = after
+    State { pharmacies, pharmacists, products, shipments, loans, recalls } = after
     is_officer = tx.role >= officer_role
 
     tx.guard_rule(
@@ -135,6 +157,11 @@ pub State is saved_state.Stored {
       "a pharmacist's loans are within their quota",
       is_officer or loans.count_by(it => it.recorder, tx.user_id) <= max_loans_per_pharmacist,
       message: "You have recorded too many loans.",
+    )
+
+    tx.guard_rule(
+      "only an officer posts a recall, and it's never changed",
+      recalls.all_changes(before.recalls, (_, old_row, _) => is_officer and old_row is none),
     )
   }
 }

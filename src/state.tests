@@ -17,6 +17,8 @@ const loan = LoanRow {
   recorded_by: "ann",
 }
 
+const recall = Recall { batch: shipment.batch, reason: "Wrong label", posted_at: Moment.epoch() }
+
 fn example_state() -> State {
   var state = State {}
   for code in ["ALDER", "BIRCH", "CEDAR"] { state.pharmacies.put(code, pharmacy) }
@@ -27,6 +29,7 @@ fn example_state() -> State {
   state.products.put("AMOX", product)
   state.shipments.put("1", shipment)
   state.loans.put("1", loan)
+  state.recalls.put("1", recall)
   state
 }
 
@@ -85,4 +88,12 @@ test "an officer or a party records a loan, and after that an officer can only v
 test "a pharmacist records at most 20,000 loans" {
   expect is_allowed("ann", state => for id in 1..=20_000 { state.loans.put("{id}", loan) })
   expect not is_allowed("ann", state => for id in 1..=20_001 { state.loans.put("{id}", loan) })
+}
+
+test "only an officer posts a recall, and it's never changed" {
+  other = Recall { ..recall, batch: Batch("AMOX", "B8") }
+  expect is_allowed("olive", state => state.recalls.put("2", other))
+  expect not is_allowed("ann", state => state.recalls.put("2", other))
+  expect not is_allowed("olive", state => state.recalls.put("1", other))
+  expect not is_allowed("olive", state => state.recalls.remove("1"))
 }

@@ -1,0 +1,122 @@
+// The officer's routes: posting a recall, and seeing where it stands.
+import error
+import format
+import json { Json }
+import server/http { Created, Reply, Request, Response, Staff }
+import server/verbs { Verbs }
+import ./network { Mismatch }
+import ./paging { Page, Wanted }
+import ./standing { Standing }
+import ./state { Batch, BatchNumber, Code, database, Reason, Recall, State }
+import ./tracing { Trace }
+
+pub fn add_routes(edit router: http.Router<Text>) {
+  router.write("POST /recalls", post)
+  router.read("GET /recalls", list)
+  router.read("GET /recalls/:id", show)
+}
+
+pub data RecallView {
+  id: Text,
+  product: Text,
+  product_name: Text,
+  batch: Text,
+  reason: Text,
+  posted_at: Moment,
+}
+
+pub RecallView is Json
+
+pub fn view(state: State, id: Str, recall: Recall) -> RecallView {
+  product = state.products.get(recall.batch.product) else panic("a product is never removed")
+  RecallView {
+    id,
+    product: recall.batch.product,
+    product_name: product.name,
+    batch: recall.batch.number,
+    reason: recall.reason,
+    posted_at: recall.posted_at,
+  }
+}
+
+data NewRecall is Json { product: Code, batch: BatchNumber, reason: Reason }
+
+fn post(officer: Staff<Text>, request: Request, new: NewRecall) -> Response {
+  database.write(request, officer, (state, tx) => {
+    state.check_product(new.product)
+    recall = Recall { batch: Batch(new.product, new.batch), reason: new.reason, posted_at: tx.now }
+    id = tx.new_id()
+    if state.recalls.has_conflict(id, recall) {
+      fail error.conflict("that batch is already recalled", code: "already_recalled")
+    }
+
+    // A recall of a mistyped batch would look as if it had cleared every pharmacy.
+    if state.cartons_shipped(recall.batch) == 0 {
+      fail error.conflict("no shipment of that batch is recorded", code: "never_shipped")
+    }
+
+    state.recalls.insert(id, recall)
+    Created(view(state, id, recall)).respond()
+  })
+}
+
+fn list(_: Staff<Text>, request: Request, wanted: Wanted) -> Page<RecallView> {
+  database.read(request, state => {
+    rows = state.recalls.all().reversed()
+    paging.reply(rows.page(wanted.from, wanted.limit, (id, recall) => view(state, id, recall)))
+  })
+}
+
+data Report {
+  recall: RecallView,
+  shipped: Int,
+  found: Int,
+  unaccounted: Int,
+  contradiction: MismatchView?,
+  shortfall: MismatchView?,
+  audience: Int,  // How many pharmacies have a notice.
+  pharmacies: List<ReportLine>,
+}
+
+Report is Json { writes_null = true }
+
+data MismatchView is Json { cartons: Int, pharmacies: List<Text> }
+data ReportLine is Json { code: Text, name: Text, standing: format.Flat<Standing> }
+
+fn MismatchView.new(mismatch: Mismatch) -> MismatchView {
+  MismatchView { cartons: mismatch.cartons, pharmacies: mismatch.pharmacies.keys().sorted() }
+}
+
+fn show(_: Staff<Text>, request: Request, id: Str) -> Report {
+  database.read(request, state => report(state, id, error.found(state.recalls.get(id))))
+}
+
+fn report(state: State, id: Str, recall: Recall) -> Report {
+  claim if result.found > result.shipped { result.contradiction is not none }
+  claim result.found + result.unaccounted == result.shipped + (result.contradiction?.cartons else 0)
+
+  var traced = Trace(state.records_of(recall)), pharmacies = List<ReportLine>()
+  for row in state.pharmacies.all() {
+    code = row.key()
+    pharmacies.push(ReportLine {
+      code,
+      name: row.value().name,
+      standing: format.Flat(Standing(edit traced, code)),
+    })
+  }
+
+  Report {
+    recall: view(state, id, recall),
+    shipped: traced.shipped,
+    found: traced.found,
+    unaccounted: traced.unaccounted(),
+    contradiction: if traced.verdict is :contradiction(excess) {
+      MismatchView(excess)
+    } else {
+      none
+    },
+    shortfall: if traced.verdict is :shortfall(short) { MismatchView(short) } else { none },
+    audience: pharmacies.count(line => line.standing.value.status is not :cleared),
+    pharmacies,
+  }
+}
