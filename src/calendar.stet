@@ -10,3 +10,11 @@ pub fn check_not_future(date: Date, now: Moment) {
     fail error.with_field(error.bad_request("is in the future"), "date")
   }
 }
+
+// Fails with 400 if `date` had ended everywhere when the recall was posted. Nobody set cartons
+// aside before then.
+pub fn check_not_before_recall(date: Date, posted_at: Moment) {
+  if date < time.date(posted_at - 12h) {
+    fail error.with_field(error.bad_request("is before the recall"), "date")
+  }
+}

@@ -11,6 +11,7 @@ import server/members
 import server/saved_state
 import ./accounts
 import ./loans
+import ./notices
 import ./pharmacies
 import ./products
 import ./recalls
@@ -24,6 +25,7 @@ fn add_routes(edit router: http.Router<Text>) {
   shipments.add_routes(edit router)
   loans.add_routes(edit router)
   recalls.add_routes(edit router)
+  notices.add_routes(edit router)
   router.health("/healthz", () => true)
 }
 

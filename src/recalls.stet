@@ -95,7 +95,7 @@ fn report(state: State, id: Str, recall: Recall) -> Report {
   claim if result.found > result.shipped { result.contradiction is not none }
   claim result.found + result.unaccounted == result.shipped + (result.contradiction?.cartons else 0)
 
-  var traced = Trace(state.records_of(recall)), pharmacies = List<ReportLine>()
+  var traced = Trace(state.records_of(id, recall)), pharmacies = List<ReportLine>()
   for row in state.pharmacies.all() {
     code = row.key()
     pharmacies.push(ReportLine {

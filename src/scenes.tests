@@ -98,3 +98,13 @@ pub fn Town.standings(self, recall_id: Str) -> Text {
 
   lines.join(", ")
 }
+
+pub fn send_count(
+  client: TestClient,
+  recall_id: Str,
+  found: Int,
+  date: Str = "2027-03-01",
+) -> Reply {
+  body = json.object().put("date", date).put("found", found)
+  client.put("/notices/{recall_id}/count", body.finish())
+}

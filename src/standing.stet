@@ -1,14 +1,50 @@
 // Where one pharmacy stands in a recall. The officer and the pharmacy are shown the same.
 import json { Json }
+import time { Date }
 import ./tracing { Status, Trace }
 
-pub data Standing { status: Status, at_least: Int, at_most: Int }
+pub data CountView { date: Date, found: Int }
+
+pub data Standing {
+  status: Status,
+  at_least: Int,
+  at_most: Int,
+  count: CountView?,
+  needs_count: Bool,  // Whether the recall is waiting for a first count from it, or another.
+}
+
 pub Standing is Json { writes_null = true }
 
 pub fn Standing.new(edit traced: Trace, pharmacy: Str) -> Standing {
   claim (result.status is :cleared) == (result.at_most == 0)
   claim (result.status is :definite) == (result.at_least > 0)
 
+  // A pharmacy that found any is never told that it may have none.
+  claim if result.count is some(count) and count.found > 0 { result.status is :definite }
+
+  // Nobody is told to stop looking while they could have more.
+  claim result.needs_count or result.at_most == (result.count?.found else 0)
+
+  count = traced.counts.get(pharmacy).map(it => CountView { date: it.date, found: it.found })
+  is_disputed = traced.verdict is :contradiction(excess) and excess.pharmacies.has(pharmacy)
   share = traced.share_of(pharmacy)
-  Standing { status: share.status(), at_least: share.at_least, at_most: share.at_most }
+  Standing {
+    status: share.status(),
+    at_least: share.at_least,
+    at_most: share.at_most,
+    count,
+    needs_count: is_disputed or share.at_most > (count?.found else 0),
+  }
+}
+
+pub fn Standing.instruction(self) -> Str {
+  instruction_for(@status, @count is not none, @needs_count)
+}
+
+table instruction_for(status: Status, has_replied: Bool, needs_count: Bool) -> Str {
+  _              | true  | true => "Your count doesn't settle this. Search again, and reply with your total."
+  :definite      | false | _    => "You received this batch. Set its cartons aside, and reply with a count."
+  :precautionary | _     | _    => "You may have this batch. Set any aside, and reply with a count, even 0."
+  :definite      | true  | _    => "Keep the cartons that you found set aside."
+  :cleared       | _     | _    => "The records leave no way for you to hold this batch."
 }

@@ -3,7 +3,7 @@ import error
 import time { Date }
 import server/saved_state { Tx }
 import server/store
-import ./records { Loan, Records, Shipment }
+import ./records { Count, Loan, Records, Shipment }
 
 pub const officer_role = 1
 
@@ -81,6 +81,7 @@ pub type State {
   pub shipments: store.Table<Text, ShipmentRow, store.InMemory, ShipmentIndexes> = store.Table(),
   pub loans: store.Table<Text, LoanRow, store.InMemory, LoanIndexes> = store.Table(),
   pub recalls: store.Table<Text, Recall, store.InMemory, RecallIndexes> = store.Table(),
+  pub counts: store.Table<(Text, Text), Count> = store.Table(),  // by recall and pharmacy
 }
 
 pub State is store.Tables
@@ -98,9 +99,10 @@ pub fn State.cartons_shipped(self, batch: Batch) -> Size {
   @shipments.sum_by(it => it.batch, batch)
 }
 
-pub fn State.records_of(self, recall: Recall) -> Records {
+pub fn State.records_of(self, recall_id: Str, recall: Recall) -> Records {
   shipments = @shipments.all_with_key(it => it.batch, recall.batch).values()
   var known = Records { shipments: shipments.map(row => row.shipment) }
+  for row in @counts.all().under(recall_id) { known.counts[row.key().1] = row.value() }
   if known.first_date() is some(first_date) {
     product = recall.batch.product
     loans = @loans.all_by(it => it.product_and_date).under(product).from((product, first_date))
@@ -117,7 +119,7 @@ pub State is saved_state.Stored {
 
   fn rules(before: State, after: State, edit tx: Tx) {
     // A new table won't compile until it's listed here.
-    State { pharmacies, pharmacists, products, shipments, loans, recalls } = after
+    State { pharmacies, pharmacists, products, shipments, loans, recalls, counts } = after
     is_officer = tx.role >= officer_role
 
     tx.guard_rule(
@@ -162,6 +164,14 @@ pub State is saved_state.Stored {
     tx.guard_rule(
       "only an officer posts a recall, and it's never changed",
       recalls.all_changes(before.recalls, (_, old_row, _) => is_officer and old_row is none),
+    )
+
+    tx.guard_rule(
+      "only its own pharmacists give a pharmacy's count, and it's never removed",
+      counts.all_changes(
+        before.counts,
+        ((_, code), _, row) => workplace == code and row is not none,
+      ),
     )
   }
 }

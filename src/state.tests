@@ -18,6 +18,7 @@ const loan = LoanRow {
 }
 
 const recall = Recall { batch: shipment.batch, reason: "Wrong label", posted_at: Moment.epoch() }
+const count = Count { date, found: 7 }
 
 fn example_state() -> State {
   var state = State {}
@@ -30,6 +31,7 @@ fn example_state() -> State {
   state.shipments.put("1", shipment)
   state.loans.put("1", loan)
   state.recalls.put("1", recall)
+  state.counts.put(("1", "ALDER"), count)
   state
 }
 
@@ -96,4 +98,11 @@ test "only an officer posts a recall, and it's never changed" {
   expect not is_allowed("ann", state => state.recalls.put("2", other))
   expect not is_allowed("olive", state => state.recalls.put("1", other))
   expect not is_allowed("olive", state => state.recalls.remove("1"))
+}
+
+test "only its own pharmacists give a pharmacy's count, and it's never removed" {
+  expect is_allowed("bo", state => state.counts.put(("1", "BIRCH"), count))
+  expect not is_allowed("ann", state => state.counts.put(("1", "BIRCH"), count))
+  expect not is_allowed("olive", state => state.counts.put(("1", "BIRCH"), count))
+  expect not is_allowed("ann", state => state.counts.remove(("1", "ALDER")))
 }

@@ -1,0 +1,69 @@
+// The pharmacist's routes: reading notices, and replying with a count. A notice has its recall's
+// id, and is worked out from the records on each read, so it can't be out of date.
+import error
+import format
+import json { Json }
+import time { Date }
+import server/http { Request, Response, SignedIn }
+import server/verbs { Verbs }
+import ./access
+import ./calendar
+import ./paging { Page, Wanted }
+import ./recalls { RecallView }
+import ./records { Count, Found }
+import ./standing { Standing }
+import ./state { database, Recall, State }
+import ./tracing { Trace }
+
+pub fn add_routes(edit router: http.Router<Text>) {
+  router.read("GET /notices", list)
+  router.read("GET /notices/:id", show)
+  router.write("PUT /notices/:id/count", reply)
+}
+
+data Notice is Json { recall: RecallView, standing: format.Flat<Standing>, instruction: Text }
+
+fn Notice.new(state: State, id: Str, recall: Recall, pharmacy: Str) -> Notice {
+  var traced = Trace(state.records_of(id, recall))
+  standing = Standing(edit traced, pharmacy)
+  Notice {
+    recall: recalls.view(state, id, recall),
+    instruction: standing.instruction(),
+    standing: format.Flat(standing),
+  }
+}
+
+// Leaves out the recalls in which the pharmacy is cleared.
+fn list(caller: SignedIn<Text>, request: Request, wanted: Wanted) -> Page<Notice> {
+  database.read(request, state => {
+    pharmacy = access.own_pharmacy(state, caller.id)
+    page = state.recalls.all().reversed().page(wanted.from, wanted.limit, (id, recall) => {
+      notice = Notice(state, id, recall, pharmacy)
+      if notice.standing.value.status is :cleared { none } else { some(notice) }
+    })
+
+    paging.reply(page)
+  })
+}
+
+fn show(caller: SignedIn<Text>, request: Request, id: Str) -> Notice {
+  database.read(request, state => {
+    pharmacy = access.own_pharmacy(state, caller.id)
+    Notice(state, id, error.found(state.recalls.get(id)), pharmacy)
+  })
+}
+
+data NewCount is Json { date: Date, found: Found }
+
+// A count is accepted even if it can't be right, or comes from a pharmacy that's cleared, since it
+// may be the other records that are wrong.
+fn reply(caller: SignedIn<Text>, request: Request, id: Str, new: NewCount) -> Response {
+  database.write(request, caller, (state, tx) => {
+    pharmacy = access.own_pharmacy(state, tx.user_id)
+    recall = error.found(state.recalls.get(id))
+    calendar.check_not_future(new.date, tx.now)
+    calendar.check_not_before_recall(new.date, recall.posted_at)
+    state.counts.put((id, pharmacy), Count { date: new.date, found: new.found })
+    http.empty(204)
+  })
+}
