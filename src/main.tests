@@ -1,0 +1,104 @@
+// Tests of the whole server: races, failures, and who may use each route.
+import tasks
+import server/access_test { Customer }
+import server/request_search
+import server/scenarios { power_loss, Reply, start }
+import ./scenes {
+  hire, lend, log_in, log_in_officer, open_pharmacy, open_town, send_count, Town, with_server,
+}
+
+test "counts that are sent at the same time all take effect" with scenarios {
+  with_server(() => {
+    town = open_town()
+    id = town.recall_after_a_loan()
+    replies = [(town.alder, 7), (town.birch, 3), (town.cedar, 0)]
+    statuses = simulate(
+      only: [],
+      () => tasks.map_index(3, i => send_count(replies[i].0, id, replies[i].1).status()),
+    )
+    expect statuses == [204, 204, 204]
+    expect town.officer.get("/recalls/{id}").int_at("unaccounted") == 0
+  })
+}
+
+test "when a batch is recalled twice at the same time, only one is posted" with scenarios {
+  with_server(() => {
+    town = open_town()
+    expect town.ship("ALDER", 10, "2027-02-05").status() == 201
+    statuses = simulate(only: [], () => tasks.map_index(2, _ => town.recall("B7").status()))
+    expect statuses.has(201) and statuses.has(409)
+  })
+}
+
+// Birch lends to Cedar while Alder sends its count.
+fn lend_and_count(town: Town, id: Str) -> List<Reply> {
+  birch = town.birch.with_header("idempotency-key", "loan")
+  tasks.map_index(2, i => {
+    if i == 0 {
+      lend(birch, "BIRCH", "CEDAR", 1, "2027-02-07")
+    } else {
+      send_count(town.alder, id, 7)
+    }
+  })
+}
+
+test "whatever fails, an accepted record is kept and a retry doesn't save it twice" with scenarios {
+  set_time_limit(120s)
+  with_server(() => {
+    town = open_town()
+    id = town.recall_after_a_loan()
+    replies = simulate(() => lend_and_count(town, id))
+    if replies[0].end is :status(201) {
+      expect town.cedar.get("/notices").int_at("items.size") == 1
+    }
+
+    if replies[1].end is :status(204) {
+      expect town.officer.get("/recalls/{id}").int_at("found") == 7
+    }
+
+    expect lend_and_count(town, id).map(reply => reply.status()) == [201, 204]
+    power_loss()
+    start([])
+    expect town.standings(id) == "definite 7-7, definite 2-3, precautionary 0-1"
+  })
+}
+
+// Every pharmacy can see the register, the catalog and the recall, so these don't have a
+// customer's name in them.
+fn with_recall(scene: fn()) {
+  with_server(() => {
+    _ = open_town().recall_after_a_loan()
+    scene()
+  })
+}
+
+// A customer is a pharmacy, which borrows from Alder and sends a count.
+fn set_up_customer(name: Str) -> Customer {
+  (officer, code) = (log_in_officer(), name.upper_ascii())
+  pharmacist = open_pharmacy(officer, code)
+  locum_id = hire(officer, code, "{name}-locum")
+  expect lend(pharmacist, "ALDER", code, 2, "2027-02-07").status() == 201
+  recall_id = pharmacist.get("/notices").text_at("items.0.recall.id")
+  expect send_count(pharmacist, recall_id, 1).status() == 204
+
+  Customer {
+    people: [pharmacist],
+    staff: [officer],
+    staff_only: [
+      "POST /pharmacies", "POST /products", "/pharmacists/*", "/shipments/*", "/loans/:id/void",
+      "/recalls/*",
+    ],
+    leavers: [
+      (log_in("{name}-locum"), officer.new_request("DELETE", "/pharmacists/{locum_id}", "")),
+    ],
+  }
+}
+
+test "each route keeps pharmacies apart, and the officer's are closed to them" with scenarios {
+  set_time_limit(5m)
+  access_test.run(with_recall, set_up_customer, [:shared_reply("GET /pharmacies")])
+}
+
+test "no sequence of requests breaks a rule" (seed: request_search.Seed) with scenarios {
+  request_search.run(with_recall, seed, set_up_customer)
+}
