@@ -1,9 +1,9 @@
 // Turns a batch's records into a network whose circulations are the ways that its cartons could
 // have moved.
 //
-// A pharmacy has a node for each day on which something happened there. Cartons come in by
-// shipments, cross by loans, and stay from one such day to the next, so they never go back in time.
-// Within a day they may move in any order.
+// A node is one pharmacy over a run of days, and a new run begins whenever cartons arrive after
+// some have left. Cartons come in by shipments, cross by loans, and stay from one run to the next,
+// so they never go back in time. Within a day they may move in any order.
 import graph
 import time { Date }
 import ./flows { Circulation, Edge }
@@ -46,13 +46,8 @@ pub fn Network.new(records: Records, belief_in: fn(Str) -> Belief) -> Network {
   network.connect(sink, source)
   first_date = records.first_date() else return network
   loans = records.loans.filter(loan => loan.date >= first_date)
-  for pharmacy, dates in eventful_days(records.shipments, loans, records.counts) {
-    network.add_pharmacy(
-      pharmacy,
-      dates.keys().sorted(),
-      records.counts.get(pharmacy),
-      belief_in(pharmacy),
-    )
+  for pharmacy, diary in diaries(records.shipments, loans, records.counts) {
+    network.add_pharmacy(pharmacy, diary, records.counts.get(pharmacy), belief_in(pharmacy))
   }
 
   for shipment in records.shipments {
@@ -69,36 +64,46 @@ pub fn Network.new(records: Records, belief_in: fn(Str) -> Belief) -> Network {
   network
 }
 
-fn eventful_days(
-  shipments: [Shipment],
-  loans: [Loan],
-  counts: Map<Text, Count>,
-) -> Map<Text, Set<Date>> {
-  var days = Map<Text, Set<Date>>()
+// The days on which something happened at one pharmacy.
+data Diary { arrivals: Set<Date> = Set(), departures: Set<Date> = Set() }
+
+fn diaries(shipments: [Shipment], loans: [Loan], counts: Map<Text, Count>) -> Map<Text, Diary> {
+  var all = Map<Text, Diary>()
   for shipment in shipments {
-    days.get_or_insert(shipment.pharmacy, Set()).add(shipment.date)
+    all.get_or_insert(shipment.pharmacy, Diary {}).arrivals.add(shipment.date)
   }
 
-  for pharmacy, count in counts { days.get_or_insert(pharmacy, Set()).add(count.date) }
   for loan in loans {
-    days.get_or_insert(loan.lender, Set()).add(loan.date)
-    days.get_or_insert(loan.borrower, Set()).add(loan.date)
+    all.get_or_insert(loan.lender, Diary {}).departures.add(loan.date)
+    all.get_or_insert(loan.borrower, Diary {}).arrivals.add(loan.date)
   }
 
-  days
+  // Cartons that are counted leave the shelf too.
+  for pharmacy, count in counts {
+    all.get_or_insert(pharmacy, Diary {}).departures.add(count.date)
+  }
+
+  all
 }
 
-fn Network.add_pharmacy(edit self, pharmacy: Str, dates: [Date], reply: Count?, belief: Belief) {
+fn Network.add_pharmacy(edit self, pharmacy: Str, diary: Diary, reply: Count?, belief: Belief) {
   var overnight = @add_node()  // The node whose cartons may still be here on the next day.
+  var has_exit = false  // If cartons can already leave that node, later arrivals need a new one.
   if reply is some(count) and belief is :unexplained {
     @connect(source, overnight, most: count.found)
   }
 
-  for date in dates {
-    shelf = @add_node()
-    @connect(overnight, shelf)
+  believed = if belief is :complete | :partial { reply } else { none }
+  for date in diary.arrivals.union(diary.departures).keys().sorted() {
+    var shelf = overnight
+    if has_exit and diary.arrivals.has(date) {
+      shelf = @add_node()
+      @connect(overnight, shelf)
+      has_exit = false
+    }
+
     var door = shelf
-    if reply is some(count) and count.date == date and belief is :complete | :partial {
+    if believed is some(count) and count.date == date {
       @counted_shelves[pharmacy] = shelf
       @connect(shelf, sink, least: count.found, most: count.found)
       if belief is :complete {
@@ -109,6 +114,7 @@ fn Network.add_pharmacy(edit self, pharmacy: Str, dates: [Date], reply: Count?, 
 
     @days[(pharmacy, date)] = Day { door, shelf }
     overnight = door
+    if diary.departures.has(date) { has_exit = true }
   }
 
   @leftover_edges[pharmacy] = @edges.size
