@@ -33,7 +33,7 @@ pub type Network {
   // For each pharmacy that the records name, the edge that carries what's left there uncounted.
   pub readonly leftover_edges: Map<Text, Size> = Map(),
   days: Map<(Text, Date), Day> = Map(),
-  counted_shelves: Map<Text, Size> = Map(),
+  count_edges: Map<Text, Size> = Map(),
 }
 
 // Cartons arrive at `door`, and are lent or counted from `shelf`. These are one node, except on the
@@ -104,7 +104,7 @@ fn Network.add_pharmacy(edit self, pharmacy: Str, diary: Diary, reply: Count?, b
 
     var door = shelf
     if believed is some(count) and count.date == date {
-      @counted_shelves[pharmacy] = shelf
+      @count_edges[pharmacy] = @edges.size
       @connect(shelf, sink, least: count.found, most: count.found)
       if belief is :complete {
         door = @add_node()
@@ -156,19 +156,20 @@ pub data Mismatch { cartons: Int, pharmacies: Set<Text> }
 pub fn Network.excess(self, found: Int) -> Mismatch {
   // Searching backward leaves the counts that can't all be met on the near side of the cut.
   flow = @to_graph().reversed().max_flow(sink, source, @capacities(0))
-  Mismatch { cartons: found - flow.total, pharmacies: @counted_before_cut(flow) }
+  Mismatch { cartons: found - flow.total, pharmacies: @counted_before_cut(flow, least_found: 1) }
 }
 
 // The fewest cartons that have to be at pharmacies that didn't find them. There must be no excess.
 pub fn Network.shortfall(self, shipped: Int, found: Int) -> Mismatch {
   flow = @to_graph().max_flow(source, sink, @capacities(shipped - found))
-  Mismatch { cartons: shipped - flow.total, pharmacies: @counted_before_cut(flow) }
+  Mismatch { cartons: shipped - flow.total, pharmacies: @counted_before_cut(flow, least_found: 0) }
 }
 
-fn Network.counted_before_cut(self, flow: graph.Flow) -> Set<Text> {
+fn Network.counted_before_cut(self, flow: graph.Flow, least_found: Int) -> Set<Text> {
   var pharmacies = Set<Text>()
-  for pharmacy, shelf in @counted_shelves {
-    if flow.is_source_side[shelf] { pharmacies.add(pharmacy) }
+  for pharmacy, index in @count_edges {
+    edge = @edges[index]
+    if flow.is_source_side[edge.from] and edge.least >= least_found { pharmacies.add(pharmacy) }
   }
 
   pharmacies

@@ -132,6 +132,11 @@ test "cartons that no record explains may have been lent on, but not before the 
   expect bounds(after_loans([lend("B", "C", 2, day: 4)]).counted("B", 3)) == "10-10 3-3 0-0"
 }
 
+test "a count of none is never blamed for an excess" {
+  over = chain().counted("A", 10).counted("B", 0).counted("C", 2)
+  expect Trace(over).verdict == :contradiction(mismatch(2, ["A", "C"]))
+}
+
 test "the largest numbers fit" {
   huge = Records {
     shipments: [ship("A", max_cartons, day: 5)],
