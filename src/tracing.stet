@@ -80,6 +80,18 @@ pub fn Trace.share_of(edit self, pharmacy: Str) -> Share {
   // Whatever the other records say, a pharmacy's share includes what it found.
   claim if (old @counts).get(pharmacy) is some(count) { result.at_least >= count.found }
 
+  // However the cartons moved through the network, what the pharmacy ends up with is in bounds.
+  claim every amounts: List<Int> {
+    if flows.is_circulation(@circulation.edges, amounts)
+        and @leftover_edges.get(pharmacy) is some(edge) {
+      if @verdict is :contradiction(_) {
+        amounts[edge] <= result.at_most
+      } else {
+        result.at_least <= amounts[edge] + (@counts.get(pharmacy)?.found else 0) <= result.at_most
+      }
+    }
+  }
+
   leftover = match @leftover_edges.get(pharmacy) {
     some(edge) => @circulation.range_of(edge)
     none => Range { least: 0, most: 0 }
