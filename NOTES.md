@@ -20,3 +20,29 @@
 6. Only a pharmacy's own pharmacists read its notices and reply for it. Only an officer records a
    shipment, posts a recall or voids a record.
 7. A record that the service has accepted is never lost.
+
+## Other rules
+- Any number of a loan's cartons may be of the batch, so repaying a loan doesn't clear the borrower.
+- A shipment's date is the first day on which the pharmacy could have had it. A loan's is the day on
+  which the cartons changed hands.
+- One day's events may have happened in any order. So a count doesn't cover cartons that arrived on
+  the same day, and the pharmacy is asked for another, which it can settle from the next day on.
+- Dates are the users' own. One is refused only if it hasn't begun in any time zone, or, for a count,
+  if it had ended in all of them when the recall was posted.
+- A count is a pharmacy's total so far, and replaces its last one. A cleared pharmacy may send one.
+- In a shortfall, the counts of the pharmacies that could have the missing cartons mean "at least
+  this many". Those pharmacies keep their notices.
+- In a contradiction, the bounds come from the shipments and loans, raised to what each pharmacy
+  found. One whose count may be too high is treated as if it could have had that many more since the
+  first shipment, so those that it lent to get a notice.
+- A recall is never closed or changed, and follows records that are added or voided after it. So a
+  cleared pharmacy can get its notice back.
+- A batch is recalled once, and only if it has a shipment. Batch numbers ignore case.
+- A mistaken shipment or loan is voided and entered again. It stays in the lists, marked `is_void`.
+- If both parties record a loan, it counts twice, which widens the bounds until one is voided.
+- Codes are 1 to 40 capital letters, digits or hyphens. Pharmacies and products are never removed.
+- A batch, a loan or a count has at most 1,000,000,000 cartons. A pharmacist's account can record
+  20,000 loans.
+- An officer chooses a pharmacist's first password, and can sign in as them until they change it. An
+  officer can also add an account at any pharmacy, so rule 6 trusts officers.
+- Starting the server with a new `OFFICER_NAME` adds another officer. No route removes one.
