@@ -122,31 +122,35 @@ pub State is saved_state.Stored {
     State { pharmacies, pharmacists, products, shipments, loans, recalls, counts } = after
     is_officer = tx.role >= officer_role
 
-    tx.guard_rule(
+    kept_pharmacies = tx.keeps_rule(
       "only an officer registers a pharmacy, and it's never removed",
       pharmacies.all_changes(before.pharmacies, (_, _, row) => is_officer and row is not none),
     )
+    proved require kept_pharmacies
 
-    tx.guard_rule(
+    kept_pharmacists = tx.keeps_rule(
       "only an officer says where a pharmacist works",
       pharmacists.all_changes(before.pharmacists, (_, _, _) => is_officer),
     )
+    proved require kept_pharmacists
 
-    tx.guard_rule(
+    kept_products = tx.keeps_rule(
       "only an officer registers a product, and it's never removed",
       products.all_changes(before.products, (_, _, row) => is_officer and row is not none),
     )
+    proved require kept_products
 
-    tx.guard_rule(
+    kept_shipments = tx.keeps_rule(
       "only an officer records a shipment, and after that it can only be voided",
       shipments.all_changes(before.shipments, (_, old_row, row) => match old_row {
         none => is_officer
         some(recorded) => is_officer and row == ShipmentRow { ..recorded, is_void: true }
       }),
     )
+    proved require kept_shipments
 
     workplace = before.pharmacists.get(tx.user_id)?.pharmacy
-    tx.guard_rule(
+    kept_loans = tx.keeps_rule(
       "an officer or a party records a loan, and after that an officer can only void it",
       loans.all_changes(before.loans, (_, old_row, row) => match (old_row, row) {
         (_, none) => false
@@ -154,6 +158,7 @@ pub State is saved_state.Stored {
         (some(recorded), some(new)) => is_officer and new == LoanRow { ..recorded, is_void: true }
       }),
     )
+    proved require kept_loans
 
     tx.guard_rule(
       "a pharmacist's loans are within their quota",
@@ -161,17 +166,36 @@ pub State is saved_state.Stored {
       message: "You have recorded too many loans.",
     )
 
-    tx.guard_rule(
+    kept_recalls = tx.keeps_rule(
       "only an officer posts a recall, and it's never changed",
       recalls.all_changes(before.recalls, (_, old_row, _) => is_officer and old_row is none),
     )
+    proved require kept_recalls
 
-    tx.guard_rule(
+    kept_counts = tx.keeps_rule(
       "only its own pharmacists give a pharmacy's count, and it's never removed",
       counts.all_changes(
         before.counts,
         ((_, code), _, row) => workplace == code and row is not none,
       ),
     )
+    proved require kept_counts
+
+    // Only a registered pharmacy has a line in a report, so cartons can't be sent to any other.
+    kept_register = tx.keeps_rule(
+      "a shipment or a loan names registered pharmacies",
+      shipments.all_new_values(
+        before.shipments,
+        row => row.shipment.pharmacy,
+        code => pharmacies.has(code),
+      )
+        and loans.all_new_values(before.loans, row => row.loan.lender, code => pharmacies.has(code))
+        and loans.all_new_values(
+          before.loans,
+          row => row.loan.borrower,
+          code => pharmacies.has(code),
+        ),
+    )
+    proved require kept_register
   }
 }

@@ -106,3 +106,13 @@ test "only its own pharmacists give a pharmacy's count, and it's never removed" 
   expect not is_allowed("olive", state => state.counts.put(("1", "BIRCH"), count))
   expect not is_allowed("ann", state => state.counts.remove(("1", "ALDER")))
 }
+
+test "a shipment or a loan names registered pharmacies" {
+  var stray = shipment, from_stranger = loan, to_stranger = loan
+  stray.shipment.pharmacy = "ELM"
+  from_stranger.loan.lender = "ELM"
+  to_stranger.loan.borrower = "ELM"
+  expect not is_allowed("olive", state => state.shipments.put("2", stray))
+  expect not is_allowed("olive", state => state.loans.put("2", from_stranger))
+  expect not is_allowed("olive", state => state.loans.put("2", to_stranger))
+}
