@@ -32,6 +32,8 @@
 - A count is a pharmacy's total so far, and replaces its last one. A cleared pharmacy may send one.
 - In a shortfall, the counts of the pharmacies that could have the missing cartons mean "at least
   this many". Those pharmacies keep their notices.
+- Finding cartons that could only have come through a pharmacy after it had searched is a
+  contradiction. The report names the finder, though the earlier search may have overlooked them.
 - In a contradiction, the bounds come from the shipments and loans, raised to what each pharmacy
   found. One whose count may be too high is treated as if it could have had that many more since the
   first shipment, so those that it lent to get a notice.

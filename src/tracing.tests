@@ -150,3 +150,10 @@ test "the largest numbers fit" {
   expect Trace(over).verdict is :contradiction(excess) and excess.cartons == 5_000_000_000
   expect bounds(over) == "1000000000-2000000000 1000000000-3000000000 1000000000-1000000000"
 }
+
+test "finding cartons that an earlier search would have met is a contradiction" {
+  loans: List<Loan> = [lend("A", "B", 4, day: 6), lend("B", "C", 2, day: 11)]
+  over = after_loans(loans).counted("B", 0).counted("C", 2, day: 12)
+  expect Trace(over).verdict == :contradiction(mismatch(2, ["C"]))
+  expect bounds(over) == "6-10 0-4 2-4"
+}

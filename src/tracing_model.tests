@@ -2,22 +2,23 @@
 // journey of every carton, and simulated pharmacies where the truth is known.
 import random { Rng }
 import time { Date }
+import ./network { Mismatch }
 import ./records { Cartons, Count, Found, Loan, Records, Shipment }
-import ./tracing { Trace }
+import ./tracing { Trace, Verdict }
 
 fn march(day: Int) -> Date { Date.of(2027, 3, day) else panic("that's a date") }
 
-fn random_shipment(edit rng: Rng, pharmacies: Int, day: Int, most: Int) -> Shipment {
+fn random_shipment(edit rng: Rng, town_size: Int, day: Int, most: Int) -> Shipment {
   Shipment {
-    pharmacy: "{rng.below(pharmacies)}",
+    pharmacy: "{rng.below(town_size)}",
     date: march(day),
     cartons: Cartons(1 + rng.below(most)),
   }
 }
 
-fn random_loan(edit rng: Rng, pharmacies: Int, day: Int, most: Int) -> Loan {
-  lender = rng.below(pharmacies)
-  borrower = (lender + 1 + rng.below(pharmacies - 1)) % pharmacies
+fn random_loan(edit rng: Rng, town_size: Int, day: Int, most: Int) -> Loan {
+  lender = rng.below(town_size)
+  borrower = (lender + 1 + rng.below(town_size - 1)) % town_size
   Loan {
     lender: "{lender}",
     borrower: "{borrower}",
@@ -28,8 +29,15 @@ fn random_loan(edit rng: Rng, pharmacies: Int, day: Int, most: Int) -> Loan {
 
 const last_day = 4
 
-// The loans that one carton went by, and where it ended up.
-data Journey { loans: List<Int> = [], pharmacy: Text, is_found: Bool = false }
+const pharmacies: List<Text> = ["0", "1", "2", "3"]
+
+// The loans that one carton went by, the searches that overlooked it, and where it ended up.
+data Journey {
+  loans: List<Int> = [],
+  missed_by: List<Text> = [],
+  pharmacy: Text,
+  is_found: Bool = false,
+}
 
 // Every way for a journey to go on from `day`.
 fn endings(records: Records, journey: Journey, day: Int, came_today: Bool) -> List<Journey> {
@@ -40,37 +48,127 @@ fn endings(records: Records, journey: Journey, day: Int, came_today: Bool) -> Li
     if loan.date == march(day)
         and loan.lender == journey.pharmacy
         and not journey.loans.has(index) {
-      lent = Journey { loans: journey.loans + [index], pharmacy: loan.borrower }
+      lent = Journey { ..journey, loans: journey.loans + [index], pharmacy: loan.borrower }
       all += endings(records, lent, day, true)
     }
   }
 
-  is_searched = records.counts.get(journey.pharmacy)?.date == march(day)
-  if is_searched { all.push(Journey { ..journey, is_found: true }) }
-  if came_today or not is_searched { all += endings(records, journey, day + 1, false) }
-  all
+  var staying = journey
+  if records.counts.get(journey.pharmacy)?.date == march(day) {
+    all.push(Journey { ..journey, is_found: true })
+    if not came_today { staying.missed_by.push(journey.pharmacy) }
+  }
+
+  all + endings(records, staying, day + 1, false)
 }
 
-// Each history has a journey for every carton, and agrees with all of the loans and counts.
-fn histories(records: Records) -> List<List<Journey>> {
-  var all: List<List<Journey>> = [[]]
-  for shipment in records.shipments {
-    journeys = endings(records, Journey { pharmacy: shipment.pharmacy }, shipment.date.day, true)
-    for _ in 0..shipment.cartons {
-      all = all.flat_map(history => journeys.map(journey => history + [journey]))
-      for index, loan in records.loans {
-        all.retain(history => history.count(journey => journey.loans.has(index)) <= loan.cartons)
+// What the journeys of some cartons add up to. Each list is sorted, so that equal ones are merged.
+data Outcome {
+  loans: List<Int> = [],
+  ended_at: List<Text> = [],
+  found_at: List<Text> = [],
+  missed_by: List<Text> = [],
+  first_missed_by: List<Text> = [],  // One entry for each carton that a search overlooked.
+  has_late_find: Bool = false,       // Whether one of those was lent on, and then found.
+}
+
+fn Outcome.with_carton(self, journey: Journey) -> Outcome {
+  Outcome {
+    loans: (@loans + journey.loans).sorted(),
+    ended_at: (@ended_at + [journey.pharmacy]).sorted(),
+    found_at: if journey.is_found { (@found_at + [journey.pharmacy]).sorted() } else { @found_at },
+    missed_by: (@missed_by + journey.missed_by).sorted(),
+    first_missed_by: (@first_missed_by + journey.missed_by.first_items(1)).sorted(),
+    has_late_find: @has_late_find or (journey.is_found and not journey.missed_by.is_empty()),
+  }
+}
+
+// Adds a carton that starts as `shipment` does, in each way that overloads no loan.
+fn add_carton(records: Records, outcomes: [Outcome], shipment: Shipment) -> List<Outcome> {
+  var longer = Set<Outcome>()
+  for journey in endings(
+    records,
+    Journey { pharmacy: shipment.pharmacy },
+    shipment.date.day,
+    true,
+  ) {
+    for outcome in outcomes {
+      if journey.loans.all(
+        loan => outcome.loans.count(it => it == loan) < records.loans[loan].cartons
+      ) {
+        longer.add(outcome.with_carton(journey))
       }
     }
   }
 
-  for pharmacy, count in records.counts {
-    all.retain(
-      history => history.count(it => it.is_found and it.pharmacy == pharmacy) == count.found
-    )
+  longer.keys()
+}
+
+// All that the shipments and loans allow, whatever the searches found or overlooked.
+fn all_outcomes(records: Records) -> List<Outcome> {
+  var all: List<Outcome> = [Outcome {}]
+  for shipment in records.shipments {
+    for _ in 0..shipment.cartons { all = add_carton(records, all, shipment) }
   }
 
   all
+}
+
+// The pharmacy once for each carton that it says it found and that this outcome doesn't give it.
+fn Outcome.unmet(self, records: Records) -> List<Text> {
+  var unmet = List<Text>()
+  for pharmacy, count in records.counts {
+    for _ in @found_at.count(it => it == pharmacy)..count.found { unmet.push(pharmacy) }
+  }
+
+  unmet
+}
+
+// The outcomes in which each search found just what its count says.
+fn as_counted(records: Records) -> List<Outcome> {
+  found = records.counts.values().sum(count => Int(count.found))
+  all_outcomes(records).filter(it => it.found_at.size == found and it.unmet(records).is_empty())
+}
+
+// Each explanation lists a pharmacy for each carton that's amiss. This is the size of the simplest
+// ones, and everyone whom any of those names.
+fn simplest(explanations: [List<Text>]) -> Mismatch {
+  cartons = explanations.map(it => it.size).min() else panic("there's an explanation")
+  named = explanations.filter(it => it.size == cartons).flat_map(it => it)
+  Mismatch { cartons, pharmacies: Set.of(named) }
+}
+
+// A carton that got past one search can't explain a later find.
+fn model_verdict(records: Records) -> Verdict {
+  excess =
+    simplest(all_outcomes(records).filter(it => not it.has_late_find).map(it => it.unmet(records)))
+  if excess.cartons > 0 { return :contradiction(excess) }
+  short =
+    simplest(as_counted(records).filter(it => not it.has_late_find).map(it => it.first_missed_by))
+  if short.cartons > 0 { :shortfall(short) } else { :consistent }
+}
+
+// The outcomes that NOTES.md says the bounds have to cover.
+fn possible_outcomes(records: Records, verdict: Verdict) -> List<Outcome> {
+  match verdict {
+    :consistent => as_counted(records).filter(it => it.missed_by.is_empty())
+    :shortfall(short) =>
+      as_counted(records).filter(it => it.missed_by.all(code => short.pharmacies.has(code)))
+    :contradiction(excess) => {
+      uncounted = Records { ..records, counts: Map() }
+      dates = records.shipments.map(it => it.date) + records.counts.values().map(it => it.date)
+      date = dates.min() else panic("there's a count")
+      var all = all_outcomes(uncounted)
+      for pharmacy in excess.pharmacies {
+        for _ in 0..(records.counts.get(pharmacy)?.found else 0) {
+          all = Set.of(all + add_carton(uncounted, all, Shipment { pharmacy, date, cartons: 1 }))
+            .keys()
+        }
+      }
+
+      all
+    }
+  }
 }
 
 fn small_records(edit rng: Rng) -> Records {
@@ -93,25 +191,36 @@ fn small_records(edit rng: Rng) -> Records {
   records
 }
 
-test "the bounds are exactly the least and the most over every history" {
-  var rng = random.new(1), with_counts = 0
-  for _ in 0..5_000 {
+test "the verdict and the bounds are exactly those of a model of every carton's journey" {
+  set_time_limit(120s)
+  var rng = random.new(1), with_counts = 0, shortfalls = 0, contradictions = 0
+  for _ in 0..10_000 {
     records = small_records(edit rng)
-    possible = histories(records)
+    verdict = model_verdict(records)
     var traced = Trace(records)
-    expect (traced.verdict is :consistent) == not possible.is_empty()
+    expect traced.verdict == verdict
     expect 0 <= traced.unaccounted() <= traced.shipped
-    if possible.is_empty() { continue }
 
-    if not records.counts.is_empty() { with_counts += 1 }
-    for pharmacy in ["0", "1", "2", "3"] {
-      shares = possible.map(history => Int(history.count(journey => journey.pharmacy == pharmacy)))
+    // As many cartons are accounted for as can have been found where the counts say.
+    most_met = traced.found - (if verdict is :contradiction(excess) { excess.cartons } else { 0 })
+    expect traced.unaccounted() == traced.shipped - most_met
+
+    possible = possible_outcomes(records, verdict)
+    for pharmacy in pharmacies {
+      found = Int(records.counts.get(pharmacy)?.found else 0)
+      shares = possible.map(it => max(it.ended_at.count(end => end == pharmacy), found))
       share = traced.share_of(pharmacy)
       expect shares.min() == share.at_least and shares.max() == share.at_most
     }
+
+    match verdict {
+      :consistent => if not records.counts.is_empty() { with_counts += 1 }
+      :shortfall(_) => shortfalls += 1
+      :contradiction(_) => contradictions += 1
+    }
   }
 
-  expect with_counts > 500
+  expect with_counts > 1_000 and shortfalls > 400 and contradictions > 1_000
 }
 
 test "counts that contradict the records lower nobody's upper bound" {
@@ -122,7 +231,7 @@ test "counts that contradict the records lower nobody's upper bound" {
     :contradiction(excess) = copy traced.verdict else continue
     contradictions += 1
     expect excess.cartons > 0 and not excess.pharmacies.is_empty()
-    for pharmacy in ["0", "1", "2", "3"] {
+    for pharmacy in pharmacies {
       expect traced.share_of(pharmacy).at_most >= uncounted.share_of(pharmacy).at_most
     }
   }
