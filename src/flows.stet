@@ -2,16 +2,25 @@
 //
 // A circulation gives each edge an amount within its limits, so that as much leaves each node as
 // enters it. Starting from one, `range_of` reroutes as much as it can through an edge, or away from
-// it, until a set of nodes blocks it. It reads the answer off the limits of the edges that cross
-// that set's border. Any set gives a safe answer that way, so the proof doesn't rest on the search.
+// it, until a set of nodes blocks it. No other circulation can get more past that set's border, so
+// the edge's amount is then as high, or as low, as it can be.
+part proofs/flows
 
-pub data Edge { from: Size, to: Size, least: u32, most: u32 }
+pub data Edge { from: Size, to: Size, least: u32 = 0, most: u32? = none }
 pub data Range { least: Int, most: Int }
 
+pub spec data Flow { amounts: List<Int> }
+
 pub spec fn is_circulation(edges: [Edge], amounts: [Int]) -> Bool {
-  amounts.size == edges.size
-    and (every i, edge in edges { edge.least <= amounts[i] <= edge.most })
-    and every node: Int { surplus(edges, amounts, node) == 0 }
+  is_within_limits(edges, amounts) and every node: Int { surplus(edges, amounts, node) == 0 }
+}
+
+pub spec fn is_within_limits(edges: [Edge], amounts: [Int]) -> Bool {
+  amounts.size == edges.size and every i, edge in edges { edge.can_carry(amounts[i]) }
+}
+
+pub spec fn Edge.can_carry(self, amount: Int) -> Bool {
+  @least <= amount and if @most is some(most) { amount <= most } else { true }
 }
 
 // What enters `node`, less what leaves it.
@@ -23,14 +32,30 @@ pub spec fn surplus(edges: [Edge], amounts: [Int], node: Int) -> Int {
     - (if edge.from == node { amount } else { 0 })
 }
 
+// Every circulation keeps the edge within `range`, and each end of it is reached by one.
+pub spec fn is_range(edges: [Edge], index: Int, range: Range) -> Bool {
+  0 <= index < edges.size
+    and (every flow: Flow {
+      if is_circulation(edges, flow.amounts) { range.least <= flow.amounts[index] <= range.most }
+    })
+    and (any flow: Flow {
+      is_circulation(edges, flow.amounts) and flow.amounts[index] == range.least
+    })
+    and (any flow: Flow {
+      is_circulation(edges, flow.amounts) and flow.amounts[index] == range.most
+    })
+}
+
 pub type Circulation {
   pub readonly edges: List<Edge>,
-  amounts: List<Int>,
+  pub readonly amounts: List<Int>,
   touching: List<List<Size>>,  // For each node, the edges that start or end there.
   reached_by: List<Size>,      // For each node, the edge by which the latest search came to it.
 }
+  claim is_circulation(@edges, @amounts)
+  claim lists_every_edge(@touching, @edges)
 
-// `amounts` has to be a circulation, or the ranges may be wider than they need be.
+// Panics unless `amounts` is a circulation.
 pub fn Circulation.new(
   node_count: Size,
   take edges: List<Edge>,
@@ -39,79 +64,158 @@ pub fn Circulation.new(
   require amounts.size == edges.size
   claim result.edges == edges
 
-  var touching = List.filled(node_count, List<Size>())
+  var touching = List.filled(node_count, List<Size>()), surpluses = List.filled(node_count, 0)
   for index, edge in edges {
+    invariant lists_every_edge(touching, edges[..index])
+    invariant every i in 0..index { edges[i].can_carry(amounts[i]) }
+    invariant every node: Int {
+      surplus(edges[..index], amounts, node) == (surpluses.get(node) else 0)
+    }
+
+    edge.check(amounts[index])
     touching[edge.from].push(index)
     touching[edge.to].push(index)
+    surpluses[edge.from] -= amounts[index]
+    surpluses[edge.to] += amounts[index]
   }
 
+  if not surpluses.all(it => it == 0) { panic("as much has to leave each node as enters it") }
   Circulation { edges, amounts, touching, reached_by: List.filled(node_count, Size(0)) }
 }
 
+fn Edge.check(self, amount: Int) {
+  claim @can_carry(amount)
+
+  if amount < @least or (@most is some(most) and amount > most) {
+    panic("an edge's amount has to be within its limits")
+  }
+}
+
 // Each call leaves another circulation behind for the next to start from, so most searches are
-// short.
+// short. Every cycle through the edge has to have a limit.
 pub fn Circulation.range_of(edit self, index: Size) -> Range {
   require index < @edges.size
   claim @edges == old @edges
-  claim every amounts: List<Int> {
-    if is_circulation(@edges, amounts) { result.least <= amounts[index] <= result.most }
-  }
+  claim is_range(@edges, index, result)
 
-  var range = Range { least: @edges[index].least, most: @edges[index].most }
-  if @reroute(index, :away) is some(blocking) {
-    range.least = range_across(@edges, index, blocking).least
-  }
-
-  if @reroute(index, :through) is some(blocking) {
-    range.most = range_across(@edges, index, blocking).most
-  }
-
-  range
+  @reroute(index, :away)
+  least = @amounts[index]
+  spec lowest = Flow { amounts: @amounts }
+  prove is_circulation(@edges, lowest.amounts)
+  @reroute(index, :through)
+  spec highest = Flow { amounts: @amounts }
+  prove is_circulation(@edges, highest.amounts)
+  Range { least, most: @amounts[index] }
 }
 
-table Direction | sign: Int {
-  through       | 1
-  away          | -1
+type Direction = through | away
+
+fn Direction.signed(self, amount: Int) -> Int {
+  if self is :through { amount } else { -amount }
 }
 
-// Returns the set of nodes that blocks any more rerouting, or none if the edge's own limit does.
-fn Circulation.reroute(edit self, index: Size, direction: Direction) -> List<Bool>? {
+fn Circulation.reroute(edit self, index: Size, direction: Direction) {
+  require index < @edges.size
+  claim @edges == old @edges
+  claim is_extreme(@edges, @amounts, index, direction)
+
+  while @edges[index].room(@amounts[index], direction) > 0 {
+    is_reached = @search(index, direction)
+    if not is_reached[@edges[index].to] {
+      proof blocked_is_extreme(@edges, @amounts, index, direction, is_reached)
+      return
+    }
+
+    @send_round(index, direction, @room_in_cycle(index, direction))
+  }
+}
+
+// The edge and the path that the latest search found make a cycle. This is how much each of its
+// edges can gain or lose.
+fn Circulation.room_in_cycle(self, index: Size, direction: Direction) -> Int {
+  var room = @edges[index].room(@amounts[index], direction), node = @edges[index].to
+  while node != @edges[index].from {
+    step = @reached_by[node]
+    node = @edges[step].other_end(node)
+    room = min(room, @edges[step].room(@amounts[step], @edges[step].way_at(node, direction)))
+  }
+
+  room
+}
+
+fn Circulation.send_round(edit self, index: Size, direction: Direction, amount: Int) {
   claim @edges == old @edges
 
   Edge { from, to, .. } = @edges[index]
-  while @room(index, direction.sign) > 0 {
-    is_reached = @search(index, direction)
-    if not is_reached[to] { return is_reached }
-
-    // The edge and the path that was found make a cycle. Each of its edges gains or loses the same.
-    var cycle: List<(Size, Int)> = [(index, direction.sign)], node = to
-    while node != from {
-      step = @reached_by[node]
-      node = @edges[step].other_end(node)
-      cycle.push((step, @edges[step].sign_at(node, direction)))
+  change = direction.signed(amount)
+  shift(@edges, edit @amounts, index, change)
+  var node = to
+  while node != from {
+    invariant is_within_limits(@edges, @amounts)
+    invariant every other: Int {
+      surplus(@edges, @amounts, other)
+        == (if other == node { change } else { 0 }) - (if other == from { change } else { 0 })
     }
 
-    amount = cycle.map(((step, sign)) => @room(step, sign)).min() else panic("a cycle has an edge")
-    for (step, sign) in cycle { @amounts[step] += sign * amount }
+    step = @reached_by[node]
+    node = @edges[step].other_end(node)
+    shift(@edges, edit @amounts, step, @edges[step].way_at(node, direction).signed(amount))
+  }
+}
+
+fn shift(edges: [Edge], edit amounts: List<Int>, index: Size, change: Int) {
+  proved require is_within_limits(edges, amounts)
+  claim index < edges.size and is_within_limits(edges, amounts)
+  claim every node: Int {
+    surplus(edges, amounts, node)
+      == surplus(edges, old amounts, node)
+        + (if edges[index].to == node { change } else { 0 })
+        - (if edges[index].from == node { change } else { 0 })
   }
 
-  none
+  amounts[index] += change
+  edges[index].check(amounts[index])
+  proof one_amount_changes(edges, old amounts, amounts, index)
 }
 
 // Searches breadth first from the edge's start to its end, along other edges that have room.
 // Returns which nodes it reached.
 fn Circulation.search(edit self, index: Size, direction: Direction) -> List<Bool> {
-  claim @edges == old @edges
+  require index < @edges.size
+  claim @edges == old @edges and @amounts == old @amounts
+  claim result.size == @touching.size
+  claim result[@edges[index].to] or is_blocked(@edges, @amounts, index, direction, result)
 
   Edge { from, to, .. } = @edges[index]
   var is_reached = List.filled(@touching.size, false), waiting = Deque<Size>()
   is_reached[from] = true
   waiting.push_back(from)
-  while waiting.pop_front() is some(node) {
-    for step in @touching[node] {
-      next = @edges[step].other_end(node)
+  while not waiting.is_empty() {
+    invariant is_reached[from]
+    invariant every other in 0..is_reached.size {
+      not is_reached[other]
+        or waiting.items().has(other)
+        or is_spent(@edges, @amounts, index, direction, is_reached, other)
+    }
+
+    node = waiting.pop_front() else break
+    for done, step in @touching[node] {
+      invariant is_reached[from]
+      invariant every other in 0..is_reached.size {
+        not is_reached[other]
+          or other == node
+          or waiting.items().has(other)
+          or is_spent(@edges, @amounts, index, direction, is_reached, other)
+      }
+
+      invariant every i in 0..done {
+        leads_nowhere(@edges, @amounts, index, direction, is_reached, node, @touching[node][i])
+      }
+
+      edge = @edges[step]
+      next = edge.other_end(node)
       if step == index or is_reached[next] { continue }
-      if @room(step, @edges[step].sign_at(node, direction)) == 0 { continue }
+      if edge.room(@amounts[step], edge.way_at(node, direction)) == 0 { continue }
       is_reached[next] = true
       @reached_by[next] = step
       if next == to { return is_reached }
@@ -122,95 +226,19 @@ fn Circulation.search(edit self, index: Size, direction: Direction) -> List<Bool
   is_reached
 }
 
-// How far an edge's amount can go up, if `sign` is positive, or else down.
-fn Circulation.room(self, index: Size, sign: Int) -> Int {
-  if sign > 0 {
-    @edges[index].most - @amounts[index]
-  } else {
-    @amounts[index] - @edges[index].least
-  }
+// How far the edge's amount can go up, or down.
+fn Edge.room(self, amount: Int, direction: Direction) -> Int {
+  if direction is :away { return amount - @least }
+  if @most is some(most) { most - amount } else { Int.max_value() }
 }
 
 fn Edge.other_end(self, node: Size) -> Size {
+  require node == @from or node == @to
+
   if @from == node { @to } else { @from }
 }
 
 // Which way this edge's amount goes, when it's the one that balances `node`.
-fn Edge.sign_at(self, node: Size, direction: Direction) -> Int {
-  if @to == node { direction.sign } else { -direction.sign }
-}
-
-// An edge that leaves a set of nodes carries all that enters the set and doesn't leave another way.
-fn range_across(edges: [Edge], index: Size, is_inside: [Bool]) -> Range {
-  require index < edges.size
-  require is_inside.get(edges[index].from) == true and is_inside.get(edges[index].to) == false
-  claim every amounts: List<Int> {
-    if is_circulation(edges, amounts) { result.least <= amounts[index] <= result.most }
-  }
-
-  var least = 0, most = 0
-  for other, edge in edges {
-    invariant every amounts: List<Int> {
-      if is_circulation(edges, amounts) {
-        least
-          <= net_inflow(edges[..other], amounts, is_inside)
-            + (if index < other { amounts[index] } else { 0 })
-          <= most
-      }
-    }
-
-    if is_inside[edge.from] == is_inside[edge.to] or other == index { continue }
-    if is_inside[edge.to] {
-      least += edge.least
-      most += edge.most
-    } else {
-      least -= edge.most
-      most -= edge.least
-    }
-  }
-
-  prove every amounts: List<Int> {
-    if is_circulation(edges, amounts) { net_inflow(edges, amounts, is_inside) == 0 }
-  } by {
-    if is_circulation(edges, amounts) { set_is_balanced(edges, amounts, is_inside) }
-  }
-
-  Range { least, most }
-}
-
-// What enters a set of nodes, less what leaves it.
-spec fn net_inflow(edges: [Edge], amounts: [Int], is_inside: [Bool]) -> Int {
-  edge = edges.last() else return 0
-  amount = amounts.get(edges.size - 1) else 0
-  net_inflow(edges[..edges.size - 1], amounts, is_inside)
-    + (if is_inside.get(edge.to) == true { amount } else { 0 })
-    - (if is_inside.get(edge.from) == true { amount } else { 0 })
-}
-
-proof fn set_is_balanced(edges: [Edge], amounts: [Int], is_inside: [Bool]) {
-  require every node: Int { surplus(edges, amounts, node) == 0 }
-  claim net_inflow(edges, amounts, is_inside) == 0
-
-  last_node_adds_its_surplus(edges, amounts, is_inside)
-  if is_inside.size > 0 {
-    set_is_balanced(edges, amounts, is_inside[..is_inside.size - 1])
-  }
-}
-
-proof fn last_node_adds_its_surplus(edges: [Edge], amounts: [Int], is_inside: [Bool]) {
-  claim net_inflow(edges, amounts, is_inside)
-    == if is_inside.size == 0 {
-      0
-    } else {
-      net_inflow(edges, amounts, is_inside[..is_inside.size - 1])
-        + (if is_inside[is_inside.size - 1] {
-          surplus(edges, amounts, is_inside.size - 1)
-        } else {
-          0
-        })
-    }
-
-  if edges.size > 0 {
-    last_node_adds_its_surplus(edges[..edges.size - 1], amounts, is_inside)
-  }
+fn Edge.way_at(self, node: Size, direction: Direction) -> Direction {
+  if (@to == node) == (direction is :through) { :through } else { :away }
 }

@@ -18,7 +18,9 @@ fn every_circulation(node_count: Int, edges: [Edge]) -> List<List<Int>> {
   for edge in edges {
     var longer = List<List<Int>>()
     for choice in choices {
-      for amount in edge.least..=edge.most { longer.push(choice + [Int(amount)]) }
+      for amount in edge.least..=(edge.most else panic("it has a limit")) {
+        longer.push(choice + [Int(amount)])
+      }
     }
 
     choices = longer

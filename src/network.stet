@@ -18,8 +18,6 @@ const unfound = 2  // What's left at each pharmacy after its last day passes thr
 const unfound_to_sink = 0
 const sink_to_source = 1
 
-const unlimited = u32.max_value()
-
 // How far a pharmacy's count is believed.
 pub type Belief =
   | complete  // It found all that was there.
@@ -126,7 +124,7 @@ fn Network.add_node(edit self) -> Size {
   @node_count - 1
 }
 
-fn Network.connect(edit self, from: Size, to: Size, least: u32 = 0, most: u32 = unlimited) {
+fn Network.connect(edit self, from: Size, to: Size, least: u32 = 0, most: u32? = none) {
   @edges.push(Edge { from, to, least, most })
 }
 
@@ -137,7 +135,12 @@ fn Network.day(self, pharmacy: Str, date: Date) -> Day {
 // The edges' capacities for a maximum flow of the cartons that were shipped, in which at most
 // `unfound_limit` are left over.
 fn Network.capacities(self, unfound_limit: Int) -> List<u32> {
-  var capacities = @edges.map(edge => if edge.from == source { edge.least } else { edge.most })
+  var capacities = @edges.map(edge => if edge.from == source {
+    edge.least
+  } else {
+    edge.most else u32.max_value()
+  })
+
   capacities[unfound_to_sink] = u32(unfound_limit)
   capacities[sink_to_source] = 0
   capacities
@@ -180,9 +183,5 @@ pub fn Network.circulation(self, leftover: Int) -> Circulation {
   flow = @to_graph().max_flow(source, sink, @capacities(leftover))
   var amounts = flow.edge_flows.map(amount => Int(amount))
   amounts[sink_to_source] = flow.total
-  for index, edge in @edges {
-    if amounts[index] < edge.least { panic("the cartons can't have moved as the records say") }
-  }
-
   Circulation(@node_count, @edges, amounts)
 }

@@ -81,13 +81,15 @@ pub fn Trace.share_of(edit self, pharmacy: Str) -> Share {
   claim if (old @counts).get(pharmacy) is some(count) { result.at_least >= count.found }
 
   // However the cartons moved through the network, what the pharmacy ends up with is in bounds.
-  claim every amounts: List<Int> {
-    if flows.is_circulation(@circulation.edges, amounts)
+  claim every flow: flows.Flow {
+    if flows.is_circulation(@circulation.edges, flow.amounts)
         and @leftover_edges.get(pharmacy) is some(edge) {
       if @verdict is :contradiction(_) {
-        amounts[edge] <= result.at_most
+        flow.amounts[edge] <= result.at_most
       } else {
-        result.at_least <= amounts[edge] + (@counts.get(pharmacy)?.found else 0) <= result.at_most
+        result.at_least
+          <= flow.amounts[edge] + (@counts.get(pharmacy)?.found else 0)
+          <= result.at_most
       }
     }
   }

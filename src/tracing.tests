@@ -157,3 +157,13 @@ test "finding cartons that an earlier search would have met is a contradiction" 
   expect Trace(over).verdict == :contradiction(mismatch(2, ["C"]))
   expect bounds(over) == "6-10 0-4 2-4"
 }
+
+test "a bound can be more than a u32 holds" {
+  var over = Records { shipments: [ship("A", 1, day: 5)] }
+  for lender in ["D", "E", "F", "G", "H"] {
+    over.loans.push(lend(lender, "B", max_cartons, day: 6))
+    over = over.counted(lender, max_cartons)
+  }
+
+  expect bounds(over) == "1-1 0-5000000000 0-0"
+}

@@ -1,0 +1,195 @@
+// Why a set of nodes that blocks the search blocks every circulation.
+part of flows
+
+spec fn lists_every_edge(touching: [List<Size>], edges: [Edge]) -> Bool {
+  every i, edge in edges {
+    edge.from < touching.size
+      and edge.to < touching.size
+      and touching[edge.from].any(it => it == i)
+      and touching[edge.to].any(it => it == i)
+  }
+}
+
+spec fn is_extreme(edges: [Edge], amounts: [Int], index: Int, direction: Direction) -> Bool {
+  amounts.size == edges.size and 0 <= index < edges.size and every flow: Flow {
+    if is_circulation(edges, flow.amounts) {
+      if direction is :through {
+        flow.amounts[index] <= amounts[index]
+      } else {
+        flow.amounts[index] >= amounts[index]
+      }
+    }
+  }
+}
+
+// The search can't get out of the set from `node` by the edge `step`.
+spec fn leads_nowhere(
+  edges: [Edge],
+  amounts: [Int],
+  index: Int,
+  direction: Direction,
+  is_inside: [Bool],
+  node: Int,
+  step: Int,
+) -> Bool {
+  edge = edges.get(step) else return true
+  amount = amounts.get(step) else return true
+  if step == index or edge.from == edge.to { return true }
+  (is_full, is_empty) = (edge.most is some(most) and amount == most, amount == edge.least)
+  (edge.to != node
+      or is_inside.get(edge.from) == true
+      or if direction is :through { is_full } else { is_empty })
+    and (edge.from != node
+      or is_inside.get(edge.to) == true
+      or if direction is :through { is_empty } else { is_full })
+}
+
+spec fn is_spent(
+  edges: [Edge],
+  amounts: [Int],
+  index: Int,
+  direction: Direction,
+  is_inside: [Bool],
+  node: Int,
+) -> Bool {
+  every step in 0..edges.size {
+    leads_nowhere(edges, amounts, index, direction, is_inside, node, step)
+  }
+}
+
+spec fn is_blocked(
+  edges: [Edge],
+  amounts: [Int],
+  index: Int,
+  direction: Direction,
+  is_inside: [Bool],
+) -> Bool {
+  0 <= index < edges.size
+    and is_inside.get(edges[index].from) == true
+    and every node in 0..is_inside.size {
+      not is_inside[node] or is_spent(edges, amounts, index, direction, is_inside, node)
+    }
+}
+
+proof fn blocked_is_extreme(
+  edges: [Edge],
+  amounts: [Int],
+  index: Int,
+  direction: Direction,
+  is_inside: [Bool],
+) {
+  require is_circulation(edges, amounts)
+  require is_blocked(edges, amounts, index, direction, is_inside)
+  require is_inside.get(edges[index].to) == false
+  claim is_extreme(edges, amounts, index, direction)
+
+  set_is_balanced(edges, amounts, is_inside)
+  prove every flow: Flow {
+    if is_circulation(edges, flow.amounts) {
+      if direction is :through {
+        flow.amounts[index] <= amounts[index]
+      } else {
+        flow.amounts[index] >= amounts[index]
+      }
+    }
+  } by {
+    set_is_balanced(edges, flow.amounts, is_inside)
+    border_is_full(edges, amounts, flow.amounts, index, direction, is_inside, edges.size)
+  }
+}
+
+// Of the first `count` edges, only the one at `index` can do better in another circulation.
+proof fn border_is_full(
+  edges: [Edge],
+  amounts: [Int],
+  others: [Int],
+  index: Int,
+  direction: Direction,
+  is_inside: [Bool],
+  count: Int,
+) {
+  require is_within_limits(edges, amounts) and is_within_limits(edges, others)
+  require is_blocked(edges, amounts, index, direction, is_inside)
+  require is_inside.get(edges[index].to) == false
+  require 0 <= count <= edges.size
+  decreases count
+
+  spec gain = net_inflow(edges[..count], others, is_inside)
+    - net_inflow(edges[..count], amounts, is_inside)
+    + (if index < count { others[index] - amounts[index] } else { 0 })
+  claim if direction is :through { gain <= 0 } else { gain >= 0 }
+
+  if count > 0 {
+    border_is_full(edges, amounts, others, index, direction, is_inside, count - 1)
+    edge = edges[count - 1]
+    prove if is_inside.get(edge.from) == true {
+      leads_nowhere(edges, amounts, index, direction, is_inside, edge.from, count - 1)
+    }
+
+    prove if is_inside.get(edge.to) == true {
+      leads_nowhere(edges, amounts, index, direction, is_inside, edge.to, count - 1)
+    }
+
+    prove edges[..count][..count - 1] == edges[..count - 1]
+  }
+}
+
+proof fn one_amount_changes(edges: [Edge], before: [Int], after: [Int], index: Int) {
+  require edges.size <= before.size and before.size == after.size and 0 <= index < before.size
+  require every i in 0..before.size { i == index or before[i] == after[i] }
+  claim every node: Int {
+    surplus(edges, after, node)
+      == surplus(edges, before, node)
+        + (if index < edges.size and edges[index].to == node {
+          after[index] - before[index]
+        } else {
+          0
+        })
+        - (if index < edges.size and edges[index].from == node {
+          after[index] - before[index]
+        } else {
+          0
+        })
+  }
+
+  if edges.size > 0 {
+    one_amount_changes(edges[..edges.size - 1], before, after, index)
+  }
+}
+
+// What enters a set of nodes, less what leaves it.
+spec fn net_inflow(edges: [Edge], amounts: [Int], is_inside: [Bool]) -> Int {
+  edge = edges.last() else return 0
+  amount = amounts.get(edges.size - 1) else 0
+  net_inflow(edges[..edges.size - 1], amounts, is_inside)
+    + (if is_inside.get(edge.to) == true { amount } else { 0 })
+    - (if is_inside.get(edge.from) == true { amount } else { 0 })
+}
+
+proof fn set_is_balanced(edges: [Edge], amounts: [Int], is_inside: [Bool]) {
+  require every node: Int { surplus(edges, amounts, node) == 0 }
+  claim net_inflow(edges, amounts, is_inside) == 0
+
+  last_node_adds_its_surplus(edges, amounts, is_inside)
+  if is_inside.size > 0 {
+    set_is_balanced(edges, amounts, is_inside[..is_inside.size - 1])
+  }
+}
+
+proof fn last_node_adds_its_surplus(edges: [Edge], amounts: [Int], is_inside: [Bool]) {
+  claim net_inflow(edges, amounts, is_inside)
+    == if is_inside.size == 0 {
+      0
+    } else {
+      net_inflow(edges, amounts, is_inside[..is_inside.size - 1])
+        + (if is_inside[is_inside.size - 1] {
+          surplus(edges, amounts, is_inside.size - 1)
+        } else {
+          0
+        })
+    }
+
+  if edges.size > 0 {
+    last_node_adds_its_surplus(edges[..edges.size - 1], amounts, is_inside)
+  }
+}
