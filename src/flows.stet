@@ -158,6 +158,7 @@ fn Circulation.send_round(edit self, index: Size, direction: Direction, amount: 
     }
 
     step = @reached_by[node]
+    if node != @edges[step].from and node != @edges[step].to { panic("a path has no gaps") }
     node = @edges[step].other_end(node)
     shift(@edges, edit @amounts, step, @edges[step].way_at(node, direction).signed(amount))
   }
@@ -233,8 +234,6 @@ fn Edge.room(self, amount: Int, direction: Direction) -> Int {
 }
 
 fn Edge.other_end(self, node: Size) -> Size {
-  require node == @from or node == @to
-
   if @from == node { @to } else { @from }
 }
 

@@ -4,11 +4,11 @@ import format
 import json { Json }
 import server/http { Created, Reply, Request, Response, Staff }
 import server/verbs { Verbs }
-import ./network { Mismatch }
 import ./paging { Page, Wanted }
 import ./standing { Standing }
 import ./state { Batch, BatchNumber, Code, database, Reason, Recall, State }
 import ./tracing { Trace }
+import ./verdicts { Mismatch }
 
 pub fn add_routes(edit router: http.Router<Text>) {
   router.write("POST /recalls", post)

@@ -1,7 +1,9 @@
 // Works out from a batch's records what each pharmacy's share can be, and which notice it gets.
-import ./flows { Circulation, Range }
-import ./network { Mismatch, Network }
+import ./flows { Circulation }
+import ./network { Network }
 import ./records { Count, Records }
+import ./timeline
+import ./verdicts { Mismatch, Verdict }
 
 pub type Status = definite | precautionary | cleared
 
@@ -15,24 +17,15 @@ pub fn Share.status(self) -> Status {
   if @at_least > 0 { :definite } else if @at_most > 0 { :precautionary } else { :cleared }
 }
 
-// How the counts compare with the shipments and loans.
-pub type Verdict =
-  | consistent
-  // Cartons weren't found where they have to be, perhaps because they were dispensed. The
-  // pharmacies that could have them aren't cleared by their counts.
-  | shortfall(Mismatch)
-  // More were found than were shipped, or than could have got there. Any of the records may be
-  // wrong, so no count narrows anything.
-  | contradiction(Mismatch)
-
 pub type Trace {
   pub readonly shipped: Int,
   pub readonly found: Int,
   pub readonly verdict: Verdict,
   pub readonly counts: Map<Text, Count>,
+  network: Network,
   circulation: Circulation,
-  leftover_edges: Map<Text, Size>,
 }
+  claim @circulation.edges == @network.timeline.edges
 
 pub fn Trace.new(records: Records) -> Trace {
   claim result.shipped == records.shipments.sum(shipment => Int(shipment.cartons))
@@ -42,16 +35,9 @@ pub fn Trace.new(records: Records) -> Trace {
 
   shipped = records.shipments.sum(shipment => Int(shipment.cartons))
   found = records.counts.values().sum(count => Int(count.found))
-  trusting = Network(records, _ => :complete)
+  trusting = Network(records, :consistent)
   verdict = judge(trusting, shipped, found)
-  network = match verdict {
-    :consistent => trusting
-    :shortfall(short) =>
-      Network(records, code => if short.pharmacies.has(code) { :partial } else { :complete })
-    :contradiction(excess) =>
-      Network(records, code => if excess.pharmacies.has(code) { :unexplained } else { :ignored })
-  }
-
+  network = if verdict is :consistent { trusting } else { Network(records, verdict) }
   leftover = if verdict is :contradiction(_) { shipped } else { shipped - found }
   Trace {
     shipped,
@@ -59,7 +45,7 @@ pub fn Trace.new(records: Records) -> Trace {
     verdict,
     counts: records.counts,
     circulation: network.circulation(leftover),
-    leftover_edges: network.leftover_edges,
+    network,
   }
 }
 
@@ -81,24 +67,18 @@ pub fn Trace.share_of(edit self, pharmacy: Str) -> Share {
   claim if (old @counts).get(pharmacy) is some(count) { result.at_least >= count.found }
 
   // However the cartons moved through the network, what the pharmacy ends up with is in bounds.
-  claim every flow: flows.Flow {
-    if flows.is_circulation(@circulation.edges, flow.amounts)
-        and @leftover_edges.get(pharmacy) is some(edge) {
+  claim every plan: flows.Flow {
+    if timeline.is_plan(@network.timeline.moves, plan.amounts) {
+      left = timeline.stock(@network.timeline.moves, plan.amounts, pharmacy, timeline.dusk)
       if @verdict is :contradiction(_) {
-        flow.amounts[edge] <= result.at_most
+        left <= result.at_most
       } else {
-        result.at_least
-          <= flow.amounts[edge] + (@counts.get(pharmacy)?.found else 0)
-          <= result.at_most
+        result.at_least <= left + (@counts.get(pharmacy)?.found else 0) <= result.at_most
       }
     }
   }
 
-  leftover = match @leftover_edges.get(pharmacy) {
-    some(edge) => @circulation.range_of(edge)
-    none => Range { least: 0, most: 0 }
-  }
-
+  leftover = @network.timeline.final_stock(edit @circulation, pharmacy)
   uncounted = Share { at_least: leftover.least, at_most: leftover.most }
   found = Int(@counts.get(pharmacy)?.found else 0)
   if @verdict is :contradiction(_) {

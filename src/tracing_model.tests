@@ -2,9 +2,9 @@
 // journey of every carton, and simulated pharmacies where the truth is known.
 import random { Rng }
 import time { Date }
-import ./network { Mismatch }
 import ./records { Cartons, Count, Found, Loan, Records, Shipment }
-import ./tracing { Trace, Verdict }
+import ./tracing { Trace }
+import ./verdicts { Mismatch, Verdict }
 
 fn march(day: Int) -> Date { Date.of(2027, 3, day) else panic("that's a date") }
 

@@ -167,7 +167,7 @@ spec fn net_inflow(edges: [Edge], amounts: [Int], is_inside: [Bool]) -> Int {
 }
 
 proof fn set_is_balanced(edges: [Edge], amounts: [Int], is_inside: [Bool]) {
-  require every node: Int { surplus(edges, amounts, node) == 0 }
+  require every node in 0..is_inside.size { surplus(edges, amounts, node) == 0 }
   claim net_inflow(edges, amounts, is_inside) == 0
 
   last_node_adds_its_surplus(edges, amounts, is_inside)
@@ -192,4 +192,24 @@ proof fn last_node_adds_its_surplus(edges: [Edge], amounts: [Int], is_inside: [B
   if edges.size > 0 {
     last_node_adds_its_surplus(edges[..edges.size - 1], amounts, is_inside)
   }
+}
+
+// What leaves one node enters another, so the last node is balanced if all the others are.
+pub proof fn last_node_is_balanced(edges: [Edge], amounts: [Int], last: Int) {
+  require last >= 0 and every edge in edges { edge.from <= last and edge.to <= last }
+  require every node in 0..last { surplus(edges, amounts, node) == 0 }
+  claim every node: Int { surplus(edges, amounts, node) == 0 }
+
+  all = range_list(0, last + 1).map(_ => true)
+  nothing_crosses(edges, amounts, all)
+  last_node_adds_its_surplus(edges, amounts, all)
+  set_is_balanced(edges, amounts, all[..last])
+}
+
+proof fn nothing_crosses(edges: [Edge], amounts: [Int], all: [Bool]) {
+  require every edge in edges { all.get(edge.from) == true and all.get(edge.to) == true }
+  claim net_inflow(edges, amounts, all) == 0
+  claim every node: Int { 0 <= node < all.size or surplus(edges, amounts, node) == 0 }
+
+  if edges.size > 0 { nothing_crosses(edges[..edges.size - 1], amounts, all) }
 }
