@@ -2,20 +2,46 @@
 // have moved, and runs maximum flows through it.
 import graph
 import time { DayNumber }
-import ./flows { Circulation }
+import ./flows { Circulation, Flow, Range }
+import ./histories { History }
 import ./records { Count, Loan, Records, Shipment }
 import ./timeline { Move, Stop, Timeline }
 import ./verdicts { Mismatch, Verdict }
 
-pub type Network { pub readonly timeline: Timeline }
+part proofs/network
 
-// The verdict says how far each count is believed.
-pub fn Network.new(records: Records, verdict: Verdict) -> Network {
-  first_day = records.first_date()?.day_number() else 0
+pub type Network {
+  pub readonly records: Records,
+  pub readonly verdict: Verdict,  // This says how far each count is believed.
+  pub readonly timeline: Timeline,
+}
+  claim are_moves(@records, @verdict, @timeline.moves)
+
+pub fn Network.new(take records: Records, take verdict: Verdict) -> Network {
+  claim identical(result.records, records) and identical(result.verdict, verdict)
+
+  first_day = records.first_day()
   moves = records.shipments.map(shipment_move)
     + records.loans.map(loan_move)
     + records.counts.entry_list().map(it => count_move(it.key, it.value, verdict, first_day))
-  Network { timeline: Timeline(moves) }
+  Network { records, verdict, timeline: Timeline(moves) }
+}
+
+// The least and the most of the batch that can have ended up at a pharmacy.
+pub fn Network.share_of(self, edit circulation: Circulation, pharmacy: Str) -> Range {
+  proved require circulation.edges == @timeline.edges
+  claim circulation.edges == @timeline.edges
+  claim histories.are_bounds(@records, @verdict, pharmacy, result.least, result.most)
+
+  left = @timeline.final_stock(edit circulation, pharmacy)
+  proof final_stock_bounds_share(@records, @verdict, @timeline.moves, pharmacy, left)
+  found = Int(@records.counts.get(pharmacy)?.found else 0)
+  if @verdict is :contradiction(_) {
+    // The network left the counts out, so the cartons that were found are among these.
+    Range { least: max(left.least, found), most: max(left.most, found) }
+  } else {
+    Range { least: left.least + found, most: left.most + found }
+  }
 }
 
 fn shipment_move(shipment: Shipment) -> Move {

@@ -1,5 +1,6 @@
 // What's known about where one batch went.
-import time { Date }
+import time { Date, DayNumber }
+import ./histories
 
 // This also limits a batch's total, which has to fit in the u32 of a network's edge.
 pub const max_cartons = 1_000_000_000
@@ -26,7 +27,10 @@ pub data Records {
   counts: Map<Text, Count> = Map(),
 }
 
-// The first day on which any pharmacy could have had the batch.
-pub fn Records.first_date(self) -> Date? {
-  (@shipments.map(shipment => shipment.date) + @counts.map((_, count) => count.date)).min()
+// The first day on which any pharmacy could have had the batch, or 0 if there's none.
+pub fn Records.first_day(self) -> DayNumber {
+  claim result == histories.first_day(self)
+
+  shipped = @shipments.map(shipment => shipment.date.day_number())
+  (shipped + @counts.entry_list().map(count => count.value.date.day_number())).min() else 0
 }

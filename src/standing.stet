@@ -25,7 +25,8 @@ pub fn Standing.new(edit traced: Trace, pharmacy: Str) -> Standing {
   // Nobody is told to stop looking while they could have more.
   claim result.needs_count or result.at_most == (result.count?.found else 0)
 
-  count = traced.counts.get(pharmacy).map(it => CountView { date: it.date, found: it.found })
+  count =
+    traced.records.counts.get(pharmacy).map(it => CountView { date: it.date, found: it.found })
   is_disputed = traced.verdict is :contradiction(excess) and excess.pharmacies.has(pharmacy)
   share = traced.share_of(pharmacy)
   Standing {

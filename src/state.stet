@@ -103,12 +103,9 @@ pub fn State.records_of(self, recall_id: Str, recall: Recall) -> Records {
   shipments = @shipments.all_with_key(it => it.batch, recall.batch).values()
   var known = Records { shipments: shipments.map(row => row.shipment) }
   for row in @counts.all().under(recall_id) { known.counts[row.key().1] = row.value() }
-  if known.first_date() is some(first_date) {
-    product = recall.batch.product
-    loans = @loans.all_by(it => it.product_and_date).under(product).from((product, first_date))
-    known.loans = loans.values().map(row => row.loan)
-  }
-
+  (product, first_date) = (recall.batch.product, Date.from_day_number(known.first_day()))
+  loans = @loans.all_by(it => it.product_and_date).under(product).from((product, first_date))
+  known.loans = loans.values().map(row => row.loan)
   known
 }
 

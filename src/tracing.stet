@@ -1,8 +1,8 @@
 // Works out from a batch's records what each pharmacy's share can be, and which notice it gets.
 import ./flows { Circulation }
+import ./histories
 import ./network { Network }
-import ./records { Count, Records }
-import ./timeline
+import ./records { Records }
 import ./verdicts { Mismatch, Verdict }
 
 pub type Status = definite | precautionary | cleared
@@ -21,16 +21,17 @@ pub type Trace {
   pub readonly shipped: Int,
   pub readonly found: Int,
   pub readonly verdict: Verdict,
-  pub readonly counts: Map<Text, Count>,
+  pub readonly records: Records,
   network: Network,
   circulation: Circulation,
 }
   claim @circulation.edges == @network.timeline.edges
+  claim identical(@records, @network.records) and identical(@verdict, @network.verdict)
 
 pub fn Trace.new(records: Records) -> Trace {
   claim result.shipped == records.shipments.sum(shipment => Int(shipment.cartons))
   claim result.found == records.counts.values().sum(count => Int(count.found))
-  claim identical(result.counts, records.counts)
+  claim identical(result.records, records)
   claim if result.found > result.shipped { result.verdict is :contradiction(_) }
 
   shipped = records.shipments.sum(shipment => Int(shipment.cartons))
@@ -39,14 +40,7 @@ pub fn Trace.new(records: Records) -> Trace {
   verdict = judge(trusting, shipped, found)
   network = if verdict is :consistent { trusting } else { Network(records, verdict) }
   leftover = if verdict is :contradiction(_) { shipped } else { shipped - found }
-  Trace {
-    shipped,
-    found,
-    verdict,
-    counts: records.counts,
-    circulation: network.circulation(leftover),
-    network,
-  }
+  Trace { shipped, found, verdict, records, circulation: network.circulation(leftover), network }
 }
 
 fn judge(network: Network, shipped: Int, found: Int) -> Verdict {
@@ -63,28 +57,13 @@ pub fn Trace.unaccounted(self) -> Int {
 
 // This edits only the trace's working state, so the order of calls doesn't matter.
 pub fn Trace.share_of(edit self, pharmacy: Str) -> Share {
+  claim identical(@records, old @records) and identical(@verdict, old @verdict)
+
   // Whatever the other records say, a pharmacy's share includes what it found.
-  claim if (old @counts).get(pharmacy) is some(count) { result.at_least >= count.found }
+  claim if @records.counts.get(pharmacy) is some(count) { result.at_least >= count.found }
 
-  // However the cartons moved through the network, what the pharmacy ends up with is in bounds.
-  claim every plan: flows.Flow {
-    if timeline.is_plan(@network.timeline.moves, plan.amounts) {
-      left = timeline.stock(@network.timeline.moves, plan.amounts, pharmacy, timeline.dusk)
-      if @verdict is :contradiction(_) {
-        left <= result.at_most
-      } else {
-        result.at_least <= left + (@counts.get(pharmacy)?.found else 0) <= result.at_most
-      }
-    }
-  }
+  claim histories.are_bounds(@records, @verdict, pharmacy, result.at_least, result.at_most)
 
-  leftover = @network.timeline.final_stock(edit @circulation, pharmacy)
-  uncounted = Share { at_least: leftover.least, at_most: leftover.most }
-  found = Int(@counts.get(pharmacy)?.found else 0)
-  if @verdict is :contradiction(_) {
-    // The network left the counts out, so the cartons that were found are among these.
-    Share { at_least: max(uncounted.at_least, found), at_most: max(uncounted.at_most, found) }
-  } else {
-    Share { at_least: uncounted.at_least + found, at_most: uncounted.at_most + found }
-  }
+  range = @network.share_of(edit @circulation, pharmacy)
+  Share { at_least: range.least, at_most: range.most }
 }

@@ -1,5 +1,5 @@
 import time { Date }
-import ./records { Cartons, Found, Loan, max_cartons, Shipment }
+import ./records { Cartons, Count, Found, Loan, max_cartons, Shipment }
 
 fn march(day: Int) -> Date { Date.of(2027, 3, day) else panic("that's a date") }
 

@@ -1,0 +1,140 @@
+// What the records allow, said with no network and no search. The claims about bounds are in these
+// terms, so this is the file to read to see what they mean. Nothing here is ever run.
+import ./records { Records }
+import ./verdicts { Verdict }
+
+// One account of what the records leave open.
+pub spec data History {
+  lent: List<Int>,         // For each loan, how many of its cartons were of the batch.
+  unexplained: List<Int>,  // For each count, how many reached that pharmacy by an unrecorded way.
+}
+
+// Days are numbered as `Date.day_number` does it, and this one is after every date.
+pub const end_of_time = 5_000_000
+
+pub spec fn is_possible(records: Records, verdict: Verdict, history: History) -> Bool {
+  counts = records.counts.entry_list()
+  history.lent.size == records.loans.size
+    and history.unexplained.size == counts.size
+    // A loan carries no more than its size.
+    and (every i, loan in records.loans { 0 <= history.lent[i] <= loan.cartons })
+    // Cartons come from nowhere only to explain a count that's in dispute.
+    and (every i, count in counts {
+      0
+        <= history.unexplained[i]
+        <= if is_disputed(verdict, count.key) { count.value.found } else { 0 }
+    })
+    // By the end of any day, nobody has lent or set aside more than they've received.
+    and (every pharmacy: Text {
+      every day: Int {
+        lent_before(records, history, pharmacy, day)
+            + set_aside_before(records, verdict, pharmacy, day)
+          <= received_before(records, history, pharmacy, day)
+      }
+    })
+    // A search finds all that came on earlier days and isn't lent by the end of its own.
+    and every count in counts {
+      day = count.value.date.day_number()
+      if is_trusted(verdict, count.key) {
+        received_before(records, history, count.key, day)
+          <= lent_before(records, history, count.key, day + 1) + count.value.found
+      }
+    }
+}
+
+pub spec fn is_disputed(verdict: Verdict, pharmacy: Str) -> Bool {
+  verdict is :contradiction(excess) and excess.pharmacies.has(pharmacy)
+}
+
+// Whether the pharmacy's search is taken to have missed nothing.
+pub spec fn is_trusted(verdict: Verdict, pharmacy: Str) -> Bool {
+  match verdict {
+    :consistent => true
+    :shortfall(short) => not short.pharmacies.has(pharmacy)
+    :contradiction(_) => false
+  }
+}
+
+pub spec fn received_before(records: Records, history: History, pharmacy: Str, day: Int) -> Int {
+  shipped_before(records, pharmacy, day)
+    + borrowed_before(records, history, pharmacy, day)
+    + if first_day(records) < day { unexplained_at(records, history, pharmacy) } else { 0 }
+}
+
+pub spec fn shipped_before(records: Records, pharmacy: Str, day: Int) -> Int {
+  records.shipments.sum(it => if it.pharmacy == pharmacy and it.date.day_number() < day {
+    it.cartons
+  } else {
+    0
+  })
+}
+
+pub spec fn borrowed_before(records: Records, history: History, pharmacy: Str, day: Int) -> Int {
+  range_list(0, records.loans.size).sum(i => {
+    loan = records.loans[i]
+    if loan.borrower == pharmacy and loan.date.day_number() < day {
+      history.lent.get(i) else 0
+    } else {
+      0
+    }
+  })
+}
+
+pub spec fn lent_before(records: Records, history: History, pharmacy: Str, day: Int) -> Int {
+  range_list(0, records.loans.size).sum(i => {
+    loan = records.loans[i]
+    if loan.lender == pharmacy and loan.date.day_number() < day {
+      history.lent.get(i) else 0
+    } else {
+      0
+    }
+  })
+}
+
+pub spec fn unexplained_at(records: Records, history: History, pharmacy: Str) -> Int {
+  counts = records.counts.entry_list()
+  range_list(0, counts.size)
+    .sum(i => if counts[i].key == pharmacy { history.unexplained.get(i) else 0 } else { 0 })
+}
+
+// During a contradiction, no count is believed to have taken cartons out of use.
+pub spec fn set_aside_before(records: Records, verdict: Verdict, pharmacy: Str, day: Int) -> Int {
+  count = records.counts.get(pharmacy) else return 0
+  if verdict is not :contradiction(_) and count.date.day_number() < day { count.found } else { 0 }
+}
+
+// The day of the first shipment or count.
+pub spec fn first_day(records: Records) -> Int {
+  shipped = records.shipments.map(it => it.date.day_number()).min()
+  counted = records.counts.entry_list().map(it => it.value.date.day_number()).min()
+  min(shipped else counted else 0, counted else shipped else 0)
+}
+
+// How many cartons end up at the pharmacy. That always includes what it says it found.
+pub spec fn share(records: Records, history: History, pharmacy: Str) -> Int {
+  kept = received_before(records, history, pharmacy, end_of_time)
+    - lent_before(records, history, pharmacy, end_of_time)
+  max(kept, records.counts.get(pharmacy)?.found else 0)
+}
+
+// Every possible history gives the pharmacy a share within these bounds, and each is reached by
+// one.
+pub spec fn are_bounds(
+  records: Records,
+  verdict: Verdict,
+  pharmacy: Str,
+  at_least: Int,
+  at_most: Int,
+) -> Bool {
+  (every history: History {
+    if is_possible(records, verdict, history) {
+      at_least <= share(records, history, pharmacy) <= at_most
+    }
+  })
+    and (any history: History {
+      is_possible(records, verdict, history) and share(records, history, pharmacy) == at_least
+    })
+    and (any history: History {
+      is_possible(records, verdict, history) and share(records, history, pharmacy) == at_most
+    })
+}
