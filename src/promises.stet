@@ -1,0 +1,146 @@
+// SPEC.md's promises, proved of any bounds for which `histories.are_bounds` holds. They would fail
+// if `histories.is_possible` let cartons go back in time, or let a disputed count clear anyone.
+import ./histories { end_of_time, History }
+import ./records { Records }
+import ./verdicts { Verdict }
+
+part proofs/promises
+
+// A pharmacy that's cleared found none, and in every history has lent on all that it received.
+pub proof fn cleared_holds_none(
+  records: Records,
+  verdict: Verdict,
+  pharmacy: Str,
+  history: History,
+) {
+  require histories.are_bounds(records, verdict, pharmacy, 0, 0)
+  require histories.is_possible(records, verdict, history)
+  claim (records.counts.get(pharmacy)?.found else 0) == 0
+  claim histories.received_before(records, history, pharmacy, end_of_time)
+    == histories.lent_before(records, history, pharmacy, end_of_time)
+}
+
+// During a contradiction, an upper bound covers all that could be if nobody had counted.
+pub proof fn contradiction_clears_nobody(
+  records: Records,
+  verdict: Verdict,
+  pharmacy: Str,
+  at_least: Int,
+  at_most: Int,
+  uncounted: Records,
+  history: History,
+) {
+  require verdict is :contradiction(_)
+    and histories.are_bounds(records, verdict, pharmacy, at_least, at_most)
+  require uncounted.shipments == records.shipments
+    and uncounted.loans == records.loans
+    and uncounted.counts.is_empty()
+  require histories.is_possible(uncounted, :consistent, history)
+  claim histories.share(uncounted, history, pharmacy) <= at_most
+
+  same = History { lent: history.lent, unexplained: range_list(0, records.counts.size).map(_ => 0) }
+  prove every other: Text {
+    every day: Int {
+      histories.received_before(records, same, other, day)
+          == histories.received_before(uncounted, history, other, day)
+        and histories.lent_before(records, same, other, day)
+          == histories.lent_before(uncounted, history, other, day)
+    }
+  } by {
+    prove histories.unexplained_at(records, same, other) == 0
+  }
+
+  prove histories.is_possible(records, verdict, same)
+}
+
+// Whether the records give no pharmacy a way to receive the batch before its day in `earliest`, or
+// at all if it has none there.
+pub spec fn is_never_sooner(records: Records, verdict: Verdict, earliest: Map<Text, Int>) -> Bool {
+  (every shipment in records.shipments {
+    could_have(earliest, shipment.pharmacy, shipment.date.day_number())
+  })
+    and (every loan in records.loans {
+      if could_have(earliest, loan.lender, loan.date.day_number()) {
+        could_have(earliest, loan.borrower, loan.date.day_number())
+      }
+    })
+    and every count in records.counts.entry_list() {
+      if histories.is_disputed(verdict, count.key) {
+        could_have(earliest, count.key, histories.first_day(records))
+      }
+    }
+}
+
+pub spec fn could_have(earliest: Map<Text, Int>, pharmacy: Str, day: Int) -> Bool {
+  (earliest.get(pharmacy) else end_of_time) <= day
+}
+
+// A loan made before the lender could have received the batch doesn't add to its borrower's share.
+// If the borrower couldn't have had it then either, the next promise covers it.
+pub proof fn early_loan_carries_nothing(
+  records: Records,
+  verdict: Verdict,
+  earliest: Map<Text, Int>,
+  history: History,
+  index: Int,
+) {
+  require is_never_sooner(records, verdict, earliest)
+    and histories.is_possible(records, verdict, history)
+  require 0 <= index < records.loans.size
+
+  spec loan = records.loans[index]
+
+  require not could_have(earliest, loan.lender, loan.date.day_number())
+  require could_have(earliest, loan.borrower, loan.date.day_number())
+
+  claim history.lent[index] == 0
+
+  lenders = records.loans.map(it => it.lender)
+  group_is_never_short(records, verdict, earliest, history, lenders)
+  group_gains_nothing(records, verdict, earliest, history, lenders, records.loans.size)
+}
+
+// No pharmacy has any of the batch overnight until it could have received it, whatever it borrowed.
+pub proof fn has_none_too_soon(
+  records: Records,
+  verdict: Verdict,
+  earliest: Map<Text, Int>,
+  history: History,
+  pharmacy: Text,
+) {
+  require is_never_sooner(records, verdict, earliest)
+    and histories.is_possible(records, verdict, history)
+
+  spec day = earliest.get(pharmacy) else end_of_time
+  claim histories.received_before(records, history, pharmacy, day)
+    == histories.lent_before(records, history, pharmacy, day)
+
+  group = records.loans.map(it => it.lender) + [pharmacy]
+  prove every i, loan in records.loans { group[i] == loan.lender }
+  prove group[records.loans.size] == pharmacy
+  group_is_never_short(records, verdict, earliest, history, group)
+  group_gains_nothing(records, verdict, earliest, history, group, records.loans.size)
+  only_loans_come_early(records, verdict, earliest, history, pharmacy)
+}
+
+// A pharmacy that only early loans could have reached is cleared, unless it says it found some.
+pub proof fn early_loans_spread_nothing(
+  records: Records,
+  verdict: Verdict,
+  earliest: Map<Text, Int>,
+  pharmacy: Text,
+  at_least: Int,
+  at_most: Int,
+) {
+  require histories.are_bounds(records, verdict, pharmacy, at_least, at_most)
+  require is_never_sooner(records, verdict, earliest) and not earliest.has(pharmacy)
+  claim at_most == (records.counts.get(pharmacy)?.found else 0)
+
+  prove every history: History {
+    if histories.is_possible(records, verdict, history) {
+      histories.share(records, history, pharmacy) == (records.counts.get(pharmacy)?.found else 0)
+    }
+  } by {
+    has_none_too_soon(records, verdict, earliest, history, pharmacy)
+  }
+}
