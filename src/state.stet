@@ -1,6 +1,5 @@
 // The stored data, and the rules that every change to it has to pass.
 import error
-import time { Date }
 import server/saved_state { Tx }
 import server/store
 import ./records { Count, Loan, Records, Shipment }
@@ -51,14 +50,17 @@ pub ShipmentIndexes is store.Indexes<Text, ShipmentRow> {
 pub data LoanRow { product: Text, loan: Loan, recorded_by: Text, is_void: Bool = false }
 
 pub data LoanIndexes {
-  product_and_date: store.Index<(Text, Date)>,
+  product_and_day: store.Index<(Text, Int)>,
   party: store.Index<Text>,
   recorder: store.Index<Text>,
 }
 
 pub LoanIndexes is store.Indexes<Text, LoanRow> {
   fn add_keys(edit self, _id: Text, row: LoanRow) {
-    if not row.is_void { @product_and_date.add((row.product, row.loan.date)) }
+    if not row.is_void {
+      @product_and_day.add((row.product, row.loan.date.day_number()))
+    }
+
     @party.add(row.loan.lender)
     @party.add(row.loan.borrower)
     @recorder.add(row.recorded_by)
@@ -100,13 +102,73 @@ pub fn State.cartons_shipped(self, batch: Batch) -> Size {
 }
 
 pub fn State.records_of(self, recall_id: Str, recall: Recall) -> Records {
-  shipments = @shipments.all_with_key(it => it.batch, recall.batch).values()
-  var known = Records { shipments: shipments.map(row => row.shipment) }
-  for row in @counts.all().under(recall_id) { known.counts[row.key().1] = row.value() }
-  (product, first_date) = (recall.batch.product, Date.from_day_number(known.first_day()))
-  loans = @loans.all_by(it => it.product_and_date).under(product).from((product, first_date))
-  known.loans = loans.values().map(row => row.loan)
+  claim result.shipments == @shipments_of(recall.batch).map(((_, row)) => row.shipment)
+  claim every pharmacy: Text {
+    result.counts.get(pharmacy) == @counts.row((recall_id, pharmacy))
+  }
+
+  claim result.loans
+    == @loans_since(recall.batch.product, result.first_day()).map(((_, row)) => row.loan)
+
+  shipments = @shipments_of(recall.batch).map(((_, row)) => row.shipment)
+  var known = Records { shipments, counts: @counts_of(recall_id) }
+  known.loans = @loans_since(recall.batch.product, known.first_day()).map(((_, row)) => row.loan)
   known
+}
+
+fn State.shipments_of(self, batch: Batch) -> List<(Text, ShipmentRow)> {
+  // It has each of the batch's shipments that isn't void, once, and no others.
+  claim every id: Text {
+    if @shipments.row(id) is some(row) and row.batch == batch and not row.is_void {
+      result.any(it => it.0 == id)
+    }
+  }
+
+  claim every (id, row) in result {
+    @shipments.row(id) == row and row.batch == batch and not row.is_void
+  }
+
+  claim every j in 0..result.size {
+    every i in 0..j { result[i].0 != result[j].0 }
+  }
+
+  @shipments.all_with_key(it => it.batch, batch).to_list()
+}
+
+fn State.loans_since(self, product: Text, first_day: Int) -> List<(Text, LoanRow)> {
+  // It has each of the product's loans from that day on that isn't void, and no others.
+  claim every id: Text {
+    if @loans.row(id) is some(row)
+        and row.product == product
+        and not row.is_void
+        and row.loan.date.day_number() >= first_day {
+      result.any(it => it.0 == id)
+    }
+  }
+
+  claim every (id, row) in result {
+    @loans.row(id) == row
+      and row.product == product
+      and not row.is_void
+      and row.loan.date.day_number() >= first_day
+  }
+
+  @loans.all_by(it => it.product_and_day).under(product).from((product, first_day)).to_list()
+}
+
+fn State.counts_of(self, recall_id: Str) -> Map<Text, Count> {
+  claim every pharmacy: Text { result.get(pharmacy) == @counts.row((recall_id, pharmacy)) }
+
+  var counts = Map<Text, Count>()
+  rows = @counts.all().under(recall_id).to_list()
+  for done, (key, count) in rows {
+    invariant every pharmacy, kept in counts { @counts.row((recall_id, pharmacy)) == kept }
+    invariant every i in 0..done { counts.has(rows[i].0.1) }
+
+    counts[key.1] = count
+  }
+
+  counts
 }
 
 pub const database = saved_state.Database<State>.new()
