@@ -105,9 +105,12 @@ fn Network.capacities(self, unfound_limit: Int) -> List<u32> {
 }
 
 // The fewest of the `found` cartons that can't have reached the pharmacies that counted them.
-pub fn Network.excess(self, found: Int) -> Mismatch {
+pub fn Network.excess(self, shipped: Int, found: Int) -> Mismatch {
+  claim max(found - shipped, 0) <= result.cartons <= found
+
   // Searching backward leaves the counts that can't all be met on the near side of the cut.
   flow = @to_graph().reversed().max_flow(@sink(), @source(), @capacities(0))
+  if not 0 <= flow.total <= min(shipped, found) { panic("a flow is limited at both of its ends") }
   Mismatch { cartons: found - flow.total, pharmacies: @counted_before_cut(flow, least_found: 1) }
 }
 

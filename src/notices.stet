@@ -8,6 +8,7 @@ import server/http { Request, Response, SignedIn }
 import server/verbs { Verbs }
 import ./access
 import ./calendar
+import ./histories
 import ./paging { Page, Wanted }
 import ./recalls { RecallView }
 import ./records { Count, Found }
@@ -24,6 +25,10 @@ pub fn add_routes(edit router: http.Router<Text>) {
 data Notice is Json { recall: RecallView, standing: format.Flat<Standing>, instruction: Text }
 
 fn Notice.new(state: State, id: Str, recall: Recall, pharmacy: Str) -> Notice {
+  spec known = state.records_of(id, recall)
+  claim result.recall.id == id
+  claim result.standing.value.is_right(known, Trace(known).verdict, pharmacy)
+
   var traced = Trace(state.records_of(id, recall))
   standing = Standing(edit traced, pharmacy)
   Notice {
@@ -33,16 +38,30 @@ fn Notice.new(state: State, id: Str, recall: Recall, pharmacy: Str) -> Notice {
   }
 }
 
-// Leaves out the recalls in which the pharmacy is cleared.
+// The notice for a pharmacy's list, which leaves out the recalls in which it's cleared.
+fn listed(state: State, id: Str, recall: Recall, pharmacy: Str) -> Notice? {
+  spec known = state.records_of(id, recall)
+
+  // A recall is left out only if the records leave no way for the pharmacy to hold its batch.
+  claim if result is some(notice) {
+    notice.recall.id == id
+      and notice.standing.value.status is not :cleared
+      and notice.standing.value.is_right(known, Trace(known).verdict, pharmacy)
+  } else {
+    histories.are_bounds(known, Trace(known).verdict, pharmacy, 0, 0)
+  }
+
+  notice = Notice(state, id, recall, pharmacy)
+  if notice.standing.value.status is :cleared { none } else { some(notice) }
+}
+
 fn list(caller: SignedIn<Text>, request: Request, wanted: Wanted) -> Page<Notice> {
   database.read(request, state => {
     pharmacy = access.own_pharmacy(state, caller.id)
-    page = state.recalls.all().reversed().page(wanted.from, wanted.limit, (id, recall) => {
-      notice = Notice(state, id, recall, pharmacy)
-      if notice.standing.value.status is :cleared { none } else { some(notice) }
-    })
-
-    paging.reply(page)
+    rows = state.recalls.all().reversed()
+    paging.reply(
+      rows.page(wanted.from, wanted.limit, (id, recall) => listed(state, id, recall, pharmacy))
+    )
   })
 }
 

@@ -92,15 +92,39 @@ fn show(_: Staff<Text>, request: Request, id: Str) -> Report {
 }
 
 fn report(state: State, id: Str, recall: Recall) -> Report {
+  spec known = state.records_of(id, recall)
+  spec verdict = Trace(known).verdict
+
+  // Every registered pharmacy has a line, and each line has that pharmacy's bounds.
+  claim every code: Text {
+    if state.pharmacies.row(code) is not none { result.pharmacies.any(line => line.code == code) }
+  }
+
+  claim every line in result.pharmacies { line.standing.value.is_right(known, verdict, line.code) }
+
+  // The totals are those of the records, and a flag is up whenever some count isn't trusted.
+  claim result.shipped == known.shipments.sum(shipment => Int(shipment.cartons))
+  claim result.found == known.counts.values().sum(count => Int(count.found))
+  claim (result.contradiction is not none) == (verdict is :contradiction(_))
+  claim (result.shortfall is not none) == (verdict is :shortfall(_))
   claim if result.found > result.shipped { result.contradiction is not none }
   claim result.found + result.unaccounted == result.shipped + (result.contradiction?.cartons else 0)
 
+  // However wrong the counts are, they can't account for more than was shipped or than was found.
+  claim max(result.shipped - result.found, 0) <= result.unaccounted <= result.shipped
+  claim if result.contradiction is some(excess) { excess.cartons > 0 }
+
   var traced = Trace(state.records_of(id, recall)), pharmacies = List<ReportLine>()
-  for row in state.pharmacies.all() {
-    code = row.key()
+  registered = state.pharmacies.all().to_list()
+  for done, (code, pharmacy) in registered {
+    invariant identical(traced.records, known) and identical(traced.verdict, verdict)
+    invariant pharmacies.size == done
+      and every i in 0..done { pharmacies[i].code == registered[i].0 }
+    invariant every line in pharmacies { line.standing.value.is_right(known, verdict, line.code) }
+
     pharmacies.push(ReportLine {
       code,
-      name: row.value().name,
+      name: pharmacy.name,
       standing: format.Flat(Standing(edit traced, code)),
     })
   }

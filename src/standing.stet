@@ -1,7 +1,10 @@
 // Where one pharmacy stands in a recall. The officer and the pharmacy are shown the same.
 import json { Json }
 import time { Date }
+import ./histories
+import ./records { Records }
 import ./tracing { Status, Trace }
+import ./verdicts { Verdict }
 
 pub data CountView { date: Date, found: Int }
 
@@ -15,9 +18,18 @@ pub data Standing {
 
 pub Standing is Json { writes_null = true }
 
+// Whether this has the pharmacy's exact bounds, the status that goes with them, and its own count.
+pub spec fn Standing.is_right(self, records: Records, verdict: Verdict, pharmacy: Str) -> Bool {
+  histories.are_bounds(records, verdict, pharmacy, @at_least, @at_most)
+    and (@status is :cleared) == (@at_most == 0)
+    and (@status is :definite) == (@at_least > 0)
+    and @count?.found == records.counts.get(pharmacy).map(it => Int(it.found))
+}
+
 pub fn Standing.new(edit traced: Trace, pharmacy: Str) -> Standing {
-  claim (result.status is :cleared) == (result.at_most == 0)
-  claim (result.status is :definite) == (result.at_least > 0)
+  claim identical(traced.records, old traced.records)
+    and identical(traced.verdict, old traced.verdict)
+  claim result.is_right(traced.records, traced.verdict, pharmacy)
 
   // A pharmacy that found any is never told that it may have none.
   claim if result.count is some(count) and count.found > 0 { result.status is :definite }

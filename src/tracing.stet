@@ -44,8 +44,8 @@ pub fn Trace.new(records: Records) -> Trace {
 }
 
 fn judge(network: Network, shipped: Int, found: Int) -> Verdict {
-  excess = network.excess(found)
-  if found > shipped or excess.cartons > 0 { return :contradiction(excess) }
+  excess = network.excess(shipped, found)
+  if excess.cartons > 0 { return :contradiction(excess) }
   short = network.shortfall(shipped, found)
   if short.cartons > 0 { :shortfall(short) } else { :consistent }
 }
