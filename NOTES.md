@@ -9,6 +9,9 @@
 - **How is a notice delivered?** SPEC.md names no mail or webhook, so pharmacists fetch theirs.
 - **Who is cleared during a contradiction?** Nobody can tell which count is wrong, so no count clears
   anyone. A pharmacy that no shipment or loan could have reached, and that found none, stays cleared.
+- **How private are a pharmacy's counts and loans?** No other pharmacy is shown them, but they move
+  its bounds, as SPEC.md asks. A pharmacist can record a loan with any pharmacy, unconfirmed, and so
+  work out something of its count. The loan shows in that pharmacy's list.
 
 ## Rules that must always hold
 1. A pharmacy is cleared only when the records leave no way for it to hold the batch. Every other

@@ -8,7 +8,7 @@ import ./access
 import ./calendar
 import ./paging { Page, Wanted }
 import ./records { Cartons, Loan }
-import ./state { Code, database, LoanRow }
+import ./state { Code, database, LoanRow, officer_role, State }
 
 pub fn add_routes(edit router: http.Router<Text>) {
   router.write("POST /loans", record)
@@ -53,18 +53,27 @@ fn record(caller: SignedIn<Text>, request: Request, new: NewLoan) -> Response {
 }
 
 fn list(caller: SignedIn<Text>, request: Request, wanted: Wanted) -> Page<LoanView> {
-  database.read(request, state => {
-    page = match access.viewer(state, caller.id, caller.role) {
-      :officer =>
-        state.loans.all().reversed().page(wanted.from, wanted.limit, (id, row) => view(id, row))
-      :pharmacist(pharmacy) => {
-        rows = state.loans.all_with_key(it => it.party, pharmacy).reversed()
-        rows.page(wanted.from, wanted.limit, (id, row) => view(id, row))
-      }
-    }
+  database.read(request, state => visible_to(state, caller.id, caller.role, wanted))
+}
 
-    paging.reply(page)
-  })
+fn visible_to(state: State, user_id: Str, role: Int, wanted: Wanted) -> Page<LoanView> {
+  // A pharmacist is shown only the loans that their own pharmacy made or took.
+  claim if succeeds and role < officer_role {
+    state.pharmacists.row(user_id) is some(pharmacist) and every item in result.items {
+      pharmacist.pharmacy == item.lender or pharmacist.pharmacy == item.borrower
+    }
+  }
+
+  page = match access.viewer(state, user_id, role) {
+    :officer =>
+      state.loans.all().reversed().page(wanted.from, wanted.limit, (id, row) => view(id, row))
+    :pharmacist(pharmacy) => {
+      rows = state.loans.all_with_key(it => it.party, pharmacy).reversed()
+      rows.page(wanted.from, wanted.limit, (id, row) => view(id, row))
+    }
+  }
+
+  paging.reply(page)
 }
 
 // This is for officers, since voiding a loan can clear a pharmacy.

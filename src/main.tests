@@ -2,7 +2,8 @@
 import tasks
 import server/access_test { Customer }
 import server/request_search
-import server/scenarios { power_loss, Reply, start }
+import server/scenarios { anonymous, power_loss, Reply, start }
+import server/two_worlds
 import ./scenes {
   hire, lend, log_in, log_in_officer, open_pharmacy, open_town, send_count, Town, with_server,
 }
@@ -101,4 +102,39 @@ test "each route keeps pharmacies apart, and the officer's are closed to them" w
 
 test "no sequence of requests breaks a rule" (seed: request_search.Seed) with scenarios {
   request_search.run(with_recall, seed, set_up_customer)
+}
+
+test "a pharmacy can't tell what two others lent each other, if it can't have reached it"
+    with scenarios {
+  set_time_limit(5m)
+  two_worlds.run(with_server, worlds => {
+    town = open_town()
+    _ = town.recall_after_a_loan()
+    _ = worlds.secretly(
+      owner: town.alder,
+      outsiders: [town.cedar, anonymous()],
+      () => lend(town.alder, "ALDER", "BIRCH", 3, "2027-02-07"),
+    )
+    worlds.also_get(["/loans?limit=1", "/notices?limit=1"])
+  })
+}
+
+// Recording a loan with Alder is meant to tell, since Alder's count then bounds Cedar's share.
+test "a pharmacy can't tell what another counted, if that doesn't move its own bounds"
+    with scenarios {
+  set_time_limit(5m)
+  two_worlds.run(
+    with_server,
+    worlds => {
+      town = open_town()
+      id = town.recall_after_a_loan()
+      expect town.ship("CEDAR", 5, "2027-02-05").status() == 201
+      _ = worlds.secretly(
+        owner: town.alder,
+        outsiders: [town.cedar, anonymous()],
+        () => send_count(town.alder, id, 7),
+      )
+    },
+    except: ["POST /loans"],
+  )
 }

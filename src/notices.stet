@@ -56,6 +56,9 @@ fn listed(state: State, id: Str, recall: Recall, pharmacy: Str) -> Notice? {
 }
 
 fn list(caller: SignedIn<Text>, request: Request, wanted: Wanted) -> Page<Notice> {
+  // Each is for the caller's own pharmacy.
+  claim before Notice.new(seen, _, _, code) { seen.pharmacists.row(caller.id)?.pharmacy == code }
+
   database.read(request, state => {
     pharmacy = access.own_pharmacy(state, caller.id)
     rows = state.recalls.all().reversed()
@@ -66,6 +69,9 @@ fn list(caller: SignedIn<Text>, request: Request, wanted: Wanted) -> Page<Notice
 }
 
 fn show(caller: SignedIn<Text>, request: Request, id: Str) -> Notice {
+  // It's for the caller's own pharmacy.
+  claim before Notice.new(seen, _, _, code) { seen.pharmacists.row(caller.id)?.pharmacy == code }
+
   database.read(request, state => {
     pharmacy = access.own_pharmacy(state, caller.id)
     Notice(state, id, error.found(state.recalls.get(id)), pharmacy)
