@@ -66,7 +66,6 @@ pub fn Circulation.new(
 
   var touching = List.filled(node_count, List<Size>()), surpluses = List.filled(node_count, 0)
   for index, edge in edges {
-    invariant lists_every_edge(touching, edges[..index])
     invariant every i in 0..index { edges[i].can_carry(amounts[i]) }
     invariant every node: Int {
       surplus(edges[..index], amounts, node) == (surpluses.get(node) else 0)
@@ -100,11 +99,7 @@ pub fn Circulation.range_of(edit self, index: Size) -> Range {
 
   @reroute(index, :away)
   least = @amounts[index]
-  spec lowest = Flow { amounts: @amounts }
-  prove is_circulation(@edges, lowest.amounts)
   @reroute(index, :through)
-  spec highest = Flow { amounts: @amounts }
-  prove is_circulation(@edges, highest.amounts)
   Range { least, most: @amounts[index] }
 }
 
@@ -151,7 +146,6 @@ fn Circulation.send_round(edit self, index: Size, direction: Direction, amount: 
   shift(@edges, edit @amounts, index, change)
   var node = to
   while node != from {
-    invariant is_within_limits(@edges, @amounts)
     invariant every other: Int {
       surplus(@edges, @amounts, other)
         == (if other == node { change } else { 0 }) - (if other == from { change } else { 0 })
@@ -176,7 +170,6 @@ fn shift(edges: [Edge], edit amounts: List<Int>, index: Size, change: Int) {
 
   amounts[index] += change
   edges[index].check(amounts[index])
-  proof one_amount_changes(edges, old amounts, amounts, index)
 }
 
 // Searches breadth first from the edge's start to its end, along other edges that have room.
@@ -201,7 +194,6 @@ fn Circulation.search(edit self, index: Size, direction: Direction) -> List<Bool
 
     node = waiting.pop_front() else break
     for done, step in @touching[node] {
-      invariant is_reached[from]
       invariant every other in 0..is_reached.size {
         not is_reached[other]
           or other == node

@@ -46,8 +46,6 @@ pub proof fn contradiction_clears_nobody(
         and histories.lent_before(records, same, other, day)
           == histories.lent_before(uncounted, history, other, day)
     }
-  } by {
-    prove histories.unexplained_at(records, same, other) == 0
   }
 
   prove histories.is_possible(records, verdict, same)
@@ -100,7 +98,7 @@ pub proof fn early_loan_carries_nothing(
   group_gains_nothing(records, verdict, earliest, history, lenders, records.loans.size)
 }
 
-// No pharmacy has any of the batch overnight until it could have received it, whatever it borrowed.
+// On the eve of its earliest day, a pharmacy has none of the batch, whatever it has borrowed.
 pub proof fn has_none_too_soon(
   records: Records,
   verdict: Verdict,
@@ -116,8 +114,6 @@ pub proof fn has_none_too_soon(
     == histories.lent_before(records, history, pharmacy, day)
 
   group = records.loans.map(it => it.lender) + [pharmacy]
-  prove every i, loan in records.loans { group[i] == loan.lender }
-  prove group[records.loans.size] == pharmacy
   group_is_never_short(records, verdict, earliest, history, group)
   group_gains_nothing(records, verdict, earliest, history, group, records.loans.size)
   only_loans_come_early(records, verdict, earliest, history, pharmacy)

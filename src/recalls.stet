@@ -117,10 +117,8 @@ fn report(state: State, id: Str, recall: Recall) -> Report {
   var traced = Trace(state.records_of(id, recall)), pharmacies = List<ReportLine>()
   registered = state.pharmacies.all().to_list()
   for done, (code, pharmacy) in registered {
-    invariant identical(traced.records, known) and identical(traced.verdict, verdict)
     invariant pharmacies.size == done
       and every i in 0..done { pharmacies[i].code == registered[i].0 }
-    invariant every line in pharmacies { line.standing.value.is_right(known, verdict, line.code) }
 
     pharmacies.push(ReportLine {
       code,

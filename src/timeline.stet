@@ -86,7 +86,6 @@ pub fn Timeline.new(take moves: List<Move>) -> Timeline {
   var edges = List<Edge>()
   for index, move in moves {
     invariant edges.size == index
-    invariant every i in 0..index { is_edge_for(moves[i], runs, edges[i]) }
 
     edges.push(Edge {
       from: if move.from is some(from) {

@@ -121,39 +121,6 @@ proof fn border_is_full(
 
   if count > 0 {
     border_is_full(edges, amounts, others, index, direction, is_inside, count - 1)
-    edge = edges[count - 1]
-    prove if is_inside.get(edge.from) == true {
-      leads_nowhere(edges, amounts, index, direction, is_inside, edge.from, count - 1)
-    }
-
-    prove if is_inside.get(edge.to) == true {
-      leads_nowhere(edges, amounts, index, direction, is_inside, edge.to, count - 1)
-    }
-
-    prove edges[..count][..count - 1] == edges[..count - 1]
-  }
-}
-
-proof fn one_amount_changes(edges: [Edge], before: [Int], after: [Int], index: Int) {
-  require edges.size <= before.size and before.size == after.size and 0 <= index < before.size
-  require every i in 0..before.size { i == index or before[i] == after[i] }
-  claim every node: Int {
-    surplus(edges, after, node)
-      == surplus(edges, before, node)
-        + (if index < edges.size and edges[index].to == node {
-          after[index] - before[index]
-        } else {
-          0
-        })
-        - (if index < edges.size and edges[index].from == node {
-          after[index] - before[index]
-        } else {
-          0
-        })
-  }
-
-  if edges.size > 0 {
-    one_amount_changes(edges[..edges.size - 1], before, after, index)
   }
 }
 

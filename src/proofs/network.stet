@@ -107,7 +107,6 @@ proof fn shipments_add_up(
 
   if count > 0 {
     shipments_add_up(records, verdict, moves, history, amounts, pharmacy, came, left, count - 1)
-    prove is_shipment_move(records.shipments[count - 1], moves[count - 1])
   }
 }
 
@@ -220,7 +219,6 @@ proof fn stock_adds_up(
   counts_add_up(
     records, verdict, moves, history, amounts, pharmacy, came, left, records.counts.size,
   )
-  prove records.shipments[..records.shipments.size] == records.shipments
 }
 
 spec fn plan_of(records: Records, verdict: Verdict, history: History) -> Flow {
@@ -254,7 +252,6 @@ proof fn history_is_plan(
   require amounts == plan_of(records, verdict, history).amounts
   claim agree(records, verdict, history, amounts) and timeline.is_plan(moves, amounts)
 
-  prove agree(records, verdict, history, amounts)
   prove every pharmacy: Text {
     every day: Int { timeline.stock(moves, amounts, pharmacy, 2 * day) >= 0 }
   } by {
@@ -269,11 +266,7 @@ proof fn history_is_plan(
         timeline.stock(moves, amounts, from.pharmacy, 2 * from.day + 1) <= 0
       }
   } by {
-    if i < first_loan {
-      prove is_shipment_move(records.shipments[i], move)
-    } else if i < first_count {
-      prove is_loan_move(records.loans[i - first_loan], move)
-    } else {
+    if i >= first_count {
       count = records.counts.entry_list()[i - first_count]
       prove is_count_move(count.key, count.value, verdict, histories.first_day(records), move)
       day = count.value.date.day_number()
@@ -297,17 +290,8 @@ proof fn plan_is_history(
   counts = records.counts.entry_list()
   first_loan = records.shipments.size
   first_count = first_loan + records.loans.size
-  prove every i, shipment in records.shipments { amounts[i] == shipment.cartons } by {
-    prove is_shipment_move(shipment, moves[i])
-  }
 
-  prove every i, loan in records.loans { 0 <= amounts[first_loan + i] <= loan.cartons } by {
-    prove is_loan_move(loan, moves[first_loan + i])
-  }
-
-  prove every i in 0..counts.size {
-    moves[first_count + i].least <= amounts[first_count + i] <= moves[first_count + i].most
-  }
+  prove every i, loan in records.loans { 0 <= amounts[first_loan + i] <= loan.cartons }
 
   prove agree(records, verdict, history, amounts)
   prove every pharmacy: Text {
@@ -318,7 +302,6 @@ proof fn plan_is_history(
     }
   } by {
     stock_adds_up(records, verdict, moves, history, amounts, pharmacy, day, day)
-    prove timeline.stock(moves, amounts, pharmacy, 2 * day) >= 0
   }
 
   prove every i, count in counts {
@@ -367,7 +350,6 @@ proof fn share_follows_stock(
     records, verdict, moves, history, amounts, pharmacy, histories.end_of_time,
     histories.end_of_time,
   )
-  prove timeline.stock(moves, amounts, pharmacy, 2 * histories.end_of_time) >= 0
 }
 
 proof fn final_stock_bounds_share(

@@ -101,17 +101,6 @@ proof fn member_adds_own_gain(
   }
 }
 
-proof fn nobody_gains_nothing(
-  records: Records,
-  earliest: Map<Text, Int>,
-  history: History,
-  group: [Text],
-  count: Int,
-) {
-  require group.size == 0
-  claim early_gain(records, earliest, history, group, count) == 0
-}
-
 proof fn group_is_never_short(
   records: Records,
   verdict: Verdict,
@@ -128,12 +117,9 @@ proof fn group_is_never_short(
 
   if group.last() is some(last) {
     rest = group[..group.size - 1]
-    prove rest + [last] == group
     group_is_never_short(records, verdict, earliest, history, rest)
     member_adds_own_gain(records, earliest, history, rest, last, records.loans.size)
     only_loans_come_early(records, verdict, earliest, history, last)
-  } else {
-    nobody_gains_nothing(records, earliest, history, group, records.loans.size)
   }
 }
 

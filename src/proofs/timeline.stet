@@ -192,8 +192,6 @@ proof fn surplus_of_moves(
 
   if count > 0 {
     surplus_of_moves(moves, runs, edges, amounts, node, count - 1)
-    prove edges[..count][..count - 1] == edges[..count - 1]
-    prove is_edge_for(moves[count - 1], runs, edges[count - 1])
     one_more_move(moves, amounts, runs[node].pharmacy, runs[node].end, count)
     one_more_move(moves, amounts, runs[node].pharmacy, runs[node].start, count)
   }
@@ -227,8 +225,6 @@ proof fn surplus_of_links(
 
   if count > 0 {
     surplus_of_links(moves, runs, edges, amounts, node, count - 1)
-    prove edges[..moves.size + count][..moves.size + count - 1] == edges[..moves.size + count - 1]
-    prove is_link(runs, count - 1, edges[moves.size + count - 1])
   }
 }
 
@@ -247,7 +243,6 @@ proof fn surplus_is_drift(moves: [Move], runs: [Run], edges: [Edge], amounts: [I
   surplus_of_moves(moves, runs, edges, amounts, node, moves.size)
   surplus_of_links(moves, runs, edges, amounts, node, runs.size)
   prove edges[..moves.size + runs.size] == edges and moves[..moves.size] == moves
-  prove stock(moves, amounts, runs[node].pharmacy, dawn) == 0
 }
 
 proof fn link_carries_stock(moves: [Move], runs: [Run], edges: [Edge], amounts: [Int], node: Int) {
@@ -264,7 +259,6 @@ proof fn link_carries_stock(moves: [Move], runs: [Run], edges: [Edge], amounts: 
 
   surplus_is_drift(moves, runs, edges, amounts, node)
   if node > 0 { link_carries_stock(moves, runs, edges, amounts, node - 1) }
-  prove edges[moves.size + node].can_carry(amounts[moves.size + node])
 }
 
 // Returns a circulation that makes the plan's moves.
@@ -286,27 +280,10 @@ proof fn plan_is_circulation(
   require amounts == with_links(moves, runs, plan).amounts
   claim flows.is_circulation(edges, amounts)
 
-  prove every i in 0..moves.size { amounts[i] == plan[i] }
-  prove every node in 0..runs.size { drift(moves, runs, amounts, node) == 0 } by {
-    run = runs[node]
-    prove stock(moves, amounts, run.pharmacy, run.end) == stock(moves, plan, run.pharmacy, run.end)
-    prove amounts[moves.size + node] == stock(moves, plan, run.pharmacy, run.end).abs()
-    prove if run.end % 2 == 0 { stock(moves, plan, run.pharmacy, 2 * (run.end / 2)) >= 0 }
-    prove suits_moves(run, moves)
-  }
+  prove every node in 0..runs.size { drift(moves, runs, amounts, node) == 0 }
 
   prove every node in 0..runs.size { flows.surplus(edges, amounts, node) == 0 } by {
     surplus_is_drift(moves, runs, edges, amounts, node)
-  }
-
-  prove every i, edge in edges {
-    edge.can_carry(amounts[i]) and edge.from <= runs.size and edge.to <= runs.size
-  } by {
-    if i >= moves.size {
-      prove is_link(runs, i - moves.size, edge)
-    } else {
-      prove is_edge_for(moves[i], runs, edge)
-    }
   }
 
   flows.last_node_is_balanced(edges, amounts, runs.size)
@@ -329,26 +306,21 @@ proof fn run_is_never_short(
 
   Run { pharmacy, start, end } = runs[node]
   prove every i in 0..moves.size { amounts[i] >= 0 } by { prove edges[i].can_carry(amounts[i]) }
-  prove suits_moves(runs[node], moves)
   if moves.any(move => comes_between(move, pharmacy, 2 * day, end)) {
+    // More is still to come, so nothing has left yet, and the stock has only grown.
     prove every move in moves {
       not (move.from is some(from)
         and from.pharmacy == pharmacy
         and start <= 2 * from.day + 1 < 2 * day)
     }
 
-    if start == dawn {
-      prove stock(moves, amounts, pharmacy, start) == 0
-    } else {
-      link_carries_stock(moves, runs, edges, amounts, node - 1)
-      prove suits_moves(runs[node - 1], moves)
-      prove start % 2 == 0
-    }
+    if start != dawn { link_carries_stock(moves, runs, edges, amounts, node - 1) }
 
     prove stock(moves, amounts, pharmacy, start) <= stock(moves, amounts, pharmacy, 2 * day)
   } else {
     link_carries_stock(moves, runs, edges, amounts, node)
-    prove end % 2 == 0
+
+    // Nothing more comes, so the stock only falls from here.
     prove stock(moves, amounts, pharmacy, end) <= stock(moves, amounts, pharmacy, 2 * day)
   }
 }
@@ -384,31 +356,11 @@ proof fn pharmacy_is_never_short(
   }
 }
 
-proof fn stranger_has_no_stock(
-  moves: [Move],
-  runs: [Run],
-  edges: [Edge],
-  amounts: [Int],
-  pharmacy: Str,
-  time: Int,
-) {
-  require is_layout(moves, runs, edges) and every run in runs { run.pharmacy != pharmacy }
-  claim stock(moves, amounts, pharmacy, time) == 0
-
-  prove every i in 0..moves.size {
-    moves[i].effect(amounts.get(i) else 0, pharmacy, time) == 0
-  } by {
-    prove is_edge_for(moves[i], runs, edges[i])
-  }
-}
-
 proof fn circulation_is_plan(moves: [Move], runs: [Run], edges: [Edge], amounts: [Int]) {
   require is_layout(moves, runs, edges) and flows.is_circulation(edges, amounts)
   claim is_plan(moves, amounts)
 
-  prove every i, move in moves { move.least <= amounts[i] <= move.most } by {
-    prove edges[i].can_carry(amounts[i])
-  }
+  prove every i, move in moves { move.least <= amounts[i] <= move.most }
 
   prove every pharmacy: Text {
     every day: Int { stock(moves, amounts, pharmacy, 2 * day) >= 0 }
@@ -417,8 +369,6 @@ proof fn circulation_is_plan(moves: [Move], runs: [Run], edges: [Edge], amounts:
       near = max(dawn / 2, min(day, dusk / 2))
       prove stock(moves, amounts, pharmacy, 2 * day) == stock(moves, amounts, pharmacy, 2 * near)
       pharmacy_is_never_short(moves, runs, edges, amounts, node, near)
-    } else {
-      stranger_has_no_stock(moves, runs, edges, amounts, pharmacy, 2 * day)
     }
   }
 
@@ -427,8 +377,6 @@ proof fn circulation_is_plan(moves: [Move], runs: [Run], edges: [Edge], amounts:
       stock(moves, amounts, from.pharmacy, 2 * from.day + 1) <= 0
     }
   } by {
-    prove is_edge_for(move, runs, edges[i])
-    prove suits_moves(runs[edges[i].from], moves)
     link_carries_stock(moves, runs, edges, amounts, edges[i].from)
   }
 }
@@ -444,9 +392,7 @@ proof fn stranger_has_none(
   require every run in runs { run.pharmacy != pharmacy }
   claim is_final_stock(moves, pharmacy, Range { least: 0, most: 0 })
 
-  prove every plan: Flow { stock(moves, plan.amounts, pharmacy, dusk) == 0 } by {
-    stranger_has_no_stock(moves, runs, edges, plan.amounts, pharmacy, dusk)
-  }
+  prove every plan: Flow { stock(moves, plan.amounts, pharmacy, dusk) == 0 }
 
   flow = Flow { amounts }
   circulation_is_plan(moves, runs, edges, flow.amounts)
@@ -481,7 +427,5 @@ proof fn last_link_is_final_stock(
   } by {
     flow = with_links(moves, runs, plan.amounts)
     plan_is_circulation(moves, runs, edges, plan.amounts, flow.amounts)
-    prove stock(moves, plan.amounts, pharmacy, 2 * (dusk / 2)) >= 0
-    prove flow.amounts[moves.size + node] == stock(moves, plan.amounts, pharmacy, dusk)
   }
 }
