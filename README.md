@@ -70,28 +70,52 @@ and the size of the `audience`. For each pharmacy it has `status`, `at_least`, `
 
 ## What's proved and what's tested
 
-The records become a network of the ways that cartons can move (src/network.stet), and the bounds
-are read from it (src/flows.stet and src/tracing.stet).
+A *history* says how many of each loan's cartons were of the batch. It's possible if nobody ever ends
+a day having lent or set aside more than they received, and each trusted search found all that was
+there. src/histories.stet defines that from the records alone, and the proofs are in its terms. Every
+count is trusted, except those that a shortfall names, and any during a contradiction.
 
 **Proved**
-- However the cartons moved through that network, no pharmacy ends up outside its bounds. During a
-  contradiction, that covers just the upper bound. Building the network is only tested.
-- A pharmacy is cleared exactly when its upper bound is 0, and its notice is definite exactly when its
-  lower bound is above 0. One that found any is always definite.
+- Every possible history gives a pharmacy a share within its bounds, in its notice and in the report.
+  Each bound is reached by one, so they're as tight as can be, even in a shortfall or a contradiction.
+- Counts that fit no history are flagged, as a contradiction or a shortfall.
+- A pharmacy is cleared only if it found none and no possible history leaves it any. Its notice is
+  definite exactly when its lower bound is above 0, which it is if it found any.
+- A recall is filtered out of a pharmacy's list of notices only if the pharmacy is cleared. The report
+  has a line for every registered pharmacy. Paging and the replies' JSON are only tested.
+- A loan made before the lender could have received the batch spreads nothing, and a pharmacy that only
+  such loans reach is cleared unless it found some (src/promises.stet).
+- During a contradiction, no upper bound is lower than it would be if nobody had counted.
 - A pharmacy is asked for a count for as long as its upper bound is more than it has found.
-- A report whose counts exceed the number shipped flags a contradiction.
+- A recall's records are its own counts, its batch's shipments, and its product's loans from the first
+  shipment or count on. None is left out, and none is void. That no loan is taken twice is only tested.
 - The cartons found and unaccounted for add up to those shipped, plus a contradiction's excess.
+- No route breaks the rules on who may change each kind of record, removes a shipment, loan, recall or
+  count, or records a shipment or loan for a pharmacy that isn't registered. Each write is checked too.
+- A pharmacist's notices are worked out for their own pharmacy, and the loans in their list are its own.
+
+The proofs cover calls that return, so they don't rule out a panic or a timeout. They take the word of
+the store for its tables and indexes, and of the server library for who is signed in.
+
+**Checked on every call**
+- The bounds start from a library's maximum flow, and reroute it. That flow and each rerouting are
+  checked as they run, and a wrong one fails the request. The proofs about bounds rest on those checks.
+- So is the size of the flow that measures an excess. It follows that counts over the number shipped
+  are a contradiction of at least the difference, and that the number unaccounted for is between 0 and
+  the number shipped.
+- A pharmacist's quota of loans is checked on every write.
 
 **Only tested**
-- That the bounds are as tight as can be, and that an early loan spreads nothing. Thousands of small
-  cases are compared with a model that lists every journey of every carton.
-- That honest counts never clear a pharmacy that has the batch, even if some was dispensed, and that
-  contradictory counts clear nobody.
-- Finding a recall's records, listing notices, and the size and causes of a contradiction or shortfall.
-- Who can read what, and that accepted records survive crashes and power failures.
-
-**Checked on every write:** who may change each kind of record, and that no shipment, loan, recall or
-count is removed.
+- That counts which fit a history aren't flagged, which flag the others get, and its exact size and
+  pharmacies. So which counts are trusted is only tested. Ten thousand small cases compare all of that,
+  and the bounds, with a model that lists every journey of every carton.
+- That honest counts never clear a pharmacy that has the batch, even if some was dispensed. A history
+  has no dispensing in it.
+- That a valid request is accepted and saved as it was sent. Drawn records go through the real server,
+  and its reports and lists of notices are compared with plain lists of them.
+- Who may call each route, and that a pharmacy can't tell what others lent or counted unless it moves
+  its own bounds. NOTES.md says how it can make them move.
+- That accepted records survive crashes and power failures.
 
 With 2,000 pharmacies and 20,000 random loans of the recalled product, a notice took 40 ms and the
 report 0.3 to 4 s. The same loans among only ten pharmacies took 0.9 s and 8 s. A read gets 30 s.
