@@ -35,6 +35,19 @@ test "a corrected count brings a notice back" with scenarios {
   })
 }
 
+test "yesterday's count, arriving late, doesn't clear a pharmacy that found some today"
+    with scenarios {
+  with_server(() => {
+    town = open_town()
+    id = town.recall_after_a_loan()
+    wait(day)
+    expect send_count(town.birch, id, 3, date: "2027-03-02").status() == 204
+    late = send_count(town.birch, id, 0, date: "2027-03-01")
+    expect town.standings(id) == "definite 7-7, definite 3-3, cleared 0-0"
+    expect late.status() == 409 and late.text_at("error") == "later_count"
+  })
+}
+
 test "a pharmacy that borrows after its count is asked to search again" with scenarios {
   with_server(() => {
     town = open_town()
