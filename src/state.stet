@@ -240,6 +240,15 @@ pub State is saved_state.Stored {
     )
     proved require kept_counts
 
+    kept_finds = tx.keeps_rule(
+      "cartons that were found aren't taken back by an earlier search",
+      counts.all_changes(before.counts, (_, old_row, row) => match (old_row, row) {
+        (some(last), some(new)) => new.found >= last.found or new.date >= last.date
+        else => true
+      }),
+    )
+    proved require kept_finds
+
     // Only a registered pharmacy has a line in a report, so cartons can't be sent to any other.
     kept_register = tx.keeps_rule(
       "a shipment or a loan names registered pharmacies",

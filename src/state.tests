@@ -1,6 +1,7 @@
 // These tests break each rule in `State.rules` on purpose. The routes never do, so nothing else
 // would notice if a rule were weakened or removed.
 import time { Date }
+import ./records { Found }
 
 const date = Date { year: 2027, month: 2, day: 5 }
 const pharmacy = Pharmacy { name: "A pharmacy" }
@@ -105,6 +106,13 @@ test "only its own pharmacists give a pharmacy's count, and it's never removed" 
   expect not is_allowed("ann", state => state.counts.put(("1", "BIRCH"), count))
   expect not is_allowed("olive", state => state.counts.put(("1", "BIRCH"), count))
   expect not is_allowed("ann", state => state.counts.remove(("1", "ALDER")))
+}
+
+test "cartons that were found aren't taken back by an earlier search" {
+  (day, found) = (each(4, 5, 6), each(6, 7, 8))
+  new = Count { date: Date { ..date, day }, found: Found(found) }
+  expect is_allowed("ann", state => state.counts.put(("1", "ALDER"), new))
+    == ((day, found) != (4, 6))
 }
 
 test "a shipment or a loan names registered pharmacies" {
