@@ -22,7 +22,8 @@
 5. Every carton that was shipped is either found or shown as unaccounted for.
 6. Only a pharmacy's own pharmacists read its notices and reply for it. Only an officer records a
    shipment, posts a recall or voids a record.
-7. A record that the service has accepted is never lost.
+7. A record that the service has accepted is never lost, except that a count replaces the last.
+8. Cartons that were found are never taken back by the count of an earlier search.
 
 ## Other rules
 - Any number of a loan's cartons may be of the batch, so repaying a loan doesn't clear the borrower.
@@ -33,6 +34,8 @@
 - Dates are the users' own. One is refused only if it hasn't begun in any time zone, or, for a count,
   if it had ended in all of them when the recall was posted.
 - A count is a pharmacy's total so far, and replaces its last one. A cleared pharmacy may send one.
+- A count with both an earlier date and a lower total than the last is taken to have arrived late,
+  and gets 409 `later_count`. To correct both, correct the total and then the date.
 - In a shortfall, the counts of the pharmacies that could have the missing cartons mean "at least
   this many". Those pharmacies keep their notices.
 - Finding cartons that could only have come through a pharmacy after it had searched is a

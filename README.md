@@ -92,6 +92,7 @@ count is trusted, except those that a shortfall names, and any during a contradi
 - The cartons found and unaccounted for add up to those shipped, plus a contradiction's excess.
 - No route breaks the rules on who may change each kind of record, removes a shipment, loan, recall or
   count, or records a shipment or loan for a pharmacy that isn't registered. Each write is checked too.
+- No route replaces a count with one that has both an earlier date and a lower total.
 - A pharmacist's notices are worked out for their own pharmacy, and the loans in their list are its own.
 
 The proofs cover calls that return, so they don't rule out a panic or a timeout. They take the word of

@@ -22,6 +22,19 @@ test "counts that are sent at the same time all take effect" with scenarios {
   })
 }
 
+test "when one pharmacy's two searches are sent at the same time, the later stands" with scenarios {
+  with_server(() => {
+    town = open_town()
+    id = town.recall_after_a_loan()
+    searches = [(2, "2027-02-28"), (3, "2027-03-01")]
+    _ = simulate(
+      only: [],
+      () => tasks.map_index(2, i => send_count(town.birch, id, searches[i].0, searches[i].1)),
+    )
+    expect town.officer.get("/recalls/{id}").int_at("found") == 3
+  })
+}
+
 test "when a batch is recalled twice at the same time, only one is posted" with scenarios {
   with_server(() => {
     town = open_town()

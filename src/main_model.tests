@@ -52,8 +52,15 @@ fn Ledger.step(edit self, town: Town, edit rng: Rng) {
     4..=6 => {
       edit recall = @recalls[rng.below(@recalls.size)]
       (date, found) = (pick(edit rng, dates[2..]), rng.below(7) / 2)
-      expect send_count(town.pharmacist(pharmacy), recall.id, found, date).status() == 204
-      recall.counts[pharmacy] = Count { date: parsed(date), found: Found(found) }
+      status = send_count(town.pharmacist(pharmacy), recall.id, found, date).status()
+      if recall.counts.get(pharmacy) is some(last)
+          and last.date > parsed(date)
+          and last.found > found {
+        expect status == 409
+      } else {
+        expect status == 204
+        recall.counts[pharmacy] = Count { date: parsed(date), found: Found(found) }
+      }
     }
     else => {
       borrower = pick(edit rng, codes.filter(code => code != pharmacy))

@@ -81,13 +81,22 @@ fn show(caller: SignedIn<Text>, request: Request, id: Str) -> Notice {
 data NewCount is Json { date: Date, found: Found }
 
 // A count is accepted even if it can't be right, or comes from a pharmacy that's cleared, since it
-// may be the other records that are wrong.
+// may be the other records that are wrong. But one that arrives late can't undo a later search.
 fn reply(caller: SignedIn<Text>, request: Request, id: Str, new: NewCount) -> Response {
   database.write(request, caller, (state, tx) => {
     pharmacy = access.own_pharmacy(state, tx.user_id)
     recall = error.found(state.recalls.get(id))
     calendar.check_not_future(new.date, tx.now)
     calendar.check_not_before_recall(new.date, recall.posted_at)
+    if state.counts.get((id, pharmacy)) is some(last)
+        and new.date < last.date
+        and new.found < last.found {
+      fail error.conflict(
+        "a later search found more. To correct that count, send its date with the right total",
+        code: "later_count",
+      )
+    }
+
     state.counts.put((id, pharmacy), Count { date: new.date, found: new.found })
     http.empty(204)
   })

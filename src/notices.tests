@@ -48,6 +48,19 @@ test "yesterday's count, arriving late, doesn't clear a pharmacy that found some
   })
 }
 
+test "a count whose date and total were both too high is corrected one at a time" with scenarios {
+  with_server(() => {
+    town = open_town()
+    id = town.recall_after_a_loan()
+    wait(day)
+    for (found, date) in [(4, "2027-03-02"), (1, "2027-03-02"), (1, "2027-03-01")] {
+      expect send_count(town.birch, id, found, date).status() == 204
+    }
+
+    expect town.birch.get("/notices/{id}").json_at("count") == `{"date":"2027-03-01","found":1}`
+  })
+}
+
 test "a pharmacy that borrows after its count is asked to search again" with scenarios {
   with_server(() => {
     town = open_town()
