@@ -1,68 +1,28 @@
-// Runs the built server on a large recall, over real sockets and files, and kills it partway.
+// Runs the built server on a large recall, and kills it partway.
 //
 // The pharmacies are in groups of ten. The first of each is shipped the batch, and each lends to
 // the next on many days, except that the last one borrowed before the batch was shipped.
 import exec
 import json { Json }
-import settings
 import tasks
 import web
+import ./steps/built { code, Loan, Shipment }
 
 const pharmacy_count = 2_000
 const loans_per_pair = 10
 const shipment_size = 50
+const shipment_day = 31
 
-data Session is Json { token: Text }
-data Posted is Json { id: Text }
 data Line { code: Text, at_least: Int, at_most: Int }
 data Report is Json { shipped: Int, unaccounted: Int, audience: Int, pharmacies: List<Line> }
 
-const password = "a long password"
-
-fn start() -> exec.Child {
-  program = settings.program("PROGRAM") else panic("PROGRAM isn't set")
-  options = exec.Start {
-    output: :pipe,
-    env: [
-      exec.Variable { name: "OFFICER_NAME", value: "olive" },
-      exec.Variable { name: "OFFICER_PASSWORD", value: password },
-    ],
-    overrides: exec.any_environment(),
-  }
-
-  :started(server) = exec.start(program, options) else panic("the server didn't start")
-  if Exec.stream(server, :output)?.next() is none { panic("the server didn't say it was ready") }
-  server
-}
-
-fn code(number: Int) -> Text { "P{number.zero_pad(4)}" }
-
 fn record_group(officer: web.Client, first: Int) {
-  for number in first..first + 10 {
-    _ = officer.post_json<json.Tree>(
-      "/pharmacies",
-      json.object().put("code", code(number)).put("name", "x".repeat(200)).finish(),
-    )
-  }
-
-  shipment = json.object()
-    .put("product", "AMOX")
-    .put("batch", "B7")
-    .put("pharmacy", code(first))
-    .put("date", "2026-02-01")
-    .put("cartons", shipment_size)
-  _ = officer.post_json<Posted>("/shipments", shipment.finish())
-
+  for number in first..first + 10 { built.add_pharmacy(officer, number) }
+  built.ship(officer, Shipment { to: first, day: shipment_day, cartons: shipment_size })
   for lender in first..first + 9 {
-    month = if lender == first + 8 { "2026-01" } else { "2026-02" }
-    for day in 1..=loans_per_pair {
-      loan = json.object()
-        .put("product", "AMOX")
-        .put("lender", code(lender))
-        .put("borrower", code(lender + 1))
-        .put("date", "{month}-{day.zero_pad(2)}")
-        .put("cartons", 1)
-      _ = officer.post_json<Posted>("/loans", loan.finish())
+    first_day = if lender == first + 8 { 0 } else { shipment_day }
+    for day in first_day..first_day + loans_per_pair {
+      built.lend(officer, Loan { lender, borrower: lender + 1, day, cartons: 1 })
     }
   }
 }
@@ -78,19 +38,15 @@ fn expected_line(number: Int) -> Line {
 }
 
 fn main() {
-  url = settings.url("URL") else panic("URL isn't set")
-  var officer = web.Client { site: web.site(url) }, server = start()
-  login = json.object().put("name", "olive").put("password", password).finish()
-  officer.auth = web.bearer_from_secret(officer.post_json<Session>("/login", login).token, url)
-
-  _ = officer.post_json<json.Tree>("/products", `{"code":"AMOX","name":"Amoxicillin"}`)
+  var server = built.start()
+  officer = built.log_in("olive")
+  built.add_product(officer, "AMOX")
   groups = pharmacy_count / 10
   _ = tasks.map_index(groups, group => record_group(officer, group * 10))
-  recall =
-    officer.post_json<Posted>("/recalls", `{"product":"AMOX","batch":"B7","reason":"Wrong label"}`)
+  id = built.recall(officer)
 
   _ = exec.stop(server, :kill, 0s)
-  server = start()
+  server = built.start()
   shipped = groups * shipment_size
   expected = Report {
     shipped,
@@ -99,6 +55,6 @@ fn main() {
     pharmacies: List.filled_by(pharmacy_count, expected_line),
   }
 
-  if officer.get_json<Report>("/recalls/{recall.id}") != expected { panic("the report is wrong") }
-  if exec.stop(server, :term, 10s) is not :exited(0) { panic("the server didn't stop cleanly") }
+  if officer.get_json<Report>("/recalls/{id}") != expected { panic("the report is wrong") }
+  built.stop(server)
 }
