@@ -99,8 +99,8 @@ The proofs cover calls that return, so they don't rule out a panic or a timeout.
 the store for its tables and indexes, and of the server library for who is signed in.
 
 **Checked on every call**
-- The bounds start from a library's maximum flow, and reroute it. That flow and each rerouting are
-  checked as they run, and a wrong one fails the request. The proofs about bounds rest on those checks.
+- The bounds start from a library's maximum flow, and reroute it. That flow and each rerouting's
+  result are checked, and a wrong one fails the request. The proofs about bounds rest on those checks.
 - So is the size of the flow that measures an excess. It follows that counts over the number shipped
   are a contradiction of at least the difference, and that the number unaccounted for is between 0 and
   the number shipped.
@@ -118,5 +118,17 @@ the store for its tables and indexes, and of the server library for who is signe
   its own bounds. NOTES.md says how it can make them move.
 - That accepted records survive crashes and power failures.
 
-With 2,000 pharmacies and 20,000 random loans of the recalled product, a notice took 40 ms and the
-report 0.3 to 4 s. The same loans among only ten pharmacies took 0.9 s and 8 s. A read gets 30 s.
+## Speed
+
+Bounds are worked out on each read. A report gets 5 minutes, and any other read 30 s.
+
+| The product's loans since the batch was shipped | A notice | The report |
+|-|-|-|
+| 20,000 small ones among 2,000 pharmacies | 0.1 s | 1 s |
+| 20,000 among ten pharmacies | 1 s | 2 s |
+| The worst 20,000 that were tried, for each column | 4 s | 53 s |
+| 100,000 small ones among 2,000 pharmacies | 1 s | 20 to 110 s |
+
+slow/any_town.stet times towns of many shapes. It takes about four minutes, so the gate leaves it out:
+
+    stet build && PROGRAM=$PWD/tmp/main DATA=$(mktemp -d) PORT=8099 URL=http://127.0.0.1:8099 stet run slow/any_town.stet

@@ -4,7 +4,7 @@
 // enters it. Starting from one, `range_of` reroutes as much as it can through an edge, or away from
 // it, until a set of nodes blocks it. No other circulation can get more past that set's border, so
 // the edge's amount is then as high, or as low, as it can be.
-part proofs/flows
+part rerouting, proofs/flows
 
 pub data Edge { from: Size, to: Size, least: u32 = 0, most: u32? = none }
 pub data Range { least: Int, most: Int }
@@ -50,7 +50,6 @@ pub type Circulation {
   pub readonly edges: List<Edge>,
   pub readonly amounts: List<Int>,
   touching: List<List<Size>>,  // For each node, the edges that start or end there.
-  reached_by: List<Size>,      // For each node, the edge by which the latest search came to it.
 }
   claim is_circulation(@edges, @amounts)
   claim lists_every_edge(@touching, @edges)
@@ -61,10 +60,23 @@ pub fn Circulation.new(
   take edges: List<Edge>,
   take amounts: List<Int>,
 ) -> Circulation {
-  require amounts.size == edges.size
   claim result.edges == edges
 
-  var touching = List.filled(node_count, List<Size>()), surpluses = List.filled(node_count, 0)
+  check_circulation(node_count, edges, amounts)
+  var touching = List.filled(node_count, List<Size>())
+  for index, edge in edges {
+    touching[edge.from].push(index)
+    touching[edge.to].push(index)
+  }
+
+  Circulation { edges, amounts, touching }
+}
+
+fn check_circulation(node_count: Size, edges: [Edge], amounts: [Int]) {
+  require amounts.size == edges.size
+  claim is_circulation(edges, amounts)
+
+  var surpluses = List.filled(node_count, 0)
   for index, edge in edges {
     invariant every i in 0..index { edges[i].can_carry(amounts[i]) }
     invariant every node: Int {
@@ -72,14 +84,11 @@ pub fn Circulation.new(
     }
 
     edge.check(amounts[index])
-    touching[edge.from].push(index)
-    touching[edge.to].push(index)
     surpluses[edge.from] -= amounts[index]
     surpluses[edge.to] += amounts[index]
   }
 
   if not surpluses.all(it => it == 0) { panic("as much has to leave each node as enters it") }
-  Circulation { edges, amounts, touching, reached_by: List.filled(node_count, Size(0)) }
 }
 
 fn Edge.check(self, amount: Int) {
@@ -90,17 +99,13 @@ fn Edge.check(self, amount: Int) {
   }
 }
 
-// Each call leaves another circulation behind for the next to start from, so most searches are
-// short. Every cycle through the edge has to have a limit.
-pub fn Circulation.range_of(edit self, index: Size) -> Range {
+// Every cycle through the edge has to have a limit.
+pub fn Circulation.range_of(self, index: Size) -> Range {
   require index < @edges.size
-  claim @edges == old @edges
   claim is_range(@edges, index, result)
 
-  @reroute(index, :away)
-  least = @amounts[index]
-  @reroute(index, :through)
-  Range { least, most: @amounts[index] }
+  (lowest, highest) = (@extreme(index, :away), @extreme(index, :through))
+  Range { least: lowest[index], most: highest[index] }
 }
 
 type Direction = through | away
@@ -109,78 +114,30 @@ fn Direction.signed(self, amount: Int) -> Int {
   if self is :through { amount } else { -amount }
 }
 
-fn Circulation.reroute(edit self, index: Size, direction: Direction) {
+// The amounts of a circulation in which the edge carries as much, or as little, as it can.
+fn Circulation.extreme(self, index: Size, direction: Direction) -> List<Int> {
   require index < @edges.size
-  claim @edges == old @edges
-  claim is_extreme(@edges, @amounts, index, direction)
+  claim is_circulation(@edges, result) and is_extreme(@edges, result, index, direction)
 
-  while @edges[index].room(@amounts[index], direction) > 0 {
-    is_reached = @search(index, direction)
-    if not is_reached[@edges[index].to] {
-      proof blocked_is_extreme(@edges, @amounts, index, direction, is_reached)
-      return
-    }
-
-    @send_round(index, direction, @room_in_cycle(index, direction))
-  }
-}
-
-// The edge and the path that the latest search found make a cycle. This is how much each of its
-// edges can gain or lose.
-fn Circulation.room_in_cycle(self, index: Size, direction: Direction) -> Int {
-  var room = @edges[index].room(@amounts[index], direction), node = @edges[index].to
-  while node != @edges[index].from {
-    step = @reached_by[node]
-    node = @edges[step].other_end(node)
-    room = min(room, @edges[step].room(@amounts[step], @edges[step].way_at(node, direction)))
+  amounts = @rerouted(index, direction)
+  check_circulation(@touching.size, @edges, amounts)
+  if @edges[index].room(amounts[index], direction) > 0 {
+    is_reached = @search(amounts, index, direction)
+    if is_reached[@edges[index].to] { panic("rerouting leaves no way round") }
+    proof blocked_is_extreme(@edges, amounts, index, direction, is_reached)
   }
 
-  room
+  amounts
 }
 
-fn Circulation.send_round(edit self, index: Size, direction: Direction, amount: Int) {
-  claim @edges == old @edges
-
-  Edge { from, to, .. } = @edges[index]
-  change = direction.signed(amount)
-  shift(@edges, edit @amounts, index, change)
-  var node = to
-  while node != from {
-    invariant every other: Int {
-      surplus(@edges, @amounts, other)
-        == (if other == node { change } else { 0 }) - (if other == from { change } else { 0 })
-    }
-
-    step = @reached_by[node]
-    if node != @edges[step].from and node != @edges[step].to { panic("a path has no gaps") }
-    node = @edges[step].other_end(node)
-    shift(@edges, edit @amounts, step, @edges[step].way_at(node, direction).signed(amount))
-  }
-}
-
-fn shift(edges: [Edge], edit amounts: List<Int>, index: Size, change: Int) {
-  proved require is_within_limits(edges, amounts)
-  claim index < edges.size and is_within_limits(edges, amounts)
-  claim every node: Int {
-    surplus(edges, amounts, node)
-      == surplus(edges, old amounts, node)
-        + (if edges[index].to == node { change } else { 0 })
-        - (if edges[index].from == node { change } else { 0 })
-  }
-
-  amounts[index] += change
-  edges[index].check(amounts[index])
-}
-
-// Searches breadth first from the edge's start to its end, along other edges that have room.
-// Returns which nodes it reached.
-fn Circulation.search(edit self, index: Size, direction: Direction) -> List<Bool> {
+// Which nodes can be reached from the edge's start, along other edges that have room.
+fn Circulation.search(self, amounts: [Int], index: Size, direction: Direction) -> List<Bool> {
   require index < @edges.size
-  claim @edges == old @edges and @amounts == old @amounts
+  proved require is_within_limits(@edges, amounts)
   claim result.size == @touching.size
-  claim result[@edges[index].to] or is_blocked(@edges, @amounts, index, direction, result)
+  claim is_blocked(@edges, amounts, index, direction, result)
 
-  Edge { from, to, .. } = @edges[index]
+  from = @edges[index].from
   var is_reached = List.filled(@touching.size, false), waiting = Deque<Size>()
   is_reached[from] = true
   waiting.push_back(from)
@@ -189,7 +146,7 @@ fn Circulation.search(edit self, index: Size, direction: Direction) -> List<Bool
     invariant every other in 0..is_reached.size {
       not is_reached[other]
         or waiting.items().has(other)
-        or is_spent(@edges, @amounts, index, direction, is_reached, other)
+        or is_spent(@edges, amounts, index, direction, is_reached, other)
     }
 
     node = waiting.pop_front() else break
@@ -198,20 +155,18 @@ fn Circulation.search(edit self, index: Size, direction: Direction) -> List<Bool
         not is_reached[other]
           or other == node
           or waiting.items().has(other)
-          or is_spent(@edges, @amounts, index, direction, is_reached, other)
+          or is_spent(@edges, amounts, index, direction, is_reached, other)
       }
 
       invariant every i in 0..done {
-        leads_nowhere(@edges, @amounts, index, direction, is_reached, node, @touching[node][i])
+        leads_nowhere(@edges, amounts, index, direction, is_reached, node, @touching[node][i])
       }
 
       edge = @edges[step]
       next = edge.other_end(node)
       if step == index or is_reached[next] { continue }
-      if edge.room(@amounts[step], edge.way_at(node, direction)) == 0 { continue }
+      if edge.room(amounts[step], edge.way_at(node, direction)) == 0 { continue }
       is_reached[next] = true
-      @reached_by[next] = step
-      if next == to { return is_reached }
       waiting.push_back(next)
     }
   }

@@ -6,7 +6,7 @@ test "ten units that split two ways" {
     Edge { from: 1, to: 0, least: 0, most: 4 },
     Edge { from: 1, to: 0, least: 0, most: 99 },
   ]
-  var circulation = Circulation(2, edges, [10, 0, 10])
+  circulation = Circulation(2, edges, [10, 0, 10])
   expect circulation.range_of(0) == Range { least: 10, most: 10 }
   expect circulation.range_of(1) == Range { least: 0, most: 4 }
   expect circulation.range_of(2) == Range { least: 6, most: 10 }
@@ -52,7 +52,7 @@ test "each range is exactly what the circulations of a small network allow" {
     }
 
     all = every_circulation(4, edges)
-    var circulation = Circulation(4, edges, rng.choice(all) else continue)
+    circulation = Circulation(4, edges, rng.choice(all) else continue)
     tried += 1
     for index in 0..edges.size {
       (range, amounts) = (circulation.range_of(index), all.map(it => it[index]))

@@ -101,7 +101,8 @@ fn listed_notices(pharmacist: TestClient) -> List<Text> {
 fn Ledger.compare(self, town: Town) {
   var notices = List.filled(codes.size, List<Text>())
   for recall in @recalls {
-    var traced = Trace(@records(recall)), standings = List<Text>()
+    traced = Trace(@records(recall))
+    var standings = List<Text>()
     for index, code in codes {
       share = traced.share_of(code)
       standings.push("{share.status()} {share.at_least}-{share.at_most}")

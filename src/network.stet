@@ -28,12 +28,11 @@ pub fn Network.new(take records: Records, take verdict: Verdict) -> Network {
 }
 
 // The least and the most of the batch that can have ended up at a pharmacy.
-pub fn Network.share_of(self, edit circulation: Circulation, pharmacy: Str) -> Range {
+pub fn Network.share_of(self, circulation: Circulation, pharmacy: Str) -> Range {
   proved require circulation.edges == @timeline.edges
-  claim circulation.edges == @timeline.edges
   claim histories.are_bounds(@records, @verdict, pharmacy, result.least, result.most)
 
-  left = @timeline.final_stock(edit circulation, pharmacy)
+  left = @timeline.final_stock(circulation, pharmacy)
   proof final_stock_bounds_share(@records, @verdict, @timeline.moves, pharmacy, left)
   found = Int(@records.counts.get(pharmacy)?.found else 0)
   if @verdict is :contradiction(_) {

@@ -29,8 +29,7 @@ fn Notice.new(state: State, id: Str, recall: Recall, pharmacy: Str) -> Notice {
   claim result.recall.id == id
   claim result.standing.value.is_right(known, Trace(known).verdict, pharmacy)
 
-  var traced = Trace(state.records_of(id, recall))
-  standing = Standing(edit traced, pharmacy)
+  standing = Standing(Trace(state.records_of(id, recall)), pharmacy)
   Notice {
     recall: recalls.view(state, id, recall),
     instruction: standing.instruction(),

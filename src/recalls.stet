@@ -13,7 +13,9 @@ import ./verdicts { Mismatch }
 pub fn add_routes(edit router: http.Router<Text>) {
   router.write("POST /recalls", post)
   router.read("GET /recalls", list)
-  router.read("GET /recalls/:id", show)
+
+  // A report takes two maximum flows for each pharmacy.
+  router.with(http.Options { time_limit: 5m }, group => group.read("GET /recalls/:id", show))
 }
 
 pub data RecallView {
@@ -114,7 +116,8 @@ fn report(state: State, id: Str, recall: Recall) -> Report {
   claim max(result.shipped - result.found, 0) <= result.unaccounted <= result.shipped
   claim if result.contradiction is some(excess) { excess.cartons > 0 }
 
-  var traced = Trace(state.records_of(id, recall)), pharmacies = List<ReportLine>()
+  traced = Trace(state.records_of(id, recall))
+  var pharmacies = List<ReportLine>()
   registered = state.pharmacies.all().to_list()
   for done, (code, pharmacy) in registered {
     invariant pharmacies.size == done
@@ -123,7 +126,7 @@ fn report(state: State, id: Str, recall: Recall) -> Report {
     pharmacies.push(ReportLine {
       code,
       name: pharmacy.name,
-      standing: format.Flat(Standing(edit traced, code)),
+      standing: format.Flat(Standing(traced, code)),
     })
   }
 

@@ -26,9 +26,7 @@ pub spec fn Standing.is_right(self, records: Records, verdict: Verdict, pharmacy
     and @count?.found == records.counts.get(pharmacy).map(it => Int(it.found))
 }
 
-pub fn Standing.new(edit traced: Trace, pharmacy: Str) -> Standing {
-  claim identical(traced.records, old traced.records)
-    and identical(traced.verdict, old traced.verdict)
+pub fn Standing.new(traced: Trace, pharmacy: Str) -> Standing {
   claim result.is_right(traced.records, traced.verdict, pharmacy)
 
   // A pharmacy that found any is never told that it may have none.

@@ -126,9 +126,8 @@ pub fn Timeline.new(take moves: List<Move>) -> Timeline {
 pub fn Timeline.outside(self) -> Size { @runs.size }
 
 // The least and the most that a pharmacy can have left after the last move.
-pub fn Timeline.final_stock(self, edit circulation: Circulation, pharmacy: Str) -> Range {
+pub fn Timeline.final_stock(self, circulation: Circulation, pharmacy: Str) -> Range {
   proved require circulation.edges == @edges
-  claim circulation.edges == @edges
   claim is_final_stock(@moves, pharmacy, result)
 
   span = @spans.get(pharmacy) else {

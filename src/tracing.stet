@@ -55,15 +55,12 @@ pub fn Trace.unaccounted(self) -> Int {
   @shipped - @found + (if @verdict is :contradiction(excess) { excess.cartons } else { 0 })
 }
 
-// This edits only the trace's working state, so the order of calls doesn't matter.
-pub fn Trace.share_of(edit self, pharmacy: Str) -> Share {
-  claim identical(@records, old @records) and identical(@verdict, old @verdict)
-
+pub fn Trace.share_of(self, pharmacy: Str) -> Share {
   // Whatever the other records say, a pharmacy's share includes what it found.
   claim if @records.counts.get(pharmacy) is some(count) { result.at_least >= count.found }
 
   claim histories.are_bounds(@records, @verdict, pharmacy, result.at_least, result.at_most)
 
-  range = @network.share_of(edit @circulation, pharmacy)
+  range = @network.share_of(@circulation, pharmacy)
   Share { at_least: range.least, at_most: range.most }
 }

@@ -13,7 +13,8 @@ fn lend(lender: Str, borrower: Str, cartons: Cartons, day: Int) -> Loan {
 
 // The bounds of pharmacies A, B and C.
 fn bounds(records: Records) -> Text {
-  var traced = Trace(records), parts = List<Text>()
+  traced = Trace(records)
+  var parts = List<Text>()
   for pharmacy in ["A", "B", "C"] {
     share = traced.share_of(pharmacy)
     parts.push("{share.at_least}-{share.at_most}")

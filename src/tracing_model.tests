@@ -197,7 +197,7 @@ test "the verdict and the bounds are exactly those of a model of every carton's 
   for _ in 0..10_000 {
     records = small_records(edit rng)
     verdict = model_verdict(records)
-    var traced = Trace(records)
+    traced = Trace(records)
     expect traced.verdict == verdict
     expect 0 <= traced.unaccounted() <= traced.shipped
 
@@ -227,8 +227,8 @@ test "counts that contradict the records lower nobody's upper bound" {
   var rng = random.new(2), contradictions = 0
   for _ in 0..2_000 {
     records = small_records(edit rng)
-    var traced = Trace(records), uncounted = Trace(Records { ..records, counts: Map() })
-    :contradiction(excess) = copy traced.verdict else continue
+    (traced, uncounted) = (Trace(records), Trace(Records { ..records, counts: Map() }))
+    :contradiction(excess) = traced.verdict else continue
     contradictions += 1
     expect excess.cartons > 0 and not excess.pharmacies.is_empty()
     for pharmacy in pharmacies {
@@ -284,7 +284,7 @@ test "honest counts never clear a pharmacy that has the batch, even if some was 
   for day in 1..=15 {
     for _ in 0..6 { world.step(edit rng, day, dispenses) }
 
-    var traced = Trace(world.records)
+    traced = Trace(world.records)
     expect traced.verdict is :consistent or (dispenses and traced.verdict is :shortfall(_))
     for pharmacy, on_shelf in world.shelves {
       (held, share) = (on_shelf + world.found_at(pharmacy), traced.share_of(pharmacy))
