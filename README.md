@@ -58,8 +58,9 @@ api $olive GET /recalls/$id  # 3 are unaccounted for, and Birch's notice is now 
 | Pharmacist | `GET /notices`, `GET /notices/:id` (the recall's id) | |
 | Pharmacist | `PUT /notices/:id/count` | `date` of the search, total `found` |
 
-A list has `items` and `next`, and takes `?from=NEXT&limit=50`. To retry a write safely, send an
-`idempotency-key` header.
+A list has `items` and `next`, and takes `?from=NEXT&limit=50`. **Keep going until `next` is null,**
+since a page of notices may be short, or even empty, with more to come. To retry a write safely, send
+an `idempotency-key` header.
 
 The officer's report, `GET /recalls/:id`, has the cartons `shipped`, `found` and `unaccounted` for,
 and the size of the `audience`. For each pharmacy it has `status`, `at_least`, `at_most`, `count` and
@@ -129,6 +130,9 @@ Bounds are worked out on each read. A report gets 5 minutes, and any other read 
 | The worst 20,000 that were tried, for each column | 4 s | 53 s |
 | 100,000 small ones among 2,000 pharmacies | 1 s | 20 to 110 s |
 
-slow/any_town.stet times towns of many shapes. It takes about four minutes, so the gate leaves it out:
+A page of notices traces one recall, or as many as have 100,000 records between them.
+
+slow/any_town.stet times towns of many shapes, and slow/any_archive.stet long lists of recalls. Each
+takes minutes, so the gate leaves them out. Run one like this:
 
     stet build && PROGRAM=$PWD/tmp/main DATA=$(mktemp -d) PORT=8099 URL=http://127.0.0.1:8099 stet run slow/any_town.stet

@@ -88,11 +88,13 @@ fn listed_notices(pharmacist: TestClient) -> List<Text> {
   var lines = List<Text>(), cursor = ""
   loop {
     page = pharmacist.get("/notices?limit=1&from={cursor.percent_encode()}")
-    if page.int_at("items.size") == 0 { return lines }
-    (least, most) = (page.int_at("items.0.at_least"), page.int_at("items.0.at_most"))
-    lines.push(
-      "{page.text_at("items.0.recall.id")} {page.text_at("items.0.status")} {least}-{most}"
-    )
+    if page.int_at("items.size") > 0 {
+      (least, most) = (page.int_at("items.0.at_least"), page.int_at("items.0.at_most"))
+      lines.push(
+        "{page.text_at("items.0.recall.id")} {page.text_at("items.0.status")} {least}-{most}"
+      )
+    }
+
     if page.json_at("next") == "null" { return lines }
     cursor = page.text_at("next")
   }

@@ -54,17 +54,43 @@ fn listed(state: State, id: Str, recall: Recall, pharmacy: Str) -> Notice? {
   if notice.standing.value.status is :cleared { none } else { some(notice) }
 }
 
+// Recalls are never closed, so without a limit a page would take longer with each that's posted.
+const max_records_per_page = 100_000
+
 fn list(caller: SignedIn<Text>, request: Request, wanted: Wanted) -> Page<Notice> {
   // Each is for the caller's own pharmacy.
   claim before Notice.new(seen, _, _, code) { seen.pharmacists.row(caller.id)?.pharmacy == code }
 
   database.read(request, state => {
-    pharmacy = access.own_pharmacy(state, caller.id)
-    rows = state.recalls.all().reversed()
-    paging.reply(
-      rows.page(wanted.from, wanted.limit, (id, recall) => listed(state, id, recall, pharmacy))
-    )
+    page_of(state, access.own_pharmacy(state, caller.id), wanted, max_records_per_page)
   })
+}
+
+// A page ends early rather than trace more than `max_records`, so it may be empty and have a
+// `next`.
+fn page_of(state: State, pharmacy: Str, wanted: Wanted, max_records: Int) -> Page<Notice> {
+  var items = List<Notice>(), traced = 0
+  for id in ids_from(state, wanted.from) {
+    recall = state.recalls.get(id) else panic("the id is a recall's")
+    size = state.records_of(id, recall).size()
+    if items.size == wanted.limit or (traced > 0 and traced + size > max_records) {
+      return Page { items, next: id }
+    }
+
+    traced += size
+    if listed(state, id, recall, pharmacy) is some(notice) { items.push(notice) }
+  }
+
+  Page { items, next: none }
+}
+
+// The recalls from this one back to the oldest. Any other cursor gets them all, as in other lists.
+fn ids_from(state: State, cursor: Text) -> List<Text> {
+  if state.recalls.has(cursor) {
+    state.recalls.all().through(cursor).reversed().keys()
+  } else {
+    state.recalls.all().reversed().keys()
+  }
 }
 
 fn show(caller: SignedIn<Text>, request: Request, id: Str) -> Notice {

@@ -1,5 +1,9 @@
+import random { Rng }
 import server/scenarios { day, wait }
+import ./paging { PageSize }
+import ./records { Loan, Shipment }
 import ./scenes { lend, open_town, send_count, with_server }
+import ./state { Batch, LoanRow, Product, ShipmentRow }
 
 test "notices go to those who might hold the batch, and a count narrows the audience"
     with scenarios {
@@ -134,4 +138,44 @@ test "a count needs a pharmacist, a recall, and a date between the recall and to
     expect send_count(town.alder, id, 1, date: "2027-03-02").text_at("field") == "date"
     expect town.officer.get("/recalls/{id}").int_at("found") == 0
   })
+}
+
+// Alder and Birch are each shipped some of the batches, and Alder lends to Birch.
+fn drawn_state(edit rng: Rng) -> State {
+  var state = State {}
+  date = Date { year: 2027, month: 2, day: 5 }
+  state.products.put("AMOX", Product { name: "Amoxicillin" })
+  for number in 0..rng.below(12) {
+    (id, pharmacy) = (number.zero_pad(2), if rng.below(3) == 0 { "ALDER" } else { "BIRCH" })
+    (batch, shipment) = (Batch("AMOX", id), Shipment { pharmacy, date, cartons: 10 })
+    state.shipments.put(id, ShipmentRow { batch, shipment })
+    state.recalls.put(id, Recall { batch, reason: "Wrong label", posted_at: Moment.epoch() })
+  }
+
+  for number in 0..rng.below(6) {
+    loan = Loan { lender: "ALDER", borrower: "BIRCH", date, cartons: 1 }
+    state.loans.put("{number}", LoanRow { product: "AMOX", loan, recorded_by: "ann" })
+  }
+
+  state
+}
+
+test "the pages have each notice once, and none traces more than its share of records" (seed: u64) {
+  var rng = random.new(seed)
+  state = drawn_state(edit rng)
+  (limit, max_records) = (PageSize(1 + rng.below(3)), rng.below(30))
+  newest_first = state.recalls.all().reversed().keys()
+  var ids = List<Text>(), cursor = "not a cursor", done = 0
+  loop {
+    page = page_of(state, "ALDER", Wanted { from: cursor, limit }, max_records)
+    ids += page.items.map(notice => notice.recall.id)
+    expect page.items.size <= limit
+
+    end = if page.next is some(next) { newest_first.find(next) else 0 } else { newest_first.size }
+    expect end > done or newest_first.is_empty()
+    expect end - done == 1 or (end - done) * (2 + state.loans.size()) <= max_records
+    (cursor, done) = (page.next else break, end)
+  }
+
+  expect ids == newest_first.filter(id => state.shipments.get(id)?.shipment.pharmacy == "ALDER")
 }

@@ -27,6 +27,9 @@ pub data Records {
   counts: Map<Text, Count> = Map(),
 }
 
+// How much there is to trace. The recall itself counts as one.
+pub fn Records.size(self) -> Int { 1 + @shipments.size + @loans.size + @counts.size }
+
 // The first day on which any pharmacy could have had the batch, or 0 if there's none.
 pub fn Records.first_day(self) -> DayNumber {
   claim result == histories.first_day(self)
