@@ -82,18 +82,22 @@ count is trusted, except those that a shortfall names, and any during a contradi
 - Counts that fit no history are flagged, as a contradiction or a shortfall.
 - A pharmacy is cleared only if it found none and no possible history leaves it any. Its notice is
   definite exactly when its lower bound is above 0, which it is if it found any.
-- A recall is filtered out of a pharmacy's list of notices only if the pharmacy is cleared. The report
-  has a line for every registered pharmacy. Paging and the replies' JSON are only tested.
+- Of the recalls before its `next`, a page of notices leaves out only those in which the pharmacy is
+  cleared. Their order, and that following `next` gives each notice once and ends, are only tested.
+- The report has a line for every registered pharmacy, and its audience is those that aren't cleared.
+  The replies' JSON and the wording of an instruction are only tested.
 - A loan made before the lender could have received the batch spreads nothing, and a pharmacy that only
   such loans reach is cleared unless it found some (src/promises.stet).
 - During a contradiction, no upper bound is lower than it would be if nobody had counted.
-- A pharmacy is asked for a count for as long as its upper bound is more than it has found.
+- `needs_count` is true exactly while a pharmacy's upper bound is more than it has found, or a
+  contradiction names it.
 - A recall's records are its own counts, its batch's shipments, and its product's loans from the first
   shipment or count on. None is left out, and none is void. That no loan is taken twice is only tested.
 - The cartons found and unaccounted for add up to those shipped, plus a contradiction's excess.
 - No route breaks the rules on who may change each kind of record, removes a shipment, loan, recall or
   count, or records a shipment or loan for a pharmacy that isn't registered. Each write is checked too.
-- No route replaces a count with one that has both an earlier date and a lower total.
+- No route replaces a count with one that has both an earlier date and a lower total, or records a
+  loan in another's name.
 - A pharmacist's notices are worked out for their own pharmacy, and the loans in their list are its own.
 
 The proofs cover calls that return, so they don't rule out a panic or a timeout. They take the word of

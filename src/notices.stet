@@ -69,8 +69,21 @@ fn list(caller: SignedIn<Text>, request: Request, wanted: Wanted) -> Page<Notice
 // A page ends early rather than trace more than `max_records`, so it may be empty and have a
 // `next`.
 fn page_of(state: State, pharmacy: Str, wanted: Wanted, max_records: Int) -> Page<Notice> {
+  spec ids = ids_from(state, wanted.from)
+
+  // The next page starts where this one ends, and this one leaves out only those that cleared it.
+  claim any end in 0..=ids.size {
+    result.next == ids.get(end) and every i in 0..end {
+      result.items.any(notice => notice.recall.id == ids[i]) or is_cleared(state, ids[i], pharmacy)
+    }
+  }
+
   var items = List<Notice>(), traced = 0
-  for id in ids_from(state, wanted.from) {
+  for done, id in ids_from(state, wanted.from) {
+    invariant every i in 0..done {
+      items.any(notice => notice.recall.id == ids[i]) or is_cleared(state, ids[i], pharmacy)
+    }
+
     recall = state.recalls.get(id) else panic("the id is a recall's")
     size = state.records_of(id, recall).size()
     if items.size == wanted.limit or (traced > 0 and traced + size > max_records) {
@@ -84,8 +97,20 @@ fn page_of(state: State, pharmacy: Str, wanted: Wanted, max_records: Int) -> Pag
   Page { items, next: none }
 }
 
+spec fn is_cleared(state: State, id: Text, pharmacy: Str) -> Bool {
+  recall = state.recalls.row(id) else return false
+  known = state.records_of(id, recall)
+  histories.are_bounds(known, Trace(known).verdict, pharmacy, 0, 0)
+}
+
 // The recalls from this one back to the oldest. Any other cursor gets them all, as in other lists.
 fn ids_from(state: State, cursor: Text) -> List<Text> {
+  claim every id: Text {
+    if state.recalls.row(id) is not none and (state.recalls.row(cursor) is none or id <= cursor) {
+      result.has(id)
+    }
+  }
+
   if state.recalls.has(cursor) {
     state.recalls.all().through(cursor).reversed().keys()
   } else {

@@ -104,11 +104,15 @@ fn report(state: State, id: Str, recall: Recall) -> Report {
 
   claim every line in result.pharmacies { line.standing.value.is_right(known, verdict, line.code) }
 
+  claim result.audience == result.pharmacies.count(line => line.standing.value.at_most > 0)
+
   // The totals are those of the records, and a flag is up whenever some count isn't trusted.
   claim result.shipped == known.shipments.sum(shipment => Int(shipment.cartons))
   claim result.found == known.counts.values().sum(count => Int(count.found))
-  claim (result.contradiction is not none) == (verdict is :contradiction(_))
-  claim (result.shortfall is not none) == (verdict is :shortfall(_))
+  claim result.contradiction?.cartons
+    == if verdict is :contradiction(excess) { some(excess.cartons) } else { none }
+  claim result.shortfall?.cartons
+    == if verdict is :shortfall(short) { some(short.cartons) } else { none }
   claim if result.found > result.shipped { result.contradiction is not none }
   claim result.found + result.unaccounted == result.shipped + (result.contradiction?.cartons else 0)
 

@@ -219,6 +219,13 @@ pub State is saved_state.Stored {
     )
     proved require kept_loans
 
+    // The quota goes by this name.
+    kept_recorder = tx.keeps_rule(
+      "a loan has the name of whoever recorded it",
+      loans.all_new_values(before.loans, row => row.recorded_by, name => name == tx.user_id),
+    )
+    proved require kept_recorder
+
     tx.guard_rule(
       "a pharmacist's loans are within their quota",
       is_officer or loans.count_by(it => it.recorder, tx.user_id) <= max_loans_per_pharmacist,

@@ -78,14 +78,18 @@ test "only an officer records a shipment, and after that it can only be voided" 
 test "an officer or a party records a loan, and after that an officer can only void it" {
   voided = LoanRow { ..loan, is_void: true }
   for user in ["olive", "ann", "bo"] {
-    expect is_allowed(user, state => state.loans.put("2", loan))
+    expect is_allowed(user, state => state.loans.put("2", LoanRow { ..loan, recorded_by: user }))
   }
 
   expect is_allowed("olive", state => state.loans.put("1", voided))
-  expect not is_allowed("cy", state => state.loans.put("2", loan))
+  expect not is_allowed("cy", state => state.loans.put("2", LoanRow { ..loan, recorded_by: "cy" }))
   expect not is_allowed("ann", state => state.loans.put("1", voided))
   expect not is_allowed("olive", state => state.loans.put("1", LoanRow { ..loan, product: "IBU" }))
   expect not is_allowed("olive", state => state.loans.remove("1"))
+}
+
+test "a loan has the name of whoever recorded it" {
+  expect not is_allowed("bo", state => state.loans.put("2", loan))
 }
 
 test "a pharmacist records at most 20,000 loans" {
@@ -116,7 +120,8 @@ test "cartons that were found aren't taken back by an earlier search" {
 }
 
 test "a shipment or a loan names registered pharmacies" {
-  var stray = shipment, from_stranger = loan, to_stranger = loan
+  olives = LoanRow { ..loan, recorded_by: "olive" }
+  var stray = shipment, from_stranger = olives, to_stranger = olives
   stray.shipment.pharmacy = "ELM"
   from_stranger.loan.lender = "ELM"
   to_stranger.loan.borrower = "ELM"
