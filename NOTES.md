@@ -1,17 +1,41 @@
 # Notes
 
 ## Open questions
+- **Should a loan need the other pharmacy's word?** Either party records one alone, and it's believed.
+  So any pharmacist can clear another pharmacy: Cedar says that it borrowed Alder's ten and found
+  them, and Alder's notice goes, with nothing unaccounted for. The loan shows in Alder's list, but not
+  who recorded it. A loan that both parties record counts twice, and can hide a count that's too high
+  in the same way. The alternative is that a loan can only widen bounds until both have confirmed it.
 - **What about cartons that were dispensed?** SPEC.md has no record of them. A pharmacy's share is
   the cartons that ended up there, dispensed or not, and those that nobody finds stay unaccounted
-  for. So a lender that dispensed some can make its borrower's notice definite by mistake.
+  for. So a lender that dispensed some can make its borrower's notice definite by mistake, and both
+  are then asked to search again for good. The alternative is a count of cartons dispensed.
+- **What about a shipment that's still on its way?** A shipment is taken to be there on its date. If
+  it's dated when it left, a pharmacy that has since lent other stock and found none can be cleared
+  before it arrives. So it has to be dated by delivery. The alternative is to record both dates.
+- **Which time zone are the pharmacies in?** We don't know, so from 10:00 UTC tomorrow's date is
+  accepted. A count that's dated tomorrow by mistake covers loans that arrive later today, and can
+  clear their borrower. The alternative is a setting for the zone.
 - **Are found cartons taken out of use?** We assume so, or counts couldn't be added up. A loan made
-  after a count never carries the cartons that were counted.
+  after a pharmacy's latest count never carries the cartons that were counted.
+- **Should earlier counts be kept?** Only the latest is, since it may be a correction. So a second
+  search forgets what the first ruled out, and those who borrowed between the two get a notice. The
+  alternative is to keep every search, and have pharmacists say which replies are corrections.
 - **How is a notice delivered?** SPEC.md names no mail or webhook, so pharmacists fetch theirs.
 - **Who is cleared during a contradiction?** Nobody can tell which count is wrong, so no count clears
   anyone. A pharmacy that no shipment or loan could have reached, and that found none, stays cleared.
+  But a loan from a pharmacy whose count is in dispute spreads even if it came before that pharmacy's
+  own shipment. The alternative is to clear its borrower, though the lender's cartons are unexplained.
+- **Who is at fault when a find can only have passed an earlier search?** It's a contradiction that
+  names the finder, and both are asked to search again. The alternative is to name the searcher too.
 - **How private are a pharmacy's counts and loans?** No other pharmacy is shown them, but they move
-  its bounds, as SPEC.md asks. A pharmacist can record a loan with any pharmacy, unconfirmed, and so
-  work out something of its count. The loan shows in that pharmacy's list.
+  its bounds, as SPEC.md asks. A pharmacist can record a large loan from any pharmacy, and so read off
+  how many cartons its count left over. The loan shows in that pharmacy's list.
+- **How does an officer lose access?** SPEC.md doesn't say, and no route removes one. So one who has
+  left can still void records. The alternative is an account that ranks above the officers.
+- **How large can it get, and does a recall ever close?** README.md has the sizes that were tried. A
+  recall follows its product's loans for ever, so each gets slower to read, and adds to the pages that
+  a pharmacist goes through. The alternatives are to close recalls, and to send a report in pages.
 
 ## Rules that must always hold
 1. A pharmacy is cleared only when the records leave no way for it to hold the batch. Every other
@@ -27,8 +51,8 @@
 
 ## Other rules
 - Any number of a loan's cartons may be of the batch, so repaying a loan doesn't clear the borrower.
-- A shipment's date is the first day on which the pharmacy could have had it. A loan's is the day on
-  which the cartons changed hands.
+- A shipment's date is the day on which it was delivered. A loan's is the day on which the cartons
+  changed hands.
 - One day's events may have happened in any order. So a count doesn't cover cartons that arrived on
   the same day, and the pharmacy is asked for another, which it can settle from the next day on.
 - Dates are the users' own. One is refused only if it hasn't begun in any time zone, or, for a count,
@@ -38,8 +62,6 @@
   and gets 409 `later_count`. To correct both, correct the total and then the date.
 - In a shortfall, the counts of the pharmacies that could have the missing cartons mean "at least
   this many". Those pharmacies keep their notices.
-- Finding cartons that could only have come through a pharmacy after it had searched is a
-  contradiction. The report names the finder, though the earlier search may have overlooked them.
 - In a contradiction, the bounds come from the shipments and loans, raised to what each pharmacy
   found. One whose count may be too high is treated as if it could have had that many more since the
   first shipment, so those that it lent to get a notice.
@@ -47,10 +69,10 @@
   cleared pharmacy can get its notice back.
 - A batch is recalled once, and only if it has a shipment. Batch numbers ignore case.
 - A mistaken shipment or loan is voided and entered again. It stays in the lists, marked `is_void`.
-- If both parties record a loan, it counts twice, which widens the bounds until one is voided.
+- If both parties record a loan, it counts twice until one is voided.
 - Codes are 1 to 40 capital letters, digits or hyphens. Pharmacies and products are never removed.
 - A batch, a loan or a count has at most 1,000,000,000 cartons. A pharmacist's account can record
   20,000 loans.
 - An officer chooses a pharmacist's first password, and can sign in as them until they change it. An
   officer can also add an account at any pharmacy, so rule 6 trusts officers.
-- Starting the server with a new `OFFICER_NAME` adds another officer. No route removes one.
+- Starting the server with a new `OFFICER_NAME` adds another officer.

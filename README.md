@@ -87,7 +87,8 @@ count is trusted, except those that a shortfall names, and any during a contradi
 - The report has a line for every registered pharmacy, and its audience is those that aren't cleared.
   The replies' JSON and the wording of an instruction are only tested.
 - A loan made before the lender could have received the batch spreads nothing, and a pharmacy that only
-  such loans reach is cleared unless it found some (src/promises.stet).
+  such loans reach is cleared unless it found some (src/promises.stet). A lender that a contradiction
+  names counts as one that could have had the batch since the first shipment or count.
 - During a contradiction, no upper bound is lower than it would be if nobody had counted.
 - `needs_count` is true exactly while a pharmacy's upper bound is more than it has found, or a
   contradiction names it.
@@ -99,6 +100,9 @@ count is trusted, except those that a shortfall names, and any during a contradi
 - No route replaces a count with one that has both an earlier date and a lower total, or records a
   loan in another's name.
 - A pharmacist's notices are worked out for their own pharmacy, and the loans in their list are its own.
+
+All of that is about the records, and takes them to be true. A false loan or count, or one with the
+wrong date, can clear a pharmacy that has the batch. NOTES.md has examples.
 
 The proofs cover calls that return, so they don't rule out a panic or a timeout. They take the word of
 the store for its tables and indexes, and of the server library for who is signed in.
@@ -132,7 +136,9 @@ Bounds are worked out on each read. A report gets 5 minutes, and any other read 
 | 20,000 small ones among 2,000 pharmacies | 0.1 s | 1 s |
 | 20,000 among ten pharmacies | 1 s | 2 s |
 | The worst 20,000 that were tried, for each column | 4 s | 53 s |
-| 100,000 small ones among 2,000 pharmacies | 1 s | 20 to 110 s |
+| 100,000 small ones among 2,000 pharmacies | 1 s | 23 s, or about 110 s if few were shipped any |
+| 300,000 of those | 5 s | Not tried |
+| 400,000 of those | Fails with 507, for want of memory | Not tried |
 
 A page of notices traces one recall, or as many as have 100,000 records between them.
 

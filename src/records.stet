@@ -8,7 +8,7 @@ pub const max_cartons = 1_000_000_000
 pub type Cartons = u32 where 1 <= it <= max_cartons
 pub type Found = u32 where it <= max_cartons
 
-// `date` is the first day on which the pharmacy could have had the cartons.
+// `date` is the day on which the cartons were delivered.
 pub data Shipment { pharmacy: Text, date: Date, cartons: Cartons }
 
 // Any number of a loan's cartons, from none to all, may be of the batch.
