@@ -78,7 +78,6 @@ fn check_circulation(node_count: Size, edges: [Edge], amounts: [Int]) {
 
   var surpluses = List.filled(node_count, 0)
   for index, edge in edges {
-    invariant every i in 0..index { edges[i].can_carry(amounts[i]) }
     invariant every node: Int {
       surplus(edges[..index], amounts, node) == (surpluses.get(node) else 0)
     }

@@ -315,8 +315,6 @@ proof fn run_is_never_short(
     }
 
     if start != dawn { link_carries_stock(moves, runs, edges, amounts, node - 1) }
-
-    prove stock(moves, amounts, pharmacy, start) <= stock(moves, amounts, pharmacy, 2 * day)
   } else {
     link_carries_stock(moves, runs, edges, amounts, node)
 
@@ -359,8 +357,6 @@ proof fn pharmacy_is_never_short(
 proof fn circulation_is_plan(moves: [Move], runs: [Run], edges: [Edge], amounts: [Int]) {
   require is_layout(moves, runs, edges) and flows.is_circulation(edges, amounts)
   claim is_plan(moves, amounts)
-
-  prove every i, move in moves { move.least <= amounts[i] <= move.most }
 
   prove every pharmacy: Text {
     every day: Int { stock(moves, amounts, pharmacy, 2 * day) >= 0 }
