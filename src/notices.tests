@@ -99,6 +99,22 @@ test "counts that exceed the number shipped are flagged until one is corrected" 
   })
 }
 
+test "a count that's one too high raises a bound by one" with scenarios {
+  with_server(() => {
+    town = open_town()
+    expect town.ship("ALDER", 10, "2026-12-01").status() == 201
+    expect town.ship("CEDAR", 90, "2026-12-01").status() == 201
+    expect lend(town.alder, "ALDER", "BIRCH", 4, "2026-12-05").status() == 201
+    id = town.recall("B7").text_at("id")
+    expect send_count(town.alder, id, 11).status() == 204
+
+    report = town.officer.get("/recalls/{id}")
+    expect report.json_at("contradiction") == `{"cartons":1,"pharmacies":["ALDER"]}`
+    expect town.standings(id) == "definite 11-11, precautionary 0-4, definite 90-90"
+    expect report.json_at("pharmacies.0.needs_count") == "true"
+  })
+}
+
 test "cartons that nobody finds stay unaccounted for" with scenarios {
   with_server(() => {
     town = open_town()
