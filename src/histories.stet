@@ -20,9 +20,7 @@ pub spec fn is_possible(records: Records, verdict: Verdict, history: History) ->
     and (every i, loan in records.loans { 0 <= history.lent[i] <= loan.cartons })
     // Cartons come from nowhere only to explain a count that's in dispute.
     and (every i, count in counts {
-      0
-        <= history.unexplained[i]
-        <= if is_disputed(verdict, count.key) { count.value.found } else { 0 }
+      0 <= history.unexplained[i] <= most_unexplained(verdict, count.key, count.value.found)
     })
     // By the end of any day, nobody has lent or set aside more than they've received.
     and (every pharmacy: Text {
@@ -44,6 +42,12 @@ pub spec fn is_possible(records: Records, verdict: Verdict, history: History) ->
 
 pub spec fn is_disputed(verdict: Verdict, pharmacy: Str) -> Bool {
   verdict is :contradiction(excess) and excess.pharmacies.has(pharmacy)
+}
+
+// A count that's in dispute is too high by no more than the contradiction, or than its own size.
+pub spec fn most_unexplained(verdict: Verdict, pharmacy: Str, found: Int) -> Int {
+  :contradiction(excess) = verdict else return 0
+  if excess.pharmacies.has(pharmacy) { min(excess.cartons, found) } else { 0 }
 }
 
 // Whether the pharmacy's search is taken to have missed nothing.
@@ -110,11 +114,20 @@ pub spec fn first_day(records: Records) -> Int {
   min(shipped else counted else 0, counted else shipped else 0)
 }
 
-// How many cartons end up at the pharmacy. That always includes what it says it found.
+// Nothing suggests that the batch has more cartons than were shipped, or than were found.
+pub spec fn batch_size(records: Records) -> Int {
+  max(
+    records.shipments.sum(it => Int(it.cartons)),
+    records.counts.values().sum(it => Int(it.found)),
+  )
+}
+
+// How many cartons end up at the pharmacy. That always includes what it says it found, and
+// unexplained cartons don't take it past the whole batch.
 pub spec fn share(records: Records, history: History, pharmacy: Str) -> Int {
   kept = received_before(records, history, pharmacy, end_of_time)
     - lent_before(records, history, pharmacy, end_of_time)
-  max(kept, records.counts.get(pharmacy)?.found else 0)
+  max(min(kept, batch_size(records)), records.counts.get(pharmacy)?.found else 0)
 }
 
 // Every possible history gives the pharmacy a share within these bounds, and each is reached by

@@ -104,6 +104,11 @@ fn report(state: State, id: Str, recall: Recall) -> Report {
 
   claim every line in result.pharmacies { line.standing.value.is_right(known, verdict, line.code) }
 
+  // No pharmacy is told that it may have more than anyone has shipped or found.
+  claim every line in result.pharmacies {
+    line.standing.value.at_most <= max(result.shipped, result.found)
+  }
+
   claim result.audience == result.pharmacies.count(line => line.standing.value.at_most > 0)
 
   // The totals are those of the records, and a flag is up whenever some count isn't trusted.

@@ -160,7 +160,7 @@ fn possible_outcomes(records: Records, verdict: Verdict) -> List<Outcome> {
       date = dates.min() else panic("there's a count")
       var all = all_outcomes(uncounted)
       for pharmacy in excess.pharmacies {
-        for _ in 0..(records.counts.get(pharmacy)?.found else 0) {
+        for _ in 0..min(excess.cartons, records.counts.get(pharmacy)?.found else 0) {
           all = Set.of(all + add_carton(uncounted, all, Shipment { pharmacy, date, cartons: 1 }))
             .keys()
         }
@@ -208,7 +208,8 @@ test "the verdict and the bounds are exactly those of a model of every carton's 
     possible = possible_outcomes(records, verdict)
     for pharmacy in pharmacies {
       found = Int(records.counts.get(pharmacy)?.found else 0)
-      shares = possible.map(it => max(it.ended_at.count(end => end == pharmacy), found))
+      ended_here = possible.map(it => it.ended_at.count(end => end == pharmacy))
+      shares = ended_here.map(it => it.clamp(found, max(traced.shipped, traced.found)))
       share = traced.share_of(pharmacy)
       expect shares.min() == share.at_least and shares.max() == share.at_most
     }
@@ -237,6 +238,29 @@ test "counts that contradict the records lower nobody's upper bound" {
   }
 
   expect contradictions > 500
+}
+
+test "a lone miscount raises no bound by more than it's wrong, and none past the whole batch" (
+  seed: u64,
+) {
+  var rng = random.new(seed), records = Records { shipments: [] }
+  for day in 1..=5 {
+    records.shipments.push(random_shipment(edit rng, 4, day, 100))
+    records.loans.push(random_loan(edit rng, 4, day, 30))
+  }
+
+  (uncounted, error) = (Trace(records), 1 + rng.below(200))
+  records.counts["0"] = Count {
+    date: march(6),
+    found: Found(uncounted.share_of("0").at_most + error),
+  }
+
+  traced = Trace(records)
+  for pharmacy in pharmacies {
+    at_most = traced.share_of(pharmacy).at_most
+    expect at_most <= uncounted.share_of(pharmacy).at_most + error
+    expect at_most <= max(traced.shipped, traced.found)
+  }
 }
 
 // What really happened to a batch, and what was written down.
