@@ -63,8 +63,9 @@
 - In a shortfall, the counts of the pharmacies that could have the missing cartons mean "at least
   this many". Those pharmacies keep their notices.
 - In a contradiction, the bounds come from the shipments and loans, raised to what each pharmacy
-  found. One whose count may be too high is treated as if it could have had that many more since the
-  first shipment, so those that it lent to get a notice.
+  found. One that it names is treated as if it could have had the contradiction's `cartons` more since
+  the first shipment, or its own count more if that's less. So those that it lent to get a notice.
+- No `at_most` is more than the larger of the report's `shipped` and `found`.
 - A recall is never closed or changed, and follows records that are added or voided after it. So a
   cleared pharmacy can get its notice back.
 - A batch is recalled once, and only if it has a shipment. Batch numbers ignore case.

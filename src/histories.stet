@@ -125,9 +125,13 @@ pub spec fn batch_size(records: Records) -> Int {
 // How many cartons end up at the pharmacy. That always includes what it says it found, and
 // unexplained cartons don't take it past the whole batch.
 pub spec fn share(records: Records, history: History, pharmacy: Str) -> Int {
-  kept = received_before(records, history, pharmacy, end_of_time)
+  found = records.counts.get(pharmacy)?.found else 0
+  max(min(kept(records, history, pharmacy), batch_size(records)), found)
+}
+
+pub spec fn kept(records: Records, history: History, pharmacy: Str) -> Int {
+  received_before(records, history, pharmacy, end_of_time)
     - lent_before(records, history, pharmacy, end_of_time)
-  max(min(kept, batch_size(records)), records.counts.get(pharmacy)?.found else 0)
 }
 
 // Every possible history gives the pharmacy a share within these bounds, and each is reached by

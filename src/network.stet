@@ -4,6 +4,7 @@ import graph
 import time { DayNumber }
 import ./flows { Circulation, Flow, Range }
 import ./histories { History }
+import ./promises
 import ./records { Count, Loan, Records, Shipment }
 import ./timeline { Move, Stop, Timeline }
 import ./verdicts { Mismatch, Verdict }
@@ -28,16 +29,18 @@ pub fn Network.new(take records: Records, take verdict: Verdict) -> Network {
 }
 
 // The least and the most of the batch that can have ended up at a pharmacy.
-pub fn Network.share_of(self, circulation: Circulation, pharmacy: Str) -> Range {
+pub fn Network.share_of(self, circulation: Circulation, pharmacy: Str, batch_size: Int) -> Range {
   proved require circulation.edges == @timeline.edges
+  proved require batch_size == histories.batch_size(@records)
   claim histories.are_bounds(@records, @verdict, pharmacy, result.least, result.most)
 
   left = @timeline.final_stock(circulation, pharmacy)
   proof final_stock_bounds_share(@records, @verdict, @timeline.moves, pharmacy, left)
   found = Int(@records.counts.get(pharmacy)?.found else 0)
   if @verdict is :contradiction(_) {
-    // The network left the counts out, so the cartons that were found are among these.
-    Range { least: max(left.least, found), most: max(left.most, found) }
+    // The network left the counts out, so the cartons that were found are among these. It also
+    // added unexplained ones, which can take a pharmacy past the whole batch.
+    Range { least: left.least.clamp(found, batch_size), most: left.most.clamp(found, batch_size) }
   } else {
     Range { least: left.least + found, most: left.most + found }
   }
@@ -58,10 +61,10 @@ fn loan_move(loan: Loan) -> Move {
 }
 
 fn count_move(pharmacy: Str, count: Count, verdict: Verdict, first_day: DayNumber) -> Move {
-  // The count is ignored, but if it's in dispute, as many may have come by an unrecorded way.
+  // The count is ignored, but if it's in dispute, the excess may have come by an unrecorded way.
   if verdict is :contradiction(excess) {
-    most = if excess.pharmacies.has(pharmacy) { count.found } else { 0 }
-    return Move { from: none, to: Stop { pharmacy, day: first_day }, most }
+    most = if excess.pharmacies.has(pharmacy) { min(excess.cartons, count.found) } else { 0 }
+    return Move { from: none, to: Stop { pharmacy, day: first_day }, most: u32(most) }
   }
 
   may_have_missed_some = verdict is :shortfall(short) and short.pharmacies.has(pharmacy)

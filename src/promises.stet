@@ -4,7 +4,7 @@ import ./histories { end_of_time, History }
 import ./records { Records }
 import ./verdicts { Verdict }
 
-part proofs/promises
+part proofs/promises, proofs/totals
 
 // A pharmacy that's cleared found none, and in every history has lent on all that it received.
 pub proof fn cleared_holds_none(
@@ -18,6 +18,27 @@ pub proof fn cleared_holds_none(
   claim (records.counts.get(pharmacy)?.found else 0) == 0
   claim histories.received_before(records, history, pharmacy, end_of_time)
     == histories.lent_before(records, history, pharmacy, end_of_time)
+
+  if histories.batch_size(records) == 0 {
+    keeps_no_more_than_shipped(records, verdict, history, pharmacy)
+  }
+}
+
+// Without unexplained cartons, nobody can end up with more than was shipped. So limiting a share to
+// the batch's size hides none that were.
+pub proof fn keeps_no_more_than_shipped(
+  records: Records,
+  verdict: Verdict,
+  history: History,
+  pharmacy: Text,
+) {
+  require histories.is_possible(records, verdict, history)
+  require every cartons in history.unexplained { cartons == 0 }
+  claim histories.kept(records, history, pharmacy) <= records.shipments.sum(it => Int(it.cartons))
+
+  group = records.loans.map(it => it.lender) + [pharmacy]
+  group_keeps_what_enters(records, verdict, history, group)
+  loans_bring_group_nothing(records, verdict, history, group, records.loans.size)
 }
 
 // During a contradiction, an upper bound covers all that could be if nobody had counted.

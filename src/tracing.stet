@@ -26,6 +26,7 @@ pub type Trace {
   circulation: Circulation,
 }
   claim @circulation.edges == @network.timeline.edges
+  claim max(@shipped, @found) == histories.batch_size(@records)
   claim identical(@records, @network.records) and identical(@verdict, @network.verdict)
 
 pub fn Trace.new(records: Records) -> Trace {
@@ -61,6 +62,6 @@ pub fn Trace.share_of(self, pharmacy: Str) -> Share {
 
   claim histories.are_bounds(@records, @verdict, pharmacy, result.at_least, result.at_most)
 
-  range = @network.share_of(@circulation, pharmacy)
+  range = @network.share_of(@circulation, pharmacy, batch_size: max(@shipped, @found))
   Share { at_least: range.least, at_most: range.most }
 }

@@ -119,7 +119,7 @@ test "missing cartons cast doubt only where they could be" {
 test "counts that exceed the number shipped are a contradiction, and clear nobody" {
   over = chain().counted("A", 10).counted("B", 1).counted("C", 0)
   expect Trace(over).verdict == :contradiction(mismatch(1, ["A", "B"]))
-  expect bounds(over) == "10-20 1-5 0-2"
+  expect bounds(over) == "10-11 1-5 0-2"
 }
 
 test "finding more than could have arrived is a contradiction, and doesn't account for the rest" {

@@ -50,7 +50,7 @@ spec fn is_count_move(
     move.from is none
       and is_at(move.to, pharmacy, first_day)
       and move.least == 0
-      and move.most == if histories.is_disputed(verdict, pharmacy) { count.found } else { 0 }
+      and move.most == histories.most_unexplained(verdict, pharmacy, count.found)
   } else {
     is_at(move.from, pharmacy, count.date.day_number())
       and move.to is none
@@ -326,7 +326,11 @@ proof fn plan_is_history(
 // The share of a pharmacy that has `left` on its shelf after the last move.
 spec fn share_with(records: Records, verdict: Verdict, pharmacy: Str, left: Int) -> Int {
   found = records.counts.get(pharmacy)?.found else 0
-  if verdict is :contradiction(_) { max(left, found) } else { left + found }
+  if verdict is :contradiction(_) {
+    max(min(left, histories.batch_size(records)), found)
+  } else {
+    left + found
+  }
 }
 
 proof fn share_follows_stock(
@@ -338,7 +342,7 @@ proof fn share_follows_stock(
   pharmacy: Str,
 ) {
   require are_moves(records, verdict, moves) and agree(records, verdict, history, amounts)
-  require timeline.is_plan(moves, amounts)
+  require timeline.is_plan(moves, amounts) and histories.is_possible(records, verdict, history)
   claim histories.share(records, history, pharmacy) == share_with(
     records,
     verdict,
@@ -350,6 +354,9 @@ proof fn share_follows_stock(
     records, verdict, moves, history, amounts, pharmacy, histories.end_of_time,
     histories.end_of_time,
   )
+  if verdict is not :contradiction(_) {
+    promises.keeps_no_more_than_shipped(records, verdict, history, pharmacy)
+  }
 }
 
 proof fn final_stock_bounds_share(
