@@ -1,5 +1,5 @@
 import server/scenarios
-import ./scenes { lend, open_town, with_server }
+import ./scenes { lend, open_town, send_count, with_server }
 
 test "a loan is recorded and seen by its two pharmacies and the officer, and nobody else"
     with scenarios {
@@ -38,5 +38,25 @@ test "only an officer voids a loan" with scenarios {
     expect town.alder.post("/loans/{id}/void", "").status() == 403
     expect town.officer.post("/loans/{id}/void", "").status() == 204
     expect town.birch.get("/loans").json_at("items.0.is_void") == "true"
+  })
+}
+
+test "a loan that never happened doesn't clear its lender" with scenarios {
+  with_server(() => {
+    town = open_town()
+    expect town.ship("ALDER", 10, "2026-12-01").status() == 201
+    expect lend(town.birch, "ALDER", "BIRCH", 4, "2026-12-05").status() == 201
+    expect lend(town.cedar, "ALDER", "CEDAR", 10, "2026-12-05").status() == 201
+    id = town.recall("B7").text_at("id")
+    expect send_count(town.cedar, id, 10).status() == 204
+
+    expect town.standings(id) == "precautionary 0-10, precautionary 0-4, definite 10-10"
+    report = town.officer.get("/recalls/{id}")
+    expect report.json_at("contradiction") == `{"cartons":10,"pharmacies":["CEDAR"]}`
+    expect report.int_at("unaccounted") == 10 and report.int_at("audience") == 3
+    expect report.json_at("pharmacies.2.needs_count") == "true"
+    for pharmacist in [town.alder, town.birch] {
+      expect pharmacist.get("/notices").text_at("items.0.recall.id") == id
+    }
   })
 }
