@@ -20,3 +20,18 @@ pub fn Viewer.check_may_record(self, loan: Loan) {
     fail error.forbidden("your pharmacy has to be the lender or the borrower", code: "not_a_party")
   }
 }
+
+pub fn Viewer.may_confirm(self, lender: Str) -> Bool {
+  match self {
+    :officer => true
+    :pharmacist(pharmacy) => pharmacy == lender
+  }
+}
+
+// A pharmacy that isn't a party isn't told that the loan exists.
+pub fn Viewer.check_may_confirm(self, loan: Loan) {
+  if self is :pharmacist(pharmacy) and not loan.involves(pharmacy) { fail error.not_found() }
+  if not @may_confirm(loan.lender) {
+    fail error.forbidden("only the lender or an officer confirms a loan", code: "not_the_lender")
+  }
+}

@@ -13,6 +13,7 @@ import ./state { Code, database, LoanRow, officer_role, State }
 pub fn add_routes(edit router: http.Router<Text>) {
   router.write("POST /loans", record)
   router.read("GET /loans", list)
+  router.write("POST /loans/:id/confirm", confirm)
   router.write("POST /loans/:id/void", void)
 }
 
@@ -25,18 +26,36 @@ data LoanView is Json {
   borrower: Text,
   date: Date,
   cartons: Int,
+  is_confirmed: Bool,
   is_void: Bool,
 }
 
 fn view(id: Str, row: LoanRow) -> LoanView {
-  Loan { lender, borrower, date, cartons } = row.loan
-  LoanView { id, product: row.product, lender, borrower, date, cartons, is_void: row.is_void }
+  Loan { lender, borrower, date, cartons, is_confirmed } = row.loan
+  LoanView {
+    id,
+    product: row.product,
+    lender,
+    borrower,
+    date,
+    cartons,
+    is_confirmed,
+    is_void: row.is_void,
+  }
 }
 
 fn record(caller: SignedIn<Text>, request: Request, new: NewLoan) -> Response {
   database.write(request, caller, (state, tx) => {
-    loan = Loan { lender: new.lender, borrower: new.borrower, date: new.date, cartons: new.cartons }
-    access.viewer(state, tx.user_id, tx.role).check_may_record(loan)
+    viewer = access.viewer(state, tx.user_id, tx.role)
+    loan = Loan {
+      lender: new.lender,
+      borrower: new.borrower,
+      date: new.date,
+      cartons: new.cartons,
+      is_confirmed: viewer.may_confirm(new.lender),
+    }
+
+    viewer.check_may_record(loan)
     state.check_product(new.product)
     state.check_pharmacy("lender", loan.lender)
     state.check_pharmacy("borrower", loan.borrower)
@@ -74,6 +93,16 @@ fn visible_to(state: State, user_id: Str, role: Int, wanted: Wanted) -> Page<Loa
   }
 
   paging.reply(page)
+}
+
+fn confirm(caller: SignedIn<Text>, request: Request, id: Str) -> Response {
+  database.write(request, caller, (state, tx) => {
+    row = error.found(state.loans.get(id))
+    access.viewer(state, tx.user_id, tx.role).check_may_confirm(row.loan)
+    if row.is_void { fail error.conflict("that loan is void", code: "loan_void") }
+    state.loans.put(id, row.confirmed())
+    http.empty(204)
+  })
 }
 
 // This is for officers, since voiding a loan can clear a pharmacy.

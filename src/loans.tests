@@ -1,5 +1,5 @@
 import server/scenarios
-import ./scenes { lend, open_town, send_count, with_server }
+import ./scenes { confirm_loan, lend, open_town, send_count, with_server }
 
 test "a loan is recorded and seen by its two pharmacies and the officer, and nobody else"
     with scenarios {
@@ -38,6 +38,35 @@ test "only an officer voids a loan" with scenarios {
     expect town.alder.post("/loans/{id}/void", "").status() == 403
     expect town.officer.post("/loans/{id}/void", "").status() == 204
     expect town.birch.get("/loans").json_at("items.0.is_void") == "true"
+  })
+}
+
+test "a loan is confirmed from the start, unless its borrower records it" with scenarios {
+  with_server(() => {
+    town = open_town()
+    for (client, is_confirmed) in [(town.alder, true), (town.officer, true), (town.birch, false)] {
+      expect lend(client, "ALDER", "BIRCH", 4, "2027-02-06").json_at("is_confirmed")
+        == "{is_confirmed}"
+    }
+  })
+}
+
+test "the lender or an officer confirms a loan, unless it's void" with scenarios {
+  with_server(() => {
+    town = open_town()
+    for confirmer in [town.alder, town.officer] {
+      id = lend(town.birch, "ALDER", "BIRCH", 4, "2027-02-06").text_at("id")
+      expect confirm_loan(town.birch, id).status() == 403
+      expect confirm_loan(town.cedar, id).status() == 404
+      expect confirm_loan(confirmer, "unknown").status() == 404
+      expect town.birch.get("/loans").json_at("items.0.is_confirmed") == "false"
+
+      for _ in 0..2 { expect confirm_loan(confirmer, id).status() == 204 }
+      expect town.officer.post("/loans/{id}/void", "").status() == 204
+      expect town.birch.get("/loans").json_at("items.0.is_confirmed") == "true"
+      expect [confirmer, town.birch, town.cedar].map(it => confirm_loan(it, id).status())
+        == [409, 403, 404]
+    }
   })
 }
 

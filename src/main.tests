@@ -5,7 +5,8 @@ import server/request_search
 import server/scenarios { anonymous, power_loss, Reply, start }
 import server/two_worlds
 import ./scenes {
-  hire, lend, log_in, log_in_officer, open_pharmacy, open_town, send_count, Town, with_server,
+  confirm_loan, hire, lend, log_in, log_in_officer, open_pharmacy, open_town, send_count, Town,
+  with_server,
 }
 
 test "counts that are sent at the same time all take effect" with scenarios {
@@ -41,6 +42,39 @@ test "when a batch is recalled twice at the same time, only one is posted" with 
     expect town.ship("ALDER", 10, "2027-02-05").status() == 201
     statuses = simulate(only: [], () => tasks.map_index(2, _ => town.recall("B7").status()))
     expect statuses.has(201) and statuses.has(409)
+  })
+}
+
+test "a loan that's confirmed and voided at the same time keeps whatever was accepted"
+    with scenarios {
+  with_server(() => {
+    town = open_town()
+    id = lend(town.birch, "ALDER", "BIRCH", 4, "2027-02-06").text_at("id")
+    (confirmed, voided) = simulate(
+      only: [],
+      () => tasks.all(
+        () => confirm_loan(town.alder, id).status(),
+        () => town.officer.post("/loans/{id}/void", "").status(),
+      ),
+    )
+
+    listed = town.birch.get("/loans")
+    expect voided == 204 and listed.json_at("items.0.is_void") == "true"
+    expect confirmed == if listed.json_at("items.0.is_confirmed") == "true" { 204 } else { 409 }
+  })
+}
+
+test "whatever fails, an accepted confirmation is kept" with scenarios {
+  set_time_limit(120s)
+  with_server(() => {
+    town = open_town()
+    id = lend(town.birch, "ALDER", "BIRCH", 4, "2027-02-06").text_at("id")
+    reply = simulate(() => confirm_loan(town.alder, id))
+    power_loss()
+    start([])
+    if reply.end is :status(204) {
+      expect town.birch.get("/loans").json_at("items.0.is_confirmed") == "true"
+    }
   })
 }
 
@@ -86,12 +120,14 @@ fn with_recall(scene: fn()) {
   })
 }
 
-// A customer is a pharmacy, which borrows from Alder and sends a count.
+// A customer is a pharmacy, which borrows from Alder, lends to Birch and sends a count.
 fn set_up_customer(name: Str) -> Customer {
   (officer, code) = (log_in_officer(), name.upper_ascii())
   pharmacist = open_pharmacy(officer, code)
   locum_id = hire(officer, code, "{name}-locum")
   expect lend(pharmacist, "ALDER", code, 2, "2027-02-07").status() == 201
+  loan_id = lend(officer, code, "BIRCH", 1, "2027-02-08").text_at("id")
+  expect confirm_loan(pharmacist, loan_id).status() == 204
   recall_id = pharmacist.get("/notices").text_at("items.0.recall.id")
   expect send_count(pharmacist, recall_id, 1).status() == 204
 

@@ -12,7 +12,14 @@ pub type Found = u32 where it <= max_cartons
 pub data Shipment { pharmacy: Text, date: Date, cartons: Cartons }
 
 // Any number of a loan's cartons, from none to all, may be of the batch.
-pub data Loan { lender: Text, borrower: Text, date: Date, cartons: Cartons }
+pub data Loan {
+  lender: Text,
+  borrower: Text,
+  date: Date,
+  cartons: Cartons,
+  // Whether its lender or an officer vouches for it. Loans stored without this count as confirmed.
+  is_confirmed: Bool = true,
+}
 
 pub fn Loan.involves(self, pharmacy: Str) -> Bool { pharmacy == @lender or pharmacy == @borrower }
 

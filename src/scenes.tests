@@ -74,6 +74,8 @@ pub fn lend(
   client.post("/loans", body.put("date", date).put("cartons", cartons).finish())
 }
 
+pub fn confirm_loan(client: TestClient, id: Str) -> Reply { client.post("/loans/{id}/confirm", "") }
+
 pub fn Town.recall(self, batch: Str) -> Reply {
   body = json.object().put("product", "AMOX").put("batch", batch).put("reason", "Wrong label")
   @officer.post("/recalls", body.finish())

@@ -49,6 +49,10 @@ pub ShipmentIndexes is store.Indexes<Text, ShipmentRow> {
 
 pub data LoanRow { product: Text, loan: Loan, recorded_by: Text, is_void: Bool = false }
 
+pub fn LoanRow.confirmed(self) -> LoanRow {
+  LoanRow { ..self, loan: Loan { ..@loan, is_confirmed: true } }
+}
+
 pub data LoanIndexes {
   product_and_day: store.Index<(Text, Int)>,
   party: store.Index<Text>,
@@ -210,14 +214,27 @@ pub State is saved_state.Stored {
 
     workplace = before.pharmacists.get(tx.user_id)?.pharmacy
     kept_loans = tx.keeps_rule(
-      "an officer or a party records a loan, and after that an officer can only void it",
+      "an officer or a party records a loan, which is only confirmed, or voided by an officer",
       loans.all_changes(before.loans, (_, old_row, row) => match (old_row, row) {
         (_, none) => false
         (none, some(new)) => is_officer or (workplace is some(code) and new.loan.involves(code))
-        (some(recorded), some(new)) => is_officer and new == LoanRow { ..recorded, is_void: true }
+        (some(recorded), some(new)) => (is_officer and new == LoanRow { ..recorded, is_void: true })
+          or (not recorded.is_void and new == recorded.confirmed())
       }),
     )
     proved require kept_loans
+
+    kept_confirmations = tx.keeps_rule(
+      "only the lender or an officer confirms a loan, and a confirmation is never lost",
+      loans.all_changes(before.loans, (_, old_row, row) => {
+        match (old_row?.loan.is_confirmed else false, row?.loan.is_confirmed else false) {
+          (false, true) => is_officer or workplace == row?.loan.lender
+          (true, false) => false
+          else => true
+        }
+      }),
+    )
+    proved require kept_confirmations
 
     // The quota goes by this name.
     kept_recorder = tx.keeps_rule(

@@ -18,6 +18,12 @@ const loan = LoanRow {
   recorded_by: "ann",
 }
 
+const unconfirmed = LoanRow {
+  ..loan,
+  loan: Loan { ..loan.loan, is_confirmed: false },
+  recorded_by: "bo",
+}
+
 const recall = Recall { batch: shipment.batch, reason: "Wrong label", posted_at: Moment.epoch() }
 const count = Count { date, found: 7 }
 
@@ -31,6 +37,8 @@ fn example_state() -> State {
   state.products.put("AMOX", product)
   state.shipments.put("1", shipment)
   state.loans.put("1", loan)
+  state.loans.put("unconfirmed", unconfirmed)
+  state.loans.put("void", LoanRow { ..unconfirmed, is_void: true })
   state.recalls.put("1", recall)
   state.counts.put(("1", "ALDER"), count)
   state
@@ -75,21 +83,50 @@ test "only an officer records a shipment, and after that it can only be voided" 
   expect not is_allowed("olive", state => state.shipments.remove("1"))
 }
 
-test "an officer or a party records a loan, and after that an officer can only void it" {
+test "an officer or a party records a loan, which is only confirmed, or voided by an officer" {
   voided = LoanRow { ..loan, is_void: true }
   for user in ["olive", "ann", "bo"] {
-    expect is_allowed(user, state => state.loans.put("2", LoanRow { ..loan, recorded_by: user }))
+    expect is_allowed(user, state => state.loans.put("2", LoanRow {
+      ..unconfirmed,
+      recorded_by: user,
+    }))
   }
 
   expect is_allowed("olive", state => state.loans.put("1", voided))
-  expect not is_allowed("cy", state => state.loans.put("2", LoanRow { ..loan, recorded_by: "cy" }))
+  expect not is_allowed("cy", state => state.loans.put("2", LoanRow {
+    ..unconfirmed,
+    recorded_by: "cy",
+  }))
+
   expect not is_allowed("ann", state => state.loans.put("1", voided))
   expect not is_allowed("olive", state => state.loans.put("1", LoanRow { ..loan, product: "IBU" }))
   expect not is_allowed("olive", state => state.loans.remove("1"))
+  expect not is_allowed("ann", state => state.loans.put("unconfirmed", LoanRow {
+    ..unconfirmed.confirmed(),
+    product: "IBU",
+  }))
+
+  expect not is_allowed("ann", state => state.loans.put("void", LoanRow {
+    ..unconfirmed.confirmed(),
+    is_void: true,
+  }))
+}
+
+test "only the lender or an officer confirms a loan, and a confirmation is never lost" {
+  user = each("olive", "ann", "bo", "cy")
+  may_confirm = user == "olive" or user == "ann"
+  expect is_allowed(user, state => state.loans.put("2", LoanRow { ..loan, recorded_by: user }))
+    == may_confirm
+  expect is_allowed(user, state => state.loans.put("unconfirmed", unconfirmed.confirmed()))
+    == may_confirm
+  expect not is_allowed(user, state => state.loans.put("1", LoanRow {
+    ..unconfirmed,
+    recorded_by: "ann",
+  }))
 }
 
 test "a loan has the name of whoever recorded it" {
-  expect not is_allowed("bo", state => state.loans.put("2", loan))
+  expect not is_allowed("ann", state => state.loans.put("2", unconfirmed))
 }
 
 test "a pharmacist records at most 20,000 loans" {
