@@ -5,7 +5,7 @@ import random { Rng }
 import time { Date }
 import server/scenarios { kill, start, TestClient }
 import ./records { Cartons, Count, Found, Loan, Records, Shipment }
-import ./scenes { lend, open_town, send_count, Town, with_server }
+import ./scenes { confirm_loan, lend, open_town, send_count, Town, with_server }
 import ./tracing { Trace }
 
 const codes: List<Text> = ["ALDER", "BIRCH", "CEDAR"]
@@ -39,7 +39,7 @@ fn Ledger.step(edit self, town: Town, edit rng: Rng) {
   // The names of one product and of one batch begin with another's.
   product = pick(edit rng, ["AMOX", "AMOX", "AMOX", "AMOX-2"])
   pharmacy = pick(edit rng, codes)
-  match rng.below(12) {
+  match rng.below(13) {
     0 | 1 => @add_shipment(town, edit rng, product, pick(edit rng, ["B7", "b7", "B77", "B8"]))
     2 => if not @shipments.is_empty() {
       voided = @shipments.remove(rng.below(@shipments.size))
@@ -62,11 +62,29 @@ fn Ledger.step(edit self, town: Town, edit rng: Rng) {
         recall.counts[pharmacy] = Count { date: parsed(date), found: Found(found) }
       }
     }
+    7 => if not @loans.is_empty() {
+      edit lent = @loans[rng.below(@loans.size)]
+      status = confirm_loan(town.pharmacist(pharmacy), lent.id).status()
+      if pharmacy == lent.loan.lender {
+        expect status == 204
+        lent.loan.is_confirmed = true
+      } else {
+        expect status == if pharmacy == lent.loan.borrower { 403 } else { 404 }
+      }
+    }
     else => {
       borrower = pick(edit rng, codes.filter(code => code != pharmacy))
       (date, cartons) = (pick(edit rng, dates), 1 + rng.below(2))
-      id = lend(town.pharmacist(borrower), pharmacy, borrower, cartons, date, product).text_at("id")
-      loan = Loan { lender: pharmacy, borrower, date: parsed(date), cartons: Cartons(cartons) }
+      recorder = pick(edit rng, [pharmacy, borrower])
+      id = lend(town.pharmacist(recorder), pharmacy, borrower, cartons, date, product).text_at("id")
+      loan = Loan {
+        lender: pharmacy,
+        borrower,
+        date: parsed(date),
+        cartons: Cartons(cartons),
+        is_confirmed: recorder == pharmacy,
+      }
+
       @loans.push(Lent { id, product, loan })
     }
   }

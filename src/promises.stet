@@ -2,9 +2,10 @@
 // if `histories.is_possible` let cartons go back in time, or let a disputed count clear anyone.
 import ./histories { end_of_time, History }
 import ./records { Records }
+import ./tracing { Trace }
 import ./verdicts { Verdict }
 
-part proofs/promises, proofs/totals
+part proofs/promises, proofs/totals, proofs/unconfirmed
 
 // A pharmacy that's cleared found none, and in every history has lent on all that it received.
 pub proof fn cleared_holds_none(
@@ -70,6 +71,40 @@ pub proof fn contradiction_clears_nobody(
   }
 
   prove histories.is_possible(records, verdict, same)
+}
+
+// A loan that only its borrower vouches for changes no flag, and narrows nobody's bounds.
+pub proof fn unconfirmed_loan_clears_nobody(
+  records: Records,
+  index: Int,
+  others: Records,
+  pharmacy: Str,
+) {
+  require is_without_loan(records, index, others) and not records.loans[index].is_confirmed
+  claim identical(Trace(records).verdict, Trace(others).verdict)
+  claim Trace(records).unaccounted() == Trace(others).unaccounted()
+  claim Trace(records).share_of(pharmacy).at_least <= Trace(others).share_of(pharmacy).at_least
+  claim Trace(records).share_of(pharmacy).at_most >= Trace(others).share_of(pharmacy).at_most
+
+  (before, after) = (records.loans[..index], records.loans[index + 1..])
+  filter_join(before, after, it => it.is_confirmed)
+  filter_join(before, [records.loans[index]], it => it.is_confirmed)
+  filter_join(before + [records.loans[index]], after, it => it.is_confirmed)
+  prove records.loans == before + [records.loans[index]] + after
+  prove others.loans == before + after
+  prove identical(
+    records.loans.filter(it => it.is_confirmed),
+    others.loans.filter(it => it.is_confirmed),
+  )
+  loan_may_carry_nothing(records, index, others, Trace(others).verdict, pharmacy)
+}
+
+// Whether `others` is all of the records but the loan at `index`.
+pub spec fn is_without_loan(records: Records, index: Int, others: Records) -> Bool {
+  0 <= index < records.loans.size
+    and identical(others.loans, records.loans.without(index))
+    and identical(others.shipments, records.shipments)
+    and identical(others.counts, records.counts)
 }
 
 // Whether the records give no pharmacy a way to receive the batch before its day in `earliest`, or

@@ -27,6 +27,12 @@ fn random_loan(edit rng: Rng, town_size: Int, day: Int, most: Int) -> Loan {
   }
 }
 
+// The same records, but with about a third of the loans vouched for only by their borrowers.
+fn partly_confirmed(edit rng: Rng, take records: Records) -> Records {
+  for edit loan in records.loans { loan.is_confirmed = rng.below(3) > 0 }
+  records
+}
+
 const last_day = 4
 
 const pharmacies: List<Text> = ["0", "1", "2", "3"]
@@ -138,8 +144,9 @@ fn simplest(explanations: [List<Text>]) -> Mismatch {
   Mismatch { cartons, pharmacies: Set.of(named) }
 }
 
-// A carton that got past one search can't explain a later find.
-fn model_verdict(records: Records) -> Verdict {
+// A carton that got past one search can't explain a later find, and nor can an unconfirmed loan.
+fn model_verdict(all_records: Records) -> Verdict {
+  records = Records { ..all_records, loans: all_records.loans.filter(it => it.is_confirmed) }
   excess =
     simplest(all_outcomes(records).filter(it => not it.has_late_find).map(it => it.unmet(records)))
   if excess.cartons > 0 { return :contradiction(excess) }
@@ -194,8 +201,9 @@ fn small_records(edit rng: Rng) -> Records {
 test "the verdict and the bounds are exactly those of a model of every carton's journey" {
   set_time_limit(120s)
   var rng = random.new(1), with_counts = 0, shortfalls = 0, contradictions = 0
-  for _ in 0..10_000 {
-    records = small_records(edit rng)
+  for number in 0..15_000 {
+    var records = small_records(edit rng)
+    if number >= 10_000 { records = partly_confirmed(edit rng, records) }
     verdict = model_verdict(records)
     traced = Trace(records)
     expect traced.verdict == verdict
@@ -263,6 +271,22 @@ test "a lone miscount raises no bound by more than it's wrong, and none past the
   }
 }
 
+test "whatever a borrower says it borrowed, no flag changes and no bound narrows" {
+  var rng = random.new(3)
+  for _ in 0..2_000 {
+    var records = partly_confirmed(edit rng, small_records(edit rng))
+    without = Trace(records)
+    loan = random_loan(edit rng, 4, 1 + rng.below(last_day), 4)
+    records.loans.insert(rng.below(records.loans.size + 1), Loan { ..loan, is_confirmed: false })
+    traced = Trace(records)
+    expect traced.verdict == without.verdict and traced.unaccounted() == without.unaccounted()
+    for pharmacy in pharmacies {
+      (wide, narrow) = (traced.share_of(pharmacy), without.share_of(pharmacy))
+      expect wide.at_least <= narrow.at_least and wide.at_most >= narrow.at_most
+    }
+  }
+}
+
 // What really happened to a batch, and what was written down.
 data World { records: Records = Records { shipments: [] }, shelves: Map<Text, Int> = Map() }
 
@@ -300,6 +324,14 @@ fn World.step(edit self, edit rng: Rng, day: Int, dispenses: Bool) {
 
 fn World.found_at(self, pharmacy: Str) -> Int { @records.counts.get(pharmacy)?.found else 0 }
 
+fn World.check_bounds(self, traced: Trace, dispenses: Bool) {
+  for pharmacy, on_shelf in @shelves {
+    (held, share) = (on_shelf + @found_at(pharmacy), traced.share_of(pharmacy))
+    expect held <= share.at_most and (dispenses or held >= share.at_least)
+    if held > 0 { expect share.status() is not :cleared }
+  }
+}
+
 test "honest counts never clear a pharmacy that has the batch, even if some was dispensed" (
   seed: u64,
   dispenses: Bool,
@@ -310,10 +342,7 @@ test "honest counts never clear a pharmacy that has the batch, even if some was 
 
     traced = Trace(world.records)
     expect traced.verdict is :consistent or (dispenses and traced.verdict is :shortfall(_))
-    for pharmacy, on_shelf in world.shelves {
-      (held, share) = (on_shelf + world.found_at(pharmacy), traced.share_of(pharmacy))
-      expect held <= share.at_most and (dispenses or held >= share.at_least)
-      if held > 0 { expect share.status() is not :cleared }
-    }
+    world.check_bounds(traced, dispenses)
+    world.check_bounds(Trace(partly_confirmed(edit rng, world.records)), dispenses)
   }
 }

@@ -1,0 +1,98 @@
+// Why one more loan narrows no bounds. Each history is still possible, with that loan carrying none
+// of the batch.
+part of promises
+
+spec fn with_empty_loan(history: History, index: Int) -> History {
+  lent = range_list(0, history.lent.size + 1).map(i => {
+    if i == index {
+      0
+    } else {
+      history.lent.get(if i < index { i } else { i - 1 }) else 0
+    }
+  })
+
+  History { lent, unexplained: history.unexplained }
+}
+
+proof fn loan_may_carry_nothing(
+  records: Records,
+  index: Int,
+  others: Records,
+  verdict: Verdict,
+  pharmacy: Str,
+) {
+  require is_without_loan(records, index, others)
+  claim every history: History {
+    if histories.is_possible(others, verdict, history) {
+      any longer: History {
+        histories.is_possible(records, verdict, longer)
+          and histories.share(records, longer, pharmacy)
+            == histories.share(others, history, pharmacy)
+      }
+    }
+  } by {
+    longer = with_empty_loan(history, index)
+    prove every other: Text {
+      every day: Int {
+        histories.received_before(records, longer, other, day)
+            == histories.received_before(others, history, other, day)
+          and histories.lent_before(records, longer, other, day)
+            == histories.lent_before(others, history, other, day)
+      }
+    } by {
+      empty_loan_moves_nothing(records, index, others, history, other, day, records.loans.size)
+    }
+
+    prove histories.is_possible(records, verdict, longer)
+    prove histories.share(records, longer, pharmacy) == histories.share(others, history, pharmacy)
+  }
+}
+
+// What the first `count` loans bring to a pharmacy before `day`, and what they take from it.
+spec fn traffic(
+  records: Records,
+  history: History,
+  pharmacy: Str,
+  day: Int,
+  count: Int,
+) -> (Int, Int) {
+  loans = range_list(0, min(count, records.loans.size))
+  (
+    loans.sum(i => {
+      loan = records.loans[i]
+      if loan.borrower == pharmacy and loan.date.day_number() < day {
+        history.lent.get(i) else 0
+      } else {
+        0
+      }
+    }),
+    loans.sum(i => {
+      loan = records.loans[i]
+      if loan.lender == pharmacy and loan.date.day_number() < day {
+        history.lent.get(i) else 0
+      } else {
+        0
+      }
+    }),
+  )
+}
+
+proof fn empty_loan_moves_nothing(
+  records: Records,
+  index: Int,
+  others: Records,
+  history: History,
+  pharmacy: Str,
+  day: Int,
+  count: Int,
+) {
+  require is_without_loan(records, index, others) and history.lent.size == others.loans.size
+  require 0 <= count <= records.loans.size
+  decreases count
+  claim traffic(records, with_empty_loan(history, index), pharmacy, day, count)
+    == traffic(others, history, pharmacy, day, if count <= index { count } else { count - 1 })
+
+  if count > 0 {
+    empty_loan_moves_nothing(records, index, others, history, pharmacy, day, count - 1)
+  }
+}
