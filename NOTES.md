@@ -1,11 +1,6 @@
 # Notes
 
 ## Open questions
-- **Should a loan need the other pharmacy's word?** Either party records one alone, and it's believed.
-  So any pharmacist can clear another pharmacy: Cedar says that it borrowed Alder's ten and found
-  them, and Alder's notice goes, with nothing unaccounted for. The loan shows in Alder's list, but not
-  who recorded it. A loan that both parties record counts twice, and can hide a count that's too high
-  in the same way. The alternative is that a loan can only widen bounds until both have confirmed it.
 - **What about cartons that were dispensed?** SPEC.md has no record of them. A pharmacy's share is
   the cartons that ended up there, dispensed or not, and those that nobody finds stay unaccounted
   for. So a lender that dispensed some can make its borrower's notice definite by mistake, and both
@@ -48,6 +43,9 @@
    shipment, posts a recall or voids a record.
 7. A record that the service has accepted is never lost, except that a count replaces the last.
 8. Cartons that were found are never taken back by the count of an earlier search.
+9. A loan that only its borrower vouches for never narrows anyone's bounds or changes a flag, and
+   notices still follow it.
+10. Only the lender or an officer confirms a loan, and a confirmation is never lost.
 
 ## Other rules
 - Any number of a loan's cartons may be of the batch, so repaying a loan doesn't clear the borrower.
@@ -70,7 +68,13 @@
   cleared pharmacy can get its notice back.
 - A batch is recalled once, and only if it has a shipment. Batch numbers ignore case.
 - A mistaken shipment or loan is voided and entered again. It stays in the lists, marked `is_void`.
-- If both parties record a loan, it counts twice until one is voided.
+- A loan is confirmed if its lender or an officer recorded it, or has confirmed it since. So is any
+  that was stored before loans could be confirmed. Confirming one gets 403 `not_the_lender` for its
+  borrower and 404 for any other pharmacist, and otherwise 409 `loan_void` if it's void.
+- `contradiction`, `shortfall`, `unaccounted` and how far each count is trusted come from the
+  confirmed loans alone. The bounds then allow for every loan.
+- If both parties record a loan, it's two loans until one is voided. The borrower's only widens
+  bounds, unless someone confirms it too.
 - Codes are 1 to 40 capital letters, digits or hyphens. Pharmacies and products are never removed.
 - A batch, a loan or a count has at most 1,000,000,000 cartons. A pharmacist's account can record
   20,000 loans.

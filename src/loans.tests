@@ -1,4 +1,4 @@
-import server/scenarios
+import server/scenarios { kill, start }
 import ./scenes { confirm_loan, lend, open_town, send_count, with_server }
 
 test "a loan is recorded and seen by its two pharmacies and the officer, and nobody else"
@@ -70,12 +70,12 @@ test "the lender or an officer confirms a loan, unless it's void" with scenarios
   })
 }
 
-test "a loan that never happened doesn't clear its lender" with scenarios {
+test "a borrower's word doesn't clear the lender, until the lender confirms it" with scenarios {
   with_server(() => {
     town = open_town()
     expect town.ship("ALDER", 10, "2026-12-01").status() == 201
     expect lend(town.birch, "ALDER", "BIRCH", 4, "2026-12-05").status() == 201
-    expect lend(town.cedar, "ALDER", "CEDAR", 10, "2026-12-05").status() == 201
+    cedars = lend(town.cedar, "ALDER", "CEDAR", 10, "2026-12-05").text_at("id")
     id = town.recall("B7").text_at("id")
     expect send_count(town.cedar, id, 10).status() == 204
 
@@ -87,5 +87,70 @@ test "a loan that never happened doesn't clear its lender" with scenarios {
     for pharmacist in [town.alder, town.birch] {
       expect pharmacist.get("/notices").text_at("items.0.recall.id") == id
     }
+
+    confirmers = [town.cedar, town.birch, town.alder, town.alder]
+    expect confirmers.map(it => confirm_loan(it, cedars).status()) == [403, 404, 204, 204]
+    kill()
+    start([])
+    expect town.standings(id) == "cleared 0-0, cleared 0-0, definite 10-10"
+    settled = town.officer.get("/recalls/{id}")
+    expect settled.json_at("contradiction") == "null" and settled.json_at("shortfall") == "null"
+    expect settled.int_at("unaccounted") == 0
+    expect settled.json_at("pharmacies.2.needs_count") == "false"
+  })
+}
+
+test "a loan that both parties record doesn't hide a count that's too high" with scenarios {
+  with_server(() => {
+    town = open_town()
+    expect town.ship("ALDER", 8, "2026-12-01").status() == 201
+    expect lend(town.alder, "ALDER", "BIRCH", 4, "2026-12-05").status() == 201
+    birchs = lend(town.birch, "ALDER", "BIRCH", 4, "2026-12-05").text_at("id")
+    id = town.recall("B7").text_at("id")
+    expect send_count(town.birch, id, 8).status() == 204
+
+    report = town.officer.get("/recalls/{id}")
+    expect report.json_at("contradiction") == `{"cartons":4,"pharmacies":["BIRCH"]}`
+    expect report.int_at("unaccounted") == 4
+    expect town.standings(id) == "precautionary 0-8, definite 8-8, cleared 0-0"
+
+    expect town.officer.post("/loans/{birchs}/void", "").status() == 204
+    expect town.standings(id) == "definite 4-8, definite 8-8, cleared 0-0"
+    expect confirm_loan(town.alder, birchs).status() == 409
+  })
+}
+
+test "an unconfirmed loan doesn't explain a shortfall, but its borrower gets a notice"
+    with scenarios {
+  with_server(() => {
+    town = open_town()
+    expect town.ship("ALDER", 100, "2026-12-01").status() == 201
+    id = town.recall("B7").text_at("id")
+    expect send_count(town.alder, id, 63).status() == 204
+    expect lend(town.cedar, "ALDER", "CEDAR", 1_000, "2026-12-05").status() == 201
+
+    expect town.officer.get("/recalls/{id}").json_at("shortfall")
+      == `{"cartons":37,"pharmacies":["ALDER"]}`
+    expect town.standings(id) == "definite 63-100, cleared 0-0, precautionary 0-37"
+  })
+}
+
+test "a shortfall casts doubt on a borrower's search only once the loan is confirmed"
+    with scenarios {
+  with_server(() => {
+    town = open_town()
+    expect town.ship("ALDER", 10, "2026-12-01").status() == 201
+    loan = lend(town.birch, "ALDER", "BIRCH", 4, "2026-12-05").text_at("id")
+    id = town.recall("B7").text_at("id")
+    expect send_count(town.alder, id, 6).status() == 204
+    expect send_count(town.birch, id, 0).status() == 204
+    expect town.officer.get("/recalls/{id}").json_at("shortfall")
+      == `{"cartons":4,"pharmacies":["ALDER"]}`
+    expect town.standings(id) == "definite 10-10, cleared 0-0, cleared 0-0"
+
+    expect confirm_loan(town.officer, loan).status() == 204
+    expect town.officer.get("/recalls/{id}").json_at("shortfall")
+      == `{"cartons":4,"pharmacies":["ALDER","BIRCH"]}`
+    expect town.standings(id) == "definite 6-10, precautionary 0-4, cleared 0-0"
   })
 }

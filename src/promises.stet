@@ -81,10 +81,20 @@ pub proof fn unconfirmed_loan_clears_nobody(
   pharmacy: Str,
 ) {
   require is_without_loan(records, index, others) and not records.loans[index].is_confirmed
-  claim identical(Trace(records).verdict, Trace(others).verdict)
-  claim Trace(records).unaccounted() == Trace(others).unaccounted()
-  claim Trace(records).share_of(pharmacy).at_least <= Trace(others).share_of(pharmacy).at_least
-  claim Trace(records).share_of(pharmacy).at_most >= Trace(others).share_of(pharmacy).at_most
+  claim if Trace(records) returns traced and Trace(others) returns without {
+    identical(traced.verdict, without.verdict)
+  }
+
+  claim if Trace(records) returns traced and Trace(others) returns without {
+    traced.unaccounted() == without.unaccounted()
+  }
+
+  claim if Trace(records) returns traced
+      and Trace(others) returns without
+      and traced.share_of(pharmacy) returns wide
+      and without.share_of(pharmacy) returns narrow {
+    wide.at_least <= narrow.at_least and wide.at_most >= narrow.at_most
+  }
 
   (before, after) = (records.loans[..index], records.loans[index + 1..])
   filter_join(before, after, it => it.is_confirmed)
@@ -96,7 +106,7 @@ pub proof fn unconfirmed_loan_clears_nobody(
     records.loans.filter(it => it.is_confirmed),
     others.loans.filter(it => it.is_confirmed),
   )
-  loan_may_carry_nothing(records, index, others, Trace(others).verdict, pharmacy)
+  loan_may_carry_nothing(records, index, others, pharmacy)
 }
 
 // Whether `others` is all of the records but the loan at `index`.

@@ -37,6 +37,16 @@ pub data Records {
 // How much there is to trace. The recall itself counts as one.
 pub fn Records.size(self) -> Int { 1 + @shipments.size + @loans.size + @counts.size }
 
+pub fn Records.unconfirmed_loans(self) -> Int { @loans.count(loan => not loan.is_confirmed) }
+
+pub fn Records.confirmed_only(self) -> Records {
+  Records {
+    shipments: @shipments,
+    loans: @loans.filter(loan => loan.is_confirmed),
+    counts: @counts,
+  }
+}
+
 // The first day on which any pharmacy could have had the batch, or 0 if there's none.
 pub fn Records.first_day(self) -> DayNumber {
   claim result == histories.first_day(self)

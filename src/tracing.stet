@@ -34,12 +34,24 @@ pub fn Trace.new(records: Records) -> Trace {
   claim result.found == records.counts.values().sum(count => Int(count.found))
   claim identical(result.records, records)
   claim if result.found > result.shipped { result.verdict is :contradiction(_) }
+  claim identical(
+    result.verdict,
+    judge(Network(records.confirmed_only(), :consistent), result.shipped, result.found),
+  )
 
   shipped = records.shipments.sum(shipment => Int(shipment.cartons))
   found = records.counts.values().sum(count => Int(count.found))
-  trusting = Network(records, :consistent)
+
+  // Only confirmed loans can explain a count, but any loan may have carried the batch.
+  trusting = Network(records.confirmed_only(), :consistent)
   verdict = judge(trusting, shipped, found)
-  network = if verdict is :consistent { trusting } else { Network(records, verdict) }
+  network = if verdict is :consistent and records.unconfirmed_loans() == 0 {
+    trusting
+  } else {
+    drop(trusting)  // A request hasn't the memory for two of the largest networks.
+    Network(records, verdict)
+  }
+
   leftover = if verdict is :contradiction(_) { shipped } else { shipped - found }
   Trace { shipped, found, verdict, records, circulation: network.circulation(leftover), network }
 }

@@ -14,20 +14,16 @@ spec fn with_empty_loan(history: History, index: Int) -> History {
   History { lent, unexplained: history.unexplained }
 }
 
-proof fn loan_may_carry_nothing(
-  records: Records,
-  index: Int,
-  others: Records,
-  verdict: Verdict,
-  pharmacy: Str,
-) {
+proof fn loan_may_carry_nothing(records: Records, index: Int, others: Records, pharmacy: Str) {
   require is_without_loan(records, index, others)
-  claim every history: History {
-    if histories.is_possible(others, verdict, history) {
-      any longer: History {
-        histories.is_possible(records, verdict, longer)
-          and histories.share(records, longer, pharmacy)
-            == histories.share(others, history, pharmacy)
+  claim every verdict: Verdict {
+    every history: History {
+      if histories.is_possible(others, verdict, history) {
+        any longer: History {
+          histories.is_possible(records, verdict, longer)
+            and histories.share(records, longer, pharmacy)
+              == histories.share(others, history, pharmacy)
+        }
       }
     }
   } by {
