@@ -73,6 +73,8 @@
   borrower and 404 for any other pharmacist, and otherwise 409 `loan_void` if it's void.
 - `contradiction`, `shortfall`, `unaccounted` and how far each count is trusted come from the
   confirmed loans alone. The bounds then allow for every loan.
+- A recall follows its product's loans from the day of its first shipment or count on, so
+  `unconfirmed_loans` leaves out earlier ones, and void ones. `?unconfirmed=false` filters nothing.
 - If both parties record a loan, it's two loans until one is voided. The borrower's only widens
   bounds, unless someone confirms it too.
 - Codes are 1 to 40 capital letters, digits or hyphens. Pharmacies and products are never removed.

@@ -71,11 +71,24 @@ fn record(caller: SignedIn<Text>, request: Request, new: NewLoan) -> Response {
   })
 }
 
-fn list(caller: SignedIn<Text>, request: Request, wanted: Wanted) -> Page<LoanView> {
-  database.read(request, state => visible_to(state, caller.id, caller.role, wanted))
+data Filter is http.Query { unconfirmed: Bool = false }
+
+fn list(
+  caller: SignedIn<Text>,
+  request: Request,
+  wanted: Wanted,
+  filter: Filter,
+) -> Page<LoanView> {
+  database.read(request, state => visible_to(state, caller.id, caller.role, wanted, filter))
 }
 
-fn visible_to(state: State, user_id: Str, role: Int, wanted: Wanted) -> Page<LoanView> {
+fn visible_to(
+  state: State,
+  user_id: Str,
+  role: Int,
+  wanted: Wanted,
+  filter: Filter,
+) -> Page<LoanView> {
   // A pharmacist is shown only the loans that their own pharmacy made or took.
   claim if succeeds and role < officer_role {
     state.pharmacists.row(user_id) is some(pharmacist) and every item in result.items {
@@ -83,12 +96,25 @@ fn visible_to(state: State, user_id: Str, role: Int, wanted: Wanted) -> Page<Loa
     }
   }
 
+  claim if succeeds and filter.unconfirmed {
+    every item in result.items { not item.is_confirmed and not item.is_void }
+  }
+
   page = match access.viewer(state, user_id, role) {
+    :officer if filter.unconfirmed => {
+      rows = state.loans.all_with_key(it => it.awaits_confirmation, true).reversed()
+      rows.page(wanted.from, wanted.limit, (id, row) => view(id, row))
+    }
     :officer =>
       state.loans.all().reversed().page(wanted.from, wanted.limit, (id, row) => view(id, row))
     :pharmacist(pharmacy) => {
-      rows = state.loans.all_with_key(it => it.party, pharmacy).reversed()
-      rows.page(wanted.from, wanted.limit, (id, row) => view(id, row))
+      rows = if filter.unconfirmed {
+        state.loans.all_with_key(it => it.awaiting_party, pharmacy)
+      } else {
+        state.loans.all_with_key(it => it.party, pharmacy)
+      }
+
+      rows.reversed().page(wanted.from, wanted.limit, (id, row) => view(id, row))
     }
   }
 

@@ -1,5 +1,5 @@
 import server/scenarios { kill, start }
-import ./scenes { confirm_loan, lend, open_town, send_count, with_server }
+import ./scenes { confirm_loan, lend, listed_ids, open_town, send_count, with_server }
 
 test "a loan is recorded and seen by its two pharmacies and the officer, and nobody else"
     with scenarios {
@@ -74,9 +74,16 @@ test "a borrower's word doesn't clear the lender, until the lender confirms it" 
   with_server(() => {
     town = open_town()
     expect town.ship("ALDER", 10, "2026-12-01").status() == 201
-    expect lend(town.birch, "ALDER", "BIRCH", 4, "2026-12-05").status() == 201
+    birchs = lend(town.birch, "ALDER", "BIRCH", 4, "2026-12-05").text_at("id")
     cedars = lend(town.cedar, "ALDER", "CEDAR", 10, "2026-12-05").text_at("id")
+    for reader in [town.alder, town.officer] {
+      expect listed_ids(reader, "/loans?unconfirmed=true&") == [cedars, birchs]
+    }
+
+    expect listed_ids(town.birch, "/loans?unconfirmed=true&") == [birchs]
+    expect listed_ids(town.cedar, "/loans?unconfirmed=true&") == [cedars]
     id = town.recall("B7").text_at("id")
+    expect town.officer.get("/recalls/{id}").int_at("unconfirmed_loans") == 2
     expect send_count(town.cedar, id, 10).status() == 204
 
     expect town.standings(id) == "precautionary 0-10, precautionary 0-4, definite 10-10"
@@ -95,7 +102,7 @@ test "a borrower's word doesn't clear the lender, until the lender confirms it" 
     expect town.standings(id) == "cleared 0-0, cleared 0-0, definite 10-10"
     settled = town.officer.get("/recalls/{id}")
     expect settled.json_at("contradiction") == "null" and settled.json_at("shortfall") == "null"
-    expect settled.int_at("unaccounted") == 0
+    expect settled.int_at("unaccounted") == 0 and settled.int_at("unconfirmed_loans") == 1
     expect settled.json_at("pharmacies.2.needs_count") == "false"
   })
 }

@@ -156,15 +156,16 @@ test "no sequence of requests breaks a rule" (seed: request_search.Seed) with sc
 test "a pharmacy can't tell what two others lent each other, if it can't have reached it"
     with scenarios {
   set_time_limit(5m)
+  (lender, borrower) = each(("ALDER", "BIRCH"), ("BIRCH", "ALDER"))
   two_worlds.run(with_server, worlds => {
     town = open_town()
     _ = town.recall_after_a_loan()
     _ = worlds.secretly(
       owner: town.alder,
       outsiders: [town.cedar, anonymous()],
-      () => lend(town.alder, "ALDER", "BIRCH", 3, "2027-02-07"),
+      () => lend(town.alder, lender, borrower, 3, "2027-02-07"),
     )
-    worlds.also_get(["/loans?limit=1", "/notices?limit=1"])
+    worlds.also_get(["/loans?limit=1", "/loans?unconfirmed=true", "/notices?limit=1"])
   })
 }
 

@@ -5,7 +5,7 @@ import random { Rng }
 import time { Date }
 import server/scenarios { kill, start, TestClient }
 import ./records { Cartons, Count, Found, Loan, Records, Shipment }
-import ./scenes { confirm_loan, lend, open_town, send_count, Town, with_server }
+import ./scenes { confirm_loan, lend, listed_ids, open_town, send_count, Town, with_server }
 import ./tracing { Trace }
 
 const codes: List<Text> = ["ALDER", "BIRCH", "CEDAR"]
@@ -134,12 +134,18 @@ fn Ledger.compare(self, town: Town) {
     expect report.int_at("shipped") == traced.shipped and report.int_at("found") == traced.found
     expect report.int_at("unaccounted") == traced.unaccounted()
     expect report.int_at("audience") == standings.count(line => not line.starts_with("cleared"))
+    followed = traced.records.loans.filter(it => it.date.day_number() >= traced.records.first_day())
+    expect report.int_at("unconfirmed_loans") == followed.count(it => not it.is_confirmed)
     expect (report.json_at("contradiction") != "null") == (traced.verdict is :contradiction(_))
     expect (report.json_at("shortfall") != "null") == (traced.verdict is :shortfall(_))
   }
 
+  unconfirmed = @loans.filter(it => not it.loan.is_confirmed).reversed()
+  expect listed_ids(town.officer, "/loans?unconfirmed=true&") == unconfirmed.map(it => it.id)
   for index, code in codes {
     expect listed_notices(town.pharmacist(code)) == notices[index]
+    expect listed_ids(town.pharmacist(code), "/loans?unconfirmed=true&")
+      == unconfirmed.filter(it => it.loan.involves(code)).map(it => it.id)
   }
 }
 

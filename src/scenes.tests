@@ -76,6 +76,17 @@ pub fn lend(
 
 pub fn confirm_loan(client: TestClient, id: Str) -> Reply { client.post("/loans/{id}/confirm", "") }
 
+// The ids in a list, fetched one to a page. `path` has to end with ? or &.
+pub fn listed_ids(client: TestClient, path: Str) -> List<Text> {
+  var ids = List<Text>(), cursor = ""
+  loop {
+    page = client.get("{path}limit=1&from={cursor}")
+    if page.int_at("items.size") > 0 { ids.push(page.text_at("items.0.id")) }
+    if page.json_at("next") == "null" { return ids }
+    cursor = page.text_at("next")
+  }
+}
+
 pub fn Town.recall(self, batch: Str) -> Reply {
   body = json.object().put("product", "AMOX").put("batch", batch).put("reason", "Wrong label")
   @officer.post("/recalls", body.finish())

@@ -57,6 +57,8 @@ pub data LoanIndexes {
   product_and_day: store.Index<(Text, Int)>,
   party: store.Index<Text>,
   recorder: store.Index<Text>,
+  awaits_confirmation: store.Index<Bool>,
+  awaiting_party: store.Index<Text>,
 }
 
 pub LoanIndexes is store.Indexes<Text, LoanRow> {
@@ -68,6 +70,11 @@ pub LoanIndexes is store.Indexes<Text, LoanRow> {
     @party.add(row.loan.lender)
     @party.add(row.loan.borrower)
     @recorder.add(row.recorded_by)
+    if not row.is_void and not row.loan.is_confirmed {
+      @awaits_confirmation.add(true)
+      @awaiting_party.add(row.loan.lender)
+      @awaiting_party.add(row.loan.borrower)
+    }
   }
 }
 
