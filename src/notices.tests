@@ -81,6 +81,19 @@ test "a pharmacy that borrows after its count is asked to search again" with sce
   })
 }
 
+test "a count that's dated tomorrow doesn't clear a pharmacy that borrows today" with scenarios {
+  with_server(() => {
+    town = open_town()
+    expect town.ship("ALDER", 10, "2027-02-05").status() == 201
+    id = town.recall("B7").text_at("id")
+    wait(9h)
+    early = send_count(town.birch, id, 0, date: "2027-03-02")
+    expect lend(town.alder, "ALDER", "BIRCH", 4, "2027-03-01").status() == 201
+    expect town.standings(id) == "definite 6-10, precautionary 0-4, cleared 0-0"
+    expect early.status() == 400 and early.text_at("field") == "date"
+  })
+}
+
 test "counts that exceed the number shipped are flagged until one is corrected" with scenarios {
   with_server(() => {
     town = open_town()
