@@ -8,9 +8,6 @@
 - **What about a shipment that's still on its way?** A shipment is taken to be there on its date. If
   it's dated when it left, a pharmacy that has since lent other stock and found none can be cleared
   before it arrives. So it has to be dated by delivery. The alternative is to record both dates.
-- **Which time zone are the pharmacies in?** We don't know, so from 10:00 UTC tomorrow's date is
-  accepted. A count that's dated tomorrow by mistake covers loans that arrive later today, and can
-  clear their borrower. The alternative is a setting for the zone.
 - **Are found cartons taken out of use?** We assume so, or counts couldn't be added up. A loan made
   after a pharmacy's latest count never carries the cartons that were counted.
 - **Should earlier counts be kept?** Only the latest is, since it may be a correction. So a second
@@ -53,11 +50,12 @@
   changed hands.
 - One day's events may have happened in any order. So a count doesn't cover cartons that arrived on
   the same day, and the pharmacy is asked for another, which it can settle from the next day on.
-- Dates are the users' own. One is refused only if it hasn't begun in any time zone, or, for a count,
-  if it had ended in all of them when the recall was posted.
+- A new shipment, loan or count gets 400 if it's dated after today at `UTC_OFFSET`, and one that's
+  already stored stays. A count also gets 400 if its date had ended in every time zone when the recall
+  was posted.
 - A count is a pharmacy's total so far, and replaces its last one. A cleared pharmacy may send one.
 - A count with both an earlier date and a lower total than the last is taken to have arrived late,
-  and gets 409 `later_count`. To correct both, correct the total and then the date.
+  and gets 409 `later_count`. To correct both, correct one and then the other.
 - In a shortfall, the counts of the pharmacies that could have the missing cartons mean "at least
   this many". Those pharmacies keep their notices.
 - In a contradiction, the bounds come from the shipments and loans, raised to what each pharmacy

@@ -17,6 +17,10 @@ NOTES.md has the finer rules, and the questions that the spec leaves open.
 Build it with `stet build`, and start it with the first officer's name and password. It listens on
 `HOST` and `PORT` (127.0.0.1:8080), and keeps its data in the folder `DATA` (data/).
 
+Set `UTC_OFFSET` to the pharmacies' time zone, written like `+05:30`, from `-12:00` to `+14:00`. It
+says which day is today, and is `+00:00` if unset. Any other value, even an empty one, stops the server
+from starting. Change it when the clocks change.
+
     OFFICER_NAME=olive OFFICER_PASSWORD='a long password' tmp/main
 
 In this example, Alder is shipped ten cartons and lends four to Birch.

@@ -1,12 +1,33 @@
-// Dates are in the users' own calendar, and the service doesn't know their time zone. So it refuses
-// only a date that's wrong in every zone.
+// Dates are in the users' own calendar, whose time zone is given by the setting UTC_OFFSET.
 import error
+import settings
 import time { Date }
 
-// Fails with 400 if `date` hasn't begun anywhere. A loan with a mistyped year would otherwise seem
-// to come after the loans that passed its cartons on.
+pub data Zone { utc_offset: Duration }
+
+pub fn zone_from_settings() -> Zone {
+  // `settings.text` would take an empty value to be unset.
+  text = Env.get("UTC_OFFSET") else return Zone { utc_offset: 0s }
+  parse_zone(text) else fail settings.invalid(
+    "UTC_OFFSET",
+    "{text} isn't an offset like +05:30, from -12:00 to +14:00",
+  )
+}
+
+fn parse_zone(text: Str) -> Zone? {
+  [sign, _, _, ':', _, _] = text.bytes else return none
+  hours = try text.bytes[1..3].parse_digits(10)
+  minutes = try text.bytes[4..].parse_digits(10)
+  if sign is not ('+' | '-') or minutes > 59 { return none }
+  size = 1h * Int(hours) + 1m * Int(minutes)
+  utc_offset = if sign == '-' { -size } else { size }
+  if -12h <= utc_offset <= 14h { Zone { utc_offset } } else { none }
+}
+
+// Fails with 400 if `date` is after today. A count would otherwise seem to cover the loans that are
+// still to come, and a loan to come after those that passed its cartons on.
 pub fn check_not_future(date: Date, now: Moment) {
-  if date > time.date(now + 14h) {
+  if date > time.date(now + settings.Given<Zone>.get().utc_offset) {
     fail error.with_field(error.bad_request("is in the future"), "date")
   }
 }

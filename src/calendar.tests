@@ -1,12 +1,23 @@
 import random
-import server/scenarios { checkpoint, move_clock, start }
+import system { FakeEnv }
+import server/scenarios { checkpoint, move_clock, run_command, start }
+import ./main
 import ./scenes { lend, open_town, send_count, Town, with_server }
 
 fn at(text: Str) -> Moment { time.parse(text) else panic("that's a time") }
 
 const march_2 = Date { year: 2027, month: 3, day: 2 }
 
-test "a date is accepted once it has begun in the easternmost zone" {
+test "an offset has a sign, two digits of hours and two of minutes, from -12:00 to +14:00" {
+  expect parse_zone("+05:30") == Zone { utc_offset: 330m }
+  expect parse_zone("-00:30") == Zone { utc_offset: -30m }
+  expect parse_zone(each("Z", "05:30", "+5:30", "+0530", "+05:30:00", " 05:30", "+05:30 ")) is none
+  expect parse_zone(each("+05.30", "+05:60", "+-5:30", "+05:+3", "+é:30")) is none
+  expect parse_zone(each("+14:01", "-12:01")) is none
+}
+
+test "a date is accepted once it has begun in the easternmost zone, if that's the setting"
+    with settings.Given = settings.give(Zone { utc_offset: 14h }) {
   expect check_not_future(march_2, at("2027-03-01T09:59:59Z")) fails error.Error { status: 400, .. }
   check_not_future(march_2, at("2027-03-01T10:00:00Z"))
 }
@@ -53,4 +64,38 @@ test "at any offset, a date is accepted from the minute that it begins there" (s
       expect town.accepts(id, date)
     }
   })
+}
+
+test "at 18:00 UTC, the next day has begun at +06:00, but not at +05:30 or by default"
+    with scenarios {
+  with_server(() => {
+    set_clock(at("2027-01-08T18:00:00Z"))
+    town = open_town()
+    expect town.ship("ALDER", 10, "2026-12-01").status() == 201
+    id = town.recall("B7").text_at("id")
+    expect not town.accepts(id, "2027-01-09")
+    start(["UTC_OFFSET=+06:00"])
+    expect town.accepts(id, "2027-01-09")
+    start(["UTC_OFFSET=+05:30"])
+    expect not town.accepts(id, "2027-01-09")
+
+    // What was stored under the other offset stays.
+    expect town.officer.get("/recalls/{id}").int_at("shipped") == 11
+    expect town.birch.get("/notices/{id}").text_at("count.date") == "2027-01-09"
+  })
+}
+
+test "a bad offset stops the server from starting" with scenarios {
+  offset = each("6", "+14:30")
+  scenarios.run(main.main, autostart: false, settings: ["UTC_OFFSET={offset}"], () => {
+    ended = run_command("")
+    expect ended.exit_code == 2
+    expect ended.stderr.contains("UTC_OFFSET") and ended.stderr.contains(offset)
+  })
+}
+
+// A scene can't try this, since `UTC_OFFSET=` unsets the variable there.
+test "an empty offset is a bad one"
+    with Env = FakeEnv { vars: Map.of_pairs([("UTC_OFFSET", "")]) } {
+  expect zone_from_settings() fails settings.Invalid { .. }
 }

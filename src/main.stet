@@ -10,6 +10,7 @@ import server/http
 import server/members
 import server/saved_state
 import ./accounts
+import ./calendar
 import ./loans
 import ./notices
 import ./pharmacies
@@ -37,11 +38,12 @@ pub fn main() {
   system.private_file_modes()  // so that this machine's other users can't read what it saves
   host = settings.host("HOST") else "127.0.0.1"
   port = settings.port("PORT") else 8080
+  zone = calendar.zone_from_settings()
   http_config = http.Config { max_body: 65_536, logged_params: ["id"], staff_role: officer_role }
 
   // Check the settings first, since opening the data may upgrade it, and that can't be undone.
   http_config.validate(host)
-  with saved_state.Store = database.open() {
+  with saved_state.Store = database.open(), settings.Given = settings.give(zone) {
     members.add_admin_from_env("OFFICER_NAME", "OFFICER_PASSWORD", database, role: officer_role)
     cores.each(config.core_count(port), _ => {
       http.serve(
