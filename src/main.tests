@@ -5,8 +5,8 @@ import server/request_search
 import server/scenarios { anonymous, power_loss, Reply, start }
 import server/two_worlds
 import ./scenes {
-  confirm_loan, hire, lend, log_in, log_in_officer, open_pharmacy, open_town, send_count, Town,
-  with_server,
+  confirm_loan, hire, id_of, lend, log_in, log_in_officer, open_pharmacy, open_town, send_count,
+  start_with_officer, Town, with_server,
 }
 
 test "counts that are sent at the same time all take effect" with scenarios {
@@ -187,4 +187,16 @@ test "a pharmacy can't tell what another counted, if that doesn't move its own b
     },
     except: ["POST /loans"],
   )
+}
+
+test "an officer who has left can't void a record" with scenarios {
+  with_server(() => {
+    town = open_town()
+    shipment = town.ship("ALDER", 10, "2026-12-01").text_at("id")
+    start_with_officer("oscar")
+    oscar = log_in("oscar")
+    removal = town.officer.delete("/officers/{id_of("oscar")}")
+    expect oscar.post("/shipments/{shipment}/void", "").status() == 401
+    expect removal.status() == 204
+  })
 }

@@ -1,7 +1,7 @@
 // Steps for the tests that run the real server on a simulated network, disk and clock. Each scene
 // starts on 2027-03-01, just after 09:00 UTC.
 import json
-import server/scenarios { Reply, TestClient, anonymous, as_user }
+import server/scenarios { Reply, TestClient, anonymous, as_user, start }
 import ./main
 
 pub fn with_server(scene: fn()) {
@@ -19,6 +19,11 @@ pub fn log_in(name: Str) -> TestClient {
 }
 
 pub fn log_in_officer() -> TestClient { log_in("olive") }
+
+// Restarts the server with this as `OFFICER_NAME`.
+pub fn start_with_officer(name: Str) { start(["OFFICER_NAME={name}"]) }
+
+pub fn id_of(name: Str) -> Text { anonymous().post("/login", credentials(name)).text_at("id") }
 
 // Returns the new pharmacist's id.
 pub fn hire(officer: TestClient, pharmacy: Str, name: Str) -> Text {
