@@ -2,11 +2,13 @@
 import tasks
 import server/access_test { Customer }
 import server/request_search
-import server/scenarios { anonymous, power_loss, Reply, start }
+import server/scenarios {
+  anonymous, fill_in_path, power_loss, Reply, served_routes, start, TestClient,
+}
 import server/two_worlds
 import ./scenes {
-  confirm_loan, hire, id_of, lend, log_in, log_in_officer, open_pharmacy, open_town, send_count,
-  start_with_officer, Town, with_server,
+  confirm_loan, credentials, hire, id_of, lend, log_in, log_in_officer, open_pharmacy, open_town,
+  send_count, start_with_officer, Town, with_server,
 }
 
 test "counts that are sent at the same time all take effect" with scenarios {
@@ -198,5 +200,39 @@ test "an officer who has left can't void a record" with scenarios {
     removal = town.officer.delete("/officers/{id_of("oscar")}")
     expect oscar.post("/shipments/{shipment}/void", "").status() == 401
     expect removal.status() == 204
+  })
+}
+
+fn is_refused_by_every_route(client: TestClient) -> Bool {
+  routes = served_routes().filter(((_, pattern)) => pattern != "/login" and pattern != "/healthz")
+  expect not routes.is_empty()
+  routes.all(((method, pattern)) => {
+    fill_in_path(pattern, ["1"]).all(path => client.call(method, path, "").status() == 401)
+  })
+}
+
+test "when officers remove each other at once, one remains and the removed are shut out"
+    with scenarios {
+  set_time_limit(120s)
+  names = ["olive", "oscar", "otto"].first_items(each(2, 3))
+  with_server(() => {
+    for name in names { start_with_officer(name) }
+    (officers, ids) = (names.map(name => log_in(name)), names.map(name => id_of(name)))
+
+    // Each is to be removed by the next.
+    statuses = simulate(only: [], () => tasks.map_index(names.size, i => {
+      officers[(i + 1) % names.size].delete("/officers/{ids[i]}").status()
+    }))
+
+    expect 0 < statuses.count(status => status == 204) < names.size
+    for i, name in names {
+      is_removed = statuses[i] == 204
+      expect (officers[i].get("/shipments").status() == 200) == not is_removed
+      if not is_removed { continue }
+
+      expect is_refused_by_every_route(officers[i])
+      start_with_officer(name)
+      expect anonymous().post("/login", credentials(name)).status() == 401
+    }
   })
 }
