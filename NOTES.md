@@ -23,8 +23,6 @@
 - **How private are a pharmacy's counts and loans?** No other pharmacy is shown them, but they move
   its bounds, as SPEC.md asks. A pharmacist can record a large loan from any pharmacy, and so read off
   how many cartons its count left over. The loan shows in that pharmacy's list.
-- **How does an officer lose access?** SPEC.md doesn't say, and no route removes one. So one who has
-  left can still void records. The alternative is an account that ranks above the officers.
 - **How large can it get, and does a recall ever close?** README.md has the sizes that were tried. A
   recall follows its product's loans for ever, so each gets slower to read, and adds to the pages that
   a pharmacist goes through. The alternatives are to close recalls, and to send a report in pages.
@@ -43,6 +41,7 @@
 9. A loan that only its borrower vouches for never narrows anyone's bounds or changes a flag, and
    notices still follow it.
 10. Only the lender or an officer confirms a loan, and a confirmation is never lost.
+11. At least one officer always remains, even when two remove each other at once.
 
 ## Other rules
 - Any number of a loan's cartons may be of the batch, so repaying a loan doesn't clear the borrower.
@@ -80,4 +79,7 @@
   20,000 loans.
 - An officer chooses a pharmacist's first password, and can sign in as them until they change it. An
   officer can also add an account at any pharmacy, so rule 6 trusts officers.
-- Starting the server with a new `OFFICER_NAME` adds another officer.
+- Starting the server with a new `OFFICER_NAME` adds another officer. Each name works only once, so
+  one who was removed and comes back needs another.
+- Any officer can remove any other, whose sessions and sign-in end at once. What they recorded or
+  confirmed stays. One's own id gets 409 `own_account`, and an id that isn't an officer's gets 404.

@@ -8,3 +8,5 @@ limits src/main.stet
   may edit ($DATA or data) including $MORE_DATA
   // A change that called this would be left out of the proofs of `State.rules`.
   nobody may use saved_state.Tx.skip_proof
+  // That permission covers every account, so the route that has it makes its own checks.
+  only src/officers may use members.allowed_by_app

@@ -13,6 +13,7 @@ import ./accounts
 import ./calendar
 import ./loans
 import ./notices
+import ./officers
 import ./pharmacies
 import ./products
 import ./recalls
@@ -21,6 +22,7 @@ import ./state { database, officer_role }
 
 fn add_routes(edit router: http.Router<Text>) {
   accounts.add_routes(edit router)
+  officers.add_routes(edit router)
   pharmacies.add_routes(edit router)
   products.add_routes(edit router)
   shipments.add_routes(edit router)

@@ -3,7 +3,7 @@ import tasks
 import server/access_test { Customer }
 import server/request_search
 import server/scenarios {
-  anonymous, fill_in_path, power_loss, Reply, served_routes, start, TestClient,
+  anonymous, fill_in_path, power_loss, Reply, served_routes, set_disk_fault, start, TestClient,
 }
 import server/two_worlds
 import ./scenes {
@@ -117,6 +117,7 @@ test "whatever fails, an accepted record is kept and a retry doesn't save it twi
 // customer's name in them.
 fn with_recall(scene: fn()) {
   with_server(() => {
+    for number in 0..=access_test.names.size { start_with_officer("spare{number}") }
     _ = open_town().recall_after_a_loan()
     scene()
   })
@@ -132,13 +133,15 @@ fn set_up_customer(name: Str) -> Customer {
   expect confirm_loan(pharmacist, loan_id).status() == 204
   recall_id = pharmacist.get("/notices").text_at("items.0.recall.id")
   expect send_count(pharmacist, recall_id, 1).status() == 204
+  spare_id = officer.get("/officers").text_at("items.1.id")
+  expect officer.delete("/officers/{spare_id}").status() == 204
 
   Customer {
     people: [pharmacist],
     staff: [officer],
     staff_only: [
       "POST /pharmacies", "POST /products", "/pharmacists/*", "/shipments/*", "/loans/:id/void",
-      "/recalls/*",
+      "/recalls/*", "/officers/*",
     ],
     leavers: [
       (log_in("{name}-locum"), officer.new_request("DELETE", "/pharmacists/{locum_id}", "")),
@@ -152,6 +155,7 @@ test "each route keeps pharmacies apart, and the officer's are closed to them" w
 }
 
 test "no sequence of requests breaks a rule" (seed: request_search.Seed) with scenarios {
+  set_time_limit(120s)
   request_search.run(with_recall, seed, set_up_customer)
 }
 
@@ -219,11 +223,13 @@ test "when officers remove each other at once, one remains and the removed are s
     for name in names { start_with_officer(name) }
     (officers, ids) = (names.map(name => log_in(name)), names.map(name => id_of(name)))
 
-    // Each is to be removed by the next.
+    // Each is to be removed by the next. The slow disk lets them all sign in before any is gone.
+    set_disk_fault(:slow(1s))
     statuses = simulate(only: [], () => tasks.map_index(names.size, i => {
       officers[(i + 1) % names.size].delete("/officers/{ids[i]}").status()
     }))
 
+    set_disk_fault(:ok)
     expect 0 < statuses.count(status => status == 204) < names.size
     for i, name in names {
       is_removed = statuses[i] == 204
