@@ -5,27 +5,11 @@
   the cartons that ended up there, dispensed or not, and those that nobody finds stay unaccounted
   for. So a lender that dispensed some can make its borrower's notice definite by mistake, and both
   are then asked to search again for good. The alternative is a count of cartons dispensed.
-- **What about a shipment that's still on its way?** A shipment is taken to be there on its date. If
-  it's dated when it left, a pharmacy that has since lent other stock and found none can be cleared
-  before it arrives. So it has to be dated by delivery. The alternative is to record both dates.
-- **Are found cartons taken out of use?** We assume so, or counts couldn't be added up. A loan made
-  after a pharmacy's latest count never carries the cartons that were counted.
-- **Should earlier counts be kept?** Only the latest is, since it may be a correction. So a second
-  search forgets what the first ruled out, and those who borrowed between the two get a notice. The
-  alternative is to keep every search, and have pharmacists say which replies are corrections.
-- **How is a notice delivered?** SPEC.md names no mail or webhook, so pharmacists fetch theirs.
-- **Who is cleared during a contradiction?** Nobody can tell which count is wrong, so no count clears
-  anyone. A pharmacy that no shipment or loan could have reached, and that found none, stays cleared.
-  But a loan from a pharmacy whose count is in dispute spreads even if it came before that pharmacy's
-  own shipment. The alternative is to clear its borrower, though the lender's cartons are unexplained.
-- **Who is at fault when a find can only have passed an earlier search?** It's a contradiction that
-  names the finder, and both are asked to search again. The alternative is to name the searcher too.
-- **How private are a pharmacy's counts and loans?** No other pharmacy is shown them, but they move
-  its bounds, as SPEC.md asks. A pharmacist can record a large loan from any pharmacy, and so read off
-  how many cartons its count left over. The loan shows in that pharmacy's list.
-- **How large can it get, and does a recall ever close?** README.md has the sizes that were tried. A
-  recall follows its product's loans for ever, so each gets slower to read, and adds to the pages that
-  a pharmacist goes through. The alternatives are to close recalls, and to send a report in pages.
+- **Does a recall ever close?** It follows its product's loans for ever, so each gets slower to read,
+  and adds to the pages that a pharmacist goes through. The alternative is for an officer to close it.
+- **What about the passwords that a removed officer chose?** An officer picks each pharmacist's first
+  password. So one who has left can still sign in as any pharmacist who hasn't changed it, and confirm
+  that pharmacy's loans or send its counts. The alternative is to force a change at the first sign-in.
 
 ## Rules that must always hold
 1. A pharmacy is cleared only when the records leave no way for it to hold the batch. Every other
@@ -45,14 +29,19 @@
 
 ## Other rules
 - Any number of a loan's cartons may be of the batch, so repaying a loan doesn't clear the borrower.
-- A shipment's date is the day on which it was delivered. A loan's is the day on which the cartons
-  changed hands.
+- A shipment's date is the day on which it was delivered, and not when it left. A loan's is the day on
+  which the cartons changed hands.
+- Found cartons are out of use, so a loan made after a pharmacy's latest count never carries them.
+- Pharmacists fetch their notices. Nothing is sent to them.
 - One day's events may have happened in any order. So a count doesn't cover cartons that arrived on
   the same day, and the pharmacy is asked for another, which it can settle from the next day on.
 - A new shipment, loan or count gets 400 if it's dated after today at `UTC_OFFSET`, and one that's
   already stored stays. A count also gets 400 if its date had ended in every time zone when the recall
   was posted.
 - A count is a pharmacy's total so far, and replaces its last one. A cleared pharmacy may send one.
+  Only the latest is used, so those who borrowed between two searches may get a notice back.
+- No other pharmacy is shown a count, but it may move their bounds. So a pharmacist who records a large
+  loan from any pharmacy can read off what its count left over, even if the loan is never confirmed.
 - A count with both an earlier date and a lower total than the last is taken to have arrived late,
   and gets 409 `later_count`. To correct both, correct one and then the other.
 - In a shortfall, the counts of the pharmacies that could have the missing cartons mean "at least
@@ -60,6 +49,10 @@
 - In a contradiction, the bounds come from the shipments and loans, raised to what each pharmacy
   found. One that it names is treated as if it could have had the contradiction's `cartons` more since
   the first shipment, or its own count more if that's less. So those that it lent to get a notice.
+- No count clears anyone during a contradiction. A pharmacy that nothing could have reached, and that
+  found none, stays cleared.
+- A find that can only have passed an earlier search is a contradiction that names the finder, and
+  both are asked to search again.
 - No `at_most` is more than the larger of the report's `shipped` and `found`.
 - A recall is never closed or changed, and follows records that are added or voided after it. So a
   cleared pharmacy can get its notice back.
@@ -77,6 +70,7 @@
 - Codes are 1 to 40 capital letters, digits or hyphens. Pharmacies and products are never removed.
 - A batch, a loan or a count has at most 1,000,000,000 cartons. A pharmacist's account can record
   20,000 loans.
+- README.md's limits on size stand.
 - An officer chooses a pharmacist's first password, and can sign in as them until they change it. An
   officer can also add an account at any pharmacy, so rule 6 trusts officers.
 - Starting the server with a new `OFFICER_NAME` adds another officer. Each name works only once, so

@@ -53,10 +53,12 @@ api $olive GET /recalls/$id  # 3 are unaccounted for, and Birch's notice is now 
 | Anyone | `POST /login`, `GET /healthz` | `name`, `password` |
 | Signed in | `POST /logout`, `PUT /password` | `old_password`, `new_password` |
 | Signed in | `GET /pharmacies`, `GET /products` | |
+| Officer | `GET /officers`, `DELETE /officers/:id` | |
 | Officer | `POST /pharmacies`, `POST /products` | `code`, `name` |
 | Officer | `POST` and `GET /pharmacists`, `DELETE /pharmacists/:id` | `pharmacy`, `name`, `password` |
 | Officer | `POST` and `GET /shipments` | `product`, `batch`, `pharmacy`, `date`, `cartons` |
 | Officer, or either party | `POST` and `GET /loans` | `product`, `lender`, `borrower`, `date`, `cartons` |
+| Officer, or the lender | `POST /loans/:id/confirm` | |
 | Officer | `POST /shipments/:id/void`, `POST /loans/:id/void` | |
 | Officer | `POST` and `GET /recalls`, `GET /recalls/:id` | `product`, `batch`, `reason` |
 | Pharmacist | `GET /notices`, `GET /notices/:id` (the recall's id) | |
@@ -66,9 +68,14 @@ A list has `items` and `next`, and takes `?from=NEXT&limit=50`. **Keep going unt
 since a page of notices may be short, or even empty, with more to come. To retry a write safely, send
 an `idempotency-key` header.
 
+A loan that its borrower records has `is_confirmed` false until the lender or an officer confirms it.
+Until then it can spread a notice, but can't explain a count. `GET /loans?unconfirmed=true` lists just
+those that are neither confirmed nor void.
+
 The officer's report, `GET /recalls/:id`, has the cartons `shipped`, `found` and `unaccounted` for,
-and the size of the `audience`. For each pharmacy it has `status`, `at_least`, `at_most`, `count` and
-`needs_count`. Two more fields are null, or give a number of `cartons` and the `pharmacies` to ask:
+the number of `unconfirmed_loans` that the recall follows, and the size of the `audience`. For each
+pharmacy it has `status`, `at_least`, `at_most`, `count` and `needs_count`. Two more fields are null,
+or give a number of `cartons` and the `pharmacies` to ask:
 
 - `contradiction`: more were counted than were shipped, or than could have reached those pharmacies.
 - `shortfall`: cartons weren't found where they have to be, perhaps because they were dispensed.
@@ -78,17 +85,24 @@ and the size of the `audience`. For each pharmacy it has `status`, `at_least`, `
 A *history* says how many of each loan's cartons were of the batch. It's possible if nobody ever ends
 a day having lent or set aside more than they received, and each trusted search found all that was
 there. src/histories.stet defines that from the records alone, and the proofs are in its terms. Every
-count is trusted, except those that a shortfall names, and any during a contradiction.
+count is trusted, except those that a shortfall names, and any during a contradiction. A pharmacy that
+a contradiction names may also have had its `cartons` from nowhere, up to its own count. A *share* is
+what a history leaves at a pharmacy, up to the larger of `shipped` and `found`.
 
 **Proved**
 - Every possible history gives a pharmacy a share within its bounds, in its notice and in the report.
   Each bound is reached by one, so they're as tight as can be, even in a shortfall or a contradiction.
+- No upper bound is more than the larger of `shipped` and `found`. That limit never hides a carton that
+  was shipped.
 - Counts that fit no history are flagged, as a contradiction or a shortfall.
+- Adding an unconfirmed loan to any records changes neither a flag nor the number unaccounted for, and
+  narrows nobody's bounds. A history may use any loan, so notices still follow it.
 - A pharmacy is cleared only if it found none and no possible history leaves it any. Its notice is
   definite exactly when its lower bound is above 0, which it is if it found any.
 - Of the recalls before its `next`, a page of notices leaves out only those in which the pharmacy is
   cleared. Their order, and that following `next` gives each notice once and ends, are only tested.
 - The report has a line for every registered pharmacy, and its audience is those that aren't cleared.
+  Its `unconfirmed_loans` counts those among the recall's records.
   The replies' JSON and the wording of an instruction are only tested.
 - A loan made before the lender could have received the batch spreads nothing, and a pharmacy that only
   such loans reach is cleared unless it found some (src/promises.stet). A lender that a contradiction
@@ -103,10 +117,12 @@ count is trusted, except those that a shortfall names, and any during a contradi
   count, or records a shipment or loan for a pharmacy that isn't registered. Each write is checked too.
 - No route replaces a count with one that has both an earlier date and a lower total, or records a
   loan in another's name.
+- No route confirms a loan unless its lender or an officer calls it, confirms a void one, or takes a
+  confirmation back. The list of unconfirmed loans has no others. That it has them all is only tested.
 - A pharmacist's notices are worked out for their own pharmacy, and the loans in their list are its own.
 
-All of that is about the records, and takes them to be true. A false loan or count, or one with the
-wrong date, can clear a pharmacy that has the batch. NOTES.md has examples.
+All of that is about the records, and takes them to be true. A false count or confirmed loan, or a
+record with the wrong date, can clear a pharmacy that has the batch.
 
 The proofs cover calls that return, so they don't rule out a panic or a timeout. They take the word of
 the store for its tables and indexes, and of the server library for who is signed in.
@@ -120,16 +136,18 @@ the store for its tables and indexes, and of the server library for who is signe
 - A pharmacist's quota of loans is checked on every write.
 
 **Only tested**
-- That counts which fit a history aren't flagged, which flag the others get, and its exact size and
-  pharmacies. So which counts are trusted is only tested. Ten thousand small cases compare all of that,
-  and the bounds, with a model that lists every journey of every carton.
-- That honest counts never clear a pharmacy that has the batch, even if some was dispensed. A history
-  has no dispensing in it.
+- That counts which fit a history of the confirmed loans aren't flagged, which flag the others get, and
+  its exact size and pharmacies. So which counts are trusted is only tested. Fifteen thousand small
+  cases compare all of that, and the bounds, with a model that lists every journey of every carton.
+- That honest counts never clear a pharmacy that has the batch, even if some was dispensed or some
+  loans aren't confirmed. A history has no dispensing in it.
 - That a valid request is accepted and saved as it was sent. Drawn records go through the real server,
   and its reports and lists of notices are compared with plain lists of them.
 - Who may call each route, and that a pharmacy can't tell what others lent or counted unless it moves
   its own bounds. NOTES.md says how it can make them move.
-- That accepted records survive crashes and power failures.
+- That a date after today at `UTC_OFFSET` is refused, and that a bad offset stops the server.
+- That a removed officer is shut out for good, and that one remains when they remove each other at once.
+- That accepted records and confirmations survive crashes and power failures.
 
 ## Speed
 
