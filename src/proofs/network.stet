@@ -268,7 +268,6 @@ proof fn history_is_plan(
   } by {
     if i >= first_count {
       count = records.counts.entry_list()[i - first_count]
-      prove is_count_move(count.key, count.value, verdict, histories.first_day(records), move)
       day = count.value.date.day_number()
       stock_adds_up(records, verdict, moves, history, amounts, count.key, day, day + 1)
     }
