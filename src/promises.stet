@@ -1,5 +1,6 @@
 // SPEC.md's promises, proved of any bounds for which `histories.are_bounds` holds. They would fail
 // if `histories.is_possible` let cartons go back in time, or let a disputed count clear anyone.
+// The one about unconfirmed loans is proved of `Trace` itself, since that's what judges the counts.
 import ./histories { end_of_time, History }
 import ./records { Records }
 import ./tracing { Trace }
@@ -98,10 +99,8 @@ pub proof fn unconfirmed_loan_clears_nobody(
 
   (before, after) = (records.loans[..index], records.loans[index + 1..])
   filter_join(before, after, it => it.is_confirmed)
-  filter_join(before, [records.loans[index]], it => it.is_confirmed)
   filter_join(before + [records.loans[index]], after, it => it.is_confirmed)
   prove records.loans == before + [records.loans[index]] + after
-  prove others.loans == before + after
   prove identical(
     records.loans.filter(it => it.is_confirmed),
     others.loans.filter(it => it.is_confirmed),

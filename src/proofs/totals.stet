@@ -32,16 +32,13 @@ proof fn group_keeps_what_enters(
     prove shipped_to(records, group)
       == shipped_to(records, rest)
         + if rest.has(last) { 0 } else { histories.shipped_before(records, last, end_of_time) }
-    prove histories.unexplained_at(records, history, last) == 0
     prove histories.kept(records, history, last) >= 0
     prove histories.kept(records, history, last)
       == histories.shipped_before(records, last, end_of_time)
         + own_gain(records, Map(), history, last)
-    prove rest + [last] == group
     prove group_gain(records, history, group, records.loans.size)
       == group_gain(records, history, rest, records.loans.size)
         + if rest.has(last) { 0 } else { own_gain(records, Map(), history, last) }
-    prove every pharmacy in group { pharmacy == last or rest.has(pharmacy) }
   }
 }
 
