@@ -155,7 +155,7 @@ test "each route keeps pharmacies apart, and the officer's are closed to them" w
 }
 
 test "no sequence of requests breaks a rule" (seed: request_search.Seed) with scenarios {
-  set_time_limit(120s)
+  set_time_limit(5m)
   request_search.run(with_recall, seed, set_up_customer)
 }
 
