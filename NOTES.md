@@ -1,43 +1,56 @@
 # Notes
 
 ## Open questions
-- **What about cartons that were dispensed?** SPEC.md has no record of them. A pharmacy's share is
-  the cartons that ended up there, dispensed or not, and those that nobody finds stay unaccounted
-  for. So a lender that dispensed some can make its borrower's notice definite by mistake, and both
-  are then asked to search again for good. The alternative is a count of cartons dispensed.
-- **Does a recall ever close?** It follows its product's loans for ever, so each gets slower to read,
-  and adds to the pages that a pharmacist goes through. The alternative is for an officer to close it.
-- **What about the passwords that a removed officer chose?** An officer picks each pharmacist's first
-  password. So one who has left can still sign in as any pharmacist who hasn't changed it, and confirm
-  that pharmacy's loans or send its counts. The alternative is to force a change at the first sign-in.
+- **What if a pharmacy counts without recording what it dispensed?** Its notice asks for the
+  dispensings first, but nothing shows that it has entered them all. If other records can explain where
+  the cartons went, a count of 0 clears it, and nobody is told about its patients. The alternative is
+  for a count to say that the dispensings are complete, and not to be trusted until it does.
 
 ## Rules that must always hold
-1. A pharmacy is cleared only when the records leave no way for it to hold the batch. Every other
-   pharmacy has a notice.
-2. A pharmacy's real share is within its bounds, and the bounds are as tight as the records allow.
+1. A pharmacy is cleared only when the records leave no way for it to hold the batch, or for its
+   patients to have it. Every other pharmacy has a notice.
+2. A pharmacy's real share is within its bounds, and so is what it dispensed, and what all of them
+   dispensed. Every bound is as tight as the records allow.
 3. A loan made before the lender could have received the batch spreads nothing.
 4. Counts that exceed the number shipped are flagged as a contradiction, and clear nobody.
-5. Every carton that was shipped is either found or shown as unaccounted for.
+5. Every carton that was shipped is found, certainly dispensed or shown as unaccounted for, and none
+   is counted twice.
 6. Only a pharmacy's own pharmacists read its notices and reply for it. Only an officer records a
-   shipment, posts a recall or voids a record.
+   shipment, posts a recall or voids a record. Only an officer or a pharmacy's own pharmacists record
+   or list its dispensings.
 7. A record that the service has accepted is never lost, except that a count replaces the last.
 8. Cartons that were found are never taken back by the count of an earlier search.
 9. A loan that only its borrower vouches for never narrows anyone's bounds or changes a flag, and
    notices still follow it.
 10. Only the lender or an officer confirms a loan, and a confirmation is never lost.
 11. At least one officer always remains, even when two remove each other at once.
+12. A dispensing never changes a contradiction, and narrows nobody's bounds unless it lessens a
+    shortfall.
 
 ## Other rules
 - Any number of a loan's cartons may be of the batch, so repaying a loan doesn't clear the borrower.
 - A shipment's date is the day on which it was delivered, and not when it left. A loan's is the day on
   which the cartons changed hands.
-- Found cartons are out of use, so a loan made after a pharmacy's latest count never carries them.
+- Any number of a dispensing's cartons may be of the batch, if the pharmacy could have had them that
+  day. Dispensed cartons are never lent or found afterward, and are part of the pharmacy's share.
+- Found cartons are out of use, so a loan or a dispensing after a pharmacy's latest count never carries
+  them.
+- A trusted search found all that was left on the shelf. So cartons that could have been dispensed by
+  the end of its day are no shortfall, but a later dispensing explains nothing.
+- `needs_count` is true just while the pharmacy's shelf could have more than it found, or a
+  contradiction names it. Only then does its instruction ask for a count, and before that for what it
+  has dispensed from `since` on.
+- An instruction says that patients may have the batch and should be contacted while the upper bound of
+  `dispensed` is above 0. If the lower is above 0, it also says that they were given it.
+- `since` is the first date on which shipments and loans, confirmed or not, could have brought the batch.
+  Counts don't move it, so a cleared pharmacy may have one. But one that a contradiction names could
+  have had the batch, and lent it, from the first shipment or count on.
 - Pharmacists fetch their notices. Nothing is sent to them.
 - One day's events may have happened in any order. So a count doesn't cover cartons that arrived on
   the same day, and the pharmacy is asked for another, which it can settle from the next day on.
-- A new shipment, loan or count gets 400 if it's dated after today at `UTC_OFFSET`, and one that's
-  already stored stays. A count also gets 400 if its date had ended in every time zone when the recall
-  was posted.
+- A new shipment, loan, dispensing or count gets 400 if it's dated after today at `UTC_OFFSET`, and one
+  that's already stored stays. A count also gets 400 if its date had ended in every time zone when the
+  recall was posted.
 - A count is a pharmacy's total so far, and replaces its last one. A cleared pharmacy may send one.
   Only the latest is used, so those who borrowed between two searches may get a notice back.
 - No other pharmacy is shown a count, but it may move their bounds. So a pharmacist who records a large
@@ -51,28 +64,34 @@
   the first shipment, or its own count more if that's less. So those that it lent to get a notice.
 - No count clears anyone during a contradiction. A pharmacy that nothing could have reached, and that
   found none, stays cleared.
+- Nor does a count narrow `dispensed` then, even by the cartons that it found, since it may be the one
+  that's wrong. So no carton is certainly dispensed until the contradiction is settled.
 - A find that can only have passed an earlier search is a contradiction that names the finder, and
   both are asked to search again.
 - No `at_most` is more than the larger of the report's `shipped` and `found`.
 - A recall is never closed or changed, and follows records that are added or voided after it. So a
   cleared pharmacy can get its notice back.
 - A batch is recalled once, and only if it has a shipment. Batch numbers ignore case.
-- A mistaken shipment or loan is voided and entered again. It stays in the lists, marked `is_void`.
+- A mistaken shipment, loan or dispensing is voided and entered again. It stays in the lists, marked
+  `is_void`, and counts for nothing.
+- A pharmacist who records a dispensing for any other pharmacy gets 403 `not_your_pharmacy`.
 - A loan is confirmed if its lender or an officer recorded it, or has confirmed it since. So is any
   that was stored before loans could be confirmed. Confirming one gets 403 `not_the_lender` for its
   borrower and 404 for any other pharmacist, and otherwise 409 `loan_void` if it's void.
-- `contradiction`, `shortfall`, `unaccounted` and how far each count is trusted come from the
-  confirmed loans alone. The bounds then allow for every loan.
+- `contradiction`, `shortfall` and how far each count is trusted ignore unconfirmed loans. The bounds
+  then allow for every loan. `unaccounted` falls by the lower bound of the report's `dispensed`, so an
+  unconfirmed loan may raise it, but never lowers it.
 - A recall follows its product's loans from the day of its first shipment or count on, so
   `unconfirmed_loans` leaves out earlier ones, and void ones. `?unconfirmed=false` filters nothing.
 - If both parties record a loan, it's two loans until one is voided. The borrower's only widens
   bounds, unless someone confirms it too.
 - Codes are 1 to 40 capital letters, digits or hyphens. Pharmacies and products are never removed.
-- A batch, a loan or a count has at most 1,000,000,000 cartons. A pharmacist's account can record
-  20,000 loans.
+- A batch, a loan, a dispensing or a count has at most 1,000,000,000 cartons. A pharmacist's account can
+  record 20,000 loans and 20,000 dispensings, including any that are then voided.
 - README.md's limits on size stand.
-- An officer chooses a pharmacist's first password, and can sign in as them until they change it. An
-  officer can also add an account at any pharmacy, so rule 6 trusts officers.
+- An officer chooses a pharmacist's first password, and can sign in as them until they change it, even
+  after being removed. Nobody is forced to change it. An officer can also add an account at any
+  pharmacy, so rule 6 trusts officers.
 - Starting the server with a new `OFFICER_NAME` adds another officer. Each name works only once, so
   one who was removed and comes back needs another.
 - Any officer can remove any other, whose sessions and sign-in end at once. What they recorded or
