@@ -21,6 +21,12 @@ pub fn Viewer.check_may_record(self, loan: Loan) {
   }
 }
 
+pub fn Viewer.check_may_dispense(self, dispenser: Str) {
+  if self is :pharmacist(pharmacy) and pharmacy != dispenser {
+    fail error.forbidden("that isn't your pharmacy", code: "not_your_pharmacy")
+  }
+}
+
 pub fn Viewer.may_confirm(self, lender: Str) -> Bool {
   match self {
     :officer => true

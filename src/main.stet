@@ -11,6 +11,7 @@ import server/members
 import server/saved_state
 import ./accounts
 import ./calendar
+import ./dispensings
 import ./loans
 import ./notices
 import ./officers
@@ -27,6 +28,7 @@ fn add_routes(edit router: http.Router<Text>) {
   products.add_routes(edit router)
   shipments.add_routes(edit router)
   loans.add_routes(edit router)
+  dispensings.add_routes(edit router)
   recalls.add_routes(edit router)
   notices.add_routes(edit router)
   router.health("/healthz", () => true)

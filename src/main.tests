@@ -7,8 +7,8 @@ import server/scenarios {
 }
 import server/two_worlds
 import ./scenes {
-  confirm_loan, credentials, hire, id_of, lend, log_in, log_in_officer, open_pharmacy, open_town,
-  send_count, start_with_officer, Town, with_server,
+  confirm_loan, credentials, dispense, hire, id_of, lend, listed_ids, log_in, log_in_officer,
+  open_pharmacy, open_town, send_count, start_with_officer, Town, with_server,
 }
 
 test "counts that are sent at the same time all take effect" with scenarios {
@@ -113,6 +113,25 @@ test "whatever fails, an accepted record is kept and a retry doesn't save it twi
   })
 }
 
+test "whatever fails, dispensings sent at the same time are kept, and none is saved twice"
+    with scenarios {
+  set_time_limit(120s)
+  with_server(() => {
+    town = open_town()
+    clients = [town.alder, town.officer].map(it => it.with_header("idempotency-key", "today"))
+    replies = simulate(() => tasks.map(clients, client => dispense(client, "ALDER", 2)))
+    power_loss()
+    start([])
+    kept = listed_ids(town.alder, "/dispensings?")
+    for reply in replies {
+      if reply.end is :status(201) { expect kept.has(reply.text_at("id")) }
+    }
+
+    for client in clients { expect dispense(client, "ALDER", 2).status() == 201 }
+    expect town.alder.get("/dispensings").int_at("items.size") == 2
+  })
+}
+
 // Every pharmacy can see the register, the catalog and the recall, so these don't have a
 // customer's name in them.
 fn with_recall(scene: fn()) {
@@ -123,7 +142,7 @@ fn with_recall(scene: fn()) {
   })
 }
 
-// A customer is a pharmacy, which borrows from Alder, lends to Birch and sends a count.
+// A customer is a pharmacy, which borrows from Alder, lends to Birch, dispenses and sends a count.
 fn set_up_customer(name: Str) -> Customer {
   (officer, code) = (log_in_officer(), name.upper_ascii())
   pharmacist = open_pharmacy(officer, code)
@@ -131,6 +150,7 @@ fn set_up_customer(name: Str) -> Customer {
   expect lend(pharmacist, "ALDER", code, 2, "2027-02-07").status() == 201
   loan_id = lend(officer, code, "BIRCH", 1, "2027-02-08").text_at("id")
   expect confirm_loan(pharmacist, loan_id).status() == 204
+  expect dispense(pharmacist, code, 1, date: "2027-02-09").status() == 201
   recall_id = pharmacist.get("/notices").text_at("items.0.recall.id")
   expect send_count(pharmacist, recall_id, 1).status() == 204
   spare_id = officer.get("/officers").text_at("items.1.id")
@@ -141,7 +161,7 @@ fn set_up_customer(name: Str) -> Customer {
     staff: [officer],
     staff_only: [
       "POST /pharmacies", "POST /products", "/pharmacists/*", "/shipments/*", "/loans/:id/void",
-      "/recalls/*", "/officers/*",
+      "/dispensings/:id/void", "/recalls/*", "/officers/*",
     ],
     leavers: [
       (log_in("{name}-locum"), officer.new_request("DELETE", "/pharmacists/{locum_id}", "")),
@@ -172,6 +192,21 @@ test "a pharmacy can't tell what two others lent each other, if it can't have re
       () => lend(town.alder, lender, borrower, 3, "2027-02-07"),
     )
     worlds.also_get(["/loans?limit=1", "/loans?unconfirmed=true", "/notices?limit=1"])
+  })
+}
+
+test "a pharmacy can't tell what another dispensed, if that doesn't move its own bounds"
+    with scenarios {
+  set_time_limit(5m)
+  two_worlds.run(with_server, worlds => {
+    town = open_town()
+    _ = town.recall_after_a_loan()
+    _ = worlds.secretly(
+      owner: town.alder,
+      outsiders: [town.birch, town.cedar, anonymous()],
+      () => dispense(town.alder, "ALDER", 3, date: "2027-02-07"),
+    )
+    worlds.also_get(["/dispensings?limit=1"])
   })
 }
 

@@ -23,6 +23,9 @@ pub data Loan {
 
 pub fn Loan.involves(self, pharmacy: Str) -> Bool { pharmacy == @lender or pharmacy == @borrower }
 
+// Cartons that went to patients. As with a loan, any number of them may be of the batch.
+pub data Dispensing { pharmacy: Text, date: Date, cartons: Cartons }
+
 // A pharmacy searched on `date`, and by then had set aside `found` of the batch's cartons in all.
 pub data Count { date: Date, found: Found }
 

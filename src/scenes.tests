@@ -81,6 +81,17 @@ pub fn lend(
 
 pub fn confirm_loan(client: TestClient, id: Str) -> Reply { client.post("/loans/{id}/confirm", "") }
 
+pub fn dispense(
+  client: TestClient,
+  pharmacy: Str,
+  cartons: Int,
+  date: Str = "2026-12-10",
+  product: Str = "AMOX",
+) -> Reply {
+  body = json.object().put("product", product).put("pharmacy", pharmacy)
+  client.post("/dispensings", body.put("date", date).put("cartons", cartons).finish())
+}
+
 // The ids in a list, fetched one to a page. `path` has to end with ? or &.
 pub fn listed_ids(client: TestClient, path: Str) -> List<Text> {
   var ids = List<Text>(), cursor = ""

@@ -2,11 +2,12 @@
 import error
 import server/saved_state { Tx }
 import server/store
-import ./records { Count, Loan, Records, Shipment }
+import ./records { Count, Dispensing, Loan, Records, Shipment }
 
 pub const officer_role = 1
 
 const max_loans_per_pharmacist = 20_000
+const max_dispensings_per_pharmacist = 20_000
 
 // The wholesaler's own identifier for a pharmacy or a product. It's safe to put in a path.
 pub type Code = Text where is_code(it), "must be 1 to 40 capital letters, digits or hyphens"
@@ -78,6 +79,30 @@ pub LoanIndexes is store.Indexes<Text, LoanRow> {
   }
 }
 
+pub data DispensingRow {
+  product: Text,
+  dispensing: Dispensing,
+  recorded_by: Text,
+  is_void: Bool = false,
+}
+
+pub data DispensingIndexes {
+  product_and_day: store.Index<(Text, Int)>,
+  pharmacy: store.Index<Text>,
+  recorder: store.Index<Text>,
+}
+
+pub DispensingIndexes is store.Indexes<Text, DispensingRow> {
+  fn add_keys(edit self, _id: Text, row: DispensingRow) {
+    if not row.is_void {
+      @product_and_day.add((row.product, row.dispensing.date.day_number()))
+    }
+
+    @pharmacy.add(row.dispensing.pharmacy)
+    @recorder.add(row.recorded_by)
+  }
+}
+
 pub type Reason = Text where 1 <= it.size <= 4_000
 pub data Recall { batch: Batch, reason: Reason, posted_at: Moment }
 
@@ -95,6 +120,8 @@ pub type State {
   pub loans: store.Table<Text, LoanRow, store.InMemory, LoanIndexes> = store.Table(),
   pub recalls: store.Table<Text, Recall, store.InMemory, RecallIndexes> = store.Table(),
   pub counts: store.Table<(Text, Text), Count> = store.Table(),  // by recall and pharmacy
+  pub dispensings: store.Table<Text, DispensingRow, store.InMemory, DispensingIndexes> =
+    store.Table(),
 }
 
 pub State is store.Tables
@@ -189,7 +216,8 @@ pub State is saved_state.Stored {
 
   fn rules(before: State, after: State, edit tx: Tx) {
     // A new table won't compile until it's listed here.
-    State { pharmacies, pharmacists, products, shipments, loans, recalls, counts } = after
+    State { pharmacies, pharmacists, products, shipments, loans, recalls, counts, dispensings } =
+      after
     is_officer = tx.role >= officer_role
 
     kept_pharmacies = tx.keeps_rule(
@@ -254,6 +282,39 @@ pub State is saved_state.Stored {
       "a pharmacist's loans are within their quota",
       is_officer or loans.count_by(it => it.recorder, tx.user_id) <= max_loans_per_pharmacist,
       message: "You have recorded too many loans.",
+    )
+
+    kept_dispensings = tx.keeps_rule(
+      "an officer or its pharmacy records a dispensing, which is only voided, and by an officer",
+      dispensings.all_changes(before.dispensings, (_, old_row, row) => match (old_row, row) {
+        (_, none) => false
+        (none, some(new)) => is_officer or workplace == new.dispensing.pharmacy
+        (some(recorded), some(new)) => is_officer
+          and new == DispensingRow { ..recorded, is_void: true }
+      }),
+    )
+    proved require kept_dispensings
+
+    kept_dispenser = tx.keeps_rule(
+      "a dispensing names a registered pharmacy, and whoever recorded it",
+      dispensings.all_new_values(
+        before.dispensings,
+        row => row.dispensing.pharmacy,
+        code => pharmacies.has(code),
+      )
+        and dispensings.all_new_values(
+          before.dispensings,
+          row => row.recorded_by,
+          name => name == tx.user_id,
+        ),
+    )
+    proved require kept_dispenser
+
+    tx.guard_rule(
+      "a pharmacist's dispensings are within their quota",
+      is_officer
+        or dispensings.count_by(it => it.recorder, tx.user_id) <= max_dispensings_per_pharmacist,
+      message: "You have recorded too many dispensings.",
     )
 
     kept_recalls = tx.keeps_rule(

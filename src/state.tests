@@ -24,6 +24,12 @@ const unconfirmed = LoanRow {
   recorded_by: "bo",
 }
 
+const dispensing = DispensingRow {
+  product: "AMOX",
+  dispensing: Dispensing { pharmacy: "ALDER", date, cartons: 3 },
+  recorded_by: "ann",
+}
+
 const recall = Recall { batch: shipment.batch, reason: "Wrong label", posted_at: Moment.epoch() }
 const count = Count { date, found: 7 }
 
@@ -39,6 +45,7 @@ fn example_state() -> State {
   state.loans.put("1", loan)
   state.loans.put("unconfirmed", unconfirmed)
   state.loans.put("void", LoanRow { ..unconfirmed, is_void: true })
+  state.dispensings.put("1", dispensing)
   state.recalls.put("1", recall)
   state.counts.put(("1", "ALDER"), count)
   state
@@ -132,6 +139,39 @@ test "a loan has the name of whoever recorded it" {
 test "a pharmacist records at most 20,000 loans" {
   expect is_allowed("ann", state => for id in 1..=20_000 { state.loans.put("{id}", loan) })
   expect not is_allowed("ann", state => for id in 1..=20_001 { state.loans.put("{id}", loan) })
+}
+
+test "an officer or its pharmacy records a dispensing, which is only voided, and by an officer" {
+  user = each("olive", "ann", "bo")
+  (new, voided) = (
+    DispensingRow { ..dispensing, recorded_by: user },
+    DispensingRow { ..dispensing, is_void: true },
+  )
+  expect is_allowed(user, state => state.dispensings.put("2", new)) == (user != "bo")
+  expect is_allowed(user, state => state.dispensings.put("1", voided)) == (user == "olive")
+  expect not is_allowed(user, state => state.dispensings.put("1", DispensingRow {
+    ..voided,
+    product: "IBU",
+  }))
+
+  expect not is_allowed(user, state => state.dispensings.remove("1"))
+}
+
+test "a dispensing names a registered pharmacy, and whoever recorded it" {
+  var stray = DispensingRow { ..dispensing, recorded_by: "olive" }
+  stray.dispensing.pharmacy = "ELM"
+  expect not is_allowed("olive", state => state.dispensings.put("2", stray))
+  expect not is_allowed("olive", state => state.dispensings.put("2", dispensing))
+}
+
+test "a pharmacist records at most 20,000 dispensings, besides their loans" {
+  total = each(20_000, 20_001)
+  is_accepted = is_allowed("ann", state => {
+    for id in 1..=20_000 { state.loans.put("{id}", loan) }
+    for id in 1..=total { state.dispensings.put("{id}", dispensing) }
+  })
+
+  expect is_accepted == (total == 20_000)
 }
 
 test "only an officer posts a recall, and it's never changed" {
