@@ -1,9 +1,10 @@
-// How little and how much one edge of a network can carry. This module knows nothing of cartons.
+// How little and how much some edges of a network can carry between them. This module knows nothing
+// of cartons.
 //
 // A circulation gives each edge an amount within its limits, so that as much leaves each node as
-// enters it. Starting from one, `range_of` reroutes as much as it can through an edge, or away from
-// it, until a set of nodes blocks it. No other circulation can get more past that set's border, so
-// the edge's amount is then as high, or as low, as it can be.
+// enters it. Starting from one, `range_of` reroutes as much as it can through the chosen edges, or
+// away from them, until a set of nodes blocks it. No other circulation can get more past that set's
+// border, so their total is then as high, or as low, as it can be.
 part rerouting, proofs/flows
 
 pub data Edge { from: Size, to: Size, least: u32 = 0, most: u32? = none }
@@ -32,17 +33,23 @@ pub spec fn surplus(edges: [Edge], amounts: [Int], node: Int) -> Int {
     - (if edge.from == node { amount } else { 0 })
 }
 
-// Every circulation keeps the edge within `range`, and each end of it is reached by one.
-pub spec fn is_range(edges: [Edge], index: Int, range: Range) -> Bool {
-  0 <= index < edges.size
-    and (every flow: Flow {
-      if is_circulation(edges, flow.amounts) { range.least <= flow.amounts[index] <= range.most }
+// What the chosen edges carry between them.
+pub spec fn total(amounts: [Int], is_chosen: [Bool]) -> Int {
+  range_list(0, is_chosen.size).sum(i => if is_chosen[i] { amounts.get(i) else 0 } else { 0 })
+}
+
+// Every circulation keeps that total within `range`, and each end of it is reached by one.
+pub spec fn is_range(edges: [Edge], is_chosen: [Bool], range: Range) -> Bool {
+  (every flow: Flow {
+    if is_circulation(edges, flow.amounts) {
+      range.least <= total(flow.amounts, is_chosen) <= range.most
+    }
+  })
+    and (any flow: Flow {
+      is_circulation(edges, flow.amounts) and total(flow.amounts, is_chosen) == range.least
     })
     and (any flow: Flow {
-      is_circulation(edges, flow.amounts) and flow.amounts[index] == range.least
-    })
-    and (any flow: Flow {
-      is_circulation(edges, flow.amounts) and flow.amounts[index] == range.most
+      is_circulation(edges, flow.amounts) and total(flow.amounts, is_chosen) == range.most
     })
 }
 
@@ -98,13 +105,25 @@ fn Edge.check(self, amount: Int) {
   }
 }
 
-// Every cycle through the edge has to have a limit.
-pub fn Circulation.range_of(self, index: Size) -> Range {
-  require index < @edges.size
-  claim is_range(@edges, index, result)
+// Some edges that all end at the node `end`, both as a flag for each edge and as a list.
+data Bundle { is_chosen: [Bool], indexes: List<Size>, end: Size }
 
-  (lowest, highest) = (@extreme(index, :away), @extreme(index, :through))
-  Range { least: lowest[index], most: highest[index] }
+// The chosen edges have to end at `end`, and every cycle through one has to have a limit.
+pub fn Circulation.range_of(self, is_chosen: [Bool], end: Size) -> Range {
+  require is_chosen.size == @edges.size
+  claim is_range(@edges, is_chosen, result)
+
+  var indexes = List<Size>()
+  for index in 0..is_chosen.size {
+    if not is_chosen[index] { continue }
+    if @edges[index].to != end { panic("the chosen edges have to end at one node") }
+    indexes.push(index)
+  }
+
+  if indexes.is_empty() { return Range { least: 0, most: 0 } }
+  bundle = Bundle { is_chosen, indexes, end }
+  (lowest, highest) = (@extreme(bundle, :away), @extreme(bundle, :through))
+  Range { least: indexes.sum(i => lowest[i]), most: indexes.sum(i => highest[i]) }
 }
 
 type Direction = through | away
@@ -113,39 +132,41 @@ fn Direction.signed(self, amount: Int) -> Int {
   if self is :through { amount } else { -amount }
 }
 
-// The amounts of a circulation in which the edge carries as much, or as little, as it can.
-fn Circulation.extreme(self, index: Size, direction: Direction) -> List<Int> {
-  require index < @edges.size
-  claim is_circulation(@edges, result) and is_extreme(@edges, result, index, direction)
+// The amounts of a circulation in which the bundle carries as much, or as little, as it can.
+fn Circulation.extreme(self, bundle: Bundle, direction: Direction) -> List<Int> {
+  proved require is_bundle(@edges, bundle)
+  claim is_circulation(@edges, result) and is_extreme(@edges, result, bundle.is_chosen, direction)
 
-  amounts = @rerouted(index, direction)
+  amounts = @rerouted(bundle, direction)
   check_circulation(@touching.size, @edges, amounts)
-  if @edges[index].room(amounts[index], direction) > 0 {
-    is_reached = @search(amounts, index, direction)
-    if is_reached[@edges[index].to] { panic("rerouting leaves no way round") }
-    proof blocked_is_extreme(@edges, amounts, index, direction, is_reached)
-  }
-
+  is_reached = @search(amounts, bundle, direction)
+  if is_reached[bundle.end] { panic("rerouting leaves no way round") }
+  proof blocked_is_extreme(@edges, amounts, bundle.is_chosen, direction, is_reached)
   amounts
 }
 
-// Which nodes can be reached from the edge's start, along other edges that have room.
-fn Circulation.search(self, amounts: [Int], index: Size, direction: Direction) -> List<Bool> {
-  require index < @edges.size
-  proved require is_within_limits(@edges, amounts)
+// Which nodes can be reached from the start of a chosen edge that has room, along other edges that
+// have room.
+fn Circulation.search(self, amounts: [Int], bundle: Bundle, direction: Direction) -> List<Bool> {
+  proved require is_bundle(@edges, bundle) and is_within_limits(@edges, amounts)
   claim result.size == @touching.size
-  claim is_blocked(@edges, amounts, index, direction, result)
+  claim is_blocked(@edges, amounts, bundle.is_chosen, direction, result)
 
-  from = @edges[index].from
+  is_chosen = bundle.is_chosen
   var is_reached = List.filled(@touching.size, false), waiting = Deque<Size>()
-  is_reached[from] = true
-  waiting.push_back(from)
+  for index in bundle.indexes {
+    edge = @edges[index]
+    if is_reached[edge.from] or edge.room(amounts[index], direction) == 0 { continue }
+    is_reached[edge.from] = true
+    waiting.push_back(edge.from)
+  }
+
   while not waiting.is_empty() {
-    invariant is_reached[from]
+    invariant has_starts(@edges, amounts, is_chosen, direction, is_reached)
     invariant every other in 0..is_reached.size {
       not is_reached[other]
         or waiting.items().has(other)
-        or is_spent(@edges, amounts, index, direction, is_reached, other)
+        or is_spent(@edges, amounts, is_chosen, direction, is_reached, other)
     }
 
     node = waiting.pop_front() else break
@@ -154,16 +175,16 @@ fn Circulation.search(self, amounts: [Int], index: Size, direction: Direction) -
         not is_reached[other]
           or other == node
           or waiting.items().has(other)
-          or is_spent(@edges, amounts, index, direction, is_reached, other)
+          or is_spent(@edges, amounts, is_chosen, direction, is_reached, other)
       }
 
       invariant every i in 0..done {
-        leads_nowhere(@edges, amounts, index, direction, is_reached, node, @touching[node][i])
+        leads_nowhere(@edges, amounts, is_chosen, direction, is_reached, node, @touching[node][i])
       }
 
       edge = @edges[step]
       next = edge.other_end(node)
-      if step == index or is_reached[next] { continue }
+      if is_chosen[step] or is_reached[next] { continue }
       if edge.room(amounts[step], edge.way_at(node, direction)) == 0 { continue }
       is_reached[next] = true
       waiting.push_back(next)

@@ -7,9 +7,11 @@ test "ten units that split two ways" {
     Edge { from: 1, to: 0, least: 0, most: 99 },
   ]
   circulation = Circulation(2, edges, [10, 0, 10])
-  expect circulation.range_of(0) == Range { least: 10, most: 10 }
-  expect circulation.range_of(1) == Range { least: 0, most: 4 }
-  expect circulation.range_of(2) == Range { least: 6, most: 10 }
+  expect circulation.range_of([true, false, false], end: 1) == Range { least: 10, most: 10 }
+  expect circulation.range_of([false, true, false], end: 0) == Range { least: 0, most: 4 }
+  expect circulation.range_of([false, false, true], end: 0) == Range { least: 6, most: 10 }
+  expect circulation.range_of([false, true, true], end: 0) == Range { least: 10, most: 10 }
+  expect circulation.range_of([false, false, false], end: 0) == Range { least: 0, most: 0 }
 }
 
 // Tries every amount on every edge.
@@ -54,9 +56,21 @@ test "each range is exactly what the circulations of a small network allow" {
     all = every_circulation(4, edges)
     circulation = Circulation(4, edges, rng.choice(all) else continue)
     tried += 1
-    for index in 0..edges.size {
-      (range, amounts) = (circulation.range_of(index), all.map(it => it[index]))
-      expect amounts.min() == range.least and amounts.max() == range.most
+    for index, edge in edges {
+      // Each edge is tried alone, and with some of the others that end where it does.
+      for odds in [0, 2] {
+        is_chosen = List.filled_by(
+          edges.size,
+          i => i == index or (edges[i].to == edge.to and rng.below(3) < odds),
+        )
+        totals = all.map(
+          amounts => List
+            .filled_by(edges.size, i => if is_chosen[i] { amounts[i] } else { 0 })
+            .sum()
+        )
+        range = circulation.range_of(is_chosen, edge.to)
+        expect totals.min() == range.least and totals.max() == range.most
+      }
     }
   }
 

@@ -1,31 +1,31 @@
-// Finds the circulation in which one edge carries as much, or as little, as it can. Nothing here is
-// proved, since `Circulation.extreme` checks the answer.
+// Finds the circulation in which a bundle of edges carries as much, or as little, as it can.
+// Nothing here is proved, since `Circulation.extreme` checks the answer.
 //
 // This is Dinic's algorithm, except that an edge with no limit adds nothing to a path's length.
 // Long chains of those would give nearly every path a length of its own, and so a round of its own.
 part of flows
 
-fn Circulation.rerouted(self, index: Size, direction: Direction) -> List<Int> {
-  var work = Rerouting { edges: @edges, touching: @touching, index, direction, amounts: @amounts }
-  while work.wanted() > 0 and work.levels() is some(levels) { work.send_round(levels) }
+fn Circulation.rerouted(self, bundle: Bundle, direction: Direction) -> List<Int> {
+  var work = Rerouting { edges: @edges, touching: @touching, bundle, direction, amounts: @amounts }
+  while work.levels() is some(levels) { work.send_round(levels) }
   work.amounts
 }
 
-// Each path goes from the start of the edge at `index` to its end, along other edges.
+// Each path goes from the start of one of the bundle's edges to its end, along edges outside it.
 data Rerouting {
   edges: [Edge],
   touching: [List<Size>],
-  index: Size,
+  bundle: read Bundle,
   direction: Direction,
   amounts: List<Int>,
 }
 
-fn Rerouting.wanted(self) -> Int { @edges[@index].room(@amounts[@index], @direction) }
+fn Rerouting.wanted(self, index: Size) -> Int { @edges[index].room(@amounts[index], @direction) }
 
 // How much a path can send from `node` along the edge `step`.
 fn Rerouting.room(self, node: Size, step: Size) -> Int {
   edge = @edges[step]
-  if step == @index { 0 } else { edge.room(@amounts[step], edge.way_at(node, @direction)) }
+  if @bundle.is_chosen[step] { 0 } else { edge.room(@amounts[step], edge.way_at(node, @direction)) }
 }
 
 fn Edge.length(self) -> i32 {
@@ -37,9 +37,10 @@ const unreached: i32 = -1
 // The length of the shortest path to each node that's no farther than the end, or none if there's
 // no path to the end.
 fn Rerouting.levels(self) -> List<i32>? {
-  Edge { from, to, .. } = @edges[@index]
+  to = @bundle.end
   var levels = List.filled(@touching.size, unreached), level: i32 = 0
-  var at_level: List<Size> = [from]
+  var at_level =
+    @bundle.indexes.filter(index => @wanted(index) > 0).map(index => @edges[index].from)
   while levels[to] == unreached {
     if at_level.is_empty() { return none }
 
@@ -65,13 +66,24 @@ fn Rerouting.levels(self) -> List<i32>? {
 // A node of the path, the edge that led to it, and how much it's been offered and has sent on.
 data Visit { node: Size, step: Size, offered: Int, sent: Int = 0 }
 
-// Sends what it can along shortest paths, depth first. An edge's amount changes as the search backs
-// out of it, so paths that begin alike share that work.
+// Sends what it can along shortest paths.
 fn Rerouting.send_round(edit self, levels: [i32]) {
-  Edge { from, to, .. } = @edges[@index]
   var tried = List.filled(levels.size, u32(0))  // For each node, how many of its edges are spent.
-  var is_on_path = List.filled(levels.size, false), path = List<Visit>()
-  var visit = Visit { node: from, step: @index, offered: @wanted() }
+  var is_on_path = List.filled(levels.size, false)
+  for index in @bundle.indexes { @send_for(index, levels, edit tried, edit is_on_path) }
+}
+
+// Sends what it can for one of the bundle's edges, depth first. An edge's amount changes as the
+// search backs out of it, so paths that begin alike share that work.
+fn Rerouting.send_for(
+  edit self,
+  index: Size,
+  levels: [i32],
+  edit tried: [u32],
+  edit is_on_path: [Bool],
+) {
+  Edge { from, to, .. } = @edges[index]
+  var path = List<Visit>(), visit = Visit { node: from, step: index, offered: @wanted(index) }
   loop {
     node = visit.node
     if node == to { visit.sent = visit.offered }
@@ -105,5 +117,5 @@ fn Rerouting.send_round(edit self, levels: [i32]) {
     }
   }
 
-  @amounts[@index] += @direction.signed(visit.sent)
+  @amounts[index] += @direction.signed(visit.sent)
 }

@@ -135,7 +135,9 @@ pub fn Timeline.final_stock(self, circulation: Circulation, pharmacy: Str) -> Ra
     return Range { least: 0, most: 0 }
   }
 
-  range = circulation.range_of(@moves.size + span.last)
+  var is_chosen = List.filled(@edges.size, false)
+  is_chosen[@moves.size + span.last] = true
+  range = circulation.range_of(is_chosen, @outside())
   proof last_link_is_final_stock(@moves, @runs, @edges, span.last, range)
   range
 }

@@ -10,13 +10,41 @@ spec fn lists_every_edge(touching: [List<Size>], edges: [Edge]) -> Bool {
   }
 }
 
-spec fn is_extreme(edges: [Edge], amounts: [Int], index: Int, direction: Direction) -> Bool {
-  amounts.size == edges.size and 0 <= index < edges.size and every flow: Flow {
+spec fn is_bundle(edges: [Edge], bundle: Bundle) -> Bool {
+  bundle.is_chosen.size == edges.size
+    and (every index in bundle.indexes { index < edges.size and bundle.is_chosen[index] })
+    and every i, edge in edges {
+      if bundle.is_chosen[i] { edge.to == bundle.end and bundle.indexes.any(it => it == i) }
+    }
+}
+
+spec fn is_extreme(edges: [Edge], amounts: [Int], is_chosen: [Bool], direction: Direction) -> Bool {
+  every flow: Flow {
     if is_circulation(edges, flow.amounts) {
       if direction is :through {
-        flow.amounts[index] <= amounts[index]
+        total(flow.amounts, is_chosen) <= total(amounts, is_chosen)
       } else {
-        flow.amounts[index] >= amounts[index]
+        total(flow.amounts, is_chosen) >= total(amounts, is_chosen)
+      }
+    }
+  }
+}
+
+// Each chosen edge starts inside the set, or has no room.
+spec fn has_starts(
+  edges: [Edge],
+  amounts: [Int],
+  is_chosen: [Bool],
+  direction: Direction,
+  is_inside: [Bool],
+) -> Bool {
+  every i, edge in edges {
+    if is_chosen.get(i) == true and is_inside.get(edge.from) != true {
+      amount = amounts.get(i) else 0
+      if direction is :through {
+        edge.most is some(most) and amount == most
+      } else {
+        amount == edge.least
       }
     }
   }
@@ -26,7 +54,7 @@ spec fn is_extreme(edges: [Edge], amounts: [Int], index: Int, direction: Directi
 spec fn leads_nowhere(
   edges: [Edge],
   amounts: [Int],
-  index: Int,
+  is_chosen: [Bool],
   direction: Direction,
   is_inside: [Bool],
   node: Int,
@@ -34,7 +62,7 @@ spec fn leads_nowhere(
 ) -> Bool {
   edge = edges.get(step) else return true
   amount = amounts.get(step) else return true
-  if step == index or edge.from == edge.to { return true }
+  if is_chosen.get(step) == true or edge.from == edge.to { return true }
   (is_full, is_empty) = (edge.most is some(most) and amount == most, amount == edge.least)
   (edge.to != node
       or is_inside.get(edge.from) == true
@@ -47,80 +75,87 @@ spec fn leads_nowhere(
 spec fn is_spent(
   edges: [Edge],
   amounts: [Int],
-  index: Int,
+  is_chosen: [Bool],
   direction: Direction,
   is_inside: [Bool],
   node: Int,
 ) -> Bool {
   every step in 0..edges.size {
-    leads_nowhere(edges, amounts, index, direction, is_inside, node, step)
+    leads_nowhere(edges, amounts, is_chosen, direction, is_inside, node, step)
   }
 }
 
 spec fn is_blocked(
   edges: [Edge],
   amounts: [Int],
-  index: Int,
+  is_chosen: [Bool],
   direction: Direction,
   is_inside: [Bool],
 ) -> Bool {
-  0 <= index < edges.size
-    and is_inside.get(edges[index].from) == true
-    and every node in 0..is_inside.size {
-      not is_inside[node] or is_spent(edges, amounts, index, direction, is_inside, node)
-    }
+  has_starts(edges, amounts, is_chosen, direction, is_inside) and every node in 0..is_inside.size {
+    not is_inside[node] or is_spent(edges, amounts, is_chosen, direction, is_inside, node)
+  }
 }
 
 proof fn blocked_is_extreme(
   edges: [Edge],
   amounts: [Int],
-  index: Int,
+  is_chosen: [Bool],
   direction: Direction,
   is_inside: [Bool],
 ) {
   require is_circulation(edges, amounts)
-  require is_blocked(edges, amounts, index, direction, is_inside)
-  require is_inside.get(edges[index].to) == false
-  claim is_extreme(edges, amounts, index, direction)
+  require is_blocked(edges, amounts, is_chosen, direction, is_inside)
+  require is_chosen.size == edges.size
+  require every i, edge in edges {
+    if is_chosen[i] { is_inside.get(edge.to) == false }
+  }
+
+  claim is_extreme(edges, amounts, is_chosen, direction)
 
   set_is_balanced(edges, amounts, is_inside)
   prove every flow: Flow {
     if is_circulation(edges, flow.amounts) {
       if direction is :through {
-        flow.amounts[index] <= amounts[index]
+        total(flow.amounts, is_chosen) <= total(amounts, is_chosen)
       } else {
-        flow.amounts[index] >= amounts[index]
+        total(flow.amounts, is_chosen) >= total(amounts, is_chosen)
       }
     }
   } by {
     set_is_balanced(edges, flow.amounts, is_inside)
-    border_is_full(edges, amounts, flow.amounts, index, direction, is_inside, edges.size)
+    border_is_full(edges, amounts, flow.amounts, is_chosen, direction, is_inside, edges.size)
   }
 }
 
-// Of the first `count` edges, only the one at `index` can do better in another circulation.
+// Of the first `count` edges, only the chosen ones can do better in another circulation.
 proof fn border_is_full(
   edges: [Edge],
   amounts: [Int],
   others: [Int],
-  index: Int,
+  is_chosen: [Bool],
   direction: Direction,
   is_inside: [Bool],
   count: Int,
 ) {
   require is_within_limits(edges, amounts) and is_within_limits(edges, others)
-  require is_blocked(edges, amounts, index, direction, is_inside)
-  require is_inside.get(edges[index].to) == false
+  require is_blocked(edges, amounts, is_chosen, direction, is_inside)
+  require is_chosen.size == edges.size
+  require every i, edge in edges {
+    if is_chosen[i] { is_inside.get(edge.to) == false }
+  }
+
   require 0 <= count <= edges.size
   decreases count
 
   spec gain = net_inflow(edges[..count], others, is_inside)
     - net_inflow(edges[..count], amounts, is_inside)
-    + (if index < count { others[index] - amounts[index] } else { 0 })
+    + total(others, is_chosen[..count])
+    - total(amounts, is_chosen[..count])
   claim if direction is :through { gain <= 0 } else { gain >= 0 }
 
   if count > 0 {
-    border_is_full(edges, amounts, others, index, direction, is_inside, count - 1)
+    border_is_full(edges, amounts, others, is_chosen, direction, is_inside, count - 1)
   }
 }
 

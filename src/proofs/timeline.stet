@@ -402,7 +402,7 @@ proof fn last_link_is_final_stock(
   range: Range,
 ) {
   require is_layout(moves, runs, edges) and 0 <= node < runs.size and runs[node].end == dusk
-  require flows.is_range(edges, moves.size + node, range)
+  require flows.is_range(edges, range_list(0, edges.size).map(i => i == moves.size + node), range)
   claim is_final_stock(moves, runs[node].pharmacy, range)
 
   pharmacy = runs[node].pharmacy
