@@ -1,11 +1,13 @@
 // What the records allow, said with no network and no search. The claims about bounds are in these
 // terms, so this is the file to read to see what they mean. Nothing here is ever run.
+import ./places { Place }
 import ./records { Records }
 import ./verdicts { Verdict }
 
 // One account of what the records leave open.
 pub spec data History {
   lent: List<Int>,         // For each loan, how many of its cartons were of the batch.
+  dispensed: List<Int>,    // The same for each dispensing.
   unexplained: List<Int>,  // For each count, how many reached that pharmacy by an unrecorded way.
 }
 
@@ -15,27 +17,35 @@ pub const end_of_time = 5_000_000
 pub spec fn is_possible(records: Records, verdict: Verdict, history: History) -> Bool {
   counts = records.counts.entry_list()
   history.lent.size == records.loans.size
+    and history.dispensed.size == records.dispensings.size
     and history.unexplained.size == counts.size
-    // A loan carries no more than its size.
+    // A loan or a dispensing carries no more than its size.
     and (every i, loan in records.loans { 0 <= history.lent[i] <= loan.cartons })
+    and (every i, dispensing in records.dispensings {
+      0 <= history.dispensed[i] <= dispensing.cartons
+    })
     // Cartons come from nowhere only to explain a count that's in dispute.
     and (every i, count in counts {
       0 <= history.unexplained[i] <= most_unexplained(verdict, count.key, count.value.found)
     })
-    // By the end of any day, nobody has lent or set aside more than they've received.
+    // By the end of any day, nobody has lent, dispensed or set aside more than they've received.
     and (every pharmacy: Text {
       every day: Int {
         lent_before(records, history, pharmacy, day)
+            + dispensed_before(records, history, pharmacy, day)
             + set_aside_before(records, verdict, pharmacy, day)
           <= received_before(records, history, pharmacy, day)
       }
     })
-    // A search finds all that came on earlier days and isn't lent by the end of its own.
+    // A search finds all that came on earlier days and isn't lent or dispensed by the end of its
+    // own.
     and every count in counts {
       day = count.value.date.day_number()
       if is_trusted(verdict, count.key) {
         received_before(records, history, count.key, day)
-          <= lent_before(records, history, count.key, day + 1) + count.value.found
+          <= lent_before(records, history, count.key, day + 1)
+            + dispensed_before(records, history, count.key, day + 1)
+            + count.value.found
       }
     }
 }
@@ -95,6 +105,17 @@ pub spec fn lent_before(records: Records, history: History, pharmacy: Str, day: 
   })
 }
 
+pub spec fn dispensed_before(records: Records, history: History, pharmacy: Str, day: Int) -> Int {
+  range_list(0, records.dispensings.size).sum(i => {
+    dispensing = records.dispensings[i]
+    if dispensing.pharmacy == pharmacy and dispensing.date.day_number() < day {
+      history.dispensed.get(i) else 0
+    } else {
+      0
+    }
+  })
+}
+
 pub spec fn unexplained_at(records: Records, history: History, pharmacy: Str) -> Int {
   counts = records.counts.entry_list()
   range_list(0, counts.size)
@@ -122,36 +143,54 @@ pub spec fn batch_size(records: Records) -> Int {
   )
 }
 
-// How many cartons end up at the pharmacy. That always includes what it says it found, and
-// unexplained cartons don't take it past the whole batch.
-pub spec fn share(records: Records, history: History, pharmacy: Str) -> Int {
-  found = records.counts.get(pharmacy)?.found else 0
-  max(min(kept(records, history, pharmacy), batch_size(records)), found)
+// How many cartons end up at the place. That always includes what was found there, and unexplained
+// cartons don't take it past the whole batch.
+pub spec fn share(records: Records, history: History, place: Place) -> Int {
+  max(min(cartons_at(records, history, place), batch_size(records)), found_at(records, place))
 }
 
+pub spec fn cartons_at(records: Records, history: History, place: Place) -> Int {
+  match place {
+    :pharmacy(code) => kept(records, history, code)
+    :shelf(code) =>
+      kept(records, history, code) - dispensed_before(records, history, code, end_of_time)
+    :patients(code) => dispensed_before(records, history, code, end_of_time)
+    :all_patients =>
+      range_list(0, records.dispensings.size).sum(i => history.dispensed.get(i) else 0)
+  }
+}
+
+pub spec fn found_at(records: Records, place: Place) -> Int {
+  match place {
+    :pharmacy(code) | :shelf(code) => records.counts.get(code)?.found else 0
+    :patients(_) | :all_patients => 0
+  }
+}
+
+// What a pharmacy received and didn't lend on, whether or not it dispensed them.
 pub spec fn kept(records: Records, history: History, pharmacy: Str) -> Int {
   received_before(records, history, pharmacy, end_of_time)
     - lent_before(records, history, pharmacy, end_of_time)
 }
 
-// Every possible history gives the pharmacy a share within these bounds, and each is reached by
+// Every possible history gives the place a share within these bounds, and each is reached by
 // one.
 pub spec fn are_bounds(
   records: Records,
   verdict: Verdict,
-  pharmacy: Str,
+  place: Place,
   at_least: Int,
   at_most: Int,
 ) -> Bool {
   (every history: History {
     if is_possible(records, verdict, history) {
-      at_least <= share(records, history, pharmacy) <= at_most
+      at_least <= share(records, history, place) <= at_most
     }
   })
     and (any history: History {
-      is_possible(records, verdict, history) and share(records, history, pharmacy) == at_least
+      is_possible(records, verdict, history) and share(records, history, place) == at_least
     })
     and (any history: History {
-      is_possible(records, verdict, history) and share(records, history, pharmacy) == at_most
+      is_possible(records, verdict, history) and share(records, history, place) == at_most
     })
 }

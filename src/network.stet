@@ -4,8 +4,9 @@ import graph
 import time { DayNumber }
 import ./flows { Circulation, Flow, Range }
 import ./histories { History }
+import ./places { Place }
 import ./promises
-import ./records { Count, Loan, Records, Shipment }
+import ./records { Count, Dispensing, Loan, Records, Shipment }
 import ./timeline { Move, Stop, Timeline }
 import ./verdicts { Mismatch, Verdict }
 
@@ -25,21 +26,27 @@ pub fn Network.new(take records: Records, take verdict: Verdict) -> Network {
   moves = records.shipments.map(shipment_move)
     + records.loans.map(loan_move)
     + records.counts.entry_list().map(it => count_move(it.key, it.value, verdict, first_day))
+    + records.dispensings.map(dispensing_move)
   Network { records, verdict, timeline: Timeline(moves) }
 }
 
-// The least and the most of the batch that can have ended up at a pharmacy.
-pub fn Network.share_of(self, circulation: Circulation, pharmacy: Str, batch_size: Int) -> Range {
+// The position of the first dispensing among the moves, of which they're the last.
+fn Network.first_dispensing(self) -> Size { @timeline.moves.size - @records.dispensings.size }
+
+// The least and the most of the batch that can have ended up at a place.
+pub fn Network.share_of(self, circulation: Circulation, place: Place, batch_size: Int) -> Range {
   proved require circulation.edges == @timeline.edges
   proved require batch_size == histories.batch_size(@records)
-  claim histories.are_bounds(@records, @verdict, pharmacy, result.least, result.most)
+  claim histories.are_bounds(@records, @verdict, place, result.least, result.most)
 
-  left = @timeline.final_stock(circulation, pharmacy)
-  proof final_stock_bounds_share(@records, @verdict, @timeline.moves, pharmacy, left)
-  found = Int(@records.counts.get(pharmacy)?.found else 0)
+  is_chosen = List.filled(@first_dispensing(), false)
+    + @records.dispensings.map(it => place.has_patients_of(it.pharmacy))
+  owner = place.shelf_owner()
+  left = @timeline.tally_range(circulation, is_chosen, owner)
+  found = Int(if owner is some(code) { @records.counts.get(code)?.found else 0 } else { 0 })
   if @verdict is :contradiction(_) {
     // The network left the counts out, so the cartons that were found are among these. It also
-    // added unexplained ones, which can take a pharmacy past the whole batch.
+    // added unexplained ones, which can take a place past the whole batch.
     Range { least: left.least.clamp(found, batch_size), most: left.most.clamp(found, batch_size) }
   } else {
     Range { least: left.least + found, most: left.most + found }
@@ -60,6 +67,11 @@ fn loan_move(loan: Loan) -> Move {
   }
 }
 
+fn dispensing_move(dispensing: Dispensing) -> Move {
+  from = Stop { pharmacy: dispensing.pharmacy, day: dispensing.date.day_number() }
+  Move { from, to: none, most: dispensing.cartons }
+}
+
 fn count_move(pharmacy: Str, count: Count, verdict: Verdict, first_day: DayNumber) -> Move {
   // The count is ignored, but if it's in dispute, the excess may have come by an unrecorded way.
   if verdict is :contradiction(excess) {
@@ -78,7 +90,8 @@ fn count_move(pharmacy: Str, count: Count, verdict: Verdict, first_day: DayNumbe
 }
 
 // A maximum flow needs the outside to be three nodes. Cartons start at the source and all reach the
-// sink, and those that are left at a pharmacy after its last day pass through `unfound`.
+// sink, and those that are dispensed, or left at a pharmacy after its last day, pass through
+// `unfound`.
 fn Network.source(self) -> Size { @timeline.outside() }
 fn Network.sink(self) -> Size { @source() + 1 }
 fn Network.unfound(self) -> Size { @source() + 2 }
@@ -87,7 +100,7 @@ fn Network.unfound(self) -> Size { @source() + 2 }
 fn Network.to_graph(self) -> graph.Network {
   var ends = List<(Int, Int)>()
   for index, edge in @timeline.edges {
-    exit = if index < @timeline.moves.size { @sink() } else { @unfound() }
+    exit = if index < @first_dispensing() { @sink() } else { @unfound() }
     ends.push((edge.from, if edge.to == @source() { exit } else { edge.to }))
   }
 
@@ -96,7 +109,7 @@ fn Network.to_graph(self) -> graph.Network {
 }
 
 // The edges' capacities for a maximum flow of the cartons that were shipped, in which at most
-// `unfound_limit` are left over.
+// `unfound_limit` are dispensed or left over.
 fn Network.capacities(self, unfound_limit: Int) -> List<u32> {
   var capacities = @timeline.edges.map(edge => {
     if edge.from == @source() { edge.least } else { edge.most else u32.max_value() }
@@ -136,7 +149,7 @@ fn Network.counted_before_cut(self, flow: graph.Flow, least_found: Int) -> Set<T
   pharmacies
 }
 
-// One way in which the cartons could have moved, given how many are left over.
+// One way in which the cartons could have moved, given how many are dispensed or left over.
 pub fn Network.circulation(self, leftover: Int) -> Circulation {
   claim result.edges == @timeline.edges
 

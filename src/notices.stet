@@ -47,7 +47,7 @@ fn listed(state: State, id: Str, recall: Recall, pharmacy: Str) -> Notice? {
       and notice.standing.value.status is not :cleared
       and notice.standing.value.is_right(known, Trace(known).verdict, pharmacy)
   } else {
-    histories.are_bounds(known, Trace(known).verdict, pharmacy, 0, 0)
+    histories.are_bounds(known, Trace(known).verdict, :pharmacy(pharmacy), 0, 0)
   }
 
   notice = Notice(state, id, recall, pharmacy)
@@ -100,7 +100,7 @@ fn page_of(state: State, pharmacy: Str, wanted: Wanted, max_records: Int) -> Pag
 spec fn is_cleared(state: State, id: Text, pharmacy: Str) -> Bool {
   recall = state.recalls.row(id) else return false
   known = state.records_of(id, recall)
-  histories.are_bounds(known, Trace(known).verdict, pharmacy, 0, 0)
+  histories.are_bounds(known, Trace(known).verdict, :pharmacy(pharmacy), 0, 0)
 }
 
 // The recalls from this one back to the oldest. Any other cursor gets them all, as in other lists.

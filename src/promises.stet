@@ -15,7 +15,7 @@ pub proof fn cleared_holds_none(
   pharmacy: Str,
   history: History,
 ) {
-  require histories.are_bounds(records, verdict, pharmacy, 0, 0)
+  require histories.are_bounds(records, verdict, :pharmacy(pharmacy), 0, 0)
   require histories.is_possible(records, verdict, history)
   claim (records.counts.get(pharmacy)?.found else 0) == 0
   claim histories.received_before(records, history, pharmacy, end_of_time)
@@ -54,14 +54,14 @@ pub proof fn contradiction_clears_nobody(
   history: History,
 ) {
   require verdict is :contradiction(_)
-    and histories.are_bounds(records, verdict, pharmacy, at_least, at_most)
+    and histories.are_bounds(records, verdict, :pharmacy(pharmacy), at_least, at_most)
   require uncounted.shipments == records.shipments
     and uncounted.loans == records.loans
     and uncounted.counts.is_empty()
   require histories.is_possible(uncounted, :consistent, history)
-  claim histories.share(uncounted, history, pharmacy) <= at_most
+  claim histories.share(uncounted, history, :pharmacy(pharmacy)) <= at_most
 
-  same = History { lent: history.lent, unexplained: range_list(0, records.counts.size).map(_ => 0) }
+  same = History { ..history, unexplained: range_list(0, records.counts.size).map(_ => 0) }
   prove every other: Text {
     every day: Int {
       histories.received_before(records, same, other, day)
@@ -193,13 +193,14 @@ pub proof fn early_loans_spread_nothing(
   at_least: Int,
   at_most: Int,
 ) {
-  require histories.are_bounds(records, verdict, pharmacy, at_least, at_most)
+  require histories.are_bounds(records, verdict, :pharmacy(pharmacy), at_least, at_most)
   require is_never_sooner(records, verdict, earliest) and not earliest.has(pharmacy)
   claim at_most == (records.counts.get(pharmacy)?.found else 0)
 
   prove every history: History {
     if histories.is_possible(records, verdict, history) {
-      histories.share(records, history, pharmacy) == (records.counts.get(pharmacy)?.found else 0)
+      histories.share(records, history, :pharmacy(pharmacy))
+        == (records.counts.get(pharmacy)?.found else 0)
     }
   } by {
     has_none_too_soon(records, verdict, earliest, history, pharmacy)

@@ -29,16 +29,19 @@ pub data Dispensing { pharmacy: Text, date: Date, cartons: Cartons }
 // A pharmacy searched on `date`, and by then had set aside `found` of the batch's cartons in all.
 pub data Count { date: Date, found: Found }
 
-// The shipments are of the batch, and the loans are of its product. Neither need be in order. The
-// counts are by pharmacy.
+// The shipments are of the batch, and the loans and dispensings are of its product. None need be in
+// order. The counts are by pharmacy.
 pub data Records {
   shipments: List<Shipment>,
   loans: List<Loan> = [],
+  dispensings: List<Dispensing> = [],
   counts: Map<Text, Count> = Map(),
 }
 
 // How much there is to trace. The recall itself counts as one.
-pub fn Records.size(self) -> Int { 1 + @shipments.size + @loans.size + @counts.size }
+pub fn Records.size(self) -> Int {
+  1 + @shipments.size + @loans.size + @dispensings.size + @counts.size
+}
 
 pub fn Records.unconfirmed_loans(self) -> Int { @loans.count(loan => not loan.is_confirmed) }
 
@@ -46,6 +49,7 @@ pub fn Records.confirmed_only(self) -> Records {
   Records {
     shipments: @shipments,
     loans: @loans.filter(loan => loan.is_confirmed),
+    dispensings: @dispensings,
     counts: @counts,
   }
 }

@@ -21,7 +21,7 @@ pub Standing is Json { writes_null = true }
 // Whether this has the pharmacy's exact bounds, the status that goes with them and its own count,
 // and asks for a count just while the pharmacy could have more or its last is in dispute.
 pub spec fn Standing.is_right(self, records: Records, verdict: Verdict, pharmacy: Str) -> Bool {
-  histories.are_bounds(records, verdict, pharmacy, @at_least, @at_most)
+  histories.are_bounds(records, verdict, :pharmacy(pharmacy), @at_least, @at_most)
     and (@status is :cleared) == (@at_most == 0)
     and (@status is :definite) == (@at_least > 0)
     and @count?.found == records.counts.get(pharmacy).map(it => Int(it.found))

@@ -47,18 +47,31 @@ pub spec fn is_plan(moves: [Move], amounts: [Int]) -> Bool {
     }
 }
 
-// Every plan leaves the pharmacy a stock within `range`, and each end of it is reached by one.
-pub spec fn is_final_stock(moves: [Move], pharmacy: Str, range: Range) -> Bool {
+// What the chosen moves carry, and what the pharmacy, if there is one, has left after the last
+// move.
+pub spec fn tally(moves: [Move], amounts: [Int], is_chosen: [Bool], pharmacy: Text?) -> Int {
+  flows.total(amounts, is_chosen)
+    + if pharmacy is some(code) { stock(moves, amounts, code, dusk) } else { 0 }
+}
+
+// Every plan's tally is within `range`, and each end of it is reached by one.
+pub spec fn is_tally_range(
+  moves: [Move],
+  is_chosen: [Bool],
+  pharmacy: Text?,
+  range: Range,
+) -> Bool {
   (every plan: Flow {
     if is_plan(moves, plan.amounts) {
-      range.least <= stock(moves, plan.amounts, pharmacy, dusk) <= range.most
+      range.least <= tally(moves, plan.amounts, is_chosen, pharmacy) <= range.most
     }
   })
     and (any plan: Flow {
-      is_plan(moves, plan.amounts) and stock(moves, plan.amounts, pharmacy, dusk) == range.least
+      is_plan(moves, plan.amounts)
+        and tally(moves, plan.amounts, is_chosen, pharmacy) == range.least
     })
     and (any plan: Flow {
-      is_plan(moves, plan.amounts) and stock(moves, plan.amounts, pharmacy, dusk) == range.most
+      is_plan(moves, plan.amounts) and tally(moves, plan.amounts, is_chosen, pharmacy) == range.most
     })
 }
 
@@ -125,21 +138,20 @@ pub fn Timeline.new(take moves: List<Move>) -> Timeline {
 
 pub fn Timeline.outside(self) -> Size { @runs.size }
 
-// The least and the most that a pharmacy can have left after the last move.
-pub fn Timeline.final_stock(self, circulation: Circulation, pharmacy: Str) -> Range {
-  proved require circulation.edges == @edges
-  claim is_final_stock(@moves, pharmacy, result)
+// The least and the most that the chosen moves can take outside, together with what the pharmacy,
+// if there is one, has left after the last move.
+pub fn Timeline.tally_range(
+  self,
+  circulation: Circulation,
+  is_chosen: [Bool],
+  pharmacy: Text?,
+) -> Range {
+  proved require circulation.edges == @edges and is_chosen.size == @moves.size
+  claim is_tally_range(@moves, is_chosen, pharmacy, result)
 
-  span = @spans.get(pharmacy) else {
-    proof stranger_has_none(@moves, @runs, @edges, circulation.amounts, pharmacy)
-    return Range { least: 0, most: 0 }
-  }
-
-  var is_chosen = List.filled(@edges.size, false)
-  is_chosen[@moves.size + span.last] = true
-  range = circulation.range_of(is_chosen, @outside())
-  proof last_link_is_final_stock(@moves, @runs, @edges, span.last, range)
-  range
+  var is_link_chosen = List.filled(@runs.size, false)
+  if pharmacy is some(code) and @spans.get(code) is some(span) { is_link_chosen[span.last] = true }
+  circulation.range_of(is_chosen + is_link_chosen, @outside())
 }
 
 // The days on which something happened at one pharmacy. A day when its shelf was emptied is among

@@ -2,12 +2,13 @@
 import ./flows { Circulation }
 import ./histories
 import ./network { Network }
+import ./places { Place }
 import ./records { Records }
 import ./verdicts { Mismatch, Verdict }
 
 pub type Status = definite | precautionary | cleared
 
-// Bounds on how many of the batch's cartons ended up at a pharmacy.
+// Bounds on how many of the batch's cartons ended up at a place.
 pub data Share { at_least: Int, at_most: Int } where 0 <= at_least <= at_most
 
 pub fn Share.status(self) -> Status {
@@ -63,17 +64,31 @@ fn judge(network: Network, shipped: Int, found: Int) -> Verdict {
   if short.cartons > 0 { :shortfall(short) } else { :consistent }
 }
 
-// A count that's too high doesn't account for cartons that can't have been there.
+// The cartons that are neither found nor certainly dispensed. A count that's too high doesn't
+// account for cartons that can't have been there.
 pub fn Trace.unaccounted(self) -> Int {
-  @shipped - @found + (if @verdict is :contradiction(excess) { excess.cartons } else { 0 })
+  excess = if @verdict is :contradiction(mismatch) { mismatch.cartons } else { 0 }
+  @shipped - @found + excess - @share_at(:all_patients).at_least
 }
 
 pub fn Trace.share_of(self, pharmacy: Str) -> Share {
   // Whatever the other records say, a pharmacy's share includes what it found.
   claim if @records.counts.get(pharmacy) is some(count) { result.at_least >= count.found }
 
-  claim histories.are_bounds(@records, @verdict, pharmacy, result.at_least, result.at_most)
+  claim histories.are_bounds(
+    @records,
+    @verdict,
+    :pharmacy(pharmacy),
+    result.at_least,
+    result.at_most,
+  )
 
-  range = @network.share_of(@circulation, pharmacy, batch_size: max(@shipped, @found))
+  @share_at(:pharmacy(pharmacy))
+}
+
+pub fn Trace.share_at(self, place: Place) -> Share {
+  claim histories.are_bounds(@records, @verdict, place, result.at_least, result.at_most)
+
+  range = @network.share_of(@circulation, place, batch_size: max(@shipped, @found))
   Share { at_least: range.least, at_most: range.most }
 }

@@ -2,7 +2,8 @@
 // journey of every carton, and simulated pharmacies where the truth is known.
 import random { Rng }
 import time { Date }
-import ./records { Cartons, Count, Found, Loan, Records, Shipment }
+import ./places { Place }
+import ./records { Cartons, Count, Dispensing, Found, Loan, Records, Shipment }
 import ./tracing { Trace }
 import ./verdicts { Mismatch, Verdict }
 
@@ -27,6 +28,23 @@ fn random_loan(edit rng: Rng, town_size: Int, day: Int, most: Int) -> Loan {
   }
 }
 
+fn random_dispensing(edit rng: Rng, town_size: Int, day: Int, most: Int) -> Dispensing {
+  Dispensing {
+    pharmacy: "{rng.below(town_size)}",
+    date: march(day),
+    cartons: Cartons(1 + rng.below(most)),
+  }
+}
+
+// The same records, with up to five small dispensings.
+fn with_dispensings(edit rng: Rng, take records: Records) -> Records {
+  for _ in 0..rng.below(6) {
+    records.dispensings.push(random_dispensing(edit rng, 4, 1 + rng.below(last_day), 2))
+  }
+
+  records
+}
+
 // The same records, but with about a third of the loans vouched for only by their borrowers.
 fn partly_confirmed(edit rng: Rng, take records: Records) -> Records {
   for edit loan in records.loans { loan.is_confirmed = rng.below(3) > 0 }
@@ -37,12 +55,19 @@ const last_day = 4
 
 const pharmacies: List<Text> = ["0", "1", "2", "3"]
 
+fn places() -> List<Place> {
+  var all: List<Place> = [:all_patients]
+  for code in pharmacies { all += [:pharmacy(code), :shelf(code), :patients(code)] }
+  all
+}
+
 // The loans that one carton went by, the searches that overlooked it, and where it ended up.
 data Journey {
   loans: List<Int> = [],
   missed_by: List<Text> = [],
   pharmacy: Text,
   is_found: Bool = false,
+  dispensing: Int? = none,  // The one that gave it to a patient.
 }
 
 // Every way for a journey to go on from `day`.
@@ -59,6 +84,12 @@ fn endings(records: Records, journey: Journey, day: Int, came_today: Bool) -> Li
     }
   }
 
+  for index, dispensing in records.dispensings {
+    if dispensing.date == march(day) and dispensing.pharmacy == journey.pharmacy {
+      all.push(Journey { ..journey, dispensing: index })
+    }
+  }
+
   var staying = journey
   if records.counts.get(journey.pharmacy)?.date == march(day) {
     all.push(Journey { ..journey, is_found: true })
@@ -71,6 +102,7 @@ fn endings(records: Records, journey: Journey, day: Int, came_today: Bool) -> Li
 // What the journeys of some cartons add up to. Each list is sorted, so that equal ones are merged.
 data Outcome {
   loans: List<Int> = [],
+  dispensings: List<Int> = [],
   ended_at: List<Text> = [],
   found_at: List<Text> = [],
   missed_by: List<Text> = [],
@@ -81,6 +113,11 @@ data Outcome {
 fn Outcome.with_carton(self, journey: Journey) -> Outcome {
   Outcome {
     loans: (@loans + journey.loans).sorted(),
+    dispensings: if journey.dispensing is some(index) {
+      (@dispensings + [index]).sorted()
+    } else {
+      @dispensings
+    },
     ended_at: (@ended_at + [journey.pharmacy]).sorted(),
     found_at: if journey.is_found { (@found_at + [journey.pharmacy]).sorted() } else { @found_at },
     missed_by: (@missed_by + journey.missed_by).sorted(),
@@ -89,7 +126,29 @@ fn Outcome.with_carton(self, journey: Journey) -> Outcome {
   }
 }
 
-// Adds a carton that starts as `shipment` does, in each way that overloads no loan.
+fn Outcome.has_room_for(self, records: Records, journey: Journey) -> Bool {
+  if journey.dispensing is some(index)
+      and @dispensings.count(it => it == index) == records.dispensings[index].cartons {
+    return false
+  }
+
+  journey.loans.all(loan => @loans.count(it => it == loan) < records.loans[loan].cartons)
+}
+
+// How many cartons end up at the place, but no fewer than were found there or more than `limit`.
+fn Outcome.share_at(self, records: Records, place: Place, limit: Int) -> Int {
+  code = match place {
+    :pharmacy(code) | :shelf(code) | :patients(code) => code
+    :all_patients => return min(@dispensings.size, limit)
+  }
+
+  dispensed = @dispensings.count(index => records.dispensings[index].pharmacy == code)
+  if place is :patients(_) { return min(dispensed, limit) }
+  here = @ended_at.count(end => end == code) - if place is :shelf(_) { dispensed } else { 0 }
+  here.clamp(records.counts.get(code)?.found else 0, limit)
+}
+
+// Adds a carton that starts as `shipment` does, in each way that overloads no loan or dispensing.
 fn add_carton(records: Records, outcomes: [Outcome], shipment: Shipment) -> List<Outcome> {
   var longer = Set<Outcome>()
   for journey in endings(
@@ -99,11 +158,7 @@ fn add_carton(records: Records, outcomes: [Outcome], shipment: Shipment) -> List
     true,
   ) {
     for outcome in outcomes {
-      if journey.loans.all(
-        loan => outcome.loans.count(it => it == loan) < records.loans[loan].cartons
-      ) {
-        longer.add(outcome.with_carton(journey))
-      }
+      if outcome.has_room_for(records, journey) { longer.add(outcome.with_carton(journey)) }
     }
   }
 
@@ -198,31 +253,36 @@ fn small_records(edit rng: Rng) -> Records {
   records
 }
 
+// Returns the trace, if it's what the model gives.
+fn checked_trace(records: Records) -> Trace {
+  verdict = model_verdict(records)
+  traced = Trace(records)
+  expect traced.verdict == verdict
+  expect 0 <= traced.unaccounted() <= traced.shipped
+
+  // As many cartons are accounted for as can have been found where the counts say, and as have to
+  // have been dispensed.
+  possible = possible_outcomes(records, verdict)
+  most_met = traced.found - (if verdict is :contradiction(excess) { excess.cartons } else { 0 })
+  expect possible.map(it => it.dispensings.size).min()
+    == traced.shipped - most_met - traced.unaccounted()
+
+  for place in places() {
+    shares = possible.map(it => it.share_at(records, place, max(traced.shipped, traced.found)))
+    share = traced.share_at(place)
+    expect shares.min() == share.at_least and shares.max() == share.at_most
+  }
+
+  traced
+}
+
 test "the verdict and the bounds are exactly those of a model of every carton's journey" {
   set_time_limit(120s)
   var rng = random.new(1), with_counts = 0, shortfalls = 0, contradictions = 0
   for number in 0..15_000 {
     var records = small_records(edit rng)
     if number >= 10_000 { records = partly_confirmed(edit rng, records) }
-    verdict = model_verdict(records)
-    traced = Trace(records)
-    expect traced.verdict == verdict
-    expect 0 <= traced.unaccounted() <= traced.shipped
-
-    // As many cartons are accounted for as can have been found where the counts say.
-    most_met = traced.found - (if verdict is :contradiction(excess) { excess.cartons } else { 0 })
-    expect traced.unaccounted() == traced.shipped - most_met
-
-    possible = possible_outcomes(records, verdict)
-    for pharmacy in pharmacies {
-      found = Int(records.counts.get(pharmacy)?.found else 0)
-      ended_here = possible.map(it => it.ended_at.count(end => end == pharmacy))
-      shares = ended_here.map(it => it.clamp(found, max(traced.shipped, traced.found)))
-      share = traced.share_of(pharmacy)
-      expect shares.min() == share.at_least and shares.max() == share.at_most
-    }
-
-    match verdict {
+    match checked_trace(records).verdict {
       :consistent => if not records.counts.is_empty() { with_counts += 1 }
       :shortfall(_) => shortfalls += 1
       :contradiction(_) => contradictions += 1
@@ -230,6 +290,22 @@ test "the verdict and the bounds are exactly those of a model of every carton's 
   }
 
   expect with_counts > 1_000 and shortfalls > 400 and contradictions > 1_000
+}
+
+test "they're also those of the model when cartons may have been dispensed" {
+  set_time_limit(120s)
+  var rng = random.new(4), certain = 0, shortfalls = 0, contradictions = 0
+  for number in 0..15_000 {
+    var records = with_dispensings(edit rng, small_records(edit rng))
+    if number >= 10_000 { records = partly_confirmed(edit rng, records) }
+    traced = checked_trace(records)
+    dispensed = traced.share_at(:all_patients)
+    if dispensed.at_least > 0 { certain += 1 }
+    if dispensed.at_most > 0 and traced.verdict is :shortfall(_) { shortfalls += 1 }
+    if dispensed.at_most > 0 and traced.verdict is :contradiction(_) { contradictions += 1 }
+  }
+
+  expect certain > 100 and shortfalls > 200 and contradictions > 1_000
 }
 
 test "counts that contradict the records lower nobody's upper bound" {
@@ -271,26 +347,59 @@ test "a lone miscount raises no bound by more than it's wrong, and none past the
   }
 }
 
+fn is_no_narrower(wide: Trace, narrow: Trace) -> Bool {
+  places().all(place => {
+    (outer, inner) = (wide.share_at(place), narrow.share_at(place))
+    outer.at_least <= inner.at_least and outer.at_most >= inner.at_most
+  })
+}
+
 test "whatever a borrower says it borrowed, no flag changes and no bound narrows" {
   var rng = random.new(3)
-  for _ in 0..2_000 {
+  for number in 0..4_000 {
     var records = partly_confirmed(edit rng, small_records(edit rng))
+    if number >= 2_000 { records = with_dispensings(edit rng, records) }
     without = Trace(records)
     loan = random_loan(edit rng, 4, 1 + rng.below(last_day), 4)
     records.loans.insert(rng.below(records.loans.size + 1), Loan { ..loan, is_confirmed: false })
     traced = Trace(records)
-    expect traced.verdict == without.verdict and traced.unaccounted() == without.unaccounted()
-    for pharmacy in pharmacies {
-      (wide, narrow) = (traced.share_of(pharmacy), without.share_of(pharmacy))
-      expect wide.at_least <= narrow.at_least and wide.at_most >= narrow.at_most
-    }
+    expect traced.verdict == without.verdict and is_no_narrower(traced, without)
+    expect traced.unaccounted() >= without.unaccounted()
+    if records.dispensings.is_empty() { expect traced.unaccounted() == without.unaccounted() }
   }
 }
 
+test "a dispensing changes no contradiction, and narrows no bound unless it lessens a shortfall" {
+  set_time_limit(120s)
+  var rng = random.new(5), lessened = 0
+  for _ in 0..10_000 {
+    var records = with_dispensings(edit rng, partly_confirmed(edit rng, small_records(edit rng)))
+    without = Trace(records)
+    records.dispensings.push(random_dispensing(edit rng, 4, 1 + rng.below(last_day), 3))
+    traced = Trace(records)
+    if traced.verdict == without.verdict {
+      expect is_no_narrower(traced, without)
+    } else {
+      lessened += 1
+      expect without.verdict is :shortfall(before)
+        and (traced.verdict is :consistent
+          or (traced.verdict is :shortfall(after) and after.cartons < before.cartons))
+    }
+  }
+
+  expect lessened > 50
+}
+
 // What really happened to a batch, and what was written down.
-data World { records: Records = Records { shipments: [] }, shelves: Map<Text, Int> = Map() }
+data World {
+  records: Records = Records { shipments: [] },
+  shelves: Map<Text, Int> = Map(),
+  patients: Map<Text, Int> = Map(),
+}
 
 const world_size = 12
+
+type Dispenses = nothing | on_record | off_record
 
 // Takes any number of cartons off a shelf, up to `most`.
 fn World.take_some(edit self, edit rng: Rng, pharmacy: Str, most: Int) -> Int {
@@ -300,7 +409,7 @@ fn World.take_some(edit self, edit rng: Rng, pharmacy: Str, most: Int) -> Int {
   taken
 }
 
-fn World.step(edit self, edit rng: Rng, day: Int, dispenses: Bool) {
+fn World.step(edit self, edit rng: Rng, day: Int, dispenses: Dispenses) {
   pharmacy = "{rng.below(world_size)}"
   match rng.below(10) {
     0 => {
@@ -312,7 +421,14 @@ fn World.step(edit self, edit rng: Rng, day: Int, dispenses: Bool) {
       found = replace(edit @shelves.get_or_insert(pharmacy, 0), 0) + @found_at(pharmacy)
       @records.counts[pharmacy] = Count { date: march(day), found: Found(found) }
     }
-    3 => if dispenses { _ = @take_some(edit rng, pharmacy, 5) }
+    3 => if dispenses is not :nothing {
+      dispensing = random_dispensing(edit rng, world_size, day, 8)
+      given = @take_some(edit rng, dispensing.pharmacy, dispensing.cartons)
+      if dispenses is :on_record {
+        @patients.get_or_insert(dispensing.pharmacy, 0) += given
+        @records.dispensings.push(dispensing)
+      }
+    }
     else => {
       loan = random_loan(edit rng, world_size, day, 8)
       lent = @take_some(edit rng, loan.lender, loan.cartons)
@@ -324,24 +440,31 @@ fn World.step(edit self, edit rng: Rng, day: Int, dispenses: Bool) {
 
 fn World.found_at(self, pharmacy: Str) -> Int { @records.counts.get(pharmacy)?.found else 0 }
 
-fn World.check_bounds(self, traced: Trace, dispenses: Bool) {
-  for pharmacy, on_shelf in @shelves {
-    (held, share) = (on_shelf + @found_at(pharmacy), traced.share_of(pharmacy))
-    expect held <= share.at_most and (dispenses or held >= share.at_least)
-    if held > 0 { expect share.status() is not :cleared }
+fn World.check_bounds(self, traced: Trace, dispenses: Dispenses) {
+  var truths: List<(Place, Int)> = [(:all_patients, @patients.values().sum())]
+  for code, on_shelf in @shelves {
+    (held, given) = (on_shelf + @found_at(code), @patients.get(code) else 0)
+    truths += [(:shelf(code), held), (:patients(code), given), (:pharmacy(code), held + given)]
+    if held + given > 0 { expect traced.share_of(code).status() is not :cleared }
+  }
+
+  for (place, cartons) in truths {
+    share = traced.share_at(place)
+    expect cartons <= share.at_most and (dispenses is :off_record or cartons >= share.at_least)
   }
 }
 
 test "honest counts never clear a pharmacy that has the batch, even if some was dispensed" (
   seed: u64,
-  dispenses: Bool,
+  dispenses: Dispenses,
 ) {
   var rng = random.new(seed), world = World {}
   for day in 1..=15 {
     for _ in 0..6 { world.step(edit rng, day, dispenses) }
 
     traced = Trace(world.records)
-    expect traced.verdict is :consistent or (dispenses and traced.verdict is :shortfall(_))
+    expect traced.verdict is :consistent
+      or (dispenses is :off_record and traced.verdict is :shortfall(_))
     world.check_bounds(traced, dispenses)
     world.check_bounds(Trace(partly_confirmed(edit rng, world.records)), dispenses)
   }

@@ -6,8 +6,8 @@ pub data Mismatch { cartons: Int, pharmacies: Set<Text> }
 
 pub type Verdict =
   | consistent
-  // Cartons weren't found where they have to be, perhaps because they were dispensed. The
-  // pharmacies that could have them aren't cleared by their counts.
+  // Cartons weren't found where they have to be, and no dispensing explains it. The pharmacies that
+  // could have them aren't cleared by their counts.
   | shortfall(Mismatch)
   // More were found than were shipped, or than could have got there. Any of the records may be
   // wrong, so no count narrows anything.

@@ -236,6 +236,8 @@ spec fn history_of(records: Records, verdict: Verdict, amounts: [Int]) -> Histor
   first_count = first_loan + records.loans.size
   History {
     lent: range_list(0, records.loans.size).map(i => amounts.get(first_loan + i) else 0),
+    dispensed: range_list(0, records.dispensings.size)
+      .map(i => amounts.get(first_count + records.counts.size + i) else 0),
     unexplained: range_list(0, records.counts.size)
       .map(i => if verdict is :contradiction(_) { amounts.get(first_count + i) else 0 } else { 0 }),
   }
@@ -319,83 +321,5 @@ proof fn plan_is_history(
       moves[first_count + i],
     )
     stock_adds_up(records, verdict, moves, history, amounts, count.key, day, day + 1)
-  }
-}
-
-// The share of a pharmacy that has `left` on its shelf after the last move.
-spec fn share_with(records: Records, verdict: Verdict, pharmacy: Str, left: Int) -> Int {
-  found = records.counts.get(pharmacy)?.found else 0
-  if verdict is :contradiction(_) {
-    max(min(left, histories.batch_size(records)), found)
-  } else {
-    left + found
-  }
-}
-
-proof fn share_follows_stock(
-  records: Records,
-  verdict: Verdict,
-  moves: [Move],
-  history: History,
-  amounts: [Int],
-  pharmacy: Str,
-) {
-  require are_moves(records, verdict, moves) and agree(records, verdict, history, amounts)
-  require timeline.is_plan(moves, amounts) and histories.is_possible(records, verdict, history)
-  claim histories.share(records, history, pharmacy) == share_with(
-    records,
-    verdict,
-    pharmacy,
-    timeline.stock(moves, amounts, pharmacy, timeline.dusk),
-  )
-
-  stock_adds_up(
-    records, verdict, moves, history, amounts, pharmacy, histories.end_of_time,
-    histories.end_of_time,
-  )
-  if verdict is not :contradiction(_) {
-    promises.keeps_no_more_than_shipped(records, verdict, history, pharmacy)
-  }
-}
-
-proof fn final_stock_bounds_share(
-  records: Records,
-  verdict: Verdict,
-  moves: [Move],
-  pharmacy: Str,
-  left: Range,
-) {
-  require are_moves(records, verdict, moves) and timeline.is_final_stock(moves, pharmacy, left)
-
-  spec at_least = share_with(records, verdict, pharmacy, left.least)
-  spec at_most = share_with(records, verdict, pharmacy, left.most)
-  claim histories.are_bounds(records, verdict, pharmacy, at_least, at_most)
-
-  prove every history: History {
-    if histories.is_possible(records, verdict, history) {
-      at_least <= histories.share(records, history, pharmacy) <= at_most
-    }
-  } by {
-    plan = plan_of(records, verdict, history)
-    history_is_plan(records, verdict, moves, history, plan.amounts)
-    share_follows_stock(records, verdict, moves, history, plan.amounts, pharmacy)
-  }
-
-  prove every plan: Flow {
-    if timeline.is_plan(moves, plan.amounts) {
-      any history: History {
-        histories.is_possible(records, verdict, history)
-          and histories.share(records, history, pharmacy) == share_with(
-            records,
-            verdict,
-            pharmacy,
-            timeline.stock(moves, plan.amounts, pharmacy, timeline.dusk),
-          )
-      }
-    }
-  } by {
-    told = history_of(records, verdict, plan.amounts)
-    plan_is_history(records, verdict, moves, told, plan.amounts)
-    share_follows_stock(records, verdict, moves, told, plan.amounts, pharmacy)
   }
 }

@@ -376,52 +376,3 @@ proof fn circulation_is_plan(moves: [Move], runs: [Run], edges: [Edge], amounts:
     link_carries_stock(moves, runs, edges, amounts, edges[i].from)
   }
 }
-
-proof fn stranger_has_none(
-  moves: [Move],
-  runs: [Run],
-  edges: [Edge],
-  amounts: [Int],
-  pharmacy: Str,
-) {
-  require is_layout(moves, runs, edges) and flows.is_circulation(edges, amounts)
-  require every run in runs { run.pharmacy != pharmacy }
-  claim is_final_stock(moves, pharmacy, Range { least: 0, most: 0 })
-
-  prove every plan: Flow { stock(moves, plan.amounts, pharmacy, dusk) == 0 }
-
-  flow = Flow { amounts }
-  circulation_is_plan(moves, runs, edges, flow.amounts)
-}
-
-proof fn last_link_is_final_stock(
-  moves: [Move],
-  runs: [Run],
-  edges: [Edge],
-  node: Int,
-  range: Range,
-) {
-  require is_layout(moves, runs, edges) and 0 <= node < runs.size and runs[node].end == dusk
-  require flows.is_range(edges, range_list(0, edges.size).map(i => i == moves.size + node), range)
-  claim is_final_stock(moves, runs[node].pharmacy, range)
-
-  pharmacy = runs[node].pharmacy
-  prove every flow: Flow {
-    if flows.is_circulation(edges, flow.amounts) {
-      is_plan(moves, flow.amounts)
-        and stock(moves, flow.amounts, pharmacy, dusk) == flow.amounts[moves.size + node]
-    }
-  } by {
-    circulation_is_plan(moves, runs, edges, flow.amounts)
-    link_carries_stock(moves, runs, edges, flow.amounts, node)
-  }
-
-  prove every plan: Flow {
-    if is_plan(moves, plan.amounts) {
-      range.least <= stock(moves, plan.amounts, pharmacy, dusk) <= range.most
-    }
-  } by {
-    flow = with_links(moves, runs, plan.amounts)
-    plan_is_circulation(moves, runs, edges, plan.amounts, flow.amounts)
-  }
-}

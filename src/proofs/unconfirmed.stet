@@ -11,7 +11,7 @@ spec fn with_empty_loan(history: History, index: Int) -> History {
     }
   })
 
-  History { lent, unexplained: history.unexplained }
+  History { ..history, lent }
 }
 
 proof fn loan_may_carry_nothing(records: Records, index: Int, others: Records, pharmacy: Str) {
@@ -21,8 +21,8 @@ proof fn loan_may_carry_nothing(records: Records, index: Int, others: Records, p
       if histories.is_possible(others, verdict, history) {
         any longer: History {
           histories.is_possible(records, verdict, longer)
-            and histories.share(records, longer, pharmacy)
-              == histories.share(others, history, pharmacy)
+            and histories.share(records, longer, :pharmacy(pharmacy))
+              == histories.share(others, history, :pharmacy(pharmacy))
         }
       }
     }
@@ -40,7 +40,8 @@ proof fn loan_may_carry_nothing(records: Records, index: Int, others: Records, p
     }
 
     prove histories.is_possible(records, verdict, longer)
-    prove histories.share(records, longer, pharmacy) == histories.share(others, history, pharmacy)
+    prove histories.share(records, longer, :pharmacy(pharmacy))
+      == histories.share(others, history, :pharmacy(pharmacy))
   }
 }
 
