@@ -1,5 +1,5 @@
-import server/scenarios { kill, start }
-import ./scenes { dispense, listed_ids, open_town, with_server }
+import server/scenarios { kill, start, TestClient }
+import ./scenes { dispense, lend, listed_ids, open_town, send_count, Town, with_server }
 
 test "a dispensing is recorded and seen by its pharmacy and the officer, and nobody else"
     with scenarios {
@@ -63,5 +63,149 @@ test "only an officer voids a dispensing, and it stays listed" with scenarios {
     for reader in [town.birch, town.officer] {
       expect reader.get("/dispensings").json_at("items.0.is_void") == "true"
     }
+  })
+}
+
+// Alder is shipped ten cartons of B7. Returns the id of its recall.
+fn recall_ten(town: Town) -> Text {
+  expect town.ship("ALDER", 10, "2026-12-01").status() == 201
+  town.recall("B7").text_at("id")
+}
+
+fn bounds(reply: scenarios.Reply, path: Str) -> Text {
+  "{reply.int_at("{path}at_least")}-{reply.int_at("{path}at_most")}"
+}
+
+fn notice(pharmacist: TestClient, id: Str) -> Text {
+  shown = pharmacist.get("/notices/{id}")
+  "{shown.text_at("status")} {bounds(shown, "")}, dispensed {bounds(shown, "dispensed.")}"
+    + if shown.json_at("needs_count") == "true" { ", needs a count" } else { "" }
+}
+
+fn totals(town: Town, id: Str) -> Text {
+  report = town.officer.get("/recalls/{id}")
+  var parts = "dispensed {bounds(report, "dispensed.")}, {report.int_at("unaccounted")} unaccounted"
+  for flag in ["contradiction", "shortfall"] {
+    if report.json_at(flag) == "null" { continue }
+    parts += ", {flag} of {report.int_at("{flag}.cartons")} at {report.json_at("{flag}.pharmacies")}"
+  }
+
+  parts
+}
+
+test "a lender's dispensing may explain its count, until the borrower finds none" with scenarios {
+  with_server(() => {
+    town = open_town()
+    id = recall_ten(town)
+    expect lend(town.alder, "ALDER", "BIRCH", 4, "2026-12-05").status() == 201
+    expect send_count(town.alder, id, 6).status() == 204
+    expect notice(town.birch, id) == "definite 4-4, dispensed 0-0, needs a count"
+
+    expect dispense(town.alder, "ALDER", 4).status() == 201
+    expect notice(town.alder, id) == "definite 6-10, dispensed 0-4"
+    expect notice(town.birch, id) == "precautionary 0-4, dispensed 0-0, needs a count"
+    expect totals(town, id) == "dispensed 0-4, 4 unaccounted"
+
+    expect send_count(town.birch, id, 0).status() == 204
+    expect notice(town.alder, id) == "definite 10-10, dispensed 4-4"
+    expect notice(town.birch, id) == "cleared 0-0, dispensed 0-0"
+    expect totals(town, id) == "dispensed 4-4, 0 unaccounted"
+  })
+}
+
+test "the batch can be certainly dispensed, though it isn't known by whom" with scenarios {
+  with_server(() => {
+    town = open_town()
+    id = recall_ten(town)
+    expect lend(town.alder, "ALDER", "BIRCH", 4, "2026-12-05").status() == 201
+    expect dispense(town.alder, "ALDER", 50).status() == 201
+    birchs = dispense(town.birch, "BIRCH", 50).text_at("id")
+    for pharmacist in [town.alder, town.birch] {
+      expect send_count(pharmacist, id, 0).status() == 204
+    }
+
+    for _ in 0..2 {
+      expect notice(town.alder, id) == "definite 6-10, dispensed 6-10"
+      expect notice(town.birch, id) == "precautionary 0-4, dispensed 0-4"
+      expect town.birch.get("/notices").text_at("items.0.recall.id") == id
+      expect totals(town, id) == "dispensed 10-10, 0 unaccounted"
+      expect town.officer.get("/recalls/{id}").int_at("audience") == 2
+      kill()
+      start([])
+    }
+
+    expect town.officer.post("/dispensings/{birchs}/void", "").status() == 204
+    expect notice(town.alder, id) == "definite 10-10, dispensed 10-10"
+    expect notice(town.birch, id) == "cleared 0-0, dispensed 0-0"
+  })
+}
+
+test "a dispensing that's too early, or of another product, has none of the batch" with scenarios {
+  with_server(() => {
+    town = open_town()
+    id = recall_ten(town)
+    expect lend(town.alder, "ALDER", "BIRCH", 4, "2026-12-05").status() == 201
+    expect dispense(town.birch, "BIRCH", 20, date: "2026-12-03").status() == 201
+    expect lend(town.birch, "BIRCH", "CEDAR", 9, "2026-12-04").status() == 201
+    expect dispense(town.cedar, "CEDAR", 20).status() == 201
+    expect notice(town.alder, id) == "definite 6-10, dispensed 0-0, needs a count"
+    expect notice(town.birch, id) == "precautionary 0-4, dispensed 0-0, needs a count"
+    expect notice(town.cedar, id) == "cleared 0-0, dispensed 0-0"
+    expect totals(town, id) == "dispensed 0-0, 10 unaccounted"
+
+    expect dispense(town.birch, "BIRCH", 1, date: "2026-12-05").status() == 201
+    expect notice(town.birch, id) == "precautionary 0-4, dispensed 0-1, needs a count"
+    expect totals(town, id) == "dispensed 0-1, 10 unaccounted"
+
+    before = town.officer.get("/recalls/{id}").body
+    expect dispense(town.alder, "ALDER", 5, product: "IBU").status() == 201
+    expect town.officer.get("/recalls/{id}").body == before
+  })
+}
+
+test "only the cartons that can't have been dispensed are a shortfall" with scenarios {
+  with_server(() => {
+    town = open_town()
+    id = recall_ten(town)
+    expect dispense(town.alder, "ALDER", 3).status() == 201
+    expect send_count(town.alder, id, 6).status() == 204
+    expect notice(town.alder, id) == "definite 10-10, dispensed 0-3, needs a count"
+    expect totals(town, id) == `dispensed 0-3, 4 unaccounted, shortfall of 1 at ["ALDER"]`
+
+    expect send_count(town.alder, id, 7).status() == 204
+    expect notice(town.alder, id) == "definite 10-10, dispensed 3-3"
+    expect totals(town, id) == "dispensed 3-3, 0 unaccounted"
+  })
+}
+
+test "an unconfirmed loan makes fewer cartons certainly dispensed" with scenarios {
+  with_server(() => {
+    town = open_town()
+    id = recall_ten(town)
+    expect dispense(town.alder, "ALDER", 8).status() == 201
+    expect send_count(town.alder, id, 2).status() == 204
+    expect notice(town.alder, id) == "definite 10-10, dispensed 8-8"
+    expect totals(town, id) == "dispensed 8-8, 0 unaccounted"
+
+    expect lend(town.cedar, "ALDER", "CEDAR", 5, "2026-12-05").status() == 201
+    expect notice(town.alder, id) == "definite 5-10, dispensed 3-8"
+    expect notice(town.cedar, id) == "precautionary 0-5, dispensed 0-0, needs a count"
+    expect totals(town, id) == "dispensed 3-8, 5 unaccounted"
+  })
+}
+
+test "during a contradiction, no carton is certainly dispensed" with scenarios {
+  with_server(() => {
+    town = open_town()
+    id = recall_ten(town)
+    expect dispense(town.alder, "ALDER", 8).status() == 201
+    expect send_count(town.alder, id, 2).status() == 204
+    expect send_count(town.birch, id, 1).status() == 204
+    expect notice(town.alder, id) == "definite 10-10, dispensed 0-8, needs a count"
+    expect totals(town, id) == `dispensed 0-8, 8 unaccounted, contradiction of 1 at ["BIRCH"]`
+
+    // With Birch's unexplained carton, eleven could have gone to patients.
+    for code in ["ALDER", "BIRCH"] { expect dispense(town.officer, code, 50).status() == 201 }
+    expect totals(town, id) == `dispensed 0-10, 8 unaccounted, contradiction of 1 at ["BIRCH"]`
   })
 }

@@ -194,3 +194,11 @@ pub spec fn are_bounds(
       is_possible(records, verdict, history) and share(records, history, place) == at_most
     })
 }
+
+// Whether some possible history leaves more on the pharmacy's shelf than it found.
+pub spec fn could_have_more(records: Records, verdict: Verdict, pharmacy: Str) -> Bool {
+  any history: History {
+    is_possible(records, verdict, history)
+      and share(records, history, :shelf(pharmacy)) > found_at(records, :shelf(pharmacy))
+  }
+}

@@ -1,11 +1,14 @@
 // Runs drawn records through the real server, and compares each report and list of notices with
 // what plain lists of the same records give. It relies on `Trace`, which has a model of its own,
 // and checks all that's around it: picking a recall's records, paging, and writing the replies.
+import json
 import random { Rng }
 import time { Date }
 import server/scenarios { kill, start, TestClient }
-import ./records { Cartons, Count, Found, Loan, Records, Shipment }
-import ./scenes { confirm_loan, lend, listed_ids, open_town, send_count, Town, with_server }
+import ./records { Cartons, Count, Dispensing, Found, Loan, Records, Shipment }
+import ./scenes {
+  confirm_loan, dispense, lend, listed_ids, open_town, send_count, Town, with_server,
+}
 import ./tracing { Trace }
 
 const codes: List<Text> = ["ALDER", "BIRCH", "CEDAR"]
@@ -15,10 +18,16 @@ const dates: List<Text> = ["2027-02-26", "2027-02-27", "2027-02-28", "2027-03-01
 
 data Shipped { id: Text, product: Text, batch: Text, shipment: Shipment }
 data Lent { id: Text, product: Text, loan: Loan }
+data Dispensed { id: Text, product: Text, dispensing: Dispensing }
 data Recalled { id: Text, batch: Text, counts: Map<Text, Count> = Map() }
 
 // What the server has accepted and hasn't voided. Every recall is of AMOX, and the newest is first.
-data Ledger { shipments: List<Shipped> = [], loans: List<Lent> = [], recalls: List<Recalled> = [] }
+data Ledger {
+  shipments: List<Shipped> = [],
+  loans: List<Lent> = [],
+  dispensings: List<Dispensed> = [],
+  recalls: List<Recalled> = [],
+}
 
 fn Town.pharmacist(self, code: Str) -> TestClient {
   if code == "ALDER" { @alder } else if code == "BIRCH" { @birch } else { @cedar }
@@ -39,7 +48,7 @@ fn Ledger.step(edit self, town: Town, edit rng: Rng) {
   // The names of one product and of one batch begin with another's.
   product = pick(edit rng, ["AMOX", "AMOX", "AMOX", "AMOX-2"])
   pharmacy = pick(edit rng, codes)
-  match rng.below(13) {
+  match rng.below(17) {
     0 | 1 => @add_shipment(town, edit rng, product, pick(edit rng, ["B7", "b7", "B77", "B8"]))
     2 => if not @shipments.is_empty() {
       voided = @shipments.remove(rng.below(@shipments.size))
@@ -72,6 +81,16 @@ fn Ledger.step(edit self, town: Town, edit rng: Rng) {
         expect status == if pharmacy == lent.loan.borrower { 403 } else { 404 }
       }
     }
+    8..=10 => {
+      (date, cartons) = (pick(edit rng, dates), 1 + rng.below(3))
+      id = dispense(town.pharmacist(pharmacy), pharmacy, cartons, date, product).text_at("id")
+      dispensing = Dispensing { pharmacy, date: parsed(date), cartons: Cartons(cartons) }
+      @dispensings.push(Dispensed { id, product, dispensing })
+    }
+    11 => if not @dispensings.is_empty() {
+      voided = @dispensings.remove(rng.below(@dispensings.size))
+      expect town.officer.post("/dispensings/{voided.id}/void", "").status() == 204
+    }
     else => {
       borrower = pick(edit rng, codes.filter(code => code != pharmacy))
       (date, cartons) = (pick(edit rng, dates), 1 + rng.below(2))
@@ -90,13 +109,14 @@ fn Ledger.step(edit self, town: Town, edit rng: Rng) {
   }
 }
 
-// Unlike the server, this keeps the loans from before the first shipment.
+// Unlike the server, this keeps the loans and dispensings from before the first shipment.
 fn Ledger.records(self, recall: Recalled) -> Records {
   shipments =
     @shipments.filter(it => it.product == "AMOX" and it.batch.upper_ascii() == recall.batch)
   Records {
     shipments: shipments.map(it => it.shipment),
     loans: @loans.filter(it => it.product == "AMOX").map(it => it.loan),
+    dispensings: @dispensings.filter(it => it.product == "AMOX").map(it => it.dispensing),
     counts: recall.counts,
   }
 }
@@ -133,6 +153,15 @@ fn Ledger.compare(self, town: Town) {
     report = town.officer.get("/recalls/{recall.id}")
     expect report.int_at("shipped") == traced.shipped and report.int_at("found") == traced.found
     expect report.int_at("unaccounted") == traced.unaccounted()
+    expect report.json_at("dispensed") == json.encode(traced.share_at(:all_patients))
+    for index, code in codes {
+      (line, dispensed) = ("pharmacies.{index}", traced.share_at(:patients(code)))
+      has_more = traced.share_at(:shelf(code)).at_most > (recall.counts.get(code)?.found else 0)
+      is_disputed = traced.verdict is :contradiction(excess) and excess.pharmacies.has(code)
+      expect report.json_at("{line}.dispensed") == json.encode(dispensed)
+      expect report.json_at("{line}.needs_count") == "{has_more or is_disputed}"
+    }
+
     expect report.int_at("audience") == standings.count(line => not line.starts_with("cleared"))
     followed = traced.records.loans.filter(it => it.date.day_number() >= traced.records.first_day())
     expect report.int_at("unconfirmed_loans") == followed.count(it => not it.is_confirmed)
@@ -161,7 +190,7 @@ test "reports and notices agree with plain lists of the records" (seed: u64) wit
     }
 
     for _ in 0..6 {
-      for _ in 0..4 { ledger.step(town, edit rng) }
+      for _ in 0..5 { ledger.step(town, edit rng) }
       ledger.compare(town)
     }
 

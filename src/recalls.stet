@@ -4,17 +4,18 @@ import format
 import json { Json }
 import server/http { Created, Reply, Request, Response, Staff }
 import server/verbs { Verbs }
+import ./histories
 import ./paging { Page, Wanted }
 import ./standing { Standing }
 import ./state { Batch, BatchNumber, Code, database, Reason, Recall, State }
-import ./tracing { Trace }
+import ./tracing { Share, Trace }
 import ./verdicts { Mismatch }
 
 pub fn add_routes(edit router: http.Router<Text>) {
   router.write("POST /recalls", post)
   router.read("GET /recalls", list)
 
-  // A report takes two maximum flows for each pharmacy.
+  // A report takes up to six maximum flows for each pharmacy.
   router.with(http.Options { time_limit: 5m }, group => group.read("GET /recalls/:id", show))
 }
 
@@ -73,6 +74,7 @@ data Report {
   recall: RecallView,
   shipped: Int,
   found: Int,
+  dispensed: Share,
   unaccounted: Int,
   contradiction: MismatchView?,
   shortfall: MismatchView?,
@@ -107,8 +109,14 @@ fn report(state: State, id: Str, recall: Recall) -> Report {
 
   // No pharmacy is told that it may have more than anyone has shipped or found.
   claim every line in result.pharmacies {
-    line.standing.value.at_most <= max(result.shipped, result.found)
+    max(line.standing.value.at_most, line.standing.value.dispensed.at_most)
+      <= max(result.shipped, result.found)
   }
+
+  claim histories.are_bounds(
+    known, verdict, :all_patients, result.dispensed.at_least, result.dispensed.at_most,
+  )
+  claim result.dispensed.at_most <= max(result.shipped, result.found)
 
   claim result.audience == result.pharmacies.count(line => line.standing.value.at_most > 0)
 
@@ -121,10 +129,16 @@ fn report(state: State, id: Str, recall: Recall) -> Report {
   claim result.shortfall?.cartons
     == if verdict is :shortfall(short) { some(short.cartons) } else { none }
   claim if result.found > result.shipped { result.contradiction is not none }
-  claim result.found + result.unaccounted == result.shipped + (result.contradiction?.cartons else 0)
+  claim result.found + result.dispensed.at_least + result.unaccounted
+    == result.shipped + (result.contradiction?.cartons else 0)
 
   // However wrong the counts are, they can't account for more than was shipped or than was found.
-  claim max(result.shipped - result.found, 0) <= result.unaccounted <= result.shipped
+  claim max(result.shipped - result.found, 0)
+    <= result.dispensed.at_least + result.unaccounted
+    <= result.shipped
+
+  // No carton is both found and dispensed.
+  claim result.unaccounted >= 0
   claim if result.contradiction is some(excess) { excess.cartons > 0 }
 
   traced = Trace(state.records_of(id, recall))
@@ -145,6 +159,7 @@ fn report(state: State, id: Str, recall: Recall) -> Report {
     recall: view(state, id, recall),
     shipped: traced.shipped,
     found: traced.found,
+    dispensed: traced.share_at(:all_patients),
     unaccounted: traced.unaccounted(),
     contradiction: if traced.verdict is :contradiction(excess) {
       MismatchView(excess)

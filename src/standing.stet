@@ -3,7 +3,7 @@ import json { Json }
 import time { Date }
 import ./histories
 import ./records { Records }
-import ./tracing { Status, Trace }
+import ./tracing { Share, Status, Trace }
 import ./verdicts { Verdict }
 
 pub data CountView { date: Date, found: Int }
@@ -12,6 +12,7 @@ pub data Standing {
   status: Status,
   at_least: Int,
   at_most: Int,
+  dispensed: Share,  // The part of that share which went to patients.
   count: CountView?,
   needs_count: Bool,  // Whether the recall is waiting for a first count from it, or another.
 }
@@ -19,15 +20,23 @@ pub data Standing {
 pub Standing is Json { writes_null = true }
 
 // Whether this has the pharmacy's exact bounds, the status that goes with them and its own count,
-// and asks for a count just while the pharmacy could have more or its last is in dispute.
+// and asks for a count just while its shelf could have more or its last is in dispute.
 pub spec fn Standing.is_right(self, records: Records, verdict: Verdict, pharmacy: Str) -> Bool {
   histories.are_bounds(records, verdict, :pharmacy(pharmacy), @at_least, @at_most)
+    and histories.are_bounds(
+      records,
+      verdict,
+      :patients(pharmacy),
+      @dispensed.at_least,
+      @dispensed.at_most,
+    )
     and (@status is :cleared) == (@at_most == 0)
     and (@status is :definite) == (@at_least > 0)
     and @count?.found == records.counts.get(pharmacy).map(it => Int(it.found))
     and @count?.date == records.counts.get(pharmacy)?.date
     and @needs_count
-      == (@at_most > (@count?.found else 0) or histories.is_disputed(verdict, pharmacy))
+      == (histories.could_have_more(records, verdict, pharmacy)
+        or histories.is_disputed(verdict, pharmacy))
 }
 
 pub fn Standing.new(traced: Trace, pharmacy: Str) -> Standing {
@@ -36,19 +45,26 @@ pub fn Standing.new(traced: Trace, pharmacy: Str) -> Standing {
   // A pharmacy that found any is never told that it may have none.
   claim if result.count is some(count) and count.found > 0 { result.status is :definite }
 
-  // Nobody is told to stop looking while they could have more.
-  claim result.needs_count or result.at_most == (result.count?.found else 0)
+  // Nobody is told to stop looking while they could have more than they found or dispensed.
+  claim result.needs_count
+    or result.at_most <= (result.count?.found else 0) + result.dispensed.at_most
+
+  // Nobody is cleared while their patients could have the batch.
+  claim if result.status is :cleared { result.dispensed.at_most == 0 }
 
   count =
     traced.records.counts.get(pharmacy).map(it => CountView { date: it.date, found: it.found })
   is_disputed = traced.verdict is :contradiction(excess) and excess.pharmacies.has(pharmacy)
   share = traced.share_of(pharmacy)
+  dispensed = traced.share_at(:patients(pharmacy))
+  shelf = if dispensed.at_most == 0 { share } else { traced.share_at(:shelf(pharmacy)) }
   Standing {
     status: share.status(),
     at_least: share.at_least,
     at_most: share.at_most,
+    dispensed,
     count,
-    needs_count: is_disputed or share.at_most > (count?.found else 0),
+    needs_count: is_disputed or shelf.at_most > (count?.found else 0),
   }
 }
 

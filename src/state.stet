@@ -147,10 +147,14 @@ pub fn State.records_of(self, recall_id: Str, recall: Recall) -> Records {
 
   claim result.loans
     == @loans_since(recall.batch.product, result.first_day()).map(((_, row)) => row.loan)
+  claim result.dispensings == @dispensings_since(recall.batch.product, result.first_day())
+    .map(((_, row)) => row.dispensing)
 
   shipments = @shipments_of(recall.batch).map(((_, row)) => row.shipment)
   var known = Records { shipments, counts: @counts_of(recall_id) }
-  known.loans = @loans_since(recall.batch.product, known.first_day()).map(((_, row)) => row.loan)
+  (product, first_day) = (recall.batch.product, known.first_day())
+  known.loans = @loans_since(product, first_day).map(((_, row)) => row.loan)
+  known.dispensings = @dispensings_since(product, first_day).map(((_, row)) => row.dispensing)
   known
 }
 
@@ -192,6 +196,27 @@ fn State.loans_since(self, product: Text, first_day: Int) -> List<(Text, LoanRow
   }
 
   @loans.all_by(it => it.product_and_day).under(product).from((product, first_day)).to_list()
+}
+
+fn State.dispensings_since(self, product: Text, first_day: Int) -> List<(Text, DispensingRow)> {
+  // It has each of the product's dispensings from that day on that isn't void, and no others.
+  claim every id: Text {
+    if @dispensings.row(id) is some(row)
+        and row.product == product
+        and not row.is_void
+        and row.dispensing.date.day_number() >= first_day {
+      result.any(it => it.0 == id)
+    }
+  }
+
+  claim every (id, row) in result {
+    @dispensings.row(id) == row
+      and row.product == product
+      and not row.is_void
+      and row.dispensing.date.day_number() >= first_day
+  }
+
+  @dispensings.all_by(it => it.product_and_day).under(product).from((product, first_day)).to_list()
 }
 
 fn State.counts_of(self, recall_id: Str) -> Map<Text, Count> {

@@ -1,4 +1,5 @@
 // Works out from a batch's records what each pharmacy's share can be, and which notice it gets.
+import json { Json }
 import ./flows { Circulation }
 import ./histories
 import ./network { Network }
@@ -10,6 +11,7 @@ pub type Status = definite | precautionary | cleared
 
 // Bounds on how many of the batch's cartons ended up at a place.
 pub data Share { at_least: Int, at_most: Int } where 0 <= at_least <= at_most
+pub Share is Json
 
 pub fn Share.status(self) -> Status {
   claim (result is :cleared) == (@at_most == 0)
