@@ -82,6 +82,10 @@ fn notice(pharmacist: TestClient, id: Str) -> Text {
     + if shown.json_at("needs_count") == "true" { ", needs a count" } else { "" }
 }
 
+fn since(pharmacist: TestClient, id: Str) -> Text {
+  pharmacist.get("/notices/{id}").json_at("since")
+}
+
 fn totals(town: Town, id: Str) -> Text {
   report = town.officer.get("/recalls/{id}")
   var parts = "dispensed {bounds(report, "dispensed.")}, {report.int_at("unaccounted")} unaccounted"
@@ -104,11 +108,13 @@ test "a lender's dispensing may explain its count, until the borrower finds none
     expect dispense(town.alder, "ALDER", 4).status() == 201
     expect notice(town.alder, id) == "definite 6-10, dispensed 0-4"
     expect notice(town.birch, id) == "precautionary 0-4, dispensed 0-0, needs a count"
+    expect since(town.alder, id) == `"2026-12-01"` and since(town.birch, id) == `"2026-12-05"`
     expect totals(town, id) == "dispensed 0-4, 4 unaccounted"
 
     expect send_count(town.birch, id, 0).status() == 204
     expect notice(town.alder, id) == "definite 10-10, dispensed 4-4"
     expect notice(town.birch, id) == "cleared 0-0, dispensed 0-0"
+    expect since(town.birch, id) == `"2026-12-05"`
     expect totals(town, id) == "dispensed 4-4, 0 unaccounted"
   })
 }
@@ -151,6 +157,7 @@ test "a dispensing that's too early, or of another product, has none of the batc
     expect notice(town.alder, id) == "definite 6-10, dispensed 0-0, needs a count"
     expect notice(town.birch, id) == "precautionary 0-4, dispensed 0-0, needs a count"
     expect notice(town.cedar, id) == "cleared 0-0, dispensed 0-0"
+    expect since(town.cedar, id) == "null"
     expect totals(town, id) == "dispensed 0-0, 10 unaccounted"
 
     expect dispense(town.birch, "BIRCH", 1, date: "2026-12-05").status() == 201
@@ -190,6 +197,7 @@ test "an unconfirmed loan makes fewer cartons certainly dispensed" with scenario
     expect lend(town.cedar, "ALDER", "CEDAR", 5, "2026-12-05").status() == 201
     expect notice(town.alder, id) == "definite 5-10, dispensed 3-8"
     expect notice(town.cedar, id) == "precautionary 0-5, dispensed 0-0, needs a count"
+    expect since(town.cedar, id) == `"2026-12-05"`
     expect totals(town, id) == "dispensed 3-8, 5 unaccounted"
   })
 }
@@ -202,6 +210,7 @@ test "during a contradiction, no carton is certainly dispensed" with scenarios {
     expect send_count(town.alder, id, 2).status() == 204
     expect send_count(town.birch, id, 1).status() == 204
     expect notice(town.alder, id) == "definite 10-10, dispensed 0-8, needs a count"
+    expect since(town.birch, id) == `"2026-12-01"`
     expect totals(town, id) == `dispensed 0-8, 8 unaccounted, contradiction of 1 at ["BIRCH"]`
 
     // With Birch's unexplained carton, eleven could have gone to patients.

@@ -202,3 +202,36 @@ pub spec fn could_have_more(records: Records, verdict: Verdict, pharmacy: Str) -
       and share(records, history, :shelf(pharmacy)) > found_at(records, :shelf(pharmacy))
   }
 }
+
+// Whether the records give no pharmacy a way to receive the batch before its day in `earliest`, or
+// at all if it has none there.
+pub spec fn is_never_sooner(records: Records, verdict: Verdict, earliest: Map<Text, Int>) -> Bool {
+  (every shipment in records.shipments {
+    could_have(earliest, shipment.pharmacy, shipment.date.day_number())
+  })
+    and (every loan in records.loans {
+      if could_have(earliest, loan.lender, loan.date.day_number()) {
+        could_have(earliest, loan.borrower, loan.date.day_number())
+      }
+    })
+    and every count in records.counts.entry_list() {
+      if is_disputed(verdict, count.key) { could_have(earliest, count.key, first_day(records)) }
+    }
+}
+
+pub spec fn could_have(earliest: Map<Text, Int>, pharmacy: Str, day: Int) -> Bool {
+  (earliest.get(pharmacy) else end_of_time) <= day
+}
+
+// Whether those days are also as late as they can be, so that each is the first on which shipments
+// and loans could have brought the batch.
+pub spec fn are_earliest(records: Records, verdict: Verdict, earliest: Map<Text, Int>) -> Bool {
+  is_never_sooner(records, verdict, earliest)
+    and every pharmacy, day in earliest { is_reached(records, verdict, pharmacy, day) }
+}
+
+pub spec fn is_reached(records: Records, verdict: Verdict, pharmacy: Str, day: Int) -> Bool {
+  day < end_of_time and every days: Map<Text, Int> {
+    if is_never_sooner(records, verdict, days) { could_have(days, pharmacy, day) }
+  }
+}

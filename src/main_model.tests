@@ -159,6 +159,7 @@ fn Ledger.compare(self, town: Town) {
       has_more = traced.share_at(:shelf(code)).at_most > (recall.counts.get(code)?.found else 0)
       is_disputed = traced.verdict is :contradiction(excess) and excess.pharmacies.has(code)
       expect report.json_at("{line}.dispensed") == json.encode(dispensed)
+      expect report.json_at("{line}.since") == json.encode(traced.since(code))
       expect report.json_at("{line}.needs_count") == "{has_more or is_disputed}"
     }
 

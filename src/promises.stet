@@ -1,7 +1,7 @@
 // SPEC.md's promises, proved of any bounds for which `histories.are_bounds` holds. They would fail
 // if `histories.is_possible` let cartons go back in time, or let a disputed count clear anyone.
 // The one about unconfirmed loans is proved of `Trace` itself, since that's what judges the counts.
-import ./histories { end_of_time, History }
+import ./histories { could_have, end_of_time, History, is_never_sooner }
 import ./records { Records }
 import ./tracing { Trace }
 import ./verdicts { Verdict }
@@ -114,28 +114,6 @@ pub spec fn is_without_loan(records: Records, index: Int, others: Records) -> Bo
     and identical(others.loans, records.loans.without(index))
     and identical(others.shipments, records.shipments)
     and identical(others.counts, records.counts)
-}
-
-// Whether the records give no pharmacy a way to receive the batch before its day in `earliest`, or
-// at all if it has none there.
-pub spec fn is_never_sooner(records: Records, verdict: Verdict, earliest: Map<Text, Int>) -> Bool {
-  (every shipment in records.shipments {
-    could_have(earliest, shipment.pharmacy, shipment.date.day_number())
-  })
-    and (every loan in records.loans {
-      if could_have(earliest, loan.lender, loan.date.day_number()) {
-        could_have(earliest, loan.borrower, loan.date.day_number())
-      }
-    })
-    and every count in records.counts.entry_list() {
-      if histories.is_disputed(verdict, count.key) {
-        could_have(earliest, count.key, histories.first_day(records))
-      }
-    }
-}
-
-pub spec fn could_have(earliest: Map<Text, Int>, pharmacy: Str, day: Int) -> Bool {
-  (earliest.get(pharmacy) else end_of_time) <= day
 }
 
 // A loan made before the lender could have received the batch doesn't add to its borrower's share.

@@ -13,13 +13,15 @@ pub data Standing {
   at_least: Int,
   at_most: Int,
   dispensed: Share,  // The part of that share which went to patients.
+  since: Date?,      // How far back it has to look.
   count: CountView?,
   needs_count: Bool,  // Whether the recall is waiting for a first count from it, or another.
 }
 
 pub Standing is Json { writes_null = true }
 
-// Whether this has the pharmacy's exact bounds, the status that goes with them and its own count,
+// Whether this has the pharmacy's exact bounds, the status that goes with them and its own count
+// and earliest date,
 // and asks for a count just while its shelf could have more or its last is in dispute.
 pub spec fn Standing.is_right(self, records: Records, verdict: Verdict, pharmacy: Str) -> Bool {
   histories.are_bounds(records, verdict, :pharmacy(pharmacy), @at_least, @at_most)
@@ -32,6 +34,10 @@ pub spec fn Standing.is_right(self, records: Records, verdict: Verdict, pharmacy
     )
     and (@status is :cleared) == (@at_most == 0)
     and (@status is :definite) == (@at_least > 0)
+    and (any earliest: Map<Text, Int> {
+      histories.are_earliest(records, verdict, earliest)
+        and @since.map(date => Int(date.day_number())) == earliest.get(pharmacy)
+    })
     and @count?.found == records.counts.get(pharmacy).map(it => Int(it.found))
     and @count?.date == records.counts.get(pharmacy)?.date
     and @needs_count
@@ -63,6 +69,7 @@ pub fn Standing.new(traced: Trace, pharmacy: Str) -> Standing {
     at_least: share.at_least,
     at_most: share.at_most,
     dispensed,
+    since: traced.since(pharmacy),
     count,
     needs_count: is_disputed or shelf.at_most > (count?.found else 0),
   }

@@ -1,5 +1,7 @@
 // Works out from a batch's records what each pharmacy's share can be, and which notice it gets.
 import json { Json }
+import time { Date, DayNumber }
+import ./arrivals
 import ./flows { Circulation }
 import ./histories
 import ./network { Network }
@@ -25,11 +27,13 @@ pub type Trace {
   pub readonly found: Int,
   pub readonly verdict: Verdict,
   pub readonly records: Records,
+  pub readonly earliest: Map<Text, Int>,
   network: Network,
   circulation: Circulation,
 }
   claim @circulation.edges == @network.timeline.edges
   claim max(@shipped, @found) == histories.batch_size(@records)
+  claim histories.are_earliest(@records, @verdict, @earliest)
   claim identical(@records, @network.records) and identical(@verdict, @network.verdict)
 
 pub fn Trace.new(records: Records) -> Trace {
@@ -55,8 +59,17 @@ pub fn Trace.new(records: Records) -> Trace {
     Network(records, verdict)
   }
 
+  earliest = arrivals.earliest_days(records, verdict)
   leftover = if verdict is :contradiction(_) { shipped } else { shipped - found }
-  Trace { shipped, found, verdict, records, circulation: network.circulation(leftover), network }
+  Trace {
+    shipped,
+    found,
+    verdict,
+    records,
+    earliest,
+    circulation: network.circulation(leftover),
+    network,
+  }
 }
 
 fn judge(network: Network, shipped: Int, found: Int) -> Verdict {
@@ -93,4 +106,15 @@ pub fn Trace.share_at(self, place: Place) -> Share {
 
   range = @network.share_of(@circulation, place, batch_size: max(@shipped, @found))
   Share { at_least: range.least, at_most: range.most }
+}
+
+// The first date on which the batch could have reached the pharmacy.
+pub fn Trace.since(self, pharmacy: Str) -> Date? {
+  claim if result is some(date) {
+    @earliest.get(pharmacy) == Int(date.day_number())
+  } else {
+    not @earliest.has(pharmacy)
+  }
+
+  Date.from_day_number(DayNumber(try @earliest.get(pharmacy)))
 }

@@ -253,6 +253,27 @@ fn small_records(edit rng: Rng) -> Records {
   records
 }
 
+// The first day on which one carton, which no search stops, can be at the pharmacy.
+fn model_since(records: Records, verdict: Verdict, pharmacy: Str) -> Date? {
+  var starts = records.shipments
+  if verdict is :contradiction(excess) {
+    dates = records.shipments.map(it => it.date) + records.counts.values().map(it => it.date)
+    date = dates.min() else panic("there's a count")
+    for named in excess.pharmacies { starts.push(Shipment { pharmacy: named, date, cartons: 1 }) }
+  }
+
+  var arrivals = List<Date>()
+  loans_only = Records { shipments: [], loans: records.loans }
+  for start in starts {
+    for journey in endings(loans_only, Journey { pharmacy: start.pharmacy }, start.date.day, true) {
+      if journey.pharmacy != pharmacy { continue }
+      arrivals.push(journey.loans.last().map(index => records.loans[index].date) else start.date)
+    }
+  }
+
+  arrivals.min()
+}
+
 // Returns the trace, if it's what the model gives.
 fn checked_trace(records: Records) -> Trace {
   verdict = model_verdict(records)
@@ -271,6 +292,10 @@ fn checked_trace(records: Records) -> Trace {
     shares = possible.map(it => it.share_at(records, place, max(traced.shipped, traced.found)))
     share = traced.share_at(place)
     expect shares.min() == share.at_least and shares.max() == share.at_most
+  }
+
+  for pharmacy in pharmacies {
+    expect traced.since(pharmacy) == model_since(records, verdict, pharmacy)
   }
 
   traced
