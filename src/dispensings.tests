@@ -86,6 +86,10 @@ fn since(pharmacist: TestClient, id: Str) -> Text {
   pharmacist.get("/notices/{id}").json_at("since")
 }
 
+fn instruction(pharmacist: TestClient, id: Str) -> Text {
+  pharmacist.get("/notices/{id}").text_at("instruction")
+}
+
 fn totals(town: Town, id: Str) -> Text {
   report = town.officer.get("/recalls/{id}")
   var parts = "dispensed {bounds(report, "dispensed.")}, {report.int_at("unaccounted")} unaccounted"
@@ -109,12 +113,18 @@ test "a lender's dispensing may explain its count, until the borrower finds none
     expect notice(town.alder, id) == "definite 6-10, dispensed 0-4"
     expect notice(town.birch, id) == "precautionary 0-4, dispensed 0-0, needs a count"
     expect since(town.alder, id) == `"2026-12-01"` and since(town.birch, id) == `"2026-12-05"`
+    expect instruction(town.alder, id)
+      == "Keep the cartons that you found set aside. Patients may have this batch, and should be contacted."
+    expect instruction(town.birch, id)
+      == "You may have this batch. Set any aside. First record what you've dispensed of this product from "
+        + "2026-12-05 on, if you haven't yet. Then reply with a count, even 0."
     expect totals(town, id) == "dispensed 0-4, 4 unaccounted"
 
     expect send_count(town.birch, id, 0).status() == 204
     expect notice(town.alder, id) == "definite 10-10, dispensed 4-4"
     expect notice(town.birch, id) == "cleared 0-0, dispensed 0-0"
     expect since(town.birch, id) == `"2026-12-05"`
+    expect instruction(town.alder, id).contains("Patients were given this batch.")
     expect totals(town, id) == "dispensed 4-4, 0 unaccounted"
   })
 }
@@ -134,6 +144,8 @@ test "the batch can be certainly dispensed, though it isn't known by whom" with 
       expect notice(town.alder, id) == "definite 6-10, dispensed 6-10"
       expect notice(town.birch, id) == "precautionary 0-4, dispensed 0-4"
       expect town.birch.get("/notices").text_at("items.0.recall.id") == id
+      expect instruction(town.birch, id)
+        == "The records leave none of this batch on your shelf. Patients may have this batch, and should be contacted."
       expect totals(town, id) == "dispensed 10-10, 0 unaccounted"
       expect town.officer.get("/recalls/{id}").int_at("audience") == 2
       kill()

@@ -75,14 +75,34 @@ pub fn Standing.new(traced: Trace, pharmacy: Str) -> Standing {
   }
 }
 
-pub fn Standing.instruction(self) -> Str {
-  instruction_for(@status, @count is not none, @needs_count)
+pub fn Standing.instruction(self) -> Text {
+  @shelf_instruction() + patients_instruction(@dispensed.status())
 }
 
-table instruction_for(status: Status, has_replied: Bool, needs_count: Bool) -> Str {
-  _              | true  | true => "Your count doesn't settle this. Search again, and reply with your total."
-  :definite      | false | _    => "You received this batch. Set its cartons aside, and reply with a count."
-  :precautionary | _     | _    => "You may have this batch. Set any aside, and reply with a count, even 0."
-  :definite      | true  | _    => "Keep the cartons that you found set aside."
-  :cleared       | _     | _    => "The records leave no way for you to hold this batch."
+fn Standing.shelf_instruction(self) -> Text {
+  if not @needs_count {
+    return settled(@status, has_found: (@count?.found else 0) > 0)
+  }
+
+  since = @since else panic("a pharmacy that needs a count could have had the batch")
+  (news, request) = unsettled(@status, has_replied: @count is not none)
+  "{news} First record what you've dispensed of this product from {since} on, if you haven't yet. {request}"
+}
+
+table settled(status: Status, has_found: Bool) -> Str {
+  :cleared | _     => "The records leave no way for you to hold this batch."
+  _        | true  => "Keep the cartons that you found set aside."
+  _        | false => "The records leave none of this batch on your shelf."
+}
+
+table unsettled(status: Status, has_replied: Bool) -> (Str, Str) {
+  _         | true  => ("Your count doesn't settle this.", "Search again, and reply with your total.")
+  :definite | false => ("You received this batch. Set its cartons aside.", "Then reply with a count.")
+  _         | false => ("You may have this batch. Set any aside.", "Then reply with a count, even 0.")
+}
+
+table patients_instruction(dispensed: Status) -> Str {
+  :definite      => " Patients were given this batch. Those patients may have it still, and should be contacted."
+  :precautionary => " Patients may have this batch, and should be contacted."
+  :cleared       => ""
 }

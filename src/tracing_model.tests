@@ -4,6 +4,7 @@ import random { Rng }
 import time { Date }
 import ./places { Place }
 import ./records { Cartons, Count, Dispensing, Found, Loan, Records, Shipment }
+import ./standing { Standing }
 import ./tracing { Trace }
 import ./verdicts { Mismatch, Verdict }
 
@@ -331,6 +332,31 @@ test "they're also those of the model when cartons may have been dispensed" {
   }
 
   expect certain > 100 and shortfalls > 200 and contradictions > 1_000
+}
+
+test "an instruction asks and tells just what the pharmacy's numbers call for" {
+  set_time_limit(120s)
+  var rng = random.new(6)
+  for _ in 0..5_000 {
+    traced = Trace(with_dispensings(edit rng, partly_confirmed(edit rng, small_records(edit rng))))
+    for pharmacy in pharmacies {
+      standing = Standing(traced, pharmacy)
+      text = standing.instruction().lower_ascii()
+      (before_reply, rest) = text.cut_text("reply with")
+      expect (rest is not none) == standing.needs_count
+      expect text.contains("dispensed") == standing.needs_count
+      if standing.needs_count {
+        expect standing.since is some(since) and before_reply.contains("from {since} on")
+      }
+
+      for words in ["patients may have", "should be contacted"] {
+        expect text.contains(words) == (standing.dispensed.at_most > 0)
+      }
+
+      expect text.contains("patients were given") == (standing.dispensed.at_least > 0)
+      expect text.contains("no way") == (standing.status is :cleared)
+    }
+  }
 }
 
 test "counts that contradict the records lower nobody's upper bound" {
