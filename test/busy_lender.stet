@@ -1,8 +1,8 @@
-// One pharmacist uses their whole quota on large loans to and from everyone else. The officer still
-// has to get the report.
+// One pharmacist uses their whole quota on large loans to and from everyone else, and then on
+// dispensings. The officer still has to get the report.
 import json { Json }
 import random
-import ./steps/built { Loan, Shipment }
+import ./steps/built { Dispensing, Loan, Shipment }
 
 const pharmacy_count = 2_000
 const shipment_size = 50
@@ -30,6 +30,14 @@ fn main() {
 
   id = built.recall(officer)
   expected = Report { unaccounted: pharmacy_count * shipment_size, audience: pharmacy_count }
+  if officer.get_json<Report>("/recalls/{id}") != expected { panic("the report is wrong") }
+
+  built.for_each(20_000, number => built.dispense(pharmacist, Dispensing {
+    pharmacy: 0,
+    day: number % 3_000,
+    cartons: 1 + number % 7,
+  }))
+
   if officer.get_json<Report>("/recalls/{id}") != expected { panic("the report is wrong") }
   built.stop(server)
 }

@@ -91,6 +91,14 @@ pub fn lend(client: web.Client, loan: Loan) {
   _ = client.post_json<Posted>("/loans", body.finish())
 }
 
+pub data Dispensing { product: Text = "AMOX", pharmacy: Int, day: Int, cartons: Int }
+
+pub fn dispense(client: web.Client, dispensing: Dispensing) {
+  Dispensing { product, pharmacy, day, cartons } = dispensing
+  body = json.object().put("product", product).put("pharmacy", code(pharmacy))
+  _ = client.post_json<Posted>("/dispensings", body.put("date", date(day)).put("cartons", cartons).finish())
+}
+
 // Returns the recall's id.
 pub fn recall(officer: web.Client, product: Str = "AMOX", batch: Str = "B7") -> Text {
   body = json.object().put("product", product).put("batch", batch).put("reason", "Wrong label")
