@@ -108,22 +108,35 @@ fn Edge.check(self, amount: Int) {
 // Some edges that all end at the node `end`, both as a flag for each edge and as a list.
 data Bundle { is_chosen: [Bool], indexes: List<Size>, end: Size }
 
-// The chosen edges have to end at `end`, and every cycle through one has to have a limit.
-pub fn Circulation.range_of(self, is_chosen: [Bool], end: Size) -> Range {
-  require is_chosen.size == @edges.size
-  claim is_range(@edges, is_chosen, result)
+fn Bundle.new(edges: [Edge], is_chosen: [Bool], end: Size) -> Bundle {
+  require is_chosen.size == edges.size
+  claim is_bundle(edges, result) and result.is_chosen == is_chosen
 
   var indexes = List<Size>()
-  for index in 0..is_chosen.size {
-    if not is_chosen[index] { continue }
-    if @edges[index].to != end { panic("the chosen edges have to end at one node") }
+  for index, is_in in is_chosen {
+    invariant are_listed(edges, is_chosen[..index], indexes, end)
+
+    if not is_in { continue }
+    if edges[index].to != end { panic("the chosen edges have to end at one node") }
     indexes.push(index)
   }
 
-  if indexes.is_empty() { return Range { least: 0, most: 0 } }
-  bundle = Bundle { is_chosen, indexes, end }
+  Bundle { is_chosen, indexes, end }
+}
+
+// The chosen edges have to end at `end`, and every cycle through one has to have a limit.
+pub fn Circulation.range_of(self, is_chosen: [Bool], end: Size) -> Range {
+  claim is_range(@edges, is_chosen, result)
+
+  spec start = Flow { amounts: @amounts }
+  prove is_circulation(@edges, start.amounts)
+  if not is_chosen.has(true) { return Range { least: 0, most: 0 } }
+
+  bundle = Bundle(@edges, is_chosen, end)
   (lowest, highest) = (@extreme(bundle, :away), @extreme(bundle, :through))
-  Range { least: indexes.sum(i => lowest[i]), most: indexes.sum(i => highest[i]) }
+  proof listed_total(@edges, is_chosen, bundle.indexes, end, lowest)
+  proof listed_total(@edges, is_chosen, bundle.indexes, end, highest)
+  Range { least: bundle.indexes.sum(i => lowest[i]), most: bundle.indexes.sum(i => highest[i]) }
 }
 
 type Direction = through | away
@@ -154,7 +167,15 @@ fn Circulation.search(self, amounts: [Int], bundle: Bundle, direction: Direction
 
   is_chosen = bundle.is_chosen
   var is_reached = List.filled(@touching.size, false), waiting = Deque<Size>()
-  for index in bundle.indexes {
+  for done, index in bundle.indexes {
+    invariant every other in 0..is_reached.size {
+      not is_reached[other] or waiting.items().has(other)
+    }
+
+    invariant every i in 0..done {
+      is_started(@edges, amounts, direction, is_reached, bundle.indexes[i])
+    }
+
     edge = @edges[index]
     if is_reached[edge.from] or edge.room(amounts[index], direction) == 0 { continue }
     is_reached[edge.from] = true

@@ -43,6 +43,7 @@ pub fn Network.share_of(self, circulation: Circulation, place: Place, batch_size
     + @records.dispensings.map(it => place.has_patients_of(it.pharmacy))
   owner = place.shelf_owner()
   left = @timeline.tally_range(circulation, is_chosen, owner)
+  proof tally_bounds_share(@records, @verdict, @timeline.moves, place, is_chosen, left)
   found = Int(if owner is some(code) { @records.counts.get(code)?.found else 0 } else { 0 })
   if @verdict is :contradiction(_) {
     // The network left the counts out, so the cartons that were found are among these. It also

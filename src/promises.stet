@@ -2,13 +2,15 @@
 // if `histories.is_possible` let cartons go back in time, or let a disputed count clear anyone.
 // The one about unconfirmed loans is proved of `Trace` itself, since that's what judges the counts.
 import ./histories { could_have, end_of_time, History, is_never_sooner }
+import ./places { Place }
 import ./records { Records }
 import ./tracing { Trace }
 import ./verdicts { Verdict }
 
 part proofs/promises, proofs/totals, proofs/unconfirmed
 
-// A pharmacy that's cleared found none, and in every history has lent on all that it received.
+// A pharmacy that's cleared found none, and in every history has lent on all that it received, and
+// given none to patients.
 pub proof fn cleared_holds_none(
   records: Records,
   verdict: Verdict,
@@ -20,46 +22,111 @@ pub proof fn cleared_holds_none(
   claim (records.counts.get(pharmacy)?.found else 0) == 0
   claim histories.received_before(records, history, pharmacy, end_of_time)
     == histories.lent_before(records, history, pharmacy, end_of_time)
+  claim histories.dispensed_before(records, history, pharmacy, end_of_time) == 0
 
+  dispenses_what_it_keeps(records, verdict, history, pharmacy)
   if histories.batch_size(records) == 0 {
-    keeps_no_more_than_shipped(records, verdict, history, pharmacy)
+    has_no_more_than_shipped(records, verdict, history, :pharmacy(pharmacy))
   }
 }
 
-// Without unexplained cartons, nobody can end up with more than was shipped. So limiting a share to
-// the batch's size hides none that were.
-pub proof fn keeps_no_more_than_shipped(
+pub proof fn dispenses_what_it_keeps(
   records: Records,
   verdict: Verdict,
   history: History,
-  pharmacy: Text,
+  pharmacy: Str,
+) {
+  require histories.is_possible(records, verdict, history)
+  claim 0
+    <= histories.dispensed_before(records, history, pharmacy, end_of_time)
+    <= histories.kept(records, history, pharmacy)
+}
+
+// Without unexplained cartons, no place can end up with more than was shipped. So limiting a share
+// to the batch's size hides none that were.
+pub proof fn has_no_more_than_shipped(
+  records: Records,
+  verdict: Verdict,
+  history: History,
+  place: Place,
 ) {
   require histories.is_possible(records, verdict, history)
   require every cartons in history.unexplained { cartons == 0 }
-  claim histories.kept(records, history, pharmacy) <= records.shipments.sum(it => Int(it.cartons))
+  claim histories.cartons_at(records, history, place)
+    <= records.shipments.sum(it => Int(it.cartons))
 
-  group = records.loans.map(it => it.lender) + [pharmacy]
-  group_keeps_what_enters(records, verdict, history, group)
-  loans_bring_group_nothing(records, verdict, history, group, records.loans.size)
+  match place {
+    :pharmacy(code) | :shelf(code) | :patients(code) => {
+      group = records.loans.map(it => it.lender) + [code]
+      group_keeps_what_enters(records, verdict, history, group)
+      loans_bring_group_nothing(records, verdict, history, group, records.loans.size)
+      dispenses_what_it_keeps(records, verdict, history, code)
+    }
+    :all_patients => all_that_is_used_was_shipped(records, verdict, history)
+  }
+}
+
+// No carton is counted as both found and certainly dispensed. During a contradiction, none is
+// certainly dispensed.
+pub proof fn none_is_counted_twice(
+  records: Records,
+  verdict: Verdict,
+  at_least: Int,
+  at_most: Int,
+) {
+  require histories.are_bounds(records, verdict, :all_patients, at_least, at_most)
+  claim if verdict is :contradiction(_) {
+    at_least == 0
+  } else {
+    at_least + records.counts.values().sum(it => Int(it.found))
+      <= records.shipments.sum(it => Int(it.cartons))
+  }
+
+  prove every history: History {
+    if histories.is_possible(records, verdict, history) {
+      if verdict is :contradiction(_) {
+        at_least <= 0
+      } else {
+        at_least + records.counts.values().sum(it => Int(it.found))
+          <= records.shipments.sum(it => Int(it.cartons))
+      }
+    }
+  } by {
+    if verdict is :contradiction(_) {
+      undispensed = History { ..history, dispensed: history.dispensed.map(_ => 0) }
+      prove every pharmacy: Text {
+        every day: Int {
+          histories.dispensed_before(records, undispensed, pharmacy, day) == 0
+            and histories.dispensed_before(records, history, pharmacy, day) >= 0
+        }
+      }
+
+      prove histories.is_possible(records, verdict, undispensed)
+      prove histories.share(records, undispensed, :all_patients) == 0
+    } else {
+      all_that_is_used_was_shipped(records, verdict, history)
+    }
+  }
 }
 
 // During a contradiction, an upper bound covers all that could be if nobody had counted.
 pub proof fn contradiction_clears_nobody(
   records: Records,
   verdict: Verdict,
-  pharmacy: Str,
+  place: Place,
   at_least: Int,
   at_most: Int,
   uncounted: Records,
   history: History,
 ) {
   require verdict is :contradiction(_)
-    and histories.are_bounds(records, verdict, :pharmacy(pharmacy), at_least, at_most)
+    and histories.are_bounds(records, verdict, place, at_least, at_most)
   require uncounted.shipments == records.shipments
     and uncounted.loans == records.loans
+    and uncounted.dispensings == records.dispensings
     and uncounted.counts.is_empty()
   require histories.is_possible(uncounted, :consistent, history)
-  claim histories.share(uncounted, history, :pharmacy(pharmacy)) <= at_most
+  claim histories.share(uncounted, history, place) <= at_most
 
   same = History { ..history, unexplained: range_list(0, records.counts.size).map(_ => 0) }
   prove every other: Text {
@@ -68,32 +135,38 @@ pub proof fn contradiction_clears_nobody(
           == histories.received_before(uncounted, history, other, day)
         and histories.lent_before(records, same, other, day)
           == histories.lent_before(uncounted, history, other, day)
+        and histories.dispensed_before(records, same, other, day)
+          == histories.dispensed_before(uncounted, history, other, day)
     }
   }
 
   prove histories.is_possible(records, verdict, same)
 }
 
-// A loan that only its borrower vouches for changes no flag, and narrows nobody's bounds.
+// A loan that only its borrower vouches for changes no flag, narrows no bounds and accounts for no
+// carton.
 pub proof fn unconfirmed_loan_clears_nobody(
   records: Records,
   index: Int,
   others: Records,
-  pharmacy: Str,
+  place: Place,
 ) {
   require is_without_loan(records, index, others) and not records.loans[index].is_confirmed
   claim if Trace(records) returns traced and Trace(others) returns without {
     identical(traced.verdict, without.verdict)
   }
 
-  claim if Trace(records) returns traced and Trace(others) returns without {
-    traced.unaccounted() == without.unaccounted()
+  claim if Trace(records) returns traced
+      and Trace(others) returns without
+      and traced.unaccounted() returns more
+      and without.unaccounted() returns fewer {
+    more >= fewer and if records.dispensings.is_empty() { more == fewer }
   }
 
   claim if Trace(records) returns traced
       and Trace(others) returns without
-      and traced.share_of(pharmacy) returns wide
-      and without.share_of(pharmacy) returns narrow {
+      and traced.share_at(place) returns wide
+      and without.share_at(place) returns narrow {
     wide.at_least <= narrow.at_least and wide.at_most >= narrow.at_most
   }
 
@@ -105,7 +178,8 @@ pub proof fn unconfirmed_loan_clears_nobody(
     records.loans.filter(it => it.is_confirmed),
     others.loans.filter(it => it.is_confirmed),
   )
-  loan_may_carry_nothing(records, index, others, pharmacy)
+  loan_may_carry_nothing(records, index, others, place)
+  loan_may_carry_nothing(records, index, others, :all_patients)
 }
 
 // Whether `others` is all of the records but the loan at `index`.
@@ -113,6 +187,7 @@ pub spec fn is_without_loan(records: Records, index: Int, others: Records) -> Bo
   0 <= index < records.loans.size
     and identical(others.loans, records.loans.without(index))
     and identical(others.shipments, records.shipments)
+    and identical(others.dispensings, records.dispensings)
     and identical(others.counts, records.counts)
 }
 
@@ -141,7 +216,8 @@ pub proof fn early_loan_carries_nothing(
   group_gains_nothing(records, verdict, earliest, history, lenders, records.loans.size)
 }
 
-// On the eve of its earliest day, a pharmacy has none of the batch, whatever it has borrowed.
+// On the eve of its earliest day, a pharmacy has none of the batch, whatever it has borrowed, and
+// has dispensed none. So that's as far back as it has to look.
 pub proof fn has_none_too_soon(
   records: Records,
   verdict: Verdict,
@@ -155,6 +231,7 @@ pub proof fn has_none_too_soon(
   spec day = earliest.get(pharmacy) else end_of_time
   claim histories.received_before(records, history, pharmacy, day)
     == histories.lent_before(records, history, pharmacy, day)
+  claim histories.dispensed_before(records, history, pharmacy, day) == 0
 
   group = records.loans.map(it => it.lender) + [pharmacy]
   group_is_never_short(records, verdict, earliest, history, group)

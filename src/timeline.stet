@@ -149,9 +149,13 @@ pub fn Timeline.tally_range(
   proved require circulation.edges == @edges and is_chosen.size == @moves.size
   claim is_tally_range(@moves, is_chosen, pharmacy, result)
 
+  last = if pharmacy is some(code) { @spans.get(code)?.last } else { none }
   var is_link_chosen = List.filled(@runs.size, false)
-  if pharmacy is some(code) and @spans.get(code) is some(span) { is_link_chosen[span.last] = true }
-  circulation.range_of(is_chosen + is_link_chosen, @outside())
+  if last is some(node) { is_link_chosen[node] = true }
+  spec links = is_link_chosen
+  range = circulation.range_of(is_chosen + is_link_chosen, @outside())
+  proof range_is_of_tally(@moves, @runs, @edges, is_chosen, links, pharmacy, last, range)
+  range
 }
 
 // The days on which something happened at one pharmacy. A day when its shelf was emptied is among

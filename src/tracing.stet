@@ -6,6 +6,7 @@ import ./flows { Circulation }
 import ./histories
 import ./network { Network }
 import ./places { Place }
+import ./promises
 import ./records { Records }
 import ./verdicts { Mismatch, Verdict }
 
@@ -83,7 +84,9 @@ fn judge(network: Network, shipped: Int, found: Int) -> Verdict {
 // account for cartons that can't have been there.
 pub fn Trace.unaccounted(self) -> Int {
   excess = if @verdict is :contradiction(mismatch) { mismatch.cartons } else { 0 }
-  @shipped - @found + excess - @share_at(:all_patients).at_least
+  dispensed = @share_at(:all_patients)
+  proof promises.none_is_counted_twice(@records, @verdict, dispensed.at_least, dispensed.at_most)
+  @shipped - @found + excess - dispensed.at_least
 }
 
 pub fn Trace.share_of(self, pharmacy: Str) -> Share {

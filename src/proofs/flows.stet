@@ -12,10 +12,30 @@ spec fn lists_every_edge(touching: [List<Size>], edges: [Edge]) -> Bool {
 
 spec fn is_bundle(edges: [Edge], bundle: Bundle) -> Bool {
   bundle.is_chosen.size == edges.size
-    and (every index in bundle.indexes { index < edges.size and bundle.is_chosen[index] })
-    and every i, edge in edges {
-      if bundle.is_chosen[i] { edge.to == bundle.end and bundle.indexes.any(it => it == i) }
+    and are_listed(edges, bundle.is_chosen, bundle.indexes, bundle.end)
+}
+
+// Whether `indexes` has just the chosen edges, in order, and they all end at `end`.
+spec fn are_listed(edges: [Edge], is_chosen: [Bool], indexes: [Size], end: Int) -> Bool {
+  is_chosen.size <= edges.size
+    and (every index in indexes { index < is_chosen.size and is_chosen[index] })
+    and (every j in 0..indexes.size {
+      every i in 0..j { indexes[i] < indexes[j] }
+    })
+    and every i in 0..is_chosen.size {
+      if is_chosen[i] { edges[i].to == end and indexes.any(it => it == i) }
     }
+}
+
+proof fn listed_total(edges: [Edge], is_chosen: [Bool], indexes: [Size], end: Int, amounts: [Int]) {
+  require are_listed(edges, is_chosen, indexes, end)
+  decreases is_chosen.size
+  claim indexes.sum(i => amounts.get(i) else 0) == total(amounts, is_chosen)
+
+  if is_chosen.last() is some(is_in) {
+    rest = if is_in { indexes[..indexes.size - 1] } else { indexes }
+    listed_total(edges, is_chosen[..is_chosen.size - 1], rest, end, amounts)
+  }
 }
 
 spec fn is_extreme(edges: [Edge], amounts: [Int], is_chosen: [Bool], direction: Direction) -> Bool {
@@ -30,7 +50,24 @@ spec fn is_extreme(edges: [Edge], amounts: [Int], is_chosen: [Bool], direction: 
   }
 }
 
-// Each chosen edge starts inside the set, or has no room.
+// The edge starts inside the set, or has no room.
+spec fn is_started(
+  edges: [Edge],
+  amounts: [Int],
+  direction: Direction,
+  is_inside: [Bool],
+  index: Int,
+) -> Bool {
+  edge = edges.get(index) else return true
+  amount = amounts.get(index) else return true
+  is_inside.get(edge.from) == true
+    or if direction is :through {
+      edge.most is some(most) and amount == most
+    } else {
+      amount == edge.least
+    }
+}
+
 spec fn has_starts(
   edges: [Edge],
   amounts: [Int],
@@ -38,15 +75,8 @@ spec fn has_starts(
   direction: Direction,
   is_inside: [Bool],
 ) -> Bool {
-  every i, edge in edges {
-    if is_chosen.get(i) == true and is_inside.get(edge.from) != true {
-      amount = amounts.get(i) else 0
-      if direction is :through {
-        edge.most is some(most) and amount == most
-      } else {
-        amount == edge.least
-      }
-    }
+  every i in 0..is_chosen.size {
+    if is_chosen[i] { is_started(edges, amounts, direction, is_inside, i) }
   }
 }
 

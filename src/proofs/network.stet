@@ -1,12 +1,16 @@
 // Why the plans for a network's moves are just the histories that its records allow.
 part of network
 
-// There's a move for each shipment, then for each loan, and then for each count.
+// There's a move for each shipment, then for each loan, each count and each dispensing.
 spec fn are_moves(records: Records, verdict: Verdict, moves: [Move]) -> Bool {
   counts = records.counts.entry_list()
   first_loan = records.shipments.size
   first_count = first_loan + records.loans.size
-  moves.size == first_count + counts.size
+  first_dispensing = first_count + counts.size
+  moves.size == first_dispensing + records.dispensings.size
+    and (every i, dispensing in records.dispensings {
+      is_dispensing_move(dispensing, moves[first_dispensing + i])
+    })
     and (every i, shipment in records.shipments { is_shipment_move(shipment, moves[i]) })
     and (every i, loan in records.loans { is_loan_move(loan, moves[first_loan + i]) })
     and every i, count in counts {
@@ -39,6 +43,14 @@ spec fn is_loan_move(loan: Loan, move: Move) -> Bool {
     and not move.empties_shelf
 }
 
+spec fn is_dispensing_move(dispensing: Dispensing, move: Move) -> Bool {
+  is_at(move.from, dispensing.pharmacy, dispensing.date.day_number())
+    and move.to is none
+    and move.least == 0
+    and move.most == dispensing.cartons
+    and not move.empties_shelf
+}
+
 spec fn is_count_move(
   pharmacy: Str,
   count: Count,
@@ -65,9 +77,14 @@ spec fn agree(records: Records, verdict: Verdict, history: History, amounts: [In
   counts = records.counts.entry_list()
   first_loan = records.shipments.size
   first_count = first_loan + records.loans.size
+  first_dispensing = first_count + counts.size
   history.lent.size == records.loans.size
+    and history.dispensed.size == records.dispensings.size
     and history.unexplained.size == counts.size
-    and amounts.size >= first_count + counts.size
+    and amounts.size >= first_dispensing + records.dispensings.size
+    and (every i in 0..records.dispensings.size {
+      amounts[first_dispensing + i] == history.dispensed[i]
+    })
     and (every i, shipment in records.shipments { amounts[i] == shipment.cartons })
     and (every i in 0..records.loans.size { amounts[first_loan + i] == history.lent[i] })
     and every i, count in counts {
@@ -195,6 +212,38 @@ proof fn counts_add_up(
   }
 }
 
+proof fn dispensings_add_up(
+  records: Records,
+  verdict: Verdict,
+  moves: [Move],
+  history: History,
+  amounts: [Int],
+  pharmacy: Str,
+  came: Int,
+  left: Int,
+  count: Int,
+) {
+  require are_moves(records, verdict, moves) and agree(records, verdict, history, amounts)
+  require came <= left <= came + 1 and 0 <= count <= records.dispensings.size
+  decreases count
+
+  spec first = records.shipments.size + records.loans.size + records.counts.size
+  claim stock_after(moves, amounts, pharmacy, came + left, first + count)
+    == stock_after(moves, amounts, pharmacy, came + left, first) - range_list(0, count).sum(i => {
+      dispensing = records.dispensings[i]
+      if dispensing.pharmacy == pharmacy and dispensing.date.day_number() < left {
+        history.dispensed.get(i) else 0
+      } else {
+        0
+      }
+    })
+
+  if count > 0 {
+    dispensings_add_up(records, verdict, moves, history, amounts, pharmacy, came, left, count - 1)
+    prove is_dispensing_move(records.dispensings[count - 1], moves[first + count - 1])
+  }
+}
+
 proof fn stock_adds_up(
   records: Records,
   verdict: Verdict,
@@ -210,6 +259,7 @@ proof fn stock_adds_up(
   claim timeline.stock(moves, amounts, pharmacy, came + left)
     == histories.received_before(records, history, pharmacy, came)
       - histories.lent_before(records, history, pharmacy, left)
+      - histories.dispensed_before(records, history, pharmacy, left)
       - histories.set_aside_before(records, verdict, pharmacy, left)
 
   shipments_add_up(
@@ -218,6 +268,9 @@ proof fn stock_adds_up(
   loans_add_up(records, verdict, moves, history, amounts, pharmacy, came, left, records.loans.size)
   counts_add_up(
     records, verdict, moves, history, amounts, pharmacy, came, left, records.counts.size,
+  )
+  dispensings_add_up(
+    records, verdict, moves, history, amounts, pharmacy, came, left, records.dispensings.size,
   )
 }
 
@@ -228,7 +281,12 @@ spec fn plan_of(records: Records, verdict: Verdict, history: History) -> Flow {
     records.counts.entry_list().map(it => Int(it.value.found))
   }
 
-  Flow { amounts: records.shipments.map(it => Int(it.cartons)) + history.lent + counted }
+  Flow {
+    amounts: records.shipments.map(it => Int(it.cartons))
+      + history.lent
+      + counted
+      + history.dispensed,
+  }
 }
 
 spec fn history_of(records: Records, verdict: Verdict, amounts: [Int]) -> History {
@@ -268,7 +326,7 @@ proof fn history_is_plan(
         timeline.stock(moves, amounts, from.pharmacy, 2 * from.day + 1) <= 0
       }
   } by {
-    if i >= first_count {
+    if first_count <= i < first_count + records.counts.size {
       count = records.counts.entry_list()[i - first_count]
       day = count.value.date.day_number()
       stock_adds_up(records, verdict, moves, history, amounts, count.key, day, day + 1)
@@ -293,11 +351,15 @@ proof fn plan_is_history(
   first_count = first_loan + records.loans.size
 
   prove every i, loan in records.loans { 0 <= amounts[first_loan + i] <= loan.cartons }
+  prove every i, dispensing in records.dispensings {
+    0 <= amounts[first_count + counts.size + i] <= dispensing.cartons
+  }
 
   prove agree(records, verdict, history, amounts)
   prove every pharmacy: Text {
     every day: Int {
       histories.lent_before(records, history, pharmacy, day)
+          + histories.dispensed_before(records, history, pharmacy, day)
           + histories.set_aside_before(records, verdict, pharmacy, day)
         <= histories.received_before(records, history, pharmacy, day)
     }
@@ -309,6 +371,12 @@ proof fn plan_is_history(
     if histories.is_trusted(verdict, count.key) {
       histories.received_before(records, history, count.key, count.value.date.day_number())
         <= histories.lent_before(records, history, count.key, count.value.date.day_number() + 1)
+          + histories.dispensed_before(
+            records,
+            history,
+            count.key,
+            count.value.date.day_number() + 1,
+          )
           + count.value.found
     }
   } by {
@@ -321,5 +389,143 @@ proof fn plan_is_history(
       moves[first_count + i],
     )
     stock_adds_up(records, verdict, moves, history, amounts, count.key, day, day + 1)
+  }
+}
+
+// Whether the chosen moves are just the dispensings to the place's patients.
+spec fn are_chosen(records: Records, place: Place, is_chosen: [Bool]) -> Bool {
+  first = records.shipments.size + records.loans.size + records.counts.size
+  is_chosen.size == first + records.dispensings.size
+    and (every i in 0..first { not is_chosen[i] })
+    and every i, dispensing in records.dispensings {
+      is_chosen[first + i] == place.has_patients_of(dispensing.pharmacy)
+    }
+}
+
+// What the first `count` dispensings give to the place's patients.
+spec fn given(records: Records, history: History, place: Place, count: Int) -> Int {
+  range_list(0, min(count, records.dispensings.size))
+    .sum(i => if place.has_patients_of(records.dispensings[i].pharmacy) {
+      history.dispensed.get(i) else 0
+    } else {
+      0
+    })
+}
+
+proof fn chosen_add_up(
+  records: Records,
+  verdict: Verdict,
+  history: History,
+  amounts: [Int],
+  place: Place,
+  is_chosen: [Bool],
+  count: Int,
+) {
+  require agree(records, verdict, history, amounts) and are_chosen(records, place, is_chosen)
+  require 0 <= count <= records.dispensings.size
+  decreases count
+
+  spec first = records.shipments.size + records.loans.size + records.counts.size
+  claim flows.total(amounts, is_chosen[..first + count]) == given(records, history, place, count)
+
+  if count > 0 {
+    chosen_add_up(records, verdict, history, amounts, place, is_chosen, count - 1)
+  }
+}
+
+// The share of a place whose tally is `left`.
+spec fn share_with(records: Records, verdict: Verdict, place: Place, left: Int) -> Int {
+  found = histories.found_at(records, place)
+  if verdict is :contradiction(_) {
+    max(min(left, histories.batch_size(records)), found)
+  } else {
+    left + found
+  }
+}
+
+proof fn share_follows_tally(
+  records: Records,
+  verdict: Verdict,
+  moves: [Move],
+  history: History,
+  amounts: [Int],
+  place: Place,
+  is_chosen: [Bool],
+) {
+  require are_moves(records, verdict, moves) and agree(records, verdict, history, amounts)
+  require timeline.is_plan(moves, amounts) and histories.is_possible(records, verdict, history)
+  require are_chosen(records, place, is_chosen)
+  claim histories.share(records, history, place) == share_with(
+    records,
+    verdict,
+    place,
+    timeline.tally(moves, amounts, is_chosen, place.shelf_owner()),
+  )
+
+  end = histories.end_of_time
+  chosen_add_up(records, verdict, history, amounts, place, is_chosen, records.dispensings.size)
+  prove is_chosen[..is_chosen.size] == is_chosen
+  dispensed = given(records, history, place, records.dispensings.size)
+  prove dispensed >= 0
+  match place {
+    :pharmacy(code) | :patients(code) => {
+      prove dispensed == histories.dispensed_before(records, history, code, end)
+    }
+    :shelf(_) => { prove dispensed == 0 }
+    :all_patients => {
+      prove dispensed == histories.cartons_at(records, history, place)
+    }
+  }
+
+  if place.shelf_owner() is some(code) {
+    stock_adds_up(records, verdict, moves, history, amounts, code, end, end)
+  }
+
+  if verdict is not :contradiction(_) {
+    promises.has_no_more_than_shipped(records, verdict, history, place)
+  }
+}
+
+proof fn tally_bounds_share(
+  records: Records,
+  verdict: Verdict,
+  moves: [Move],
+  place: Place,
+  is_chosen: [Bool],
+  left: Range,
+) {
+  require are_moves(records, verdict, moves) and are_chosen(records, place, is_chosen)
+  require timeline.is_tally_range(moves, is_chosen, place.shelf_owner(), left)
+
+  spec at_least = share_with(records, verdict, place, left.least)
+  spec at_most = share_with(records, verdict, place, left.most)
+  claim histories.are_bounds(records, verdict, place, at_least, at_most)
+
+  prove every history: History {
+    if histories.is_possible(records, verdict, history) {
+      at_least <= histories.share(records, history, place) <= at_most
+    }
+  } by {
+    plan = plan_of(records, verdict, history)
+    history_is_plan(records, verdict, moves, history, plan.amounts)
+    share_follows_tally(records, verdict, moves, history, plan.amounts, place, is_chosen)
+  }
+
+  prove every plan: Flow {
+    if timeline.is_plan(moves, plan.amounts) {
+      any history: History {
+        histories.is_possible(records, verdict, history)
+          and histories.share(records, history, place) == share_with(
+            records,
+            verdict,
+            place,
+            timeline.tally(moves, plan.amounts, is_chosen, place.shelf_owner()),
+          )
+      }
+    }
+  } by {
+    told = history_of(records, verdict, plan.amounts)
+    plan_is_history(records, verdict, moves, told, plan.amounts)
+    share_follows_tally(records, verdict, moves, told, plan.amounts, place, is_chosen)
   }
 }

@@ -376,3 +376,82 @@ proof fn circulation_is_plan(moves: [Move], runs: [Run], edges: [Edge], amounts:
     link_carries_stock(moves, runs, edges, amounts, edges[i].from)
   }
 }
+
+// Whether `last` is the pharmacy's last run, or none if it has no runs, and only its link is
+// chosen.
+spec fn is_last_chosen(runs: [Run], is_link_chosen: [Bool], pharmacy: Text?, last: Size?) -> Bool {
+  is_link_chosen.size == runs.size
+    and (every node in 0..runs.size { is_link_chosen[node] == (last is some(it) and it == node) })
+    and if last is some(node) {
+      node < runs.size and pharmacy == runs[node].pharmacy and runs[node].end == dusk
+    } else {
+      every run in runs { pharmacy != run.pharmacy }
+    }
+}
+
+proof fn one_link_adds_its_amount(
+  amounts: [Int],
+  is_chosen: [Bool],
+  is_link_chosen: [Bool],
+  last: Size?,
+) {
+  require every node in 0..is_link_chosen.size {
+    is_link_chosen[node] == (last is some(it) and it == node)
+  }
+
+  decreases is_link_chosen.size
+  claim flows.total(amounts, is_chosen + is_link_chosen)
+    == flows.total(amounts, is_chosen)
+      + if last is some(node) and node < is_link_chosen.size {
+        amounts.get(is_chosen.size + node) else 0
+      } else {
+        0
+      }
+
+  if is_link_chosen.size > 0 {
+    one_link_adds_its_amount(amounts, is_chosen, is_link_chosen[..is_link_chosen.size - 1], last)
+  }
+}
+
+proof fn range_is_of_tally(
+  moves: [Move],
+  runs: [Run],
+  edges: [Edge],
+  is_chosen: [Bool],
+  is_link_chosen: [Bool],
+  pharmacy: Text?,
+  last: Size?,
+  range: Range,
+) {
+  require is_layout(moves, runs, edges) and is_chosen.size == moves.size
+  require is_last_chosen(runs, is_link_chosen, pharmacy, last)
+  require flows.is_range(edges, is_chosen + is_link_chosen, range)
+  claim is_tally_range(moves, is_chosen, pharmacy, range)
+
+  prove every flow: Flow {
+    if flows.is_circulation(edges, flow.amounts) {
+      is_plan(moves, flow.amounts)
+        and tally(moves, flow.amounts, is_chosen, pharmacy)
+          == flows.total(flow.amounts, is_chosen + is_link_chosen)
+    }
+  } by {
+    circulation_is_plan(moves, runs, edges, flow.amounts)
+    one_link_adds_its_amount(flow.amounts, is_chosen, is_link_chosen, last)
+    if last is some(node) {
+      link_carries_stock(moves, runs, edges, flow.amounts, node)
+    } else if pharmacy is some(code) {
+      prove stock(moves, flow.amounts, code, dusk) == 0
+    }
+  }
+
+  prove every plan: Flow {
+    if is_plan(moves, plan.amounts) {
+      range.least <= tally(moves, plan.amounts, is_chosen, pharmacy) <= range.most
+    }
+  } by {
+    flow = with_links(moves, runs, plan.amounts)
+    plan_is_circulation(moves, runs, edges, plan.amounts, flow.amounts)
+    prove tally(moves, flow.amounts, is_chosen, pharmacy)
+      == tally(moves, plan.amounts, is_chosen, pharmacy)
+  }
+}

@@ -14,15 +14,14 @@ spec fn with_empty_loan(history: History, index: Int) -> History {
   History { ..history, lent }
 }
 
-proof fn loan_may_carry_nothing(records: Records, index: Int, others: Records, pharmacy: Str) {
+proof fn loan_may_carry_nothing(records: Records, index: Int, others: Records, place: Place) {
   require is_without_loan(records, index, others)
   claim every verdict: Verdict {
     every history: History {
       if histories.is_possible(others, verdict, history) {
         any longer: History {
           histories.is_possible(records, verdict, longer)
-            and histories.share(records, longer, :pharmacy(pharmacy))
-              == histories.share(others, history, :pharmacy(pharmacy))
+            and histories.share(records, longer, place) == histories.share(others, history, place)
         }
       }
     }
@@ -34,14 +33,15 @@ proof fn loan_may_carry_nothing(records: Records, index: Int, others: Records, p
             == histories.received_before(others, history, other, day)
           and histories.lent_before(records, longer, other, day)
             == histories.lent_before(others, history, other, day)
+          and histories.dispensed_before(records, longer, other, day)
+            == histories.dispensed_before(others, history, other, day)
       }
     } by {
       empty_loan_moves_nothing(records, index, others, history, other, day, records.loans.size)
     }
 
     prove histories.is_possible(records, verdict, longer)
-    prove histories.share(records, longer, :pharmacy(pharmacy))
-      == histories.share(others, history, :pharmacy(pharmacy))
+    prove histories.share(records, longer, place) == histories.share(others, history, place)
   }
 }
 

@@ -96,7 +96,10 @@ pub data Dispensing { product: Text = "AMOX", pharmacy: Int, day: Int, cartons: 
 pub fn dispense(client: web.Client, dispensing: Dispensing) {
   Dispensing { product, pharmacy, day, cartons } = dispensing
   body = json.object().put("product", product).put("pharmacy", code(pharmacy))
-  _ = client.post_json<Posted>("/dispensings", body.put("date", date(day)).put("cartons", cartons).finish())
+  _ = client.post_json<Posted>(
+    "/dispensings",
+    body.put("date", date(day)).put("cartons", cartons).finish(),
+  )
 }
 
 // Returns the recall's id.
