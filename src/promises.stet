@@ -4,10 +4,10 @@
 import ./histories { could_have, end_of_time, History, is_never_sooner }
 import ./places { Place }
 import ./records { Records }
-import ./tracing { Trace }
+import ./tracing { Share, Trace }
 import ./verdicts { Verdict }
 
-part proofs/promises, proofs/totals, proofs/unconfirmed
+part proofs/dispensings, proofs/promises, proofs/totals, proofs/unconfirmed
 
 // A pharmacy that's cleared found none, and in every history has lent on all that it received, and
 // given none to patients.
@@ -188,6 +188,39 @@ pub spec fn is_without_loan(records: Records, index: Int, others: Records) -> Bo
     and identical(others.loans, records.loans.without(index))
     and identical(others.shipments, records.shipments)
     and identical(others.dispensings, records.dispensings)
+    and identical(others.counts, records.counts)
+}
+
+// A dispensing that leaves the verdict as it was narrows no bounds.
+pub proof fn dispensing_clears_nobody(
+  records: Records,
+  index: Int,
+  others: Records,
+  verdict: Verdict,
+  place: Place,
+  wide: Share,
+  narrow: Share,
+) {
+  require is_without_dispensing(records, index, others)
+  require histories.are_bounds(records, verdict, place, wide.at_least, wide.at_most)
+  require histories.are_bounds(others, verdict, place, narrow.at_least, narrow.at_most)
+  claim wide.at_least <= narrow.at_least and wide.at_most >= narrow.at_most
+
+  prove every history: History {
+    if histories.is_possible(others, verdict, history) {
+      wide.at_least <= histories.share(others, history, place) <= wide.at_most
+    }
+  } by {
+    dispensing_may_carry_nothing(records, index, others, verdict, history, place)
+  }
+}
+
+// Whether `others` is all of the records but the dispensing at `index`.
+pub spec fn is_without_dispensing(records: Records, index: Int, others: Records) -> Bool {
+  0 <= index < records.dispensings.size
+    and identical(others.dispensings, records.dispensings.without(index))
+    and identical(others.shipments, records.shipments)
+    and identical(others.loans, records.loans)
     and identical(others.counts, records.counts)
 }
 

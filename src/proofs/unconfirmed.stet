@@ -2,16 +2,18 @@
 // of the batch.
 part of promises
 
-spec fn with_empty_loan(history: History, index: Int) -> History {
-  lent = range_list(0, history.lent.size + 1).map(i => {
+spec fn with_zero(amounts: [Int], index: Int) -> List<Int> {
+  range_list(0, amounts.size + 1).map(i => {
     if i == index {
       0
     } else {
-      history.lent.get(if i < index { i } else { i - 1 }) else 0
+      amounts.get(if i < index { i } else { i - 1 }) else 0
     }
   })
+}
 
-  History { ..history, lent }
+spec fn with_empty_loan(history: History, index: Int) -> History {
+  History { ..history, lent: with_zero(history.lent, index) }
 }
 
 proof fn loan_may_carry_nothing(records: Records, index: Int, others: Records, place: Place) {
