@@ -1,9 +1,10 @@
 // However 20,000 loans are spread among the pharmacies, a pharmacist gets their notice within 10 s
-// and the officer gets the report within 60 s. README.md says how to run this.
+// and the officer gets the report within 60 s. With 60,000 dispensings as well, the report may take
+// the 5 minutes that its route allows. README.md says how to run this.
 import json
 import random { Rng }
 import web
-import /test/steps/built { Loan, Shipment }
+import /test/steps/built { Dispensing, Loan, Shipment }
 
 const pharmacy_count = 2_000
 
@@ -37,6 +38,16 @@ fn Town.loan(self, product: Str, seed: Int) -> Loan {
   Loan { product, lender, borrower, day: rng.below(@days), cartons: 1 + rng.below(@largest_loan) }
 }
 
+fn Town.dispensing(self, product: Str, seed: Int) -> Dispensing {
+  var rng = random.new(u64(seed))
+  Dispensing {
+    product,
+    pharmacy: rng.below(@size),
+    day: rng.below(@days),
+    cartons: 1 + rng.below(8),
+  }
+}
+
 fn is_answered(client: web.Client, path: Url, limit: Duration) -> Bool {
   start = Clock.monotonic()
   reply = client.get_json<json.Tree>(path) catch _ { none }
@@ -47,7 +58,8 @@ fn is_answered(client: web.Client, path: Url, limit: Duration) -> Bool {
 
 fn main() {
   server = built.start()
-  officer = built.log_in("olive")
+  var officer = built.log_in("olive")
+  officer.timeout = 5m
   built.for_each(pharmacy_count, pharmacy => built.add_pharmacy(officer, pharmacy))
   pharmacist = built.hire(officer, 1)
 
@@ -65,6 +77,10 @@ fn main() {
     id = built.recall(officer, product)
     if not is_answered(pharmacist, "/notices/{id}", 10s) { late += 1 }
     if not is_answered(officer, "/recalls/{id}", 60s) { late += 1 }
+
+    built.for_each(60_000, seed => built.dispense(officer, town.dispensing(product, 20_000 + seed)))
+    if not is_answered(pharmacist, "/notices/{id}", 10s) { late += 1 }
+    if not is_answered(officer, "/recalls/{id}", 5m) { late += 1 }
   }
 
   built.stop(server)
