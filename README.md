@@ -2,11 +2,12 @@
 
 An HTTP service that takes a wholesaler's recall to every pharmacy that might hold the batch.
 Pharmacies lend each other cartons without noting the batch, so the service follows dated shipments
-and loans to put bounds on each one's share. Their counts then tighten everyone else's bounds.
+and loans to put bounds on each one's share. Their counts then tighten everyone else's bounds. A share
+includes what the pharmacy dispensed, and its notice says when patients should be contacted.
 
 | Status | Means |
 |-|-|
-| `definite` | At least one carton of the batch ended up there. |
+| `definite` | At least one carton of the batch ended up there, or with its patients. |
 | `precautionary` | Some may have. |
 | `cleared` | The records leave no way. The recall isn't in that pharmacy's list of notices. |
 
@@ -23,7 +24,7 @@ from starting. Change it when the clocks change.
 
     OFFICER_NAME=olive OFFICER_PASSWORD='a long password' tmp/main
 
-In this example, Alder is shipped ten cartons and lends four to Birch.
+In this example, Alder is shipped ten cartons, lends four to Birch and dispenses two.
 
 ```sh
 api() { curl -s -w '\n' -H "Authorization: Bearer $1" -X "$2" "127.0.0.1:8080$3" ${4:+--json} ${4:+"$4"}; }
@@ -39,11 +40,12 @@ api $olive POST /shipments '{"product":"AMOX","batch":"B7","pharmacy":"ALDER","d
 
 ann=$(login '{"name":"ann","password":"another password"}')
 api $ann POST /loans '{"product":"AMOX","lender":"ALDER","borrower":"BIRCH","date":"2026-11-06","cartons":4}'
+api $ann POST /dispensings '{"product":"AMOX","pharmacy":"ALDER","date":"2026-11-07","cartons":2}'
 
 id=$(api $olive POST /recalls '{"product":"AMOX","batch":"B7","reason":"Wrong label"}' | field id)
-api $ann GET /notices        # Definite: 6 to 10 cartons.
-api $ann PUT /notices/$id/count "{\"date\":\"$(date +%F)\",\"found\":7}"
-api $olive GET /recalls/$id  # 3 are unaccounted for, and Birch's notice is now definite.
+api $ann GET /notices        # Definite: 6 to 10 cartons, and patients may have 0 to 2 of them.
+api $ann PUT /notices/$id/count "{\"date\":\"$(date +%F)\",\"found\":4}"
+api $olive GET /recalls/$id  # Patients were given 2, and the 4 that are unaccounted for are at Birch.
 ```
 
 ## Routes
@@ -59,7 +61,8 @@ api $olive GET /recalls/$id  # 3 are unaccounted for, and Birch's notice is now 
 | Officer | `POST` and `GET /shipments` | `product`, `batch`, `pharmacy`, `date`, `cartons` |
 | Officer, or either party | `POST` and `GET /loans` | `product`, `lender`, `borrower`, `date`, `cartons` |
 | Officer, or the lender | `POST /loans/:id/confirm` | |
-| Officer | `POST /shipments/:id/void`, `POST /loans/:id/void` | |
+| Officer, or that pharmacy | `POST` and `GET /dispensings` | `product`, `pharmacy`, `date`, `cartons` |
+| Officer | `POST /shipments/:id/void`, `POST /loans/:id/void`, `POST /dispensings/:id/void` | |
 | Officer | `POST` and `GET /recalls`, `GET /recalls/:id` | `product`, `batch`, `reason` |
 | Pharmacist | `GET /notices`, `GET /notices/:id` (the recall's id) | |
 | Pharmacist | `PUT /notices/:id/count` | `date` of the search, total `found` |
@@ -72,33 +75,45 @@ A loan that its borrower records has `is_confirmed` false until the lender or an
 Until then it can spread a notice, but can't explain a count. `GET /loans?unconfirmed=true` lists just
 those that are neither confirmed nor void.
 
+A notice has an `instruction`, and these fields, which the report also has for each pharmacy:
+
+- `status`, `at_least` and `at_most`: the cartons that ended up there, including those it dispensed.
+- `dispensed`: the `at_least` and `at_most` of those that went to its patients.
+- `since`: the first date on which it could have had the batch, or null. Its dispensings matter from
+  then on, and should be recorded before it sends a count.
+- `count` and `needs_count`: its latest count, and whether the recall is waiting for one.
+
 The officer's report, `GET /recalls/:id`, has the cartons `shipped`, `found` and `unaccounted` for,
-the number of `unconfirmed_loans` that the recall follows, and the size of the `audience`. For each
-pharmacy it has `status`, `at_least`, `at_most`, `count` and `needs_count`. Two more fields are null,
-or give a number of `cartons` and the `pharmacies` to ask:
+the number of `unconfirmed_loans` that the recall follows, and the size of the `audience`. Its
+`dispensed` has bounds for the whole batch, which can be tighter than the sum of the pharmacies', and
+its `at_least` counts as accounted for. Two more fields are null, or give a number of `cartons` and the
+`pharmacies` to ask:
 
 - `contradiction`: more were counted than were shipped, or than could have reached those pharmacies.
-- `shortfall`: cartons weren't found where they have to be, perhaps because they were dispensed.
+- `shortfall`: cartons weren't found where they have to be, and no recorded dispensing explains it.
 
 ## What's proved and what's tested
 
-A *history* says how many of each loan's cartons were of the batch. It's possible if nobody ever ends
-a day having lent or set aside more than they received, and each trusted search found all that was
-there. src/histories.stet defines that from the records alone, and the proofs are in its terms. Every
-count is trusted, except those that a shortfall names, and any during a contradiction. A pharmacy that
-a contradiction names may also have had its `cartons` from nowhere, up to its own count. A *share* is
-what a history leaves at a pharmacy, up to the larger of `shipped` and `found`.
+A *history* says how many of each loan's and each dispensing's cartons were of the batch. It's possible
+if nobody ever ends a day having lent, dispensed or set aside more than they received, and each trusted
+search found all that was left. src/histories.stet defines that from the records alone, and the proofs
+are in its terms. Every count is trusted, except those that a shortfall names, and any during a
+contradiction. A pharmacy that a contradiction names may also have had its `cartons` from nowhere, up to
+its own count. A *share* is what a history leaves with a pharmacy and its patients, up to the larger of
+`shipped` and `found`.
 
 **Proved**
 - Every possible history gives a pharmacy a share within its bounds, in its notice and in the report.
   Each bound is reached by one, so they're as tight as can be, even in a shortfall or a contradiction.
+  The same goes for each pharmacy's `dispensed`, and for the report's.
 - No upper bound is more than the larger of `shipped` and `found`. That limit never hides a carton that
   was shipped.
 - Counts that fit no history are flagged, as a contradiction or a shortfall.
-- Adding an unconfirmed loan to any records changes neither a flag nor the number unaccounted for, and
-  narrows nobody's bounds. A history may use any loan, so notices still follow it.
-- A pharmacy is cleared only if it found none and no possible history leaves it any. Its notice is
-  definite exactly when its lower bound is above 0, which it is if it found any.
+- Adding an unconfirmed loan to any records changes no flag, narrows no bounds, and never lowers the
+  number unaccounted for. A history may use any loan, so notices still follow it.
+- Adding a dispensing narrows no bounds, if it leaves the flags' sizes and pharmacies as they were.
+- A pharmacy is cleared only if it found none and no possible history leaves it or its patients any.
+  Its notice is definite exactly when its lower bound is above 0, which it is if it found any.
 - Of the recalls before its `next`, a page of notices leaves out only those in which the pharmacy is
   cleared. Their order, and that following `next` gives each notice once and ends, are only tested.
 - The report has a line for every registered pharmacy, and its audience is those that aren't cleared.
@@ -108,21 +123,29 @@ what a history leaves at a pharmacy, up to the larger of `shipped` and `found`.
   such loans reach is cleared unless it found some (src/promises.stet). A lender that a contradiction
   names counts as one that could have had the batch since the first shipment or count.
 - During a contradiction, no upper bound is lower than it would be if nobody had counted.
-- `needs_count` is true exactly while a pharmacy's upper bound is more than it has found, or a
-  contradiction names it.
-- A recall's records are its own counts, its batch's shipments, and its product's loans from the first
-  shipment or count on. None is left out, and none is void. That no loan is taken twice is only tested.
-- The cartons found and unaccounted for add up to those shipped, plus a contradiction's excess.
-- No route breaks the rules on who may change each kind of record, removes a shipment, loan, recall or
-  count, or records a shipment or loan for a pharmacy that isn't registered. Each write is checked too.
+- `needs_count` is true exactly while some possible history leaves more on the pharmacy's shelf than it
+  has found, or a contradiction names it.
+- `since` is exactly the first date on which shipments and loans could have brought the batch, and no
+  possible history has the pharmacy dispense any before it.
+- A recall's records are its own counts, its batch's shipments, and its product's loans and dispensings
+  from the first shipment or count on. None is left out, and none is void. That no loan or dispensing
+  is taken twice is only tested.
+- The cartons found, certainly dispensed and unaccounted for add up to those shipped, plus a
+  contradiction's excess. Those found and certainly dispensed are never more than were shipped, except
+  during a contradiction, when none is certainly dispensed.
+- No route breaks the rules on who may change each kind of record, removes a shipment, loan, dispensing,
+  recall or count, or records a shipment, loan or dispensing for a pharmacy that isn't registered. Each
+  write is checked too.
 - No route replaces a count with one that has both an earlier date and a lower total, or records a
-  loan in another's name.
+  loan or a dispensing in another's name.
 - No route confirms a loan unless its lender or an officer calls it, confirms a void one, or takes a
   confirmation back. The list of unconfirmed loans has no others. That it has them all is only tested.
-- A pharmacist's notices are worked out for their own pharmacy, and the loans in their list are its own.
+- A pharmacist's notices are worked out for their own pharmacy, and the loans and dispensings in their
+  lists are its own.
 
 All of that is about the records, and takes them to be true. A false count or confirmed loan, or a
-record with the wrong date, can clear a pharmacy that has the batch.
+record with the wrong date, can clear a pharmacy that has the batch. A dispensing that nobody
+recorded can clear one whose patients have it.
 
 The proofs cover calls that return, so they don't rule out a panic or a timeout. They take the word of
 the store for its tables and indexes, and of the server library for who is signed in.
@@ -133,18 +156,19 @@ the store for its tables and indexes, and of the server library for who is signe
 - So is the size of the flow that measures an excess. It follows that counts over the number shipped
   are a contradiction of at least the difference, and that the number unaccounted for is between 0 and
   the number shipped.
-- A pharmacist's quota of loans is checked on every write.
+- A pharmacist's quotas of loans and dispensings are checked on every write.
 
 **Only tested**
 - That counts which fit a history of the confirmed loans aren't flagged, which flag the others get, and
-  its exact size and pharmacies. So which counts are trusted is only tested. Fifteen thousand small
-  cases compare all of that, and the bounds, with a model that lists every journey of every carton.
-- That honest counts never clear a pharmacy that has the batch, even if some was dispensed or some
-  loans aren't confirmed. A history has no dispensing in it.
+  its exact size and pharmacies. So which counts are trusted is only tested. Thirty thousand small
+  cases compare all of that, the bounds and `since` with a model that lists every journey of every carton.
+- That a dispensing never changes a contradiction, and changes a shortfall only by lessening it.
+- That honest counts never clear a pharmacy that still has the batch, even if some loans aren't
+  confirmed or some dispensings aren't recorded.
 - That a valid request is accepted and saved as it was sent. Drawn records go through the real server,
   and its reports and lists of notices are compared with plain lists of them.
-- Who may call each route, and that a pharmacy can't tell what others lent or counted unless it moves
-  its own bounds. NOTES.md says how it can make them move.
+- Who may call each route, and that a pharmacy can't tell what others lent, dispensed or counted unless
+  it moves its own notice. NOTES.md says how it can make them move.
 - That a date after today at `UTC_OFFSET` is refused, and that a bad offset stops the server.
 - That a removed officer is shut out for good, and that one remains when they remove each other at once.
 - That accepted records and confirmations survive crashes and power failures.
@@ -162,8 +186,16 @@ Bounds are worked out on each read. A report gets 5 minutes, and any other read 
 | 300,000 of those | 5 s | Not tried |
 | 400,000 of those | Fails with 507, for want of memory | Not tried |
 
+| Its dispensings, besides 20,000 loans among 2,000 pharmacies | A notice | The report |
+|-|-|-|
+| 60,000 over 200 days, all of 1 to 8 cartons, with 600 pharmacies shipped the batch | 0.2 s | 4 s |
+| The same, once every pharmacy has counted | 0.2 s | 4 s |
+| 60,000, with the worst loans that were tried | 0.3 s | 100 s |
+| 450,000 small ones | 0.5 s | 25 s |
+
 A page of notices traces one recall, or as many as have 100,000 records between them.
 
+test/many_dispensings.stet holds the first of those rows to 10 s and 60 s.
 slow/any_town.stet times towns of many shapes, and slow/any_archive.stet long lists of recalls. Each
 takes minutes, so the gate leaves them out. Run one like this:
 
