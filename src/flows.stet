@@ -114,8 +114,6 @@ fn Bundle.new(edges: [Edge], is_chosen: [Bool], end: Size) -> Bundle {
 
   var indexes = List<Size>()
   for index, is_in in is_chosen {
-    invariant are_listed(edges, is_chosen[..index], indexes, end)
-
     if not is_in { continue }
     if edges[index].to != end { panic("the chosen edges have to end at one node") }
     indexes.push(index)
@@ -128,12 +126,12 @@ fn Bundle.new(edges: [Edge], is_chosen: [Bool], end: Size) -> Bundle {
 pub fn Circulation.range_of(self, is_chosen: [Bool], end: Size) -> Range {
   claim is_range(@edges, is_chosen, result)
 
-  spec start = Flow { amounts: @amounts }
-  prove is_circulation(@edges, start.amounts)
   if not is_chosen.has(true) { return Range { least: 0, most: 0 } }
 
   bundle = Bundle(@edges, is_chosen, end)
   (lowest, highest) = (@extreme(bundle, :away), @extreme(bundle, :through))
+
+  // At each extreme, the listed edges add up to the chosen ones' total.
   proof listed_total(@edges, is_chosen, bundle.indexes, end, lowest)
   proof listed_total(@edges, is_chosen, bundle.indexes, end, highest)
   Range { least: bundle.indexes.sum(i => lowest[i]), most: bundle.indexes.sum(i => highest[i]) }
@@ -168,10 +166,6 @@ fn Circulation.search(self, amounts: [Int], bundle: Bundle, direction: Direction
   is_chosen = bundle.is_chosen
   var is_reached = List.filled(@touching.size, false), waiting = Deque<Size>()
   for done, index in bundle.indexes {
-    invariant every other in 0..is_reached.size {
-      not is_reached[other] or waiting.items().has(other)
-    }
-
     invariant every i in 0..done {
       is_started(@edges, amounts, direction, is_reached, bundle.indexes[i])
     }

@@ -60,7 +60,6 @@ pub proof fn has_no_more_than_shipped(
       group = records.loans.map(it => it.lender) + [code]
       group_keeps_what_enters(records, verdict, history, group)
       loans_bring_group_nothing(records, verdict, history, group, records.loans.size)
-      dispenses_what_it_keeps(records, verdict, history, code)
     }
     :all_patients => all_that_is_used_was_shipped(records, verdict, history)
   }
@@ -94,12 +93,6 @@ pub proof fn none_is_counted_twice(
   } by {
     if verdict is :contradiction(_) {
       undispensed = History { ..history, dispensed: history.dispensed.map(_ => 0) }
-      prove every pharmacy: Text {
-        every day: Int {
-          histories.dispensed_before(records, undispensed, pharmacy, day) == 0
-            and histories.dispensed_before(records, history, pharmacy, day) >= 0
-        }
-      }
 
       prove histories.is_possible(records, verdict, undispensed)
       prove histories.share(records, undispensed, :all_patients) == 0

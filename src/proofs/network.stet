@@ -464,9 +464,7 @@ proof fn share_follows_tally(
 
   end = histories.end_of_time
   chosen_add_up(records, verdict, history, amounts, place, is_chosen, records.dispensings.size)
-  prove is_chosen[..is_chosen.size] == is_chosen
   dispensed = given(records, history, place, records.dispensings.size)
-  prove dispensed >= 0
   match place {
     :pharmacy(code) | :patients(code) => {
       prove dispensed == histories.dispensed_before(records, history, code, end)

@@ -93,7 +93,6 @@ proof fn group_keeps_what_enters(
     group_keeps_what_enters(records, verdict, history, rest)
     member_adds_own_gain(records, Map(), history, rest, last, records.loans.size)
     member_adds_own_use(records, verdict, history, rest, last)
-    prove group == rest + [last]
     prove shipped_to(records, group)
       == shipped_to(records, rest)
         + if rest.has(last) { 0 } else { histories.shipped_before(records, last, end_of_time) }
@@ -101,9 +100,6 @@ proof fn group_keeps_what_enters(
     prove histories.kept(records, history, last)
       == histories.shipped_before(records, last, end_of_time)
         + own_gain(records, Map(), history, last)
-    prove group_gain(records, history, group, records.loans.size)
-      == group_gain(records, history, rest, records.loans.size)
-        + if rest.has(last) { 0 } else { own_gain(records, Map(), history, last) }
   }
 }
 
