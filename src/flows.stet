@@ -137,6 +137,14 @@ pub fn Circulation.range_of(self, is_chosen: [Bool], end: Size) -> Range {
   Range { least: bundle.indexes.sum(i => lowest[i]), most: bundle.indexes.sum(i => highest[i]) }
 }
 
+// Reroutes as much as it can away from the chosen edges. That changes no range, only where the
+// search for one starts.
+pub fn Circulation.drain(edit self, is_chosen: [Bool], end: Size) {
+  claim @edges == old @edges
+
+  if is_chosen.has(true) { @amounts = @extreme(Bundle(@edges, is_chosen, end), :away) }
+}
+
 type Direction = through | away
 
 fn Direction.signed(self, amount: Int) -> Int {

@@ -156,5 +156,11 @@ pub fn Network.circulation(self, leftover: Int) -> Circulation {
 
   flow = @to_graph().max_flow(@source(), @sink(), @capacities(leftover))
   amounts = flow.edge_flows[..@timeline.edges.size].map(amount => Int(amount))
-  Circulation(@timeline.outside() + 1, @timeline.edges, amounts)
+  var circulation = Circulation(@timeline.outside() + 1, @timeline.edges, amounts)
+
+  // Otherwise each upper bound has to fetch cartons back from thousands of small dispensings.
+  is_dispensing =
+    List.filled_by(@timeline.edges.size, i => @first_dispensing() <= i < @timeline.moves.size)
+  circulation.drain(is_dispensing, @timeline.outside())
+  circulation
 }

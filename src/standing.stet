@@ -63,7 +63,11 @@ pub fn Standing.new(traced: Trace, pharmacy: Str) -> Standing {
   is_disputed = traced.verdict is :contradiction(excess) and excess.pharmacies.has(pharmacy)
   share = traced.share_of(pharmacy)
   dispensed = traced.share_at(:patients(pharmacy))
-  shelf = if dispensed.at_most == 0 { share } else { traced.share_at(:shelf(pharmacy)) }
+
+  // The shelf's own bounds take two more flows, and the others often settle this without them.
+  found = count?.found else 0
+  could_have_more = share.at_most > found + dispensed.at_most
+    or (dispensed.at_most > 0 and traced.share_at(:shelf(pharmacy)).at_most > found)
   Standing {
     status: share.status(),
     at_least: share.at_least,
@@ -71,7 +75,7 @@ pub fn Standing.new(traced: Trace, pharmacy: Str) -> Standing {
     dispensed,
     since: traced.since(pharmacy),
     count,
-    needs_count: is_disputed or shelf.at_most > (count?.found else 0),
+    needs_count: is_disputed or could_have_more,
   }
 }
 
