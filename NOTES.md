@@ -1,10 +1,10 @@
 # Notes
 
 ## Open questions
-- **What if a pharmacy counts without recording what it dispensed?** Its notice asks for the
-  dispensings first, but nothing shows that it has entered them all. If other records can explain where
-  the cartons went, a count of 0 clears it, and nobody is told about its patients. The alternative is
-  for a count to say that the dispensings are complete, and not to be trusted until it does.
+- **May a lender deny a loan that's already confirmed?** For now it gets 409 `loan_confirmed`, as an
+  officer does, since rules 10 and 14 leave no other way. So a lender that confirmed by mistake, or that
+  an officer wrongly named, has to ask an officer to void the loan. The alternative is to relax rule 10,
+  and then a lender could change a recall's flags, and others' notices, by taking its word back.
 
 ## Rules that must always hold
 1. A pharmacy is cleared only when the records leave no way for it to hold the batch, or for its
@@ -21,11 +21,13 @@
 7. A record that the service has accepted is never lost, except that a count replaces the last.
 8. Cartons that were found are never taken back by the count of an earlier search.
 9. A loan that only its borrower vouches for never narrows anyone's bounds or changes a flag, and
-   notices still follow it.
+   notices still follow it, even if it's denied.
 10. Only the lender or an officer confirms a loan, and a confirmation is never lost.
 11. At least one officer always remains, even when two remove each other at once.
 12. A dispensing never changes a contradiction, and narrows nobody's bounds unless it lessens a
     shortfall.
+13. Only the lender or an officer denies a loan.
+14. No loan is ever both denied and confirmed.
 
 ## Other rules
 - Any number of a loan's cartons may be of the batch, so repaying a loan doesn't clear the borrower.
@@ -53,6 +55,8 @@
   recall was posted.
 - A count is a pharmacy's total so far, and replaces its last one. A cleared pharmacy may send one.
   Only the latest is used, so those who borrowed between two searches may get a notice back.
+- By sending a count, a pharmacist vouches that the pharmacy's dispensings are recorded. One that's
+  recorded later still counts, and can bring its notice back.
 - No other pharmacy is shown a count, but it may move their bounds. So a pharmacist who records a large
   loan from any pharmacy can read off what its count left over, even if the loan is never confirmed.
 - A count with both an earlier date and a lower total than the last is taken to have arrived late,
@@ -76,13 +80,17 @@
   `is_void`, and counts for nothing.
 - A pharmacist who records a dispensing for any other pharmacy gets 403 `not_your_pharmacy`.
 - A loan is confirmed if its lender or an officer recorded it, or has confirmed it since. So is any
-  that was stored before loans could be confirmed. Confirming one gets 403 `not_the_lender` for its
-  borrower and 404 for any other pharmacist, and otherwise 409 `loan_void` if it's void.
+  that was stored before loans could be confirmed. Confirming or denying one gets 403 `not_the_lender`
+  for its borrower and 404 for any other pharmacist, and otherwise 409 `loan_void` if it's void. After
+  those, denying a confirmed one gets 409 `loan_confirmed`. Repeating either changes nothing.
+- A denied loan is traced like any other unconfirmed one until it's confirmed or voided, since the
+  lender may be the one who's wrong. Confirming it ends the denial, and voiding it doesn't.
 - `contradiction`, `shortfall` and how far each count is trusted ignore unconfirmed loans. The bounds
   then allow for every loan. `unaccounted` falls by the lower bound of the report's `dispensed`, so an
   unconfirmed loan may raise it, but never lowers it.
 - A recall follows its product's loans from the day of its first shipment or count on, so
-  `unconfirmed_loans` leaves out earlier ones, and void ones. `?unconfirmed=false` filters nothing.
+  `unconfirmed_loans` leaves out earlier ones, as well as void and denied ones.
+- `?unconfirmed=false` and `?denied=false` filter nothing. With both true, the list of loans is empty.
 - If both parties record a loan, it's two loans until one is voided. The borrower's only widens
   bounds, unless someone confirms it too.
 - Codes are 1 to 40 capital letters, digits or hyphens. Pharmacies and products are never removed.
