@@ -158,6 +158,22 @@ test "the batch can be certainly dispensed, though it isn't known by whom" with 
   })
 }
 
+test "a dispensing that's recorded after a count brings the notice back" with scenarios {
+  with_server(() => {
+    town = open_town()
+    expect lend(town.alder, "ALDER", "BIRCH", 4, "2026-12-05").status() == 201
+    id = recall_ten(town)
+    expect send_count(town.birch, id, 0).status() == 204
+    expect notice(town.birch, id) == "cleared 0-0, dispensed 0-0"
+    expect town.birch.get("/notices").int_at("items.size") == 0
+
+    expect dispense(town.birch, "BIRCH", 3).status() == 201
+    expect town.birch.get("/notices").text_at("items.0.recall.id") == id
+    expect notice(town.birch, id) == "precautionary 0-3, dispensed 0-3"
+    expect instruction(town.birch, id).contains("Patients may have this batch")
+  })
+}
+
 test "a dispensing that's too early, or of another product, has none of the batch" with scenarios {
   with_server(() => {
     town = open_town()
