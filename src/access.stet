@@ -27,7 +27,7 @@ pub fn Viewer.check_may_dispense(self, dispenser: Str) {
   }
 }
 
-pub fn Viewer.may_confirm(self, lender: Str) -> Bool {
+pub fn Viewer.speaks_for(self, lender: Str) -> Bool {
   match self {
     :officer => true
     :pharmacist(pharmacy) => pharmacy == lender
@@ -35,9 +35,12 @@ pub fn Viewer.may_confirm(self, lender: Str) -> Bool {
 }
 
 // A pharmacy that isn't a party isn't told that the loan exists.
-pub fn Viewer.check_may_confirm(self, loan: Loan) {
+pub fn Viewer.check_may_confirm_or_deny(self, loan: Loan) {
   if self is :pharmacist(pharmacy) and not loan.involves(pharmacy) { fail error.not_found() }
-  if not @may_confirm(loan.lender) {
-    fail error.forbidden("only the lender or an officer confirms a loan", code: "not_the_lender")
+  if not @speaks_for(loan.lender) {
+    fail error.forbidden(
+      "only the lender or an officer confirms or denies a loan",
+      code: "not_the_lender",
+    )
   }
 }

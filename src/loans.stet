@@ -14,6 +14,7 @@ pub fn add_routes(edit router: http.Router<Text>) {
   router.write("POST /loans", record)
   router.read("GET /loans", list)
   router.write("POST /loans/:id/confirm", confirm)
+  router.write("POST /loans/:id/deny", deny)
   router.write("POST /loans/:id/void", void)
 }
 
@@ -27,11 +28,12 @@ data LoanView is Json {
   date: Date,
   cartons: Int,
   is_confirmed: Bool,
+  is_denied: Bool,
   is_void: Bool,
 }
 
 fn view(id: Str, row: LoanRow) -> LoanView {
-  Loan { lender, borrower, date, cartons, is_confirmed } = row.loan
+  Loan { lender, borrower, date, cartons, is_confirmed, is_denied } = row.loan
   LoanView {
     id,
     product: row.product,
@@ -40,6 +42,7 @@ fn view(id: Str, row: LoanRow) -> LoanView {
     date,
     cartons,
     is_confirmed,
+    is_denied,
     is_void: row.is_void,
   }
 }
@@ -52,7 +55,7 @@ fn record(caller: SignedIn<Text>, request: Request, new: NewLoan) -> Response {
       borrower: new.borrower,
       date: new.date,
       cartons: new.cartons,
-      is_confirmed: viewer.may_confirm(new.lender),
+      is_confirmed: viewer.speaks_for(new.lender),
     }
 
     viewer.check_may_record(loan)
@@ -121,12 +124,33 @@ fn visible_to(
   paging.reply(page)
 }
 
+// Fails unless this user may confirm or deny the loan.
+fn loan_to_answer(state: State, user_id: Str, role: Int, id: Str) -> LoanRow {
+  row = error.found(state.loans.get(id))
+  access.viewer(state, user_id, role).check_may_confirm_or_deny(row.loan)
+  if row.is_void { fail error.conflict("that loan is void", code: "loan_void") }
+  row
+}
+
 fn confirm(caller: SignedIn<Text>, request: Request, id: Str) -> Response {
   database.write(request, caller, (state, tx) => {
-    row = error.found(state.loans.get(id))
-    access.viewer(state, tx.user_id, tx.role).check_may_confirm(row.loan)
-    if row.is_void { fail error.conflict("that loan is void", code: "loan_void") }
+    row = loan_to_answer(state, tx.user_id, tx.role, id)
     state.loans.put(id, row.confirmed())
+    http.empty(204)
+  })
+}
+
+fn deny(caller: SignedIn<Text>, request: Request, id: Str) -> Response {
+  database.write(request, caller, (state, tx) => {
+    row = loan_to_answer(state, tx.user_id, tx.role, id)
+    if row.loan.is_confirmed {
+      fail error.conflict(
+        "that loan is confirmed, but an officer can void it",
+        code: "loan_confirmed",
+      )
+    }
+
+    state.loans.put(id, row.denied())
     http.empty(204)
   })
 }

@@ -1,5 +1,8 @@
-import server/scenarios { kill, start }
-import ./scenes { confirm_loan, lend, listed_ids, open_town, send_count, with_server }
+import server/scenarios { anonymous, kill, start }
+import ./scenes {
+  confirm_loan, deny_loan, lend, listed_ids, newest_loan_marks, Town, open_town, send_count,
+  with_server,
+}
 
 test "a loan is recorded and seen by its two pharmacies and the officer, and nobody else"
     with scenarios {
@@ -159,5 +162,92 @@ test "a shortfall casts doubt on a borrower's search only once the loan is confi
     expect town.officer.get("/recalls/{id}").json_at("shortfall")
       == `{"cartons":4,"pharmacies":["ALDER","BIRCH"]}`
     expect town.standings(id) == "definite 6-10, precautionary 0-4, cleared 0-0"
+  })
+}
+
+// Birch records a loan from Cedar. Returns its id.
+fn borrow_from_cedar(town: Town, cartons: Int) -> Text {
+  lend(town.birch, "CEDAR", "BIRCH", cartons, "2026-12-05").text_at("id")
+}
+
+test "a denied loan stays listed, and denying it again changes nothing" with scenarios {
+  with_server(() => {
+    town = open_town()
+    made = lend(town.birch, "CEDAR", "BIRCH", 4, "2026-12-05")
+    id = made.text_at("id")
+    expect made.json_at("is_denied") == "false"
+    expect deny_loan(town.cedar, id).status() == 204
+
+    for _ in 0..2 {
+      for reader in [town.birch, town.cedar, town.officer] {
+        expect newest_loan_marks(reader) == "denied"
+      }
+
+      before = town.officer.get("/loans").body
+      expect deny_loan(town.cedar, id).status() == 204
+      expect town.officer.get("/loans").body == before
+      kill()
+      start([])
+    }
+  })
+}
+
+test "only the lender or an officer denies a loan" with scenarios {
+  with_server(() => {
+    town = open_town()
+    id = borrow_from_cedar(town, 4)
+    refused = deny_loan(town.birch, id)
+    expect refused.status() == 403 and refused.text_at("error") == "not_the_lender"
+    expect deny_loan(town.alder, id).status() == 404
+    expect deny_loan(anonymous(), id).status() == 401
+    expect deny_loan(town.cedar, "unknown").status() == 404
+    expect newest_loan_marks(town.birch) == ""
+
+    expect deny_loan(town.officer, id).status() == 204
+    expect newest_loan_marks(town.birch) == "denied"
+  })
+}
+
+test "confirming a denied loan ends the denial" with scenarios {
+  with_server(() => {
+    town = open_town()
+    id = borrow_from_cedar(town, 4)
+    expect deny_loan(town.cedar, id).status() == 204
+    expect confirm_loan(town.birch, id).status() == 403
+    expect confirm_loan(town.cedar, id).status() == 204
+    expect newest_loan_marks(town.birch) == "confirmed"
+  })
+}
+
+test "a denied loan can be voided, and then can't be denied" with scenarios {
+  with_server(() => {
+    town = open_town()
+    id = borrow_from_cedar(town, 4)
+    expect deny_loan(town.cedar, id).status() == 204
+    expect town.officer.post("/loans/{id}/void", "").status() == 204
+    expect newest_loan_marks(town.birch) == "denied, void"
+
+    refused = deny_loan(town.cedar, id)
+    expect refused.status() == 409 and refused.text_at("error") == "loan_void"
+    expect deny_loan(town.birch, id).status() == 403
+  })
+}
+
+test "a confirmed loan can't be denied, however it was confirmed" with scenarios {
+  with_server(() => {
+    town = open_town()
+    for recorder in [town.birch, town.cedar, town.officer] {
+      id = lend(recorder, "CEDAR", "BIRCH", 4, "2026-12-05").text_at("id")
+      if newest_loan_marks(recorder) == "" { expect confirm_loan(town.cedar, id).status() == 204 }
+      for denier in [town.cedar, town.officer] {
+        refused = deny_loan(denier, id)
+        expect refused.status() == 409 and refused.text_at("error") == "loan_confirmed"
+      }
+
+      expect [town.birch, town.alder].map(it => deny_loan(it, id).status()) == [403, 404]
+      expect newest_loan_marks(town.birch) == "confirmed"
+      expect town.officer.post("/loans/{id}/void", "").status() == 204
+      expect deny_loan(town.cedar, id).text_at("error") == "loan_void"
+    }
   })
 }

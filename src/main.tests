@@ -7,8 +7,9 @@ import server/scenarios {
 }
 import server/two_worlds
 import ./scenes {
-  confirm_loan, credentials, dispense, hire, id_of, lend, listed_ids, log_in, log_in_officer,
-  open_pharmacy, open_town, send_count, start_with_officer, Town, with_server,
+  confirm_loan, credentials, deny_loan, newest_loan_marks, dispense, hire, id_of, lend, listed_ids,
+  log_in, log_in_officer, open_pharmacy, open_town, send_count, start_with_officer, Town,
+  with_server,
 }
 
 test "counts that are sent at the same time all take effect" with scenarios {
@@ -63,6 +64,32 @@ test "a loan that's confirmed and voided at the same time keeps whatever was acc
     listed = town.birch.get("/loans")
     expect voided == 204 and listed.json_at("items.0.is_void") == "true"
     expect confirmed == if listed.json_at("items.0.is_confirmed") == "true" { 204 } else { 409 }
+  })
+}
+
+test "a loan that's confirmed and denied at the same time ends up just confirmed" with scenarios {
+  with_server(() => {
+    town = open_town()
+    id = lend(town.birch, "ALDER", "BIRCH", 4, "2027-02-06").text_at("id")
+    (confirmed, denied) = simulate(
+      only: [],
+      () => tasks.all(() => confirm_loan(town.officer, id), () => deny_loan(town.alder, id)),
+    )
+
+    expect confirmed.status() == 204 and newest_loan_marks(town.birch) == "confirmed"
+    expect denied.status() == 204 or denied.text_at("error") == "loan_confirmed"
+  })
+}
+
+test "whatever fails, an accepted denial is kept" with scenarios {
+  set_time_limit(120s)
+  with_server(() => {
+    town = open_town()
+    id = lend(town.birch, "ALDER", "BIRCH", 4, "2027-02-06").text_at("id")
+    reply = simulate(() => deny_loan(town.alder, id))
+    power_loss()
+    start([])
+    if reply.end is :status(204) { expect newest_loan_marks(town.birch) == "denied" }
   })
 }
 
@@ -142,7 +169,8 @@ fn with_recall(scene: fn()) {
   })
 }
 
-// A customer is a pharmacy, which borrows from Alder, lends to Birch, dispenses and sends a count.
+// A customer is a pharmacy, which borrows from Alder, lends to Birch, denies another loan to it,
+// dispenses and sends a count.
 fn set_up_customer(name: Str) -> Customer {
   (officer, code) = (log_in_officer(), name.upper_ascii())
   pharmacist = open_pharmacy(officer, code)
@@ -150,6 +178,8 @@ fn set_up_customer(name: Str) -> Customer {
   expect lend(pharmacist, "ALDER", code, 2, "2027-02-07").status() == 201
   loan_id = lend(officer, code, "BIRCH", 1, "2027-02-08").text_at("id")
   expect confirm_loan(pharmacist, loan_id).status() == 204
+  mistaken_id = lend(log_in("birch"), code, "BIRCH", 1, "2027-02-08").text_at("id")
+  expect deny_loan(pharmacist, mistaken_id).status() == 204
   expect dispense(pharmacist, code, 1, date: "2027-02-09").status() == 201
   recall_id = pharmacist.get("/notices").text_at("items.0.recall.id")
   expect send_count(pharmacist, recall_id, 1).status() == 204
@@ -179,12 +209,20 @@ test "no sequence of requests breaks a rule" (seed: request_search.Seed) with sc
   request_search.run(with_recall, seed, set_up_customer)
 }
 
+// `two_worlds` needs a denial that works, to try the same with other loans.
+fn town_with_a_denial() -> Town {
+  town = open_town()
+  id = lend(town.birch, "CEDAR", "BIRCH", 1, "2027-02-06", product: "IBU").text_at("id")
+  expect deny_loan(town.cedar, id).status() == 204
+  town
+}
+
 test "a pharmacy can't tell what two others lent each other, if it can't have reached it"
     with scenarios {
   set_time_limit(5m)
   (lender, borrower) = each(("ALDER", "BIRCH"), ("BIRCH", "ALDER"))
   two_worlds.run(with_server, worlds => {
-    town = open_town()
+    town = town_with_a_denial()
     _ = town.recall_after_a_loan()
     _ = worlds.secretly(
       owner: town.alder,
@@ -199,7 +237,7 @@ test "a pharmacy can't tell what another dispensed, if that doesn't move its own
     with scenarios {
   set_time_limit(5m)
   two_worlds.run(with_server, worlds => {
-    town = open_town()
+    town = town_with_a_denial()
     _ = town.recall_after_a_loan()
     _ = worlds.secretly(
       owner: town.alder,
@@ -217,7 +255,7 @@ test "a pharmacy can't tell what another counted, if that doesn't move its own b
   two_worlds.run(
     with_server,
     worlds => {
-      town = open_town()
+      town = town_with_a_denial()
       id = town.recall_after_a_loan()
       expect town.ship("CEDAR", 5, "2027-02-05").status() == 201
       _ = worlds.secretly(

@@ -19,7 +19,9 @@ pub data Loan {
   cartons: Cartons,
   // Whether its lender or an officer vouches for it. Loans stored without this count as confirmed.
   is_confirmed: Bool = true,
-}
+  // Whether one of them says that it was never made. They may be wrong, so it's still traced.
+  is_denied: Bool = false,
+} where not (is_confirmed and is_denied)
 
 pub fn Loan.involves(self, pharmacy: Str) -> Bool { pharmacy == @lender or pharmacy == @borrower }
 

@@ -80,6 +80,15 @@ pub fn lend(
 }
 
 pub fn confirm_loan(client: TestClient, id: Str) -> Reply { client.post("/loans/{id}/confirm", "") }
+pub fn deny_loan(client: TestClient, id: Str) -> Reply { client.post("/loans/{id}/deny", "") }
+
+// Which of "confirmed", "denied" and "void" the newest loan in the client's list is.
+pub fn newest_loan_marks(client: TestClient) -> Text {
+  listed = client.get("/loans")
+  ["confirmed", "denied", "void"]
+    .filter(mark => listed.json_at("items.0.is_{mark}") == "true")
+    .join(", ")
+}
 
 pub fn dispense(
   client: TestClient,

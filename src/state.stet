@@ -51,7 +51,13 @@ pub ShipmentIndexes is store.Indexes<Text, ShipmentRow> {
 pub data LoanRow { product: Text, loan: Loan, recorded_by: Text, is_void: Bool = false }
 
 pub fn LoanRow.confirmed(self) -> LoanRow {
-  LoanRow { ..self, loan: Loan { ..@loan, is_confirmed: true } }
+  LoanRow { ..self, loan: Loan { ..@loan, is_confirmed: true, is_denied: false } }
+}
+
+pub fn LoanRow.denied(self) -> LoanRow {
+  proved require not @loan.is_confirmed
+
+  LoanRow { ..self, loan: Loan { ..@loan, is_denied: true } }
 }
 
 pub data LoanIndexes {
@@ -273,13 +279,16 @@ pub State is saved_state.Stored {
     proved require kept_shipments
 
     workplace = before.pharmacists.get(tx.user_id)?.pharmacy
+
+    // To answer a loan is to confirm or deny it. The next two rules say who may.
     kept_loans = tx.keeps_rule(
-      "an officer or a party records a loan, which is only confirmed, or voided by an officer",
+      "an officer or a party records a loan, which is only answered, or voided by an officer",
       loans.all_changes(before.loans, (_, old_row, row) => match (old_row, row) {
         (_, none) => false
         (none, some(new)) => is_officer or (workplace is some(code) and new.loan.involves(code))
         (some(recorded), some(new)) => (is_officer and new == LoanRow { ..recorded, is_void: true })
           or (not recorded.is_void and new == recorded.confirmed())
+          or (not recorded.is_void and not recorded.loan.is_confirmed and new == recorded.denied())
       }),
     )
     proved require kept_loans
@@ -295,6 +304,17 @@ pub State is saved_state.Stored {
       }),
     )
     proved require kept_confirmations
+
+    kept_denials = tx.keeps_rule(
+      "only the lender or an officer denies a loan",
+      loans.all_changes(before.loans, (_, old_row, row) => {
+        match (old_row?.loan.is_denied else false, row?.loan.is_denied else false) {
+          (false, true) => is_officer or workplace == row?.loan.lender
+          else => true
+        }
+      }),
+    )
+    proved require kept_denials
 
     // The quota goes by this name.
     kept_recorder = tx.keeps_rule(

@@ -44,6 +44,7 @@ fn example_state() -> State {
   state.shipments.put("1", shipment)
   state.loans.put("1", loan)
   state.loans.put("unconfirmed", unconfirmed)
+  state.loans.put("denied", unconfirmed.denied())
   state.loans.put("void", LoanRow { ..unconfirmed, is_void: true })
   state.dispensings.put("1", dispensing)
   state.recalls.put("1", recall)
@@ -90,7 +91,7 @@ test "only an officer records a shipment, and after that it can only be voided" 
   expect not is_allowed("olive", state => state.shipments.remove("1"))
 }
 
-test "an officer or a party records a loan, which is only confirmed, or voided by an officer" {
+test "an officer or a party records a loan, which is only answered, or voided by an officer" {
   voided = LoanRow { ..loan, is_void: true }
   for user in ["olive", "ann", "bo"] {
     expect is_allowed(user, state => state.loans.put("2", LoanRow {
@@ -117,6 +118,19 @@ test "an officer or a party records a loan, which is only confirmed, or voided b
     ..unconfirmed.confirmed(),
     is_void: true,
   }))
+
+  denied = unconfirmed.denied()
+  expect not is_allowed("ann", state => state.loans.put("unconfirmed", LoanRow {
+    ..denied,
+    product: "IBU",
+  }))
+
+  expect not is_allowed("ann", state => state.loans.put("void", LoanRow {
+    ..denied,
+    is_void: true,
+  }))
+
+  expect not is_allowed("bo", state => state.loans.put("denied", unconfirmed))
 }
 
 test "only the lender or an officer confirms a loan, and a confirmation is never lost" {
@@ -128,6 +142,18 @@ test "only the lender or an officer confirms a loan, and a confirmation is never
     == may_confirm
   expect not is_allowed(user, state => state.loans.put("1", LoanRow {
     ..unconfirmed,
+    recorded_by: "ann",
+  }))
+}
+
+test "only the lender or an officer denies a loan, and not one that's confirmed" {
+  user = each("olive", "ann", "bo", "cy")
+  (denied, may_deny) = (unconfirmed.denied(), user == "olive" or user == "ann")
+  expect is_allowed(user, state => state.loans.put("unconfirmed", denied)) == may_deny
+  expect is_allowed(user, state => state.loans.put("2", LoanRow { ..denied, recorded_by: user }))
+    == may_deny
+  expect not is_allowed(user, state => state.loans.put("1", LoanRow {
+    ..denied,
     recorded_by: "ann",
   }))
 }
