@@ -100,7 +100,9 @@ fn visible_to(
   }
 
   claim if succeeds and filter.unconfirmed {
-    every item in result.items { not item.is_confirmed and not item.is_void }
+    every item in result.items {
+      not item.is_confirmed and not item.is_denied and not item.is_void
+    }
   }
 
   page = match access.viewer(state, user_id, role) {

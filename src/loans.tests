@@ -183,6 +183,10 @@ test "a denied loan stays listed, and denying it again changes nothing" with sce
         expect newest_loan_marks(reader) == "denied"
       }
 
+      for reader in [town.alder, town.birch, town.cedar, town.officer] {
+        expect listed_ids(reader, "/loans?unconfirmed=true&").is_empty()
+      }
+
       before = town.officer.get("/loans").body
       expect deny_loan(town.cedar, id).status() == 204
       expect town.officer.get("/loans").body == before
@@ -249,5 +253,36 @@ test "a confirmed loan can't be denied, however it was confirmed" with scenarios
       expect town.officer.post("/loans/{id}/void", "").status() == 204
       expect deny_loan(town.cedar, id).text_at("error") == "loan_void"
     }
+  })
+}
+
+test "a report doesn't count a denied loan as unconfirmed" with scenarios {
+  with_server(() => {
+    town = open_town()
+    expect town.ship("ALDER", 10, "2026-12-01").status() == 201
+    report = "/recalls/{town.recall("B7").text_at("id")}"
+    (first, second) = (borrow_from_cedar(town, 4), borrow_from_cedar(town, 2))
+    expect town.officer.get(report).int_at("unconfirmed_loans") == 2
+    expect deny_loan(town.cedar, first).status() == 204
+    expect town.officer.get(report).int_at("unconfirmed_loans") == 1
+    expect confirm_loan(town.cedar, second).status() == 204
+    expect town.officer.get(report).int_at("unconfirmed_loans") == 0
+  })
+}
+
+test "a lender's denial doesn't clear the borrower, until an officer voids the loan"
+    with scenarios {
+  with_server(() => {
+    town = open_town()
+    expect town.ship("CEDAR", 10, "2026-12-01").status() == 201
+    loan = borrow_from_cedar(town, 4)
+    id = town.recall("B7").text_at("id")
+    notices = town.birch.get("/notices").body
+    expect deny_loan(town.cedar, loan).status() == 204
+    expect town.standings(id) == "cleared 0-0, precautionary 0-4, definite 6-10"
+    expect town.birch.get("/notices").body == notices
+
+    expect town.officer.post("/loans/{loan}/void", "").status() == 204
+    expect town.standings(id) == "cleared 0-0, cleared 0-0, definite 10-10"
   })
 }

@@ -7,7 +7,7 @@ import time { Date }
 import server/scenarios { kill, start, TestClient }
 import ./records { Cartons, Count, Dispensing, Found, Loan, Records, Shipment }
 import ./scenes {
-  confirm_loan, dispense, lend, listed_ids, open_town, send_count, Town, with_server,
+  confirm_loan, deny_loan, dispense, lend, listed_ids, open_town, send_count, Town, with_server,
 }
 import ./tracing { Trace }
 
@@ -48,7 +48,7 @@ fn Ledger.step(edit self, town: Town, edit rng: Rng) {
   // The names of one product and of one batch begin with another's.
   product = pick(edit rng, ["AMOX", "AMOX", "AMOX", "AMOX-2"])
   pharmacy = pick(edit rng, codes)
-  match rng.below(17) {
+  match rng.below(19) {
     0 | 1 => @add_shipment(town, edit rng, product, pick(edit rng, ["B7", "b7", "B77", "B8"]))
     2 => if not @shipments.is_empty() {
       voided = @shipments.remove(rng.below(@shipments.size))
@@ -76,7 +76,7 @@ fn Ledger.step(edit self, town: Town, edit rng: Rng) {
       status = confirm_loan(town.pharmacist(pharmacy), lent.id).status()
       if pharmacy == lent.loan.lender {
         expect status == 204
-        lent.loan.is_confirmed = true
+        lent.loan = Loan { ..lent.loan, is_confirmed: true, is_denied: false }
       } else {
         expect status == if pharmacy == lent.loan.borrower { 403 } else { 404 }
       }
@@ -90,6 +90,12 @@ fn Ledger.step(edit self, town: Town, edit rng: Rng) {
     11 => if not @dispensings.is_empty() {
       voided = @dispensings.remove(rng.below(@dispensings.size))
       expect town.officer.post("/dispensings/{voided.id}/void", "").status() == 204
+    }
+    12 | 13 => if not @loans.is_empty() {
+      edit lent = @loans[rng.below(@loans.size)]
+      status = deny_loan(town.pharmacist(lent.loan.lender), lent.id).status()
+      expect status == if lent.loan.is_confirmed { 409 } else { 204 }
+      lent.loan.is_denied = not lent.loan.is_confirmed
     }
     else => {
       borrower = pick(edit rng, codes.filter(code => code != pharmacy))
@@ -165,12 +171,13 @@ fn Ledger.compare(self, town: Town) {
 
     expect report.int_at("audience") == standings.count(line => not line.starts_with("cleared"))
     followed = traced.records.loans.filter(it => it.date.day_number() >= traced.records.first_day())
-    expect report.int_at("unconfirmed_loans") == followed.count(it => not it.is_confirmed)
+    expect report.int_at("unconfirmed_loans")
+      == followed.count(it => not it.is_confirmed and not it.is_denied)
     expect (report.json_at("contradiction") != "null") == (traced.verdict is :contradiction(_))
     expect (report.json_at("shortfall") != "null") == (traced.verdict is :shortfall(_))
   }
 
-  unconfirmed = @loans.filter(it => not it.loan.is_confirmed).reversed()
+  unconfirmed = @loans.filter(it => not it.loan.is_confirmed and not it.loan.is_denied).reversed()
   expect listed_ids(town.officer, "/loans?unconfirmed=true&") == unconfirmed.map(it => it.id)
   for index, code in codes {
     expect listed_notices(town.pharmacist(code)) == notices[index]

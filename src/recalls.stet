@@ -123,7 +123,8 @@ fn report(state: State, id: Str, recall: Recall) -> Report {
   // The totals are those of the records, and a flag is up whenever some count isn't trusted.
   claim result.shipped == known.shipments.sum(shipment => Int(shipment.cartons))
   claim result.found == known.counts.values().sum(count => Int(count.found))
-  claim result.unconfirmed_loans == known.loans.count(loan => not loan.is_confirmed)
+  claim result.unconfirmed_loans
+    == known.loans.count(loan => not loan.is_confirmed and not loan.is_denied)
   claim result.contradiction?.cartons
     == if verdict is :contradiction(excess) { some(excess.cartons) } else { none }
   claim result.shortfall?.cartons
@@ -167,7 +168,7 @@ fn report(state: State, id: Str, recall: Recall) -> Report {
       none
     },
     shortfall: if traced.verdict is :shortfall(short) { MismatchView(short) } else { none },
-    unconfirmed_loans: traced.records.unconfirmed_loans(),
+    unconfirmed_loans: traced.records.unanswered_loans(),
     audience: pharmacies.count(line => line.standing.value.status is not :cleared),
     pharmacies,
   }

@@ -24,6 +24,7 @@ pub data Loan {
 } where not (is_confirmed and is_denied)
 
 pub fn Loan.involves(self, pharmacy: Str) -> Bool { pharmacy == @lender or pharmacy == @borrower }
+pub fn Loan.is_unanswered(self) -> Bool { not @is_confirmed and not @is_denied }
 
 // Cartons that went to patients. As with a loan, any number of them may be of the batch.
 pub data Dispensing { pharmacy: Text, date: Date, cartons: Cartons }
@@ -45,7 +46,7 @@ pub fn Records.size(self) -> Int {
   1 + @shipments.size + @loans.size + @dispensings.size + @counts.size
 }
 
-pub fn Records.unconfirmed_loans(self) -> Int { @loans.count(loan => not loan.is_confirmed) }
+pub fn Records.unanswered_loans(self) -> Int { @loans.count(loan => loan.is_unanswered()) }
 
 pub fn Records.confirmed_only(self) -> Records {
   Records {

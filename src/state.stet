@@ -77,7 +77,7 @@ pub LoanIndexes is store.Indexes<Text, LoanRow> {
     @party.add(row.loan.lender)
     @party.add(row.loan.borrower)
     @recorder.add(row.recorded_by)
-    if not row.is_void and not row.loan.is_confirmed {
+    if not row.is_void and row.loan.is_unanswered() {
       @awaits_confirmation.add(true)
       @awaiting_party.add(row.loan.lender)
       @awaiting_party.add(row.loan.borrower)

@@ -53,7 +53,7 @@ pub fn Trace.new(records: Records) -> Trace {
   // Only confirmed loans can explain a count, but any loan may have carried the batch.
   trusting = Network(records.confirmed_only(), :consistent)
   verdict = judge(trusting, shipped, found)
-  network = if verdict is :consistent and records.unconfirmed_loans() == 0 {
+  network = if verdict is :consistent and records.loans.all(loan => loan.is_confirmed) {
     trusting
   } else {
     drop(trusting)  // A request hasn't the memory for two of the largest networks.

@@ -420,6 +420,18 @@ test "whatever a borrower says it borrowed, no flag changes and no bound narrows
   }
 }
 
+test "whichever loans are denied, no flag, bound or date changes" {
+  var rng = random.new(7)
+  for _ in 0..2_000 {
+    var records = with_dispensings(edit rng, partly_confirmed(edit rng, small_records(edit rng)))
+    before = Trace(records)
+    for edit loan in records.loans { loan.is_denied = not loan.is_confirmed and rng.below(3) > 0 }
+    after = Trace(records)
+    expect after.verdict == before.verdict and after.earliest == before.earliest
+    expect places().all(place => after.share_at(place) == before.share_at(place))
+  }
+}
+
 test "a dispensing changes no contradiction, and narrows no bound unless it lessens a shortfall" {
   set_time_limit(120s)
   var rng = random.new(5), lessened = 0
