@@ -74,7 +74,7 @@ fn record(caller: SignedIn<Text>, request: Request, new: NewLoan) -> Response {
   })
 }
 
-data Filter is http.Query { unconfirmed: Bool = false }
+data Filter is http.Query { unconfirmed: Bool = false, denied: Bool = false }
 
 fn list(
   caller: SignedIn<Text>,
@@ -105,9 +105,24 @@ fn visible_to(
     }
   }
 
-  page = match access.viewer(state, user_id, role) {
+  claim if succeeds and filter.denied {
+    every item in result.items { item.is_denied and not item.is_void }
+  }
+
+  claim if succeeds {
+    every item in result.items { not (item.is_confirmed and item.is_denied) }
+  }
+
+  viewer = access.viewer(state, user_id, role)
+  if filter.unconfirmed and filter.denied { return Page { items: [], next: none } }
+
+  page = match viewer {
     :officer if filter.unconfirmed => {
       rows = state.loans.all_with_key(it => it.awaits_confirmation, true).reversed()
+      rows.page(wanted.from, wanted.limit, (id, row) => view(id, row))
+    }
+    :officer if filter.denied => {
+      rows = state.loans.all_with_key(it => it.denied, true).reversed()
       rows.page(wanted.from, wanted.limit, (id, row) => view(id, row))
     }
     :officer =>
@@ -115,6 +130,8 @@ fn visible_to(
     :pharmacist(pharmacy) => {
       rows = if filter.unconfirmed {
         state.loans.all_with_key(it => it.awaiting_party, pharmacy)
+      } else if filter.denied {
+        state.loans.all_with_key(it => it.denied_party, pharmacy)
       } else {
         state.loans.all_with_key(it => it.party, pharmacy)
       }

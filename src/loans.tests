@@ -181,8 +181,10 @@ test "a denied loan stays listed, and denying it again changes nothing" with sce
     for _ in 0..2 {
       for reader in [town.birch, town.cedar, town.officer] {
         expect newest_loan_marks(reader) == "denied"
+        expect listed_ids(reader, "/loans?denied=true&") == [id]
       }
 
+      expect listed_ids(town.alder, "/loans?denied=true&").is_empty()
       for reader in [town.alder, town.birch, town.cedar, town.officer] {
         expect listed_ids(reader, "/loans?unconfirmed=true&").is_empty()
       }
@@ -220,6 +222,10 @@ test "confirming a denied loan ends the denial" with scenarios {
     expect confirm_loan(town.birch, id).status() == 403
     expect confirm_loan(town.cedar, id).status() == 204
     expect newest_loan_marks(town.birch) == "confirmed"
+    for reader in [town.birch, town.cedar, town.officer] {
+      expect listed_ids(reader, "/loans?unconfirmed=true&").is_empty()
+      expect listed_ids(reader, "/loans?denied=true&").is_empty()
+    }
   })
 }
 
@@ -230,6 +236,9 @@ test "a denied loan can be voided, and then can't be denied" with scenarios {
     expect deny_loan(town.cedar, id).status() == 204
     expect town.officer.post("/loans/{id}/void", "").status() == 204
     expect newest_loan_marks(town.birch) == "denied, void"
+    for reader in [town.birch, town.cedar, town.officer] {
+      expect listed_ids(reader, "/loans?denied=true&").is_empty()
+    }
 
     refused = deny_loan(town.cedar, id)
     expect refused.status() == 409 and refused.text_at("error") == "loan_void"
@@ -285,4 +294,26 @@ test "a lender's denial doesn't clear the borrower, until an officer voids the l
     expect town.officer.post("/loans/{loan}/void", "").status() == 204
     expect town.standings(id) == "cleared 0-0, cleared 0-0, definite 10-10"
   })
+}
+
+test "denied loans are paged newest first, whatever order they were denied in" with scenarios {
+  with_server(() => {
+    town = open_town()
+    ids = [1, 2, 3, 4].map(cartons => borrow_from_cedar(town, cartons))
+    for id in [ids[3], ids[0], ids[1]] { expect deny_loan(town.cedar, id).status() == 204 }
+
+    for reader in [town.birch, town.cedar, town.officer] {
+      first = reader.get("/loans?denied=true&limit=2")
+      second = reader.get("/loans?denied=true&limit=2&from={first.text_at("next")}")
+      expect cartons_in(first) == [4, 2] and cartons_in(second) == [1]
+      expect second.json_at("next") == "null"
+      expect cartons_in(reader.get("/loans?unconfirmed=true")) == [3]
+      expect cartons_in(reader.get("/loans?denied=false")) == [4, 3, 2, 1]
+      expect reader.get("/loans?denied=true&unconfirmed=true").body == `{"items":[],"next":null}`
+    }
+  })
+}
+
+fn cartons_in(page: scenarios.Reply) -> List<Int> {
+  List.filled_by(page.int_at("items.size"), index => page.int_at("items.{index}.cartons"))
 }

@@ -233,6 +233,21 @@ test "a pharmacy can't tell what two others lent each other, if it can't have re
   })
 }
 
+test "a pharmacy can't tell that a loan between two others was denied" with scenarios {
+  set_time_limit(5m)
+  two_worlds.run(with_server, worlds => {
+    town = town_with_a_denial()
+    _ = town.recall_after_a_loan()
+    id = lend(town.birch, "ALDER", "BIRCH", 3, "2027-02-07").text_at("id")
+    _ = worlds.secretly(
+      owner: town.alder,
+      outsiders: [town.cedar, anonymous()],
+      () => deny_loan(town.alder, id),
+    )
+    worlds.also_get(["/loans?denied=true", "/loans?unconfirmed=true"])
+  })
+}
+
 test "a pharmacy can't tell what another dispensed, if that doesn't move its own bounds"
     with scenarios {
   set_time_limit(5m)

@@ -66,6 +66,8 @@ pub data LoanIndexes {
   recorder: store.Index<Text>,
   awaits_confirmation: store.Index<Bool>,
   awaiting_party: store.Index<Text>,
+  denied: store.Index<Bool>,
+  denied_party: store.Index<Text>,
 }
 
 pub LoanIndexes is store.Indexes<Text, LoanRow> {
@@ -81,6 +83,12 @@ pub LoanIndexes is store.Indexes<Text, LoanRow> {
       @awaits_confirmation.add(true)
       @awaiting_party.add(row.loan.lender)
       @awaiting_party.add(row.loan.borrower)
+    }
+
+    if not row.is_void and row.loan.is_denied {
+      @denied.add(true)
+      @denied_party.add(row.loan.lender)
+      @denied_party.add(row.loan.borrower)
     }
   }
 }
