@@ -1,13 +1,13 @@
 // SPEC.md's promises, proved of any bounds for which `histories.are_bounds` holds. They would fail
 // if `histories.is_possible` let cartons go back in time, or let a disputed count clear anyone.
-// The one about unconfirmed loans is proved of `Trace` itself, since that's what judges the counts.
+// Those about unconfirmed and denied loans are proved of `Trace` itself, which judges the counts.
 import ./histories { could_have, end_of_time, History, is_never_sooner }
 import ./places { Place }
-import ./records { Records }
+import ./records { Loan, Records }
 import ./tracing { Share, Trace }
 import ./verdicts { Verdict }
 
-part proofs/dispensings, proofs/promises, proofs/totals, proofs/unconfirmed
+part proofs/denials, proofs/dispensings, proofs/promises, proofs/totals, proofs/unconfirmed
 
 // A pharmacy that's cleared found none, and in every history has lent on all that it received, and
 // given none to patients.
@@ -182,6 +182,46 @@ pub spec fn is_without_loan(records: Records, index: Int, others: Records) -> Bo
     and identical(others.shipments, records.shipments)
     and identical(others.dispensings, records.dispensings)
     and identical(others.counts, records.counts)
+}
+
+// A lender can't get anyone out of a recall by denying a loan. No flag or bound changes.
+pub proof fn denial_clears_nobody(before: Records, index: Int, after: Records, place: Place) {
+  require is_with_denial(before, index, after)
+  claim if Trace(before) returns first and Trace(after) returns second {
+    identical(first.verdict, second.verdict)
+  }
+
+  claim if Trace(before) returns first
+      and Trace(after) returns second
+      and first.share_at(place) returns was
+      and second.share_at(place) returns now {
+    now == was
+  }
+
+  (head, tail) = (before.loans[..index], before.loans[index + 1..])
+  filter_join(head + [before.loans[index]], tail, it => it.is_confirmed)
+  filter_join(head + [after.loans[index]], tail, it => it.is_confirmed)
+  prove before.loans == head + [before.loans[index]] + tail
+  prove identical(
+    before.loans.filter(it => it.is_confirmed),
+    after.loans.filter(it => it.is_confirmed),
+  )
+  denial_keeps_histories(before, index, after, place)
+}
+
+// Whether `after` is the same records, once the loan at `index` has been denied.
+pub spec fn is_with_denial(before: Records, index: Int, after: Records) -> Bool {
+  0 <= index < before.loans.size
+    and not before.loans[index].is_confirmed
+    and identical(
+      after.loans,
+      before.loans[..index]
+        + [Loan { ..before.loans[index], is_denied: true }]
+        + before.loans[index + 1..],
+    )
+    and identical(after.shipments, before.shipments)
+    and identical(after.dispensings, before.dispensings)
+    and identical(after.counts, before.counts)
 }
 
 // A dispensing that leaves the verdict as it was narrows no bounds.
