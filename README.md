@@ -60,7 +60,7 @@ api $olive GET /recalls/$id  # Patients were given 2, and the 4 that are unaccou
 | Officer | `POST` and `GET /pharmacists`, `DELETE /pharmacists/:id` | `pharmacy`, `name`, `password` |
 | Officer | `POST` and `GET /shipments` | `product`, `batch`, `pharmacy`, `date`, `cartons` |
 | Officer, or either party | `POST` and `GET /loans` | `product`, `lender`, `borrower`, `date`, `cartons` |
-| Officer, or the lender | `POST /loans/:id/confirm` | |
+| Officer, or the lender | `POST /loans/:id/confirm`, `POST /loans/:id/deny` | |
 | Officer, or that pharmacy | `POST` and `GET /dispensings` | `product`, `pharmacy`, `date`, `cartons` |
 | Officer | `POST /shipments/:id/void`, `POST /loans/:id/void`, `POST /dispensings/:id/void` | |
 | Officer | `POST` and `GET /recalls`, `GET /recalls/:id` | `product`, `batch`, `reason` |
@@ -73,7 +73,12 @@ an `idempotency-key` header.
 
 A loan that its borrower records has `is_confirmed` false until the lender or an officer confirms it.
 Until then it can spread a notice, but can't explain a count. `GET /loans?unconfirmed=true` lists just
-those that are neither confirmed nor void.
+those that aren't confirmed, denied or void.
+
+A lender that never made such a loan can deny it, as can an officer. That sets `is_denied`, and
+confirming it later sets it back. Denying a loan that's already confirmed gets 409 `loan_confirmed`.
+`GET /loans?denied=true` lists just those that are denied and not void, for the officer to take up with
+their borrowers. **A denied loan still spreads a notice** until an officer voids it.
 
 A notice has an `instruction`, and these fields, which the report also has for each pharmacy:
 
@@ -84,10 +89,10 @@ A notice has an `instruction`, and these fields, which the report also has for e
 - `count` and `needs_count`: its latest count, and whether the recall is waiting for one.
 
 The officer's report, `GET /recalls/:id`, has the cartons `shipped`, `found` and `unaccounted` for,
-the number of `unconfirmed_loans` that the recall follows, and the size of the `audience`. Its
-`dispensed` has bounds for the whole batch, which can be tighter than the sum of the pharmacies', and
-its `at_least` counts as accounted for. Two more fields are null, or give a number of `cartons` and the
-`pharmacies` to ask:
+the number of `unconfirmed_loans` that the recall follows and nobody has denied, and the size of the
+`audience`. Its `dispensed` has bounds for the whole batch, which can be tighter than the sum of the
+pharmacies', and its `at_least` counts as accounted for. Two more fields are null, or give a number of
+`cartons` and the `pharmacies` to ask:
 
 - `contradiction`: more were counted than were shipped, or than could have reached those pharmacies.
 - `shortfall`: cartons weren't found where they have to be, and no recorded dispensing explains it.
@@ -111,13 +116,14 @@ its own count. A *share* is what a history leaves with a pharmacy and its patien
 - Counts that fit no history are flagged, as a contradiction or a shortfall.
 - Adding an unconfirmed loan to any records changes no flag, narrows no bounds, and never lowers the
   number unaccounted for. A history may use any loan, so notices still follow it.
+- Marking one of a recall's unconfirmed loans as denied changes no flag and no bounds.
 - Adding a dispensing narrows no bounds, if it leaves the flags' sizes and pharmacies as they were.
 - A pharmacy is cleared only if it found none and no possible history leaves it or its patients any.
   Its notice is definite exactly when its lower bound is above 0, which it is if it found any.
 - Of the recalls before its `next`, a page of notices leaves out only those in which the pharmacy is
   cleared. Their order, and that following `next` gives each notice once and ends, are only tested.
 - The report has a line for every registered pharmacy, and its audience is those that aren't cleared.
-  Its `unconfirmed_loans` counts those among the recall's records.
+  Its `unconfirmed_loans` counts the recall's loans that are neither confirmed nor denied.
   The replies' JSON and the wording of an instruction are only tested.
 - A loan made before the lender could have received the batch spreads nothing, and a pharmacy that only
   such loans reach is cleared unless it found some (src/promises.stet). A lender that a contradiction
@@ -139,7 +145,11 @@ its own count. A *share* is what a history leaves with a pharmacy and its patien
 - No route replaces a count with one that has both an earlier date and a lower total, or records a
   loan or a dispensing in another's name.
 - No route confirms a loan unless its lender or an officer calls it, confirms a void one, or takes a
-  confirmation back. The list of unconfirmed loans has no others. That it has them all is only tested.
+  confirmation back.
+- No route denies a loan unless its lender or an officer calls it, or denies one that's void or
+  confirmed. A loan's type doesn't let it be both denied and confirmed.
+- The list of unconfirmed loans has none that's confirmed, denied or void, and the list of denied loans
+  has only those that are denied and not void. That each list is complete is only tested.
 - A pharmacist's notices are worked out for their own pharmacy, and the loans and dispensings in their
   lists are its own.
 
@@ -171,7 +181,7 @@ the store for its tables and indexes, and of the server library for who is signe
   it moves its own notice. NOTES.md says how it can make them move.
 - That a date after today at `UTC_OFFSET` is refused, and that a bad offset stops the server.
 - That a removed officer is shut out for good, and that one remains when they remove each other at once.
-- That accepted records and confirmations survive crashes and power failures.
+- That accepted records, confirmations and denials survive crashes and power failures.
 
 ## Speed
 
