@@ -200,7 +200,7 @@ Bounds are worked out on each read. A report gets 5 minutes, and any other read 
 |-|-|-|
 | 60,000 over 200 days, all of 1 to 8 cartons, with 600 pharmacies shipped the batch | 0.2 s | 4 s |
 | The same, once every pharmacy has counted | 0.2 s | 5 s |
-| 60,000, with the worst loans that were tried | 0.3 s | 70 to 110 s |
+| 60,000, with the worst loans that were tried | 0.3 s | 70 to 135 s |
 | 450,000 small ones | 0.5 s | 25 s |
 
 A page of notices traces one recall, or as many as have 100,000 records between them.
