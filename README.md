@@ -99,79 +99,94 @@ pharmacies', and its `at_least` counts as accounted for. Two more fields are nul
 
 ## What's proved and what's tested
 
-A *history* says how many of each loan's and each dispensing's cartons were of the batch. It's possible
-if nobody ever ends a day having lent, dispensed or set aside more than they received, and each trusted
-search found all that was left. src/histories.stet defines that from the records alone, and the proofs
-are in its terms. Every count is trusted, except those that a shortfall names, and any during a
-contradiction. A pharmacy that a contradiction names may also have had its `cartons` from nowhere, up to
-its own count. A *share* is what a history leaves with a pharmacy and its patients, up to the larger of
-`shipped` and `found`.
+The records don't say which cartons were of the batch, so the proofs cover every way it could have gone.
+src/histories.stet defines these terms:
 
-**Proved**
+- A *history* says how many of each loan's and each dispensing's cartons were of the batch.
+- It's *possible* if nobody ends a day having lent, dispensed or set aside more than they received, and
+  each trusted search found all that was left from earlier days.
+- A count is *trusted* unless a shortfall names it, or there's a contradiction. During a contradiction,
+  found cartons aren't taken to be set aside. A pharmacy that it names may also have had the
+  contradiction's `cartons` from nowhere, up to its own count, since the first shipment or count.
+- A *share* is what a history leaves with a pharmacy and its patients. It's never less than the pharmacy
+  found, or more than the larger of `shipped` and `found`.
+
+All of the proofs have these limits:
+
+- **They take the records to be true.** A false count or confirmed loan, or a wrong date, batch number or
+  lender, can clear a pharmacy that has the batch. A dispensing that nobody recorded can clear one whose
+  patients have it.
+- **Which counts are trusted is only tested.** The bounds are proved for whichever flag the report shows.
+- **They don't promise an answer.** A request can still panic, time out or run out of memory. One very
+  large recall can make a pharmacy's whole list of notices fail (REVIEWS.md).
+- They rely on the store for its tables and indexes, and on the server library for who is signed in.
+
+**Proved of the bounds**
 - Every possible history gives a pharmacy a share within its bounds, in its notice and in the report.
-  Each bound is reached by one, so they're as tight as can be, even in a shortfall or a contradiction.
-  The same goes for each pharmacy's `dispensed`, and for the report's.
+  Each bound is reached by some history, so none could be tighter. The same goes for each pharmacy's
+  `dispensed`, and for the report's.
+- A pharmacy is cleared only if it found none and no possible history leaves it or its patients any.
+  Its notice is definite exactly when its lower bound is above 0, as it is if it found any.
+- A loan made before the lender could have received the batch spreads nothing. A pharmacy that only
+  such loans reach is cleared, unless it found some.
 - No upper bound is more than the larger of `shipped` and `found`. That limit never hides a carton that
   was shipped.
-- Counts that fit no history are flagged, as a contradiction or a shortfall.
-- Adding an unconfirmed loan to any records changes no flag, narrows no bounds, and never lowers the
-  number unaccounted for. A history may use any loan, so notices still follow it.
-- Marking one of a recall's unconfirmed loans as denied changes no flag and no bounds.
-- Adding a dispensing narrows no bounds, if it leaves the flags' sizes and pharmacies as they were.
-- A pharmacy is cleared only if it found none and no possible history leaves it or its patients any.
-  Its notice is definite exactly when its lower bound is above 0, which it is if it found any.
-- Of the recalls before its `next`, a page of notices leaves out only those in which the pharmacy is
-  cleared. Their order, and that following `next` gives each notice once and ends, are only tested.
-- The report has a line for every registered pharmacy, and its audience is those that aren't cleared.
-  Its `unconfirmed_loans` counts the recall's loans that are neither confirmed nor denied.
-  The replies' JSON and the wording of an instruction are only tested.
-- A loan made before the lender could have received the batch spreads nothing, and a pharmacy that only
-  such loans reach is cleared unless it found some (src/promises.stet). A lender that a contradiction
-  names counts as one that could have had the batch since the first shipment or count.
 - During a contradiction, no upper bound is lower than it would be if nobody had counted.
+- Adding an unconfirmed loan changes no flag, narrows no bounds, and never lowers the number
+  unaccounted for. Notices still follow it.
+- Whether an unconfirmed loan is marked as denied makes no difference to any flag or bound.
+- Adding a dispensing narrows no bounds, as long as the flags stay just as they were.
+
+**Proved of notices and the report**
+- A recall uses its own counts, its batch's shipments, and its product's loans and dispensings from the
+  first shipment or count on. It leaves out just the void ones. That no loan or dispensing is used twice
+  is only tested.
 - `needs_count` is true exactly while some possible history leaves more on the pharmacy's shelf than it
   has found, or a contradiction names it.
-- `since` is exactly the first date on which shipments and loans could have brought the batch, and no
-  possible history has the pharmacy dispense any before it.
-- A recall's records are its own counts, its batch's shipments, and its product's loans and dispensings
-  from the first shipment or count on. None is left out, and none is void. That no loan or dispensing
-  is taken twice is only tested.
-- The cartons found, certainly dispensed and unaccounted for add up to those shipped, plus a
-  contradiction's excess. Those found and certainly dispensed are never more than were shipped, except
-  during a contradiction, when none is certainly dispensed.
-- No route breaks the rules on who may change each kind of record, removes a shipment, loan, dispensing,
-  recall or count, or records a shipment, loan or dispensing for a pharmacy that isn't registered. Each
-  write is checked too.
-- No route replaces a count with one that has both an earlier date and a lower total, or records a
-  loan or a dispensing in another's name.
-- No route confirms a loan unless its lender or an officer calls it, confirms a void one, or takes a
-  confirmation back.
-- No route denies a loan unless its lender or an officer calls it, or denies one that's void or
-  confirmed. A loan's type doesn't let it be both denied and confirmed.
-- The list of unconfirmed loans has none that's confirmed, denied or void, and the list of denied loans
-  has only those that are denied and not void. That each list is complete is only tested.
-- A pharmacist's notices are worked out for their own pharmacy, and the loans and dispensings in their
-  lists are its own.
+- `since` is the first date on which shipments, loans or a contradiction could have brought the batch.
+  No possible history has the pharmacy dispense any before it.
+- A page of notices skips a recall only if the pharmacy is cleared in it. The order, and that following
+  `next` gives each notice once and ends, are only tested.
+- The report has a line for every registered pharmacy, and its audience is those that aren't cleared.
+  Its `unconfirmed_loans` counts the recall's loans that are neither confirmed nor denied.
+- The cartons found, certainly dispensed and unaccounted for add up to those shipped, plus any
+  contradiction's `cartons`. Without a contradiction, those found and certainly dispensed are never more
+  than were shipped. With one, none is certainly dispensed.
 
-All of that is about the records, and takes them to be true. A false count or confirmed loan, or a
-record with the wrong date, can clear a pharmacy that has the batch. A dispensing that nobody
-recorded can clear one whose patients have it.
-
-The proofs cover calls that return, so they don't rule out a panic or a timeout. They take the word of
-the store for its tables and indexes, and of the server library for who is signed in.
+**Proved of who may do what**
+- Only an officer registers a pharmacy or a product, says where a pharmacist works, records a shipment
+  or posts a recall.
+- Only an officer or a pharmacy that took part records a loan or a dispensing, and never in another's
+  name. A shipment, loan or dispensing is recorded only for registered pharmacies.
+- No shipment, loan, dispensing, recall or count is ever removed.
+- Only an officer voids a record, and only the lender or an officer confirms or denies a loan. That
+  confirming or denying leaves the rest of the loan alone, and so can't void or alter it, is only tested.
+- Nobody confirms or denies a loan once it's void, or takes a confirmation back. No loan is both denied
+  and confirmed.
+- Only a pharmacy's own pharmacists give its count. It's never replaced by one that has both an earlier
+  date and a lower total, but a lower count from the same day or later may replace it.
+- A pharmacist's notices are worked out for their own pharmacy, and their lists have only its own loans
+  and dispensings.
+- The list of unconfirmed loans has none that's confirmed, denied or void. The list of denied loans has
+  only those that are denied and not void. That each list is complete is only tested.
 
 **Checked on every call**
-- The bounds start from a library's maximum flow, and reroute it. That flow and each rerouting's
-  result are checked, and a wrong one fails the request. The proofs about bounds rest on those checks.
-- So is the size of the flow that measures an excess. It follows that counts over the number shipped
-  are a contradiction of at least the difference, and that the number unaccounted for is between 0 and
-  the number shipped.
-- A pharmacist's quotas of loans and dispensings are checked on every write.
+
+If one of these checks fails, so does the request.
+- The search that finds the bounds isn't proved, so its answers are checked. The proofs about bounds
+  rest on that. So does the rule that counts which fit no history are flagged, as a contradiction or a
+  shortfall.
+- A contradiction's size is checked against `shipped` and `found`. It follows that counts over the number
+  shipped are a contradiction of at least the difference, and that the number unaccounted for is between
+  0 and the number shipped.
+- Each write is checked against a pharmacist's quotas of loans and dispensings, and again against the
+  rules above on who may change a record.
 
 **Only tested**
 - That counts which fit a history of the confirmed loans aren't flagged, which flag the others get, and
-  its exact size and pharmacies. So which counts are trusted is only tested. Thirty thousand small
-  cases compare all of that, the bounds and `since` with a model that lists every journey of every carton.
+  its exact size and pharmacies. Thirty thousand small cases compare all of that, the bounds and `since`
+  with a model that lists every journey of every carton.
+- The replies' JSON, and the wording of an instruction.
 - That a dispensing never changes a contradiction, and changes a shortfall only by lessening it.
 - That honest counts never clear a pharmacy that still has the batch, even if some loans aren't
   confirmed or some dispensings aren't recorded.
