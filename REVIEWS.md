@@ -67,3 +67,99 @@ Each of these was seen, and follows README.md or NOTES.md, but could hurt someon
    so if its patients got those 4, nobody contacts them.
 8. **Any pharmacist can read off another's count.** Alder counts 7. Cedar records a loan of 1,000 from
    Alder, and its own notice then says at most 3.
+
+## 9 January 2027, at eb31925
+
+### What was tried
+This looked where the review above didn't, on the built server. The code hasn't changed since, and that
+review's bug wasn't tried again.
+- Two recalled batches of one product, and loans made after a search. Those found bugs 1 and 2.
+- Registers of 12,000 and 20,000 pharmacies, which found bug 3.
+- 12,000 small simulated recalls in which pharmacies go on lending and search more than once. Honest counts
+  were never flagged, and every real share was within its bounds. Then 8,843 had one count made wrong.
+  In the 6,072 that were flagged, the flag named that pharmacy, and the others' bounds still held.
+- Data written by three earlier builds (61ce757, de46977 and eab60af), upgraded after a stop and after a
+  kill. The loans, filters, bounds, sessions and idempotency keys carried over. The last two of those
+  builds refuse the upgraded data, and leave it intact.
+- A disk that fills, by a limit on file size. Writes got 507, reads went on, and just the accepted loans
+  were there after a kill.
+- 300 lists of notices at once in 512 MB, where nine got 503, and notices during 32 reports. Names that
+  differ by case, spaces or accents, a changed password, and an `OFFICER_NAME` that's a pharmacist's.
+
+### Bugs
+**1. When two batches of a product are recalled, the same cartons account for both, and missing ones go
+unnoticed.**
+
+Input: ship Alder 10 of batch B1 and 10 of batch B2 of one product, on 10 December. Alder records one
+dispensing of 10, on 20 December. Recall both batches. Alder counts 0 in each.
+
+Right answer: 20 were shipped, 10 dispensed and none found, so 10 are missing, and Alder should be asked
+to search again. README.md has a `shortfall` when cartons "weren't found where they have to be, and no
+recorded dispensing explains it". Rule 5 has every carton found, certainly dispensed or unaccounted for,
+and none counted twice. If all 20 are of one batch, the program does flag a shortfall of 10.
+
+What the program did: each report has `dispensed` 10 to 10, `unaccounted` 0 and no flag. So the officer is
+told that 20 cartons certainly went to patients, out of a dispensing of 10. Both of Alder's notices have
+`needs_count` false, and say "The records leave none of this batch on your shelf."
+
+A loan is used twice in the same way. Ship Alder 4 of each batch, and have it lend Birch 4, once.
+- If Alder counts 0 in each, it's **cleared in both, and has neither notice**, though it received 8 and
+  lent only 4. Birch is definite for 4 of each, and there's no flag.
+- If Birch counts 4 in each instead, that's 8 from a loan of 4, but there's no contradiction. Both reports
+  have `unaccounted` 0, and Alder is cleared in both without having searched.
+
+Each answer is right for its recall taken alone, which is all that the proofs cover. Neither README.md nor
+NOTES.md warns of that, and a fault often leads to several batches being recalled together.
+
+**2. A find that passed an earlier search doesn't always have the earlier searcher asked again.**
+
+Input: ship Alder 10, and recall the batch. Alder counts 10, dated 8 January. It records a loan of 4 to
+Birch on 9 January, and Birch counts 4 that day. So Alder either gave its delivery note's number without
+searching, or lent cartons that it had set aside. (Posting the recall before noon UTC allows both dates.)
+
+Right answer: a contradiction, with `needs_count` true for both. NOTES.md says: "A find that can only have
+passed an earlier search is a contradiction that names the finder, and both are asked to search again."
+
+What the program did: the report has 14 found of 10 shipped, and a contradiction of 4 that names Birch.
+Alder has `needs_count` false, and is told only "Keep the cartons that you found set aside." Birch, whose
+count is right, is asked to search again, and sending 4 again changes nothing. A new count of 6 from Alder
+settles it, but nothing asks for one. Had Alder counted 9, it would have been asked. README.md's rule for
+`needs_count` gives the program's answer here, so it and NOTES.md disagree.
+
+**3. With many pharmacies, the report on a recall of one shipment takes minutes.**
+
+Input: register 20,000 pharmacies. Ship 10 to one of them, dated 22 days ago, and recall that batch. Record
+one dispensing of the product a day at each pharmacy, of 1 to 8 cartons. There are no loans or counts.
+
+Right answer: a report in seconds, since only one pharmacy can have the batch. README.md sets no limit on
+pharmacies, and gives 25 s for 450,000 dispensings and 20,000 loans among 2,000.
+
+What the program did: each report below was answered, on a server with nothing else to do.
+
+| Pharmacies | Loans | Dispensings | Audience | A notice | The report |
+|-|-|-|-|-|-|
+| 20,000 | 0 | 140,000 (a week) | 1 | 0.1 s | 52 s |
+| 20,000 | 0 | 420,000 (three weeks) | 1 | 0.4 s | **178 s** |
+| 12,000 | 20,000 | 360,000 | 3 | Not tried | 90 s |
+
+### For the owner to decide
+Each of these was seen, and follows README.md or NOTES.md, but could hurt someone. Alder is shipped 10.
+1. **A late loan can move `since` back without the pharmacy being told.** Birch borrows 2 on 4 January. It's
+   asked for its dispensings from then on, has none, and counts 0. Alder, which has dispensed 10, counts 0
+   and then records a forgotten loan of 4 to Birch on 15 December. Birch stays cleared, so it's never asked
+   about December, and the report has all 10 certainly dispensed by Alder. A count vouches for the
+   pharmacy's dispensings, but Birch did just what its notice asked.
+2. **A recall whose shipments are all voided looks finished.** The officer voids Alder's shipment of B1, and
+   enters it again as `B-1`. The report has `shipped` 0, `unaccounted` 0, `audience` 0 and no flag, and
+   Alder's notice is gone. Posting such a recall would get `never_shipped`. Likewise a recall of `B7` clears
+   those whose shipments were typed as `B-7` or `B7.`, with no warning.
+3. **The quota of dispensings is for life, and for all products together.** At 100 a day it lasts 200 days.
+   Cedar has used it up, and borrows 4 from Alder. Its dispensing of those 4 gets 409, but its count of 0 is
+   accepted and clears it, so nobody contacts its patients.
+4. **A removed officer can still clear a pharmacy.** They sign in with the first password that they chose
+   for a borrower's pharmacist, and count 0. Nothing in the report shows who sent a count.
+5. **The audience includes pharmacies that can't read a notice.** One with no pharmacist's account has the
+   same line in the report as one that hasn't replied yet.
+6. **If everyone looks at once, most are turned away.** With README.md's 60,000 dispensings and 20,000
+   loans, on four cores, 300 pharmacists who list their notices together wait up to 18 s. Of 2,000, 536
+   got theirs, and the rest got 503 or 504.
