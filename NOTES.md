@@ -1,10 +1,7 @@
 # Notes
 
 ## Open questions
-- **May a lender deny a loan that's already confirmed?** For now it gets 409 `loan_confirmed`, as an
-  officer does, since rules 10 and 14 leave no other way. So a lender that confirmed by mistake, or that
-  an officer wrongly named, has to ask an officer to void the loan. The alternative is to relax rule 10,
-  and then a lender could change a recall's flags, and others' notices, by taking its word back.
+None.
 
 ## Rules that must always hold
 1. A pharmacy is cleared only when the records leave no way for it to hold the batch, or for its
@@ -82,7 +79,8 @@
 - A loan is confirmed if its lender or an officer recorded it, or has confirmed it since. So is any
   that was stored before loans could be confirmed. Confirming or denying one gets 403 `not_the_lender`
   for its borrower and 404 for any other pharmacist, and otherwise 409 `loan_void` if it's void. After
-  those, denying a confirmed one gets 409 `loan_confirmed`. Repeating either changes nothing.
+  those, denying a confirmed one gets 409 `loan_confirmed`, and an officer voids it instead. Repeating
+  either changes nothing.
 - A denied loan is traced like any other unconfirmed one until it's confirmed or voided, since the
   lender may be the one who's wrong. Confirming it ends the denial, and voiding it doesn't.
 - `contradiction`, `shortfall` and how far each count is trusted ignore unconfirmed loans. The bounds
