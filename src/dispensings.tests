@@ -174,6 +174,28 @@ test "a dispensing that's recorded after a count brings the notice back" with sc
   })
 }
 
+test "a pharmacy that did as it was told gets its notice back when an earlier loan is recorded"
+    with scenarios {
+  with_server(() => {
+    town = open_town()
+    expect town.ship("ALDER", 10, "2026-12-10").status() == 201
+    expect lend(town.alder, "ALDER", "BIRCH", 2, "2027-01-04").status() == 201
+    id = town.recall("B7").text_at("id")
+    expect since(town.birch, id) == `"2027-01-04"`
+    expect instruction(town.birch, id).contains("dispensed of this product from 2026-12-10 on")
+
+    expect dispense(town.birch, "BIRCH", 3, date: "2026-12-20").status() == 201
+    expect send_count(town.birch, id, 0).status() == 204
+    expect notice(town.birch, id) == "cleared 0-0, dispensed 0-0"
+
+    expect lend(town.alder, "ALDER", "BIRCH", 4, "2026-12-15").status() == 201
+    expect town.birch.get("/notices").text_at("items.0.recall.id") == id
+    expect since(town.birch, id) == `"2026-12-15"`
+    expect notice(town.birch, id) == "precautionary 0-3, dispensed 0-3"
+    expect instruction(town.birch, id).contains("Patients may have this batch")
+  })
+}
+
 test "a dispensing that's too early, or of another product, has none of the batch" with scenarios {
   with_server(() => {
     town = open_town()
