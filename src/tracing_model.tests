@@ -359,6 +359,31 @@ test "an instruction asks and tells just what the pharmacy's numbers call for" {
   }
 }
 
+// The date from which the pharmacy's instruction asks for its dispensings, if it does.
+fn asked_from(traced: Trace, pharmacy: Str) -> Date? {
+  text = Standing(traced, pharmacy).instruction()
+  Date.parse((try text.cut_text("from ").1).first_bytes(10))
+}
+
+test "recording just the dispensings that are asked for is enough, whichever loans come to light" {
+  var rng = random.new(8), left_out = 0
+  for _ in 0..5_000 {
+    var all = Records { ..with_dispensings(edit rng, small_records(edit rng)), counts: Map() }
+    from = asked_from(Trace(Records { ..all, dispensings: [] }), "0") else continue
+    all.counts["0"] = Count { date: march(last_day), found: 0 }
+    for _ in 0..3 {
+      all.loans.push(random_loan(edit rng, 4, 1 + rng.below(last_day), 2))
+    }
+
+    dispensings = all.dispensings.filter(it => it.pharmacy != "0" or it.date >= from)
+    left_out += all.dispensings.size - dispensings.size
+    (obedient, complete) = (Trace(Records { ..all, dispensings }), Trace(all))
+    expect Standing(obedient, "0") == Standing(complete, "0")
+  }
+
+  expect left_out > 100
+}
+
 test "counts that contradict the records lower nobody's upper bound" {
   var rng = random.new(2), contradictions = 0
   for _ in 0..2_000 {
