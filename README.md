@@ -84,9 +84,13 @@ A notice has an `instruction`, and these fields, which the report also has for e
 
 - `status`, `at_least` and `at_most`: the cartons that ended up there, including those it dispensed.
 - `dispensed`: the `at_least` and `at_most` of those that went to its patients.
-- `since`: the first date on which it could have had the batch, or null. Its dispensings matter from
-  then on, and should be recorded before it sends a count.
+- `since`: the first date on which it could have had the batch, or null.
 - `count` and `needs_count`: its latest count, and whether the recall is waiting for one.
+
+Before it asks for a count, an instruction asks for the pharmacy's dispensings from the batch's first
+shipment to anyone, or from `since` if that's earlier. So they're on record if a forgotten loan turns up.
+**That doesn't cover an earlier shipment that's entered late.** A pharmacy that has counted isn't asked
+again for the days that this adds, and may stay cleared.
 
 The officer's report, `GET /recalls/:id`, has the cartons `shipped`, `found` and `unaccounted` for,
 the number of `unconfirmed_loans` that the recall follows and nobody has denied, and the size of the
@@ -186,7 +190,8 @@ If one of these checks fails, so does the request.
 - That counts which fit a history of the confirmed loans aren't flagged, which flag the others get, and
   its exact size and pharmacies. Thirty thousand small cases compare all of that, the bounds and `since`
   with a model that lists every journey of every carton.
-- The replies' JSON, and the wording of an instruction.
+- The replies' JSON, and the wording of an instruction. That the dispensings it asks for are enough,
+  whichever loans are recorded later.
 - That a dispensing never changes a contradiction, and changes a shortfall only by lessening it.
 - That honest counts never clear a pharmacy that still has the batch, even if some loans aren't
   confirmed or some dispensings aren't recorded.

@@ -117,7 +117,7 @@ test "a lender's dispensing may explain its count, until the borrower finds none
       == "Keep the cartons that you found set aside. Patients may have this batch, and should be contacted."
     expect instruction(town.birch, id)
       == "You may have this batch. Set any aside. First record what you've dispensed of this product from "
-        + "2026-12-05 on, if you haven't yet. Then reply with a count, even 0."
+        + "2026-12-01 on, if you haven't yet. Then reply with a count, even 0."
     expect totals(town, id) == "dispensed 0-4, 4 unaccounted"
 
     expect send_count(town.birch, id, 0).status() == 204

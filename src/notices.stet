@@ -29,10 +29,11 @@ fn Notice.new(state: State, id: Str, recall: Recall, pharmacy: Str) -> Notice {
   claim result.recall.id == id
   claim result.standing.value.is_right(known, Trace(known).verdict, pharmacy)
 
-  standing = Standing(Trace(state.records_of(id, recall)), pharmacy)
+  traced = Trace(state.records_of(id, recall))
+  standing = Standing(traced, pharmacy)
   Notice {
     recall: recalls.view(state, id, recall),
-    instruction: standing.instruction(),
+    instruction: standing.instruction(traced.records.first_shipment()),
     standing: format.Flat(standing),
   }
 }

@@ -283,7 +283,7 @@ pub proof fn early_loan_carries_nothing(
 }
 
 // On the eve of its earliest day, a pharmacy has none of the batch, whatever it has borrowed, and
-// has dispensed none. So that's as far back as it has to look.
+// has dispensed none.
 pub proof fn has_none_too_soon(
   records: Records,
   verdict: Verdict,

@@ -57,6 +57,8 @@ pub fn Records.confirmed_only(self) -> Records {
   }
 }
 
+pub fn Records.first_shipment(self) -> Date? { @shipments.map(shipment => shipment.date).min() }
+
 // The first day on which any pharmacy could have had the batch, or 0 if there's none.
 pub fn Records.first_day(self) -> DayNumber {
   claim result == histories.first_day(self)

@@ -13,7 +13,7 @@ pub data Standing {
   at_least: Int,
   at_most: Int,
   dispensed: Share,  // The part of that share which went to patients.
-  since: Date?,      // How far back it has to look.
+  since: Date?,      // The first date on which it could have had the batch.
   count: CountView?,
   needs_count: Bool,  // Whether the recall is waiting for a first count from it, or another.
 }
@@ -79,18 +79,22 @@ pub fn Standing.new(traced: Trace, pharmacy: Str) -> Standing {
   }
 }
 
-pub fn Standing.instruction(self) -> Text {
-  @shelf_instruction() + patients_instruction(@dispensed.status())
+// `first_shipment` is the date of the batch's first shipment to anyone.
+pub fn Standing.instruction(self, first_shipment: Date?) -> Text {
+  @shelf_instruction(first_shipment) + patients_instruction(@dispensed.status())
 }
 
-fn Standing.shelf_instruction(self) -> Text {
+fn Standing.shelf_instruction(self, first_shipment: Date?) -> Text {
   if not @needs_count {
     return settled(@status, has_found: (@count?.found else 0) > 0)
   }
 
   since = @since else panic("a pharmacy that needs a count could have had the batch")
+
+  // A loan that's recorded late can move `since` back as far as the first shipment.
+  from = min(since, first_shipment else since)
   (news, request) = unsettled(@status, has_replied: @count is not none)
-  "{news} First record what you've dispensed of this product from {since} on, if you haven't yet. {request}"
+  "{news} First record what you've dispensed of this product from {from} on, if you haven't yet. {request}"
 }
 
 table settled(status: Status, has_found: Bool) -> Str {

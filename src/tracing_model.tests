@@ -341,12 +341,14 @@ test "an instruction asks and tells just what the pharmacy's numbers call for" {
     traced = Trace(with_dispensings(edit rng, partly_confirmed(edit rng, small_records(edit rng))))
     for pharmacy in pharmacies {
       standing = Standing(traced, pharmacy)
-      text = standing.instruction().lower_ascii()
+      text = standing.instruction(traced.records.first_shipment()).lower_ascii()
       (before_reply, rest) = text.cut_text("reply with")
       expect (rest is not none) == standing.needs_count
       expect text.contains("dispensed") == standing.needs_count
       if standing.needs_count {
-        expect standing.since is some(since) and before_reply.contains("from {since} on")
+        since = standing.since else panic("it could have had the batch")
+        from = (traced.records.shipments.map(it => it.date) + [since]).sorted()[0]
+        expect before_reply.contains("from {from} on")
       }
 
       for words in ["patients may have", "should be contacted"] {
@@ -361,7 +363,7 @@ test "an instruction asks and tells just what the pharmacy's numbers call for" {
 
 // The date from which the pharmacy's instruction asks for its dispensings, if it does.
 fn asked_from(traced: Trace, pharmacy: Str) -> Date? {
-  text = Standing(traced, pharmacy).instruction()
+  text = Standing(traced, pharmacy).instruction(traced.records.first_shipment())
   Date.parse((try text.cut_text("from ").1).first_bytes(10))
 }
 
