@@ -112,6 +112,36 @@ test "counts that exceed the number shipped are flagged until one is corrected" 
   })
 }
 
+test "a pharmacy that lent after counting all it had is asked to search again" with scenarios {
+  with_server(() => {
+    town = open_town()
+    expect town.ship("ALDER", 10, "2026-12-10").status() == 201
+    expect town.ship("CEDAR", 5, "2026-12-10").status() == 201
+    id = town.recall("B7").text_at("id")
+    expect send_count(town.alder, id, 10).status() == 204
+    expect send_count(town.cedar, id, 5).status() == 204
+
+    wait(day)
+    expect lend(town.alder, "ALDER", "BIRCH", 4, "2027-03-02").status() == 201
+    expect send_count(town.birch, id, 4, date: "2027-03-02").status() == 204
+    expect town.officer.get("/recalls/{id}").json_at("contradiction")
+      == `{"cartons":4,"pharmacies":["BIRCH"]}`
+    expect town.cedar.get("/notices/{id}").json_at("needs_count") == "false"
+    for pharmacist in [town.alder, town.birch] {
+      notice = pharmacist.get("/notices/{id}")
+      expect notice.json_at("needs_count") == "true"
+      expect notice.text_at("instruction").contains("Search again")
+    }
+
+    expect send_count(town.alder, id, 6, date: "2027-03-02").status() == 204
+    report = town.officer.get("/recalls/{id}")
+    expect report.json_at("contradiction") == "null" and report.json_at("shortfall") == "null"
+    for line in 0..3 {
+      expect report.json_at("pharmacies.{line}.needs_count") == "false"
+    }
+  })
+}
+
 test "a count that's one too high raises a bound by one" with scenarios {
   with_server(() => {
     town = open_town()
