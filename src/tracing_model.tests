@@ -402,6 +402,33 @@ test "counts that contradict the records lower nobody's upper bound" {
   expect contradictions > 500
 }
 
+// Whether some new count from this pharmacy would leave no contradiction.
+fn could_settle(take records: Records, pharmacy: Str) -> Bool {
+  for found in 0..=4 {
+    records.counts[pharmacy] = Count { date: march(last_day + 1), found: Found(found) }
+    if Trace(records).verdict is not :contradiction(_) { return true }
+  }
+
+  false
+}
+
+test "every pharmacy whose next count could end a contradiction is asked for one" {
+  set_time_limit(120s)
+  var rng = random.new(9), unnamed = 0
+  for _ in 0..20_000 {
+    records = with_dispensings(edit rng, partly_confirmed(edit rng, small_records(edit rng)))
+    traced = Trace(records)
+    :contradiction(excess) = traced.verdict else continue
+    for pharmacy in pharmacies {
+      if not could_settle(records, pharmacy) { continue }
+      if not excess.pharmacies.has(pharmacy) { unnamed += 1 }
+      expect Standing(traced, pharmacy).needs_count
+    }
+  }
+
+  expect unnamed > 20
+}
+
 test "a lone miscount raises no bound by more than it's wrong, and none past the whole batch" (
   seed: u64,
 ) {
