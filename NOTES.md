@@ -37,8 +37,9 @@ None.
 - A trusted search found all that was left on the shelf. So cartons that could have been dispensed by
   the end of its day are no shortfall, but a later dispensing explains nothing.
 - `needs_count` is true just while the pharmacy's shelf could have more than it found, or a
-  contradiction names it. Only then does its instruction ask for a count, and before that for what it
-  has dispensed from the batch's first shipment to anyone, or from `since` if that's earlier.
+  contradiction names it. During a contradiction, it's also true if the pharmacy found some and has lent
+  the product on a day after its count, by any loan that isn't void, even a denied one. Only then does
+  its instruction ask for a count, and before that for its dispensings.
 - An instruction says that patients may have the batch and should be contacted while the upper bound of
   `dispensed` is above 0. If the lower is above 0, it also says that they were given it.
 - `since` is the first date on which shipments and loans, confirmed or not, could have brought the batch.

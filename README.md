@@ -146,7 +146,8 @@ All of the proofs have these limits:
   first shipment or count on. It leaves out just the void ones. That no loan or dispensing is used twice
   is only tested.
 - `needs_count` is true exactly while some possible history leaves more on the pharmacy's shelf than it
-  has found, or a contradiction names it.
+  has found, or a contradiction names it, or there's a contradiction and it found some and lent the
+  product on a later day.
 - `since` is the first date on which shipments, loans or a contradiction could have brought the batch.
   No possible history has the pharmacy dispense any before it.
 - A page of notices skips a recall only if the pharmacy is cleared in it. The order, and that following
@@ -192,6 +193,7 @@ If one of these checks fails, so does the request.
   with a model that lists every journey of every carton.
 - The replies' JSON, and the wording of an instruction. That the dispensings it asks for are enough,
   whichever loans are recorded later.
+- That every pharmacy whose next count could end a contradiction is asked for one.
 - That a dispensing never changes a contradiction, and changes a shortfall only by lessening it.
 - That honest counts never clear a pharmacy that still has the batch, even if some loans aren't
   confirmed or some dispensings aren't recorded.

@@ -203,6 +203,14 @@ pub spec fn could_have_more(records: Records, verdict: Verdict, pharmacy: Str) -
   }
 }
 
+// Whether a contradiction may be down to this pharmacy lending cartons that it said it had found.
+pub spec fn may_have_lent_its_finds(records: Records, verdict: Verdict, pharmacy: Str) -> Bool {
+  count = records.counts.get(pharmacy) else return false
+  verdict is :contradiction(_)
+    and count.found > 0
+    and any loan in records.loans { loan.lender == pharmacy and loan.date > count.date }
+}
+
 // Whether the records give no pharmacy a way to receive the batch before its day in `earliest`, or
 // at all if it has none there.
 pub spec fn is_never_sooner(records: Records, verdict: Verdict, earliest: Map<Text, Int>) -> Bool {

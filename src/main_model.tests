@@ -163,7 +163,11 @@ fn Ledger.compare(self, town: Town) {
     for index, code in codes {
       (line, dispensed) = ("pharmacies.{index}", traced.share_at(:patients(code)))
       has_more = traced.share_at(:shelf(code)).at_most > (recall.counts.get(code)?.found else 0)
-      is_disputed = traced.verdict is :contradiction(excess) and excess.pharmacies.has(code)
+      has_lent_finds = recall.counts.get(code) is some(count)
+        and count.found > 0
+        and traced.records.loans.any(it => it.lender == code and it.date > count.date)
+      is_disputed =
+        traced.verdict is :contradiction(excess) and (excess.pharmacies.has(code) or has_lent_finds)
       expect report.json_at("{line}.dispensed") == json.encode(dispensed)
       expect report.json_at("{line}.since") == json.encode(traced.since(code))
       expect report.json_at("{line}.needs_count") == "{has_more or is_disputed}"

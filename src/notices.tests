@@ -2,7 +2,7 @@ import random { Rng }
 import server/scenarios { day, wait }
 import ./paging { PageSize }
 import ./records { Loan, Shipment }
-import ./scenes { lend, open_town, send_count, with_server }
+import ./scenes { deny_loan, lend, open_town, send_count, with_server }
 import ./state { Batch, LoanRow, Product, ShipmentRow }
 
 test "notices go to those who might hold the batch, and a count narrows the audience"
@@ -139,6 +139,27 @@ test "a pharmacy that lent after counting all it had is asked to search again" w
     for line in 0..3 {
       expect report.json_at("pharmacies.{line}.needs_count") == "false"
     }
+  })
+}
+
+test "any loan on a later day puts a find in doubt, but only during a contradiction"
+    with scenarios {
+  with_server(() => {
+    town = open_town()
+    expect town.ship("ALDER", 10, "2026-12-10").status() == 201
+    id = town.recall("B7").text_at("id")
+    expect send_count(town.alder, id, 10).status() == 204
+    expect lend(town.alder, "ALDER", "BIRCH", 4, "2027-03-01").status() == 201
+    expect send_count(town.cedar, id, 1).status() == 204
+    expect town.alder.get("/notices/{id}").json_at("needs_count") == "false"
+
+    wait(day)
+    loan = lend(town.birch, "ALDER", "BIRCH", 4, "2027-03-02").text_at("id")
+    expect deny_loan(town.alder, loan).status() == 204
+    expect town.alder.get("/notices/{id}").json_at("needs_count") == "true"
+
+    expect send_count(town.cedar, id, 0).status() == 204
+    expect town.alder.get("/notices/{id}").json_at("needs_count") == "false"
   })
 }
 

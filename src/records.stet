@@ -48,6 +48,12 @@ pub fn Records.size(self) -> Int {
 
 pub fn Records.unanswered_loans(self) -> Int { @loans.count(loan => loan.is_unanswered()) }
 
+// Whether the pharmacy found some, and lent the product on a later day.
+pub fn Records.has_lent_since_finding(self, pharmacy: Str) -> Bool {
+  count = @counts.get(pharmacy) else return false
+  count.found > 0 and @loans.any(loan => loan.lender == pharmacy and loan.date > count.date)
+}
+
 pub fn Records.confirmed_only(self) -> Records {
   Records {
     shipments: @shipments,

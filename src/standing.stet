@@ -21,8 +21,8 @@ pub data Standing {
 pub Standing is Json { writes_null = true }
 
 // Whether this has the pharmacy's exact bounds, the status that goes with them and its own count
-// and earliest date,
-// and asks for a count just while its shelf could have more or its last is in dispute.
+// and earliest date, and asks for a count just while its shelf could have more or its last is in
+// doubt.
 pub spec fn Standing.is_right(self, records: Records, verdict: Verdict, pharmacy: Str) -> Bool {
   histories.are_bounds(records, verdict, :pharmacy(pharmacy), @at_least, @at_most)
     and histories.are_bounds(
@@ -42,7 +42,8 @@ pub spec fn Standing.is_right(self, records: Records, verdict: Verdict, pharmacy
     and @count?.date == records.counts.get(pharmacy)?.date
     and @needs_count
       == (histories.could_have_more(records, verdict, pharmacy)
-        or histories.is_disputed(verdict, pharmacy))
+        or histories.is_disputed(verdict, pharmacy)
+        or histories.may_have_lent_its_finds(records, verdict, pharmacy))
 }
 
 pub fn Standing.new(traced: Trace, pharmacy: Str) -> Standing {
@@ -60,7 +61,8 @@ pub fn Standing.new(traced: Trace, pharmacy: Str) -> Standing {
 
   count =
     traced.records.counts.get(pharmacy).map(it => CountView { date: it.date, found: it.found })
-  is_disputed = traced.verdict is :contradiction(excess) and excess.pharmacies.has(pharmacy)
+  is_in_doubt = traced.verdict is :contradiction(excess)
+    and (excess.pharmacies.has(pharmacy) or traced.records.has_lent_since_finding(pharmacy))
   share = traced.share_of(pharmacy)
   dispensed = traced.share_at(:patients(pharmacy))
 
@@ -75,7 +77,7 @@ pub fn Standing.new(traced: Trace, pharmacy: Str) -> Standing {
     dispensed,
     since: traced.since(pharmacy),
     count,
-    needs_count: is_disputed or could_have_more,
+    needs_count: is_in_doubt or could_have_more,
   }
 }
 

@@ -415,7 +415,7 @@ fn could_settle(take records: Records, pharmacy: Str) -> Bool {
 test "every pharmacy whose next count could end a contradiction is asked for one" {
   set_time_limit(120s)
   var rng = random.new(9), unnamed = 0
-  for _ in 0..20_000 {
+  for _ in 0..60_000 {
     records = with_dispensings(edit rng, partly_confirmed(edit rng, small_records(edit rng)))
     traced = Trace(records)
     :contradiction(excess) = traced.verdict else continue
