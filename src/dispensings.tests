@@ -1,5 +1,6 @@
-import server/scenarios { kill, start, TestClient }
-import ./scenes { dispense, lend, listed_ids, open_town, send_count, Town, with_server }
+import time { Date }
+import server/scenarios { kill, start, TestClient, wait }
+import ./scenes { dispense, lend, listed_ids, log_in, open_town, send_count, Town, with_server }
 
 test "a dispensing is recorded and seen by its pharmacy and the officer, and nobody else"
     with scenarios {
@@ -63,6 +64,29 @@ test "only an officer voids a dispensing, and it stays listed" with scenarios {
     for reader in [town.birch, town.officer] {
       expect reader.get("/dispensings").json_at("items.0.is_void") == "true"
     }
+  })
+}
+
+test "the quota of dispensings starts afresh at 00:00 UTC on the first of the month"
+    with scenarios {
+  set_time_limit(5m)
+  with_server(() => {
+    town = open_town()
+    for _ in 0..20_000 {
+      expect dispense(town.cedar, "CEDAR", 1, product: "IBU").status() == 201
+    }
+
+    for date in ["2026-12-10", "2027-03-01"] {
+      expect dispense(town.cedar, "CEDAR", 1, date).status() == 409
+    }
+
+    kill()
+    start([])
+    wait(Date { year: 2027, month: 4, day: 1 }.start_of_day() - Clock.now() - 10s)
+    cedar = log_in("cedar")
+    expect dispense(cedar, "CEDAR", 1).status() == 409
+    wait(10s)
+    expect dispense(cedar, "CEDAR", 1).status() == 201
   })
 }
 
