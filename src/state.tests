@@ -200,6 +200,27 @@ test "a pharmacist records at most 20,000 dispensings, besides their loans" {
   expect is_accepted == (total == 20_000)
 }
 
+// The moments on either side of the start of a few months, some of them a year apart.
+fn month_edges() -> List<Moment> {
+  [0, 1, 2, 12, 13].flat_map(months => {
+    first = Date { year: 2027, month: 1, day: 1 }.plus_months(months) else panic("that's a date")
+    [first.start_of_day() - 1ms, first.start_of_day()]
+  })
+}
+
+test "a full quota of dispensings refuses another only in the month when they were recorded" {
+  set_time_limit(120s)
+  filled_at = each(month_edges())
+  var before = example_state()
+  for id in 1..=20_000 { before.dispensings.put("{id}", dispensing) }
+  for now in month_edges() {
+    var after = copy before, tx = saved_state.fake_tx("ann", now)
+    after.dispensings.put("new", dispensing)
+    saved_state.run_rules(before, after, edit tx)
+    expect (tx.broken_rule is none) == ("{now}"[..7] != "{filled_at}"[..7])
+  }
+}
+
 test "only an officer posts a recall, and it's never changed" {
   other = Recall { ..recall, batch: Batch("AMOX", "B8") }
   expect is_allowed("olive", state => state.recalls.put("2", other))
