@@ -1,7 +1,9 @@
 # Notes
 
 ## Open questions
-None.
+- **Should the quota of loans start afresh each month too?** For now it's for life, as the ticket changed
+  only that of dispensings. A pharmacist who has used up either can still clear their pharmacy with a
+  count, though an officer or another account could record what was refused.
 
 ## Rules that must always hold
 1. A pharmacy is cleared only when the records leave no way for it to hold the batch, or for its
@@ -94,7 +96,9 @@ None.
   bounds, unless someone confirms it too.
 - Codes are 1 to 40 capital letters, digits or hyphens. Pharmacies and products are never removed.
 - A batch, a loan, a dispensing or a count has at most 1,000,000,000 cartons. A pharmacist's account can
-  record 20,000 loans and 20,000 dispensings, including any that are then voided.
+  record 20,000 loans in all, and 20,000 dispensings in each calendar month (UTC), including any that are
+  then voided. A dispensing counts toward the month in which it's recorded, whatever its `date`, and one
+  that was stored without that time counts toward none.
 - README.md's limits on size stand.
 - An officer chooses a pharmacist's first password, and can sign in as them until they change it, even
   after being removed. Nobody is forced to change it. An officer can also add an account at any

@@ -184,8 +184,8 @@ If one of these checks fails, so does the request.
 - A contradiction's size is checked against `shipped` and `found`. It follows that counts over the number
   shipped are a contradiction of at least the difference, and that the number unaccounted for is between
   0 and the number shipped.
-- Each write is checked against a pharmacist's quotas of loans and dispensings, and again against the
-  rules above on who may change a record.
+- Each write is checked against a pharmacist's quota of loans and monthly quota of dispensings, and again
+  against the rules above on who may change a record.
 
 **Only tested**
 - That counts which fit a history of the confirmed loans aren't flagged, which flag the others get, and

@@ -41,7 +41,13 @@ fn record(caller: SignedIn<Text>, request: Request, new: NewDispensing) -> Respo
 
     id = tx.new_id()
     dispensing = Dispensing { pharmacy: new.pharmacy, date: new.date, cartons: new.cartons }
-    row = DispensingRow { product: new.product, dispensing, recorded_by: tx.user_id }
+    row = DispensingRow {
+      product: new.product,
+      dispensing,
+      recorded_by: tx.user_id,
+      recorded_at: tx.now,
+    }
+
     state.dispensings.insert(id, row)
     Created(view(id, row)).respond()
   })

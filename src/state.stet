@@ -1,5 +1,6 @@
 // The stored data, and the rules that every change to it has to pass.
 import error
+import time { Date }
 import server/saved_state { Tx }
 import server/store
 import ./records { Count, Dispensing, Loan, Records, Shipment }
@@ -7,7 +8,7 @@ import ./records { Count, Dispensing, Loan, Records, Shipment }
 pub const officer_role = 1
 
 const max_loans_per_pharmacist = 20_000
-const max_dispensings_per_pharmacist = 20_000
+const max_dispensings_per_month = 20_000  // for each pharmacist
 
 // The wholesaler's own identifier for a pharmacy or a product. It's safe to put in a path.
 pub type Code = Text where is_code(it), "must be 1 to 40 capital letters, digits or hyphens"
@@ -97,13 +98,17 @@ pub data DispensingRow {
   product: Text,
   dispensing: Dispensing,
   recorded_by: Text,
+  recorded_at: Moment? = none,  // Rows that were stored without this count toward no month's quota.
   is_void: Bool = false,
 }
+
+// The first day of the month, in UTC.
+fn month_of(moment: Moment) -> Date { time.date(moment).with_day(1) }
 
 pub data DispensingIndexes {
   product_and_day: store.Index<(Text, Int)>,
   pharmacy: store.Index<Text>,
-  recorder: store.Index<Text>,
+  recorder_and_month: store.Index<(Text, Date)>,
 }
 
 pub DispensingIndexes is store.Indexes<Text, DispensingRow> {
@@ -113,7 +118,9 @@ pub DispensingIndexes is store.Indexes<Text, DispensingRow> {
     }
 
     @pharmacy.add(row.dispensing.pharmacy)
-    @recorder.add(row.recorded_by)
+    if row.recorded_at is some(moment) {
+      @recorder_and_month.add((row.recorded_by, month_of(moment)))
+    }
   }
 }
 
@@ -363,11 +370,20 @@ pub State is saved_state.Stored {
     )
     proved require kept_dispenser
 
+    kept_time = tx.keeps_rule(
+      "a new dispensing has the time at which it was recorded",
+      dispensings.all_changes(
+        before.dispensings,
+        (_, old_row, row) => old_row is not none or row?.recorded_at == tx.now,
+      ),
+    )
+    proved require kept_time
+
+    this_month = dispensings.count_by(it => it.recorder_and_month, (tx.user_id, month_of(tx.now)))
     tx.guard_rule(
       "a pharmacist's dispensings are within their quota",
-      is_officer
-        or dispensings.count_by(it => it.recorder, tx.user_id) <= max_dispensings_per_pharmacist,
-      message: "You have recorded too many dispensings.",
+      is_officer or this_month <= max_dispensings_per_month,
+      message: "You have recorded too many dispensings this month.",
     )
 
     kept_recalls = tx.keeps_rule(

@@ -28,6 +28,7 @@ const dispensing = DispensingRow {
   product: "AMOX",
   dispensing: Dispensing { pharmacy: "ALDER", date, cartons: 3 },
   recorded_by: "ann",
+  recorded_at: Moment.epoch(),
 }
 
 const recall = Recall { batch: shipment.batch, reason: "Wrong label", posted_at: Moment.epoch() }
@@ -190,7 +191,13 @@ test "a dispensing names a registered pharmacy, and whoever recorded it" {
   expect not is_allowed("olive", state => state.dispensings.put("2", dispensing))
 }
 
-test "a pharmacist records at most 20,000 dispensings, besides their loans" {
+test "a new dispensing has the time at which it was recorded" {
+  recorded_at = each(none, some(Moment.epoch() - 1ms))
+  new = DispensingRow { ..dispensing, recorded_at }
+  expect not is_allowed("ann", state => state.dispensings.put("2", new))
+}
+
+test "a pharmacist records at most 20,000 dispensings a month, besides their loans" {
   total = each(20_000, 20_001)
   is_accepted = is_allowed("ann", state => {
     for id in 1..=20_000 { state.loans.put("{id}", loan) }
@@ -212,12 +219,30 @@ test "a full quota of dispensings refuses another only in the month when they we
   set_time_limit(120s)
   filled_at = each(month_edges())
   var before = example_state()
-  for id in 1..=20_000 { before.dispensings.put("{id}", dispensing) }
+  for id in 1..=20_000 {
+    before.dispensings.put("{id}", DispensingRow { ..dispensing, recorded_at: filled_at })
+  }
+
   for now in month_edges() {
     var after = copy before, tx = saved_state.fake_tx("ann", now)
-    after.dispensings.put("new", dispensing)
+    after.dispensings.put("new", DispensingRow { ..dispensing, recorded_at: now })
     saved_state.run_rules(before, after, edit tx)
     expect (tx.broken_rule is none) == ("{now}"[..7] != "{filled_at}"[..7])
+  }
+}
+
+test "dispensings that were stored with no time count toward no month, and can be voided" {
+  var before = example_state()
+  stored = DispensingRow { ..dispensing, recorded_at: none }
+  for id in 1..=20_000 { before.dispensings.put("{id}", stored) }
+  for (user, role, id, row) in [
+    ("ann", 0, "new", dispensing),
+    ("olive", officer_role, "1", DispensingRow { ..stored, is_void: true }),
+  ] {
+    var after = copy before, tx = saved_state.fake_tx(user, Moment.epoch(), role)
+    after.dispensings.put(id, row)
+    saved_state.run_rules(before, after, edit tx)
+    expect tx.broken_rule is none
   }
 }
 
