@@ -2,7 +2,6 @@
 // their notice within 10 s, and the officer the report within 60 s.
 import json { Json }
 import random
-import web
 import ./steps/built { Dispensing, Loan, Shipment }
 
 const pharmacy_count = 2_000
@@ -29,15 +28,6 @@ fn drawn_dispensing(seed: Int) -> Dispensing {
   }
 }
 
-fn get_within<T: Json + Owned>(client: web.Client, path: Url, limit: Duration) -> T {
-  start = Clock.monotonic()
-  reply = client.get_json<T>(path)
-  taken = Clock.monotonic() - start
-  Console.print("answered after {taken.ms()} ms")
-  if taken > limit { panic("the reply was late") }
-  reply
-}
-
 fn main() {
   server = built.start()
   officer = built.log_in("olive")
@@ -48,8 +38,8 @@ fn main() {
   built.for_each(60_000, seed => built.dispense(officer, drawn_dispensing(20_000 + seed)))
 
   id = built.recall(officer)
-  notice = get_within<Line>(built.hire(officer, 0), "/notices/{id}", 10s)
-  report = get_within<Report>(officer, "/recalls/{id}", 60s)
+  notice = built.get_within<Line>(built.hire(officer, 0), "/notices/{id}", 10s)
+  report = built.get_within<Report>(officer, "/recalls/{id}", 60s)
   if notice != report.pharmacies[0] { panic("the notice isn't its line of the report") }
 
   // Nobody has counted, so no carton has to have been dispensed. Most of them could have been.

@@ -41,6 +41,15 @@ pub fn log_in(name: Str) -> web.Client {
   client
 }
 
+pub fn get_within<T: Json + Owned>(client: web.Client, path: Url, limit: Duration) -> T {
+  start = Clock.monotonic()
+  reply = client.get_json<T>(path)
+  taken = Clock.monotonic() - start
+  Console.print("answered after {taken.ms()} ms")
+  if taken > limit { panic("the reply was late") }
+  reply
+}
+
 pub fn code(pharmacy: Int) -> Text { "P{pharmacy.zero_pad(4)}" }
 
 // Runs `step` for each number below `count`, many at a time.
