@@ -168,15 +168,22 @@ pub fn State.records_of(self, recall_id: Str, recall: Recall) -> Records {
 
   claim result.loans
     == @loans_since(recall.batch.product, result.first_day()).map(((_, row)) => row.loan)
-  claim result.dispensings == @dispensings_since(recall.batch.product, result.first_day())
-    .map(((_, row)) => row.dispensing)
+  claim result.dispensings
+    == @dispensings_since(recall.batch.product, result.first_day()).map(id => @dispensing(id))
 
   shipments = @shipments_of(recall.batch).map(((_, row)) => row.shipment)
   var known = Records { shipments, counts: @counts_of(recall_id) }
   (product, first_day) = (recall.batch.product, known.first_day())
   known.loans = @loans_since(product, first_day).map(((_, row)) => row.loan)
-  known.dispensings = @dispensings_since(product, first_day).map(((_, row)) => row.dispensing)
+  known.dispensings = @dispensings_since(product, first_day).map(id => @dispensing(id))
   known
+}
+
+fn State.dispensing(self, id: Text) -> Dispensing {
+  claim @dispensings.row(id)?.dispensing == result
+
+  row = @dispensings.get(id) else panic("the id is a dispensing's")
+  row.dispensing
 }
 
 fn State.shipments_of(self, batch: Batch) -> List<(Text, ShipmentRow)> {
@@ -219,25 +226,26 @@ fn State.loans_since(self, product: Text, first_day: Int) -> List<(Text, LoanRow
   @loans.all_by(it => it.product_and_day).under(product).from((product, first_day)).to_list()
 }
 
-fn State.dispensings_since(self, product: Text, first_day: Int) -> List<(Text, DispensingRow)> {
+// These are just ids, since a request hasn't the memory for a million whole rows.
+fn State.dispensings_since(self, product: Text, first_day: Int) -> List<Text> {
   // It has each of the product's dispensings from that day on that isn't void, and no others.
   claim every id: Text {
     if @dispensings.row(id) is some(row)
         and row.product == product
         and not row.is_void
         and row.dispensing.date.day_number() >= first_day {
-      result.any(it => it.0 == id)
+      result.has(id)
     }
   }
 
-  claim every (id, row) in result {
-    @dispensings.row(id) == row
+  claim every id in result {
+    @dispensings.row(id) is some(row)
       and row.product == product
       and not row.is_void
       and row.dispensing.date.day_number() >= first_day
   }
 
-  @dispensings.all_by(it => it.product_and_day).under(product).from((product, first_day)).to_list()
+  @dispensings.all_by(it => it.product_and_day).under(product).from((product, first_day)).keys()
 }
 
 fn State.counts_of(self, recall_id: Str) -> Map<Text, Count> {

@@ -6,6 +6,7 @@ import ./flows { Circulation }
 import ./histories
 import ./network { Network }
 import ./places { Place }
+import ./pools { pooled }
 import ./promises
 import ./records { Records }
 import ./verdicts { Mismatch, Verdict }
@@ -37,27 +38,27 @@ pub type Trace {
   claim histories.are_earliest(@records, @verdict, @earliest)
   claim identical(@records, @network.records) and identical(@verdict, @network.verdict)
 
-pub fn Trace.new(records: Records) -> Trace {
+pub fn Trace.new(take records: Records) -> Trace {
   claim result.shipped == records.shipments.sum(shipment => Int(shipment.cartons))
   claim result.found == records.counts.values().sum(count => Int(count.found))
   claim identical(result.records, records)
   claim if result.found > result.shipped { result.verdict is :contradiction(_) }
   claim identical(
     result.verdict,
-    judge(Network(records.confirmed_only(), :consistent), result.shipped, result.found),
+    judge(Network(pooled(records.confirmed_only()), :consistent), result.shipped, result.found),
   )
 
   shipped = records.shipments.sum(shipment => Int(shipment.cartons))
   found = records.counts.values().sum(count => Int(count.found))
 
   // Only confirmed loans can explain a count, but any loan may have carried the batch.
-  trusting = Network(records.confirmed_only(), :consistent)
+  trusting = Network(pooled(records.confirmed_only()), :consistent)
   verdict = judge(trusting, shipped, found)
   network = if verdict is :consistent and records.loans.all(loan => loan.is_confirmed) {
     trusting
   } else {
     drop(trusting)  // A request hasn't the memory for two of the largest networks.
-    Network(records, verdict)
+    Network(pooled(records), verdict)
   }
 
   earliest = arrivals.earliest_days(records, verdict)
