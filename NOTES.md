@@ -27,6 +27,8 @@
     shortfall.
 13. Only the lender or an officer denies a loan.
 14. No loan is ever both denied and confirmed.
+15. However large one recall grows, a pharmacy's list still reaches its other notices, and leaves out
+    only recalls that cleared it.
 
 ## Other rules
 - Any number of a loan's cartons may be of the batch, so repaying a loan doesn't clear the borrower.
@@ -99,7 +101,8 @@
   record 20,000 loans in all, and 20,000 dispensings in each calendar month (UTC), including any that are
   then voided. A dispensing counts toward the month in which it's recorded, whatever its `date`, and one
   that was stored without that time counts toward none.
-- README.md's limits on size stand.
+- README.md's limits on size stand. A recall that's too large is named to every pharmacy, even one that
+  never had the product, and counts toward a page's `limit`.
 - An officer chooses a pharmacist's first password, and can sign in as them until they change it, even
   after being removed. Nobody is forced to change it. An officer can also add an account at any
   pharmacy, so rule 6 trusts officers.

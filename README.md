@@ -71,6 +71,13 @@ A list has `items` and `next`, and takes `?from=NEXT&limit=50`. **Keep going unt
 since a page of notices may be short, or even empty, with more to come. To retry a write safely, send
 an `idempotency-key` header.
 
+A page of notices also has `too_large`, which is usually empty. It has the `recall` of each one that's
+too large to work out, and the listing goes on. **The pharmacy isn't cleared in those.** A recall is too
+large once it has **more than 1,000,000 records**: its shipments and counts, and its product's loans and
+dispensings since the first of those, leaving out void ones. So is one that takes over 20 s of computing
+or runs out of memory, as can happen with a great many loans (see Speed). Its own notice and its report
+are still attempted, and get 504 or 507 if they can't be worked out.
+
 A loan that its borrower records has `is_confirmed` false until the lender or an officer confirms it.
 Until then it can spread a notice, but can't explain a count. `GET /loans?unconfirmed=true` lists just
 those that aren't confirmed, denied or void.
@@ -121,8 +128,7 @@ All of the proofs have these limits:
   lender, can clear a pharmacy that has the batch. A dispensing that nobody recorded can clear one whose
   patients have it.
 - **Which counts are trusted is only tested.** The bounds are proved for whichever flag the report shows.
-- **They don't promise an answer.** A request can still panic, time out or run out of memory. One very
-  large recall can make a pharmacy's whole list of notices fail (REVIEWS.md).
+- **They don't promise an answer.** A request can still panic, time out or run out of memory.
 - They rely on the store for its tables and indexes, and on the server library for who is signed in.
 
 **Proved of the bounds**
@@ -150,8 +156,9 @@ All of the proofs have these limits:
   product on a later day.
 - `since` is the first date on which shipments, loans or a contradiction could have brought the batch.
   No possible history has the pharmacy dispense any before it.
-- A page of notices skips a recall only if the pharmacy is cleared in it. The order, and that following
-  `next` gives each notice once and ends, are only tested.
+- A page of notices skips a recall only if the pharmacy is cleared in it. Any other is in `items` or
+  `too_large`. Which of the two, the order, and that following `next` gives each once and ends, are only
+  tested.
 - The report has a line for every registered pharmacy, and its audience is those that aren't cleared.
   Its `unconfirmed_loans` counts the recall's loans that are neither confirmed nor denied.
 - The cartons found, certainly dispensed and unaccounted for add up to those shipped, plus any
@@ -191,6 +198,7 @@ If one of these checks fails, so does the request.
 - That counts which fit a history of the confirmed loans aren't flagged, which flag the others get, and
   its exact size and pharmacies. Thirty thousand small cases compare all of that, the bounds and `since`
   with a model that lists every journey of every carton.
+- That the list reaches a pharmacy's other notices, however one recall grows.
 - The replies' JSON, and the wording of an instruction. That the dispensings it asks for are enough,
   whichever loans are recorded later.
 - That every pharmacy whose next count could end a contradiction is asked for one.
@@ -207,7 +215,8 @@ If one of these checks fails, so does the request.
 
 ## Speed
 
-Bounds are worked out on each read. A report gets 5 minutes, and any other read 30 s.
+Bounds are worked out on each read. A report gets 5 minutes, a page of notices one, and any other read
+30 s. Each may use up to 1 GiB to trace a recall.
 
 | The product's loans since the batch was shipped | A notice | The report |
 |-|-|-|
@@ -216,7 +225,8 @@ Bounds are worked out on each read. A report gets 5 minutes, and any other read 
 | The worst 20,000 that were tried, for each column | 4 s | 53 s |
 | 100,000 small ones among 2,000 pharmacies | 1 s | 23 s, or about 110 s if few were shipped any |
 | 300,000 of those | 5 s | Not tried |
-| 400,000 of those | Fails with 507, for want of memory | Not tried |
+| 600,000 of those, over 55 years | Too large for the list | Not tried |
+| 250,000 among ten pharmacies | Too large for the list | Not tried |
 
 | Its dispensings, besides 20,000 loans among 2,000 pharmacies | A notice | The report |
 |-|-|-|
@@ -227,8 +237,9 @@ Bounds are worked out on each read. A report gets 5 minutes, and any other read 
 
 A page of notices traces one recall, or as many as have 100,000 records between them.
 
-test/many_dispensings.stet holds the first of those rows to 10 s and 60 s.
-slow/any_town.stet times towns of many shapes, and slow/any_archive.stet long lists of recalls. Each
-takes minutes, so the gate leaves them out. Run one like this:
+test/many_dispensings.stet holds the first of those rows to 10 s and 60 s, and test/long_recall.stet does
+the same for a year of daily dispensings. slow/any_town.stet times towns of many shapes,
+slow/any_archive.stet long lists of recalls, and slow/any_size.stet lists with recalls that are too large.
+Each takes minutes, so the gate leaves them out. Run one like this:
 
     stet build && PROGRAM=$PWD/tmp/main DATA=$(mktemp -d) PORT=8099 URL=http://127.0.0.1:8099 stet run slow/any_town.stet

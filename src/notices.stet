@@ -3,13 +3,15 @@
 import error
 import format
 import json { Json }
+import system
+import tasks
 import time { Date }
 import server/http { Request, Response, SignedIn }
 import server/verbs { Verbs }
 import ./access
 import ./calendar
 import ./histories
-import ./paging { Page, Wanted }
+import ./paging { Wanted }
 import ./recalls { RecallView }
 import ./records { Count, Found }
 import ./standing { Standing }
@@ -17,8 +19,13 @@ import ./state { database, Recall, State }
 import ./tracing { Trace }
 
 pub fn add_routes(edit router: http.Router<Text>) {
-  router.read("GET /notices", list)
-  router.read("GET /notices/:id", show)
+  // This leaves room for two attempts at a page, each of which has limits of its own.
+  roomy = http.Options { time_limit: 1m, memory: system.no_limit }
+  router.with(roomy, group => group.read("GET /notices", list))
+  router.with(
+    http.Options { memory: recalls.max_memory },
+    group => group.read("GET /notices/:id", show),
+  )
   router.write("PUT /notices/:id/count", reply)
 }
 
@@ -55,47 +62,84 @@ fn listed(state: State, id: Str, recall: Recall, pharmacy: Str) -> Notice? {
   if notice.standing.value.status is :cleared { none } else { some(notice) }
 }
 
-// Recalls are never closed, so without a limit a page would take longer with each that's posted.
-const max_records_per_page = 100_000
+// The recalls in `too_large` weren't worked out, so the pharmacy may or may not have their batches.
+data NoticePage { items: List<Notice> = [], too_large: List<RecallView> = [], next: Text? = none }
+NoticePage is Json { writes_null = true }
 
-fn list(caller: SignedIn<Text>, request: Request, wanted: Wanted) -> Page<Notice> {
+// How many records a page may trace in all, and how many if it traces just one recall.
+data Budget { per_page: Int, per_recall: Int }
+
+// Recalls are never closed, so without a limit a page would take longer with each that's posted.
+const usual_budget = Budget { per_page: 100_000, per_recall: 1_000_000 }
+
+// Even a few records can be slow to trace, so each attempt at a page has these limits too.
+const attempt_limits = tasks.Limits { cpu: :total(20s), memory: recalls.max_memory }
+
+fn list(caller: SignedIn<Text>, request: Request, wanted: Wanted) -> NoticePage {
   // Each is for the caller's own pharmacy.
   claim before Notice.new(seen, _, _, code) { seen.pharmacists.row(caller.id)?.pharmacy == code }
 
-  database.read(request, state => {
-    page_of(state, access.own_pharmacy(state, caller.id), wanted, max_records_per_page)
-  })
+  first_that_fits(attempt_limits, budget => database.read(request, state => {
+    page_of(state, access.own_pharmacy(state, caller.id), wanted, budget)
+  }))
 }
 
-// A page ends early rather than trace more than `max_records`, so it may be empty and have a
-// `next`.
-fn page_of(state: State, pharmacy: Str, wanted: Wanted, max_records: Int) -> Page<Notice> {
+// If a page runs out of time or memory, this tries its first recall alone, unless that has too many
+// records to have shared the page. If that's no use, the page just names the recall as too large.
+fn first_that_fits(
+  limits: tasks.Limits,
+  page_within: concurrent fn(Budget) -> NoticePage fails error.Error,
+) -> NoticePage {
+  for budget in [usual_budget, Budget { per_page: 0, per_recall: usual_budget.per_page }] {
+    return tasks.isolated(limits, () => page_within(budget)) catch tasks.StopReport(stop) {
+      match stop.reason {
+        :cpu | :memory => continue
+        :panic => panic("a notice couldn't be worked out")
+        :canceled | :shutdown => fail error.unavailable("the page was stopped")
+      }
+    }
+  }
+
+  page_within(Budget { per_page: 0, per_recall: 0 })
+}
+
+// A page ends early rather than go over its budget, so it may be empty and have a `next`.
+fn page_of(state: State, pharmacy: Str, wanted: Wanted, budget: Budget) -> NoticePage {
   spec ids = ids_from(state, wanted.from)
 
   // The next page starts where this one ends, and this one leaves out only those that cleared it.
   claim any end in 0..=ids.size {
-    result.next == ids.get(end) and every i in 0..end {
-      result.items.any(notice => notice.recall.id == ids[i]) or is_cleared(state, ids[i], pharmacy)
-    }
+    result.next == ids.get(end)
+      and every i in 0..end { result.has(ids[i]) or is_cleared(state, ids[i], pharmacy) }
   }
 
-  var items = List<Notice>(), traced = 0
+  var page = NoticePage {}, traced = 0
   for done, id in ids_from(state, wanted.from) {
-    invariant every i in 0..done {
-      items.any(notice => notice.recall.id == ids[i]) or is_cleared(state, ids[i], pharmacy)
-    }
+    invariant page.next is none
+    invariant every i in 0..done { page.has(ids[i]) or is_cleared(state, ids[i], pharmacy) }
 
     recall = state.recalls.get(id) else panic("the id is a recall's")
-    size = state.records_of(id, recall).size()
-    if items.size == wanted.limit or (traced > 0 and traced + size > max_records) {
-      return Page { items, next: id }
+    records = state.record_count(id, recall)
+    is_too_large = records > budget.per_recall
+    size = 1 + if is_too_large { 0 } else { records }  // The recall itself counts as one.
+    if page.items.size + page.too_large.size == wanted.limit
+        or (traced > 0 and traced + size > budget.per_page) {
+      return NoticePage { ..page, next: id }
     }
 
     traced += size
-    if listed(state, id, recall, pharmacy) is some(notice) { items.push(notice) }
+    if is_too_large {
+      page.too_large.push(recalls.view(state, id, recall))
+    } else if listed(state, id, recall, pharmacy) is some(notice) {
+      page.items.push(notice)
+    }
   }
 
-  Page { items, next: none }
+  page
+}
+
+spec fn NoticePage.has(self, id: Text) -> Bool {
+  @items.any(notice => notice.recall.id == id) or @too_large.any(recall => recall.id == id)
 }
 
 spec fn is_cleared(state: State, id: Text, pharmacy: Str) -> Bool {

@@ -41,11 +41,6 @@ pub data Records {
   counts: Map<Text, Count> = Map(),
 }
 
-// How much there is to trace. The recall itself counts as one.
-pub fn Records.size(self) -> Int {
-  1 + @shipments.size + @loans.size + @dispensings.size + @counts.size
-}
-
 pub fn Records.unanswered_loans(self) -> Int { @loans.count(loan => loan.is_unanswered()) }
 
 // Whether the pharmacy found some, and lent the product on a later day.

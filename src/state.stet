@@ -41,11 +41,13 @@ pub fn Batch.new(product: Str, number: Str) -> Batch {
 // A void row was a mistake. It's kept on file, and recalls ignore it.
 pub data ShipmentRow { batch: Batch, shipment: Shipment, is_void: Bool = false }
 
-pub data ShipmentIndexes { batch: store.Index<Batch> }
+pub data ShipmentIndexes { batch: store.Index<Batch>, batch_and_day: store.Index<(Batch, Int)> }
 
 pub ShipmentIndexes is store.Indexes<Text, ShipmentRow> {
   fn add_keys(edit self, _id: Text, row: ShipmentRow) {
-    if not row.is_void { @batch.add_amount(row.batch, row.shipment.cartons) }
+    if row.is_void { return }
+    @batch.add_amount(row.batch, row.shipment.cartons)
+    @batch_and_day.add((row.batch, row.shipment.date.day_number()))
   }
 }
 
@@ -158,6 +160,25 @@ pub fn State.check_product(self, code: Str) {
 
 pub fn State.cartons_shipped(self, batch: Batch) -> Size {
   @shipments.sum_by(it => it.batch, batch)
+}
+
+fn State.first_shipment(self, batch: Batch) -> Date? {
+  (try @shipments.all_by(it => it.batch_and_day).under(batch).first()).value().shipment.date
+}
+
+// How many records `records_of` would give, without loading them.
+pub fn State.record_count(self, recall_id: Str, recall: Recall) -> Int {
+  var dates = @counts.all().under(recall_id).map(row => row.value().date)
+  own = dates.size + @shipments.count_by(it => it.batch, recall.batch)
+  if @first_shipment(recall.batch) is some(date) { dates.push(date) }
+  (product, first_day) = (recall.batch.product, Int(dates.min()?.day_number() else 0))
+  own
+    + @loans.all_by(it => it.product_and_day).under(product).from((product, first_day)).count()
+    + @dispensings
+      .all_by(it => it.product_and_day)
+      .under(product)
+      .from((product, first_day))
+      .count()
 }
 
 pub fn State.records_of(self, recall_id: Str, recall: Recall) -> Records {

@@ -1,5 +1,5 @@
 // Every pharmacy dispenses a recalled product daily for a year. That recall and the others still
-// have to be answered.
+// have to be answered. Once it has over a million records, the list names it and goes on.
 import json { Json }
 import web
 import ./steps/built { Dispensing, Posted, Shipment }
@@ -87,5 +87,11 @@ fn main() {
   stock(officer, "X", 600, pharmacy_count, 50)
   check_list(bystander, [definite(y, 10), definite(x, 50, 50), definite(w, 10)])
   check_report(officer, x, pharmacy_count)
+
+  most = 1_000_000 - pharmacy_count  // The shipments are records too.
+  dispense(officer, 730_000, most)
+  check_list(bystander, [definite(y, 10), definite(x, 50, 50), definite(w, 10)])
+  dispense(officer, most, most + 1)
+  check_list(bystander, [definite(y, 10), definite(w, 10)], too_large: [x])
   built.stop(server)
 }
