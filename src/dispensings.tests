@@ -1,6 +1,6 @@
 import time { Date }
 import server/scenarios { kill, start, TestClient, wait }
-import ./scenes { dispense, lend, listed_ids, log_in, open_town, send_count, Town, with_server }
+import ./scenes { dispense, lend, listed_ids, log_in, notice, open_town, send_count, totals, Town, with_server }
 
 test "a dispensing is recorded and seen by its pharmacy and the officer, and nobody else"
     with scenarios {
@@ -96,33 +96,12 @@ fn recall_ten(town: Town) -> Text {
   town.recall("B7").text_at("id")
 }
 
-fn bounds(reply: scenarios.Reply, path: Str) -> Text {
-  "{reply.int_at("{path}at_least")}-{reply.int_at("{path}at_most")}"
-}
-
-fn notice(pharmacist: TestClient, id: Str) -> Text {
-  shown = pharmacist.get("/notices/{id}")
-  "{shown.text_at("status")} {bounds(shown, "")}, dispensed {bounds(shown, "dispensed.")}"
-    + if shown.json_at("needs_count") == "true" { ", needs a count" } else { "" }
-}
-
 fn since(pharmacist: TestClient, id: Str) -> Text {
   pharmacist.get("/notices/{id}").json_at("since")
 }
 
 fn instruction(pharmacist: TestClient, id: Str) -> Text {
   pharmacist.get("/notices/{id}").text_at("instruction")
-}
-
-fn totals(town: Town, id: Str) -> Text {
-  report = town.officer.get("/recalls/{id}")
-  var parts = "dispensed {bounds(report, "dispensed.")}, {report.int_at("unaccounted")} unaccounted"
-  for flag in ["contradiction", "shortfall"] {
-    if report.json_at(flag) == "null" { continue }
-    parts += ", {flag} of {report.int_at("{flag}.cartons")} at {report.json_at("{flag}.pharmacies")}"
-  }
-
-  parts
 }
 
 test "a lender's dispensing may explain its count, until the borrower finds none" with scenarios {

@@ -146,3 +146,26 @@ pub fn send_count(
   body = json.object().put("date", date).put("found", found)
   client.put("/notices/{recall_id}/count", body.finish())
 }
+
+fn bounds(reply: Reply, path: Str) -> Text {
+  "{reply.int_at("{path}at_least")}-{reply.int_at("{path}at_most")}"
+}
+
+// What a pharmacy's notice says, in brief.
+pub fn notice(pharmacist: TestClient, id: Str) -> Text {
+  shown = pharmacist.get("/notices/{id}")
+  "{shown.text_at("status")} {bounds(shown, "")}, dispensed {bounds(shown, "dispensed.")}"
+    + if shown.json_at("needs_count") == "true" { ", needs a count" } else { "" }
+}
+
+// What the report says of the whole batch.
+pub fn totals(town: Town, id: Str) -> Text {
+  report = town.officer.get("/recalls/{id}")
+  var parts = "dispensed {bounds(report, "dispensed.")}, {report.int_at("unaccounted")} unaccounted"
+  for flag in ["contradiction", "shortfall"] {
+    if report.json_at(flag) == "null" { continue }
+    parts += ", {flag} of {report.int_at("{flag}.cartons")} at {report.json_at("{flag}.pharmacies")}"
+  }
+
+  parts
+}
