@@ -4,6 +4,9 @@
 - **Should the quota of loans start afresh each month too?** For now it's for life, as the ticket changed
   only that of dispensings. A pharmacist who has used up either can still clear their pharmacy with a
   count, though an officer or another account could record what was refused.
+- **Does a dispensing lessen a shortfall if it only takes a name off it?** For now it does, and rule 12
+  says so. When two shortfalls are joined, the larger size stands. So a dispensing that explains the
+  smaller can leave the size as it was, and still narrow that pharmacy's bounds.
 
 ## Rules that must always hold
 1. A pharmacy is cleared only when the records leave no way for it to hold the batch, or for its
@@ -24,11 +27,14 @@
 10. Only the lender or an officer confirms a loan, and a confirmation is never lost.
 11. At least one officer always remains, even when two remove each other at once.
 12. A dispensing never changes a contradiction, and narrows nobody's bounds unless it lessens a
-    shortfall.
+    shortfall, in its size or in the pharmacies that it names.
 13. Only the lender or an officer denies a loan.
 14. No loan is ever both denied and confirmed.
 15. However large one recall grows, a pharmacy's list still reaches its other notices, and leaves out
     only recalls that cleared it.
+16. True counts are never flagged while the records are true, complete and confirmed, however many
+    batches are recalled.
+17. The check across batches never changes the bounds or flags of a product's only recall.
 
 ## Other rules
 - Any number of a loan's cartons may be of the batch, so repaying a loan doesn't clear the borrower.
@@ -65,6 +71,8 @@
   and gets 409 `later_count`. To correct both, correct one and then the other.
 - In a shortfall, the counts of the pharmacies that could have the missing cartons mean "at least
   this many". Those pharmacies keep their notices.
+- In the check across batches, "those batches" are all that the pharmacy counted on that date, even one
+  whose count is neither under nor over. A shortfall from it names only that pharmacy.
 - In a contradiction, the bounds come from the shipments and loans, raised to what each pharmacy
   found. One that it names is treated as if it could have had the contradiction's `cartons` more since
   the first shipment, or its own count more if that's less. So those that it lent to get a notice.

@@ -108,6 +108,34 @@ pharmacies', and its `at_least` counts as accounted for. Two more fields are nul
 - `contradiction`: more were counted than were shipped, or than could have reached those pharmacies.
 - `shortfall`: cartons weren't found where they have to be, and no recorded dispensing explains it.
 
+**A contradiction hides any shortfall,** so one may appear once the contradiction is settled.
+
+### Several recalled batches of one product
+
+Each recall is traced alone, so one loan or dispensing could explain a count in each. One more check
+takes a pharmacy's counts of one date in two or more of a product's recalls. A count is *under* if it's
+below that batch's shipments to it before that date, and *over* if it's above those through that date.
+The check uses confirmed loans, and dispensings, from those batches' first shipment through that date.
+
+- If its counts are under by more, in all, than it lent and dispensed, the difference is a shortfall.
+- If they're over by more, in all, than it borrowed, the difference is a contradiction.
+
+Each recall whose count is under (or over) shows that difference, up to the amount by which its count is,
+and names the pharmacy. Several pharmacies' amounts add up. If the recall has that flag already, the
+names are joined and the larger size stands. A shortfall is at most `shipped` less `found`, and null if
+that's 0.
+
+It's a simple check, and **the same cartons can still account for two batches** in these cases:
+
+- The counts have different dates, or some are still to come. Recounting one batch on a later day takes
+  it out of the check, so have a pharmacy count all of the batches each time.
+- The pharmacy borrowed the missing cartons, since only shipments make a count under. Nor does the check
+  follow cartons along a chain of loans.
+- A loan or a dispensing came before one of the batches arrived, but after the first shipment of any.
+
+It can't tell which batch is miscounted, so several recalls may show the same missing cartons. Where it
+raises no flag, each recall's bounds are still those of that batch alone.
+
 ## What's proved and what's tested
 
 The records don't say which cartons were of the batch, so the proofs cover every way it could have gone.
@@ -127,6 +155,7 @@ All of the proofs have these limits:
 - **They take the records to be true.** A false count or confirmed loan, or a wrong date, batch number or
   lender, can clear a pharmacy that has the batch. A dispensing that nobody recorded can clear one whose
   patients have it.
+- **They're about one recall at a time,** and take what the check across batches found as given.
 - **Which counts are trusted is only tested.** The bounds are proved for whichever flag the report shows.
 - **They don't promise an answer.** A request can still panic, time out or run out of memory.
 - They rely on the store for its tables and indexes, and on the server library for who is signed in.
@@ -198,6 +227,8 @@ If one of these checks fails, so does the request.
 - That counts which fit a history of the confirmed loans aren't flagged, which flag the others get, and
   its exact size and pharmacies. Thirty thousand small cases compare all of that, the bounds and `since`
   with a model that lists every journey of every carton.
+- The check across batches: that it gives the flags above, that it ignores unconfirmed and void loans,
+  that true counts are never flagged, and that a product's only recall keeps its own flags.
 - That the list reaches a pharmacy's other notices, however one recall grows.
 - The replies' JSON, and the wording of an instruction. That the dispensings it asks for are enough,
   whichever loans are recorded later.

@@ -158,7 +158,7 @@ fn off_by(records: Records, pharmacy: Str) -> (Int, Int) {
 
 // The shortfall and the contradiction that the check across `batches` gives one of them.
 pub fn model_mismatches(batches: [Records], records: Records) -> (Mismatch, Mismatch) {
-  var short = Mismatch { cartons: 0, pharmacies: Set() }, excess = copy short
+  var short = Mismatch {}, excess = Mismatch {}
   for pharmacy, count in records.counts {
     several = batches.filter(it => it.counts.get(pharmacy)?.date == count.date)
     if several.size < 2 { continue }

@@ -1,6 +1,8 @@
 import time { Date }
 import server/scenarios { kill, start, TestClient, wait }
-import ./scenes { dispense, lend, listed_ids, log_in, notice, open_town, send_count, totals, Town, with_server }
+import ./scenes {
+  dispense, lend, listed_ids, log_in, notice, open_town, send_count, totals, Town, with_server,
+}
 
 test "a dispensing is recorded and seen by its pharmacy and the officer, and nobody else"
     with scenarios {

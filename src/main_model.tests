@@ -5,11 +5,13 @@ import json
 import random { Rng }
 import time { Date }
 import server/scenarios { kill, start, TestClient }
+import ./batches_model { model_mismatches }
 import ./records { Cartons, Count, Dispensing, Found, Loan, Records, Shipment }
 import ./scenes {
   confirm_loan, deny_loan, dispense, lend, listed_ids, open_town, send_count, Town, with_server,
 }
 import ./tracing { Trace }
+import ./verdicts { JointCheck }
 
 const codes: List<Text> = ["ALDER", "BIRCH", "CEDAR"]
 
@@ -147,7 +149,9 @@ fn listed_notices(pharmacist: TestClient) -> List<Text> {
 fn Ledger.compare(self, town: Town) {
   var notices = List.filled(codes.size, List<Text>())
   for recall in @recalls {
-    traced = Trace(@records(recall))
+    records = @records(recall)
+    (shortfall, excess) = model_mismatches(@recalls.map(it => @records(it)), records)
+    traced = Trace(Records { ..records, joint_check: JointCheck { shortfall, excess } })
     var standings = List<Text>()
     for index, code in codes {
       share = traced.share_of(code)
@@ -167,7 +171,7 @@ fn Ledger.compare(self, town: Town) {
         and count.found > 0
         and traced.records.loans.any(it => it.lender == code and it.date > count.date)
       is_disputed =
-        traced.verdict is :contradiction(excess) and (excess.pharmacies.has(code) or has_lent_finds)
+        traced.verdict is :contradiction(flag) and (flag.pharmacies.has(code) or has_lent_finds)
       expect report.json_at("{line}.dispensed") == json.encode(dispensed)
       expect report.json_at("{line}.since") == json.encode(traced.since(code))
       expect report.json_at("{line}.needs_count") == "{has_more or is_disputed}"

@@ -1,6 +1,7 @@
 // What's known about where one batch went.
 import time { Date, DayNumber }
 import ./histories
+import ./verdicts { JointCheck }
 
 // This also limits a batch's total, which has to fit in the u32 of a network's edge.
 pub const max_cartons = 1_000_000_000
@@ -39,6 +40,7 @@ pub data Records {
   loans: List<Loan> = [],
   dispensings: List<Dispensing> = [],
   counts: Map<Text, Count> = Map(),
+  joint_check: JointCheck = JointCheck {},
 }
 
 pub fn Records.unanswered_loans(self) -> Int { @loans.count(loan => loan.is_unanswered()) }
@@ -50,12 +52,7 @@ pub fn Records.has_lent_since_finding(self, pharmacy: Str) -> Bool {
 }
 
 pub fn Records.confirmed_only(self) -> Records {
-  Records {
-    shipments: @shipments,
-    loans: @loans.filter(loan => loan.is_confirmed),
-    dispensings: @dispensings,
-    counts: @counts,
-  }
+  Records { ..self, loans: @loans.filter(loan => loan.is_confirmed) }
 }
 
 pub fn Records.first_shipment(self) -> Date? { @shipments.map(shipment => shipment.date).min() }

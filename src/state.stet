@@ -3,6 +3,7 @@ import error
 import time { Date }
 import server/saved_state { Tx }
 import server/store
+import ./joint_counts { joint_check }
 import ./records { Count, Dispensing, Loan, Records, Shipment }
 
 pub const officer_role = 1
@@ -41,13 +42,18 @@ pub fn Batch.new(product: Str, number: Str) -> Batch {
 // A void row was a mistake. It's kept on file, and recalls ignore it.
 pub data ShipmentRow { batch: Batch, shipment: Shipment, is_void: Bool = false }
 
-pub data ShipmentIndexes { batch: store.Index<Batch>, batch_and_day: store.Index<(Batch, Int)> }
+pub data ShipmentIndexes {
+  batch: store.Index<Batch>,
+  batch_and_day: store.Index<(Batch, Int)>,
+  batch_and_pharmacy: store.Index<(Batch, Text)>,
+}
 
 pub ShipmentIndexes is store.Indexes<Text, ShipmentRow> {
   fn add_keys(edit self, _id: Text, row: ShipmentRow) {
     if row.is_void { return }
     @batch.add_amount(row.batch, row.shipment.cartons)
     @batch_and_day.add((row.batch, row.shipment.date.day_number()))
+    @batch_and_pharmacy.add((row.batch, row.shipment.pharmacy))
   }
 }
 
@@ -71,6 +77,8 @@ pub data LoanIndexes {
   awaiting_party: store.Index<Text>,
   denied: store.Index<Bool>,
   denied_party: store.Index<Text>,
+  confirmed_lender: store.Index<(Text, Text, Date)>,    // by product, pharmacy and date
+  confirmed_borrower: store.Index<(Text, Text, Date)>,  // the same
 }
 
 pub LoanIndexes is store.Indexes<Text, LoanRow> {
@@ -93,6 +101,11 @@ pub LoanIndexes is store.Indexes<Text, LoanRow> {
       @denied_party.add(row.loan.lender)
       @denied_party.add(row.loan.borrower)
     }
+
+    if not row.is_void and row.loan.is_confirmed {
+      @confirmed_lender.add((row.product, row.loan.lender, row.loan.date))
+      @confirmed_borrower.add((row.product, row.loan.borrower, row.loan.date))
+    }
   }
 }
 
@@ -109,6 +122,7 @@ fn month_of(moment: Moment) -> Date { time.date(moment).with_day(1) }
 
 pub data DispensingIndexes {
   product_and_day: store.Index<(Text, Int)>,
+  dispenser: store.Index<(Text, Text, Date)>,  // by product, pharmacy and date
   pharmacy: store.Index<Text>,
   recorder_and_month: store.Index<(Text, Date)>,
 }
@@ -117,6 +131,7 @@ pub DispensingIndexes is store.Indexes<Text, DispensingRow> {
   fn add_keys(edit self, _id: Text, row: DispensingRow) {
     if not row.is_void {
       @product_and_day.add((row.product, row.dispensing.date.day_number()))
+      @dispenser.add((row.product, row.dispensing.pharmacy, row.dispensing.date))
     }
 
     @pharmacy.add(row.dispensing.pharmacy)
@@ -135,6 +150,14 @@ pub RecallIndexes is store.Indexes<Text, Recall> {
   fn add_keys(edit self, _id: Text, recall: Recall) { @batch.add_unique(recall.batch) }
 }
 
+pub data CountIndexes { pharmacy_and_date: store.Index<(Text, Date)> }
+
+pub CountIndexes is store.Indexes<(Text, Text), Count> {
+  fn add_keys(edit self, id: (Text, Text), count: Count) {
+    @pharmacy_and_date.add((id.1, count.date))
+  }
+}
+
 pub type State {
   pub pharmacies: store.Table<Text, Pharmacy> = store.Table(),     // by code
   pub pharmacists: store.Table<Text, Pharmacist> = store.Table(),  // by the id of their account
@@ -142,7 +165,8 @@ pub type State {
   pub shipments: store.Table<Text, ShipmentRow, store.InMemory, ShipmentIndexes> = store.Table(),
   pub loans: store.Table<Text, LoanRow, store.InMemory, LoanIndexes> = store.Table(),
   pub recalls: store.Table<Text, Recall, store.InMemory, RecallIndexes> = store.Table(),
-  pub counts: store.Table<(Text, Text), Count> = store.Table(),  // by recall and pharmacy
+  // These are by recall and pharmacy.
+  pub counts: store.Table<(Text, Text), Count, store.InMemory, CountIndexes> = store.Table(),
   pub dispensings: store.Table<Text, DispensingRow, store.InMemory, DispensingIndexes> =
     store.Table(),
 }
@@ -162,7 +186,7 @@ pub fn State.cartons_shipped(self, batch: Batch) -> Size {
   @shipments.sum_by(it => it.batch, batch)
 }
 
-fn State.first_shipment(self, batch: Batch) -> Date? {
+pub fn State.first_shipment(self, batch: Batch) -> Date? {
   (try @shipments.all_by(it => it.batch_and_day).under(batch).first()).value().shipment.date
 }
 
@@ -197,6 +221,7 @@ pub fn State.records_of(self, recall_id: Str, recall: Recall) -> Records {
   (product, first_day) = (recall.batch.product, known.first_day())
   known.loans = @loans_since(product, first_day).map(((_, row)) => row.loan)
   known.dispensings = @dispensings_since(product, first_day).map(id => @dispensing(id))
+  known.joint_check = joint_check(self, recall.batch, known.counts)
   known
 }
 

@@ -75,9 +75,14 @@ pub fn Trace.new(take records: Records) -> Trace {
 }
 
 fn judge(network: Network, shipped: Int, found: Int) -> Verdict {
-  excess = network.excess(shipped, found)
+  joint = network.records.joint_check
+  if joint.excess.cartons > found { panic("no count is over by more than it found") }
+  excess = network.excess(shipped, found).joined(joint.excess)
   if excess.cartons > 0 { return :contradiction(excess) }
-  short = network.shortfall(shipped, found)
+
+  // Cartons that were found somewhere else aren't missing.
+  missing = Mismatch { ..joint.shortfall, cartons: min(joint.shortfall.cartons, shipped - found) }
+  short = network.shortfall(shipped, found).joined(missing)
   if short.cartons > 0 { :shortfall(short) } else { :consistent }
 }
 

@@ -93,5 +93,11 @@ fn main() {
   check_list(bystander, [definite(y, 10), definite(x, 50, 50), definite(w, 10)])
   dispense(officer, most, most + 1)
   check_list(bystander, [definite(y, 10), definite(w, 10)], too_large: [x])
+
+  // A later batch of the same product is still worked out, though its count is checked with X's.
+  built.ship(officer, Shipment { product: "X", batch: "B8", to: last, day: 600, cartons: 10 })
+  later = built.recall(officer, "X", "B8")
+  for id in [x, later] { built.count(bystander, id, 0) }
+  check_list(bystander, [definite(later, 10), definite(y, 10), definite(w, 10)], too_large: [x])
   built.stop(server)
 }

@@ -116,3 +116,10 @@ pub fn recall(officer: web.Client, product: Str = "AMOX", batch: Str = "B7") -> 
   body = json.object().put("product", product).put("batch", batch).put("reason", "Wrong label")
   officer.post_json<Posted>("/recalls", body.finish()).id
 }
+
+// Sends a count that's dated today.
+pub fn count(pharmacist: web.Client, recall_id: Str, found: Int) {
+  body = json.object().put("date", "{time.date(Clock.now())}").put("found", found).finish()
+  request = web.Request { method: "PUT", body: :bytes("application/json", body) }
+  _ = pharmacist.request("/notices/{recall_id}/count", request)
+}

@@ -1,0 +1,75 @@
+// A check across a product's recalls. Each is traced alone, so one loan or dispensing could explain
+// a pharmacy's counts in all of them. This adds up its counts of one date, and compares them with
+// what it lent, dispensed and borrowed.
+import time { Date }
+import ./records { Count }
+import ./state { Batch, State }
+import ./verdicts { JointCheck }
+
+// How far a count is below the batch's shipments to the pharmacy, and how far above. Those of its
+// own date may have come before the search or after it.
+data Gap { under: Int, over: Int }
+
+fn Gap.new(state: State, batch: Batch, pharmacy: Str, count: Count) -> Gap {
+  var earlier = 0, same_day = 0
+  for row in state.shipments.all_with_key(it => it.batch_and_pharmacy, (batch, pharmacy)) {
+    shipment = row.value().shipment
+    if shipment.date < count.date { earlier += shipment.cartons }
+    if shipment.date == count.date { same_day += shipment.cartons }
+  }
+
+  Gap { under: max(earlier - count.found, 0), over: max(count.found - earlier - same_day, 0) }
+}
+
+// What the check finds for the recall of `batch`, which has these counts.
+pub fn joint_check(state: State, batch: Batch, counts: Map<Text, Count>) -> JointCheck {
+  var found = JointCheck {}
+  for pharmacy, count in counts {
+    own = Gap(state, batch, pharmacy, count)
+    if own.under == 0 and own.over == 0 { continue }
+    several = counted_on(state, batch.product, pharmacy, count.date)
+    if several.size < 2 { continue }
+
+    all = unexplained(state, batch.product, pharmacy, count.date, several)
+    found.shortfall.add(pharmacy, min(all.under, own.under))
+    found.excess.add(pharmacy, min(all.over, own.over))
+  }
+
+  found
+}
+
+// The pharmacy's counts of that date in the product's recalls.
+fn counted_on(state: State, product: Str, pharmacy: Str, date: Date) -> List<(Batch, Count)> {
+  state.counts.all_with_key(it => it.pharmacy_and_date, (pharmacy, date)).filter_map(row => {
+    recall = state.recalls.get(row.key().0) else panic("a count is for a recall")
+    if recall.batch.product == product { (recall.batch, row.value()) } else { none }
+  })
+}
+
+// The counts' gaps in all, less what the pharmacy's confirmed loans and its dispensings explain.
+fn unexplained(
+  state: State,
+  product: Text,
+  pharmacy: Text,
+  date: Date,
+  counts: [(Batch, Count)],
+) -> Gap {
+  gaps = counts.map(((batch, count)) => Gap(state, batch, pharmacy, count))
+  (under, over) = (gaps.sum(gap => gap.under), gaps.sum(gap => gap.over))
+  first_date = counts.filter_map(((batch, _)) => state.first_shipment(batch)).min()
+    else return Gap { under, over }
+  first = (product, pharmacy, first_date)
+  last = (product, pharmacy, date)
+
+  // Each record has at least one carton, so there's no need to read more of them than the gap. An
+  // old recall's millions of records then don't slow a new one.
+  lent = state.loans.all_by(it => it.confirmed_lender).from(first).through(last).limit(under)
+  borrowed = state.loans.all_by(it => it.confirmed_borrower).from(first).through(last).limit(over)
+  dispensed = state.dispensings.all_by(it => it.dispenser).from(first).through(last).limit(under)
+  gone = lent.map(row => Int(row.value().loan.cartons)).sum()
+    + dispensed.map(row => Int(row.value().dispensing.cartons)).sum()
+  Gap {
+    under: max(under - gone, 0),
+    over: max(over - borrowed.map(row => Int(row.value().loan.cartons)).sum(), 0),
+  }
+}
