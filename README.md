@@ -164,6 +164,8 @@ All of the proofs have these limits:
 - Every possible history gives a pharmacy a share within its bounds, in its notice and in the report.
   Each bound is reached by some history, so none could be tighter. The same goes for each pharmacy's
   `dispensed`, and for the report's.
+- Tracing first adds up a pharmacy's dispensings between one arrival or search and the next. That changes
+  no bounds. That it changes no flag is only tested.
 - A pharmacy is cleared only if it found none and no possible history leaves it or its patients any.
   Its notice is definite exactly when its lower bound is above 0, as it is if it found any.
 - A loan made before the lender could have received the batch spreads nothing. A pharmacy that only
@@ -172,7 +174,7 @@ All of the proofs have these limits:
   was shipped.
 - During a contradiction, no upper bound is lower than it would be if nobody had counted.
 - Adding an unconfirmed loan changes no flag, narrows no bounds, and never lowers the number
-  unaccounted for. Notices still follow it.
+  unaccounted for. Notices still follow it. That the check across batches ignores it is only tested.
 - Whether an unconfirmed loan is marked as denied makes no difference to any flag or bound.
 - Adding a dispensing narrows no bounds, as long as the flags stay just as they were.
 

@@ -213,23 +213,32 @@ pub fn State.records_of(self, recall_id: Str, recall: Recall) -> Records {
 
   claim result.loans
     == @loans_since(recall.batch.product, result.first_day()).map(((_, row)) => row.loan)
-  claim result.dispensings
-    == @dispensings_since(recall.batch.product, result.first_day()).map(id => @dispensing(id))
+  claim {
+    ids = @dispensings_since(recall.batch.product, result.first_day())
+    result.dispensings.size == ids.size
+      and every i, id in ids { @dispensings.row(id)?.dispensing == result.dispensings[i] }
+  }
 
   shipments = @shipments_of(recall.batch).map(((_, row)) => row.shipment)
   var known = Records { shipments, counts: @counts_of(recall_id) }
   (product, first_day) = (recall.batch.product, known.first_day())
   known.loans = @loans_since(product, first_day).map(((_, row)) => row.loan)
-  known.dispensings = @dispensings_since(product, first_day).map(id => @dispensing(id))
+  known.dispensings = @dispensings_with(@dispensings_since(product, first_day))
   known.joint_check = joint_check(self, recall.batch, known.counts)
   known
 }
 
-fn State.dispensing(self, id: Text) -> Dispensing {
-  claim @dispensings.row(id)?.dispensing == result
+fn State.dispensings_with(self, ids: [Text]) -> List<Dispensing> {
+  claim result.size == ids.size
+    and every i, id in ids { @dispensings.row(id)?.dispensing == result[i] }
 
-  row = @dispensings.get(id) else panic("the id is a dispensing's")
-  row.dispensing
+  var dispensings = List<Dispensing>()
+  for id in ids {
+    row = @dispensings.get(id) else panic("the id is a dispensing's")
+    dispensings.push(row.dispensing)
+  }
+
+  dispensings
 }
 
 fn State.shipments_of(self, batch: Batch) -> List<(Text, ShipmentRow)> {

@@ -36,7 +36,7 @@ pub type Trace {
   claim @circulation.edges == @network.timeline.edges
   claim max(@shipped, @found) == histories.batch_size(@records)
   claim histories.are_earliest(@records, @verdict, @earliest)
-  claim identical(@records, @network.records) and identical(@verdict, @network.verdict)
+  claim pools.has_bounds_of(@network.records, @records) and identical(@verdict, @network.verdict)
 
 pub fn Trace.new(take records: Records) -> Trace {
   claim result.shipped == records.shipments.sum(shipment => Int(shipment.cartons))
