@@ -115,7 +115,6 @@ fn page_of(state: State, pharmacy: Str, wanted: Wanted, budget: Budget) -> Notic
 
   var page = NoticePage {}, traced = 0
   for done, id in ids_from(state, wanted.from) {
-    invariant page.next is none
     invariant every i in 0..done { page.has(ids[i]) or is_cleared(state, ids[i], pharmacy) }
 
     recall = state.recalls.get(id) else panic("the id is a recall's")

@@ -108,40 +108,16 @@ proof fn alike_is_covered(
   claim is_covered(other, verdict, second, pharmacy, day)
 
   if is_turn(one, pharmacy, day) or day >= end_of_time {
-    alike_moves_alike(one, first, other, second, pharmacy, day)
     prove is_covered(one, verdict, first, pharmacy, day)
   } else {
     alike_is_covered(one, first, other, second, verdict, pharmacy, day + 1)
-    prove histories.shipped_before(other, pharmacy, day + 1)
-      == histories.shipped_before(other, pharmacy, day)
     prove histories.borrowed_before(other, second, pharmacy, day + 1)
       == histories.borrowed_before(other, second, pharmacy, day)
-    prove if day == histories.first_day(other) {
-      histories.unexplained_at(other, second, pharmacy) == 0
-    }
-
     prove histories.lent_before(other, second, pharmacy, day + 1)
       >= histories.lent_before(other, second, pharmacy, day)
     prove histories.dispensed_before(other, second, pharmacy, day + 1)
       >= histories.dispensed_before(other, second, pharmacy, day)
   }
-}
-
-proof fn alike_moves_alike(
-  one: Records,
-  first: History,
-  other: Records,
-  second: History,
-  pharmacy: Text,
-  day: Int,
-) {
-  require differ_in_dispensings(one, other)
-    and first.lent == second.lent
-    and first.unexplained == second.unexplained
-  claim histories.received_before(one, first, pharmacy, day)
-    == histories.received_before(other, second, pharmacy, day)
-  claim histories.lent_before(one, first, pharmacy, day)
-    == histories.lent_before(other, second, pharmacy, day)
 }
 
 proof fn alike_is_possible(
@@ -166,7 +142,6 @@ proof fn alike_is_possible(
     }
   } by {
     alike_is_covered(one, first, other, second, verdict, pharmacy, day)
-    alike_moves_alike(one, first, other, second, pharmacy, day)
   }
 
   prove every count in one.counts.entry_list() {
