@@ -10,7 +10,8 @@
 
 ## Rules that must always hold
 1. A pharmacy is cleared only when the records leave no way for it to hold the batch, or for its
-   patients to have it. Every other pharmacy has a notice.
+   patients to have it. Every other pharmacy has a notice, or is told that the recall is too large to
+   work out.
 2. A pharmacy's real share is within its bounds, and so is what it dispensed, and what all of them
    dispensed. Every bound is as tight as the records allow.
 3. A loan made before the lender could have received the batch spreads nothing.

@@ -263,12 +263,14 @@ Bounds are worked out on each read. A report gets 5 minutes, a page of notices o
 
 | Its dispensings, besides 20,000 loans among 2,000 pharmacies | A notice | The report |
 |-|-|-|
-| 60,000 over 200 days, all of 1 to 8 cartons, with 600 pharmacies shipped the batch | 0.2 s | 4 s |
+| 60,000 over 200 days, all of 1 to 8 cartons, with 600 pharmacies shipped the batch | 0.1 s | 2 s |
 | The same, once every pharmacy has counted | 0.2 s | 5 s |
 | 60,000, with the worst loans that were tried | 0.3 s | 70 to 135 s |
-| 450,000 small ones | 0.5 s | 25 s |
+| 730,000 small ones over a year, with no loans | 0.5 s | 0.6 s |
+| 1,200,000 small ones, which is too many for the list | 2 s | 20 s |
 
-A page of notices traces one recall, or as many as have 100,000 records between them.
+A page of notices traces one recall, or as many as have 100,000 records between them. The check across
+batches adds about 1.5 s to a page of 50 if 200 pharmacies each count 100 batches short on one date.
 
 test/many_dispensings.stet holds the first of those rows to 10 s and 60 s, and test/long_recall.stet does
 the same for a year of daily dispensings. slow/any_town.stet times towns of many shapes,
