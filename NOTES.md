@@ -1,41 +1,30 @@
 # Notes
 
-## Open questions
-- **Should the quota of loans start afresh each month too?** For now it's for life, as the ticket changed
-  only that of dispensings. A pharmacist who has used up either can still clear their pharmacy with a
-  count, though an officer or another account could record what was refused.
-- **Does a dispensing lessen a shortfall if it only takes a name off it?** For now it does, and rule 12
-  says so. When two shortfalls are joined, the larger size stands. So a dispensing that explains the
-  smaller can leave the size as it was, and still narrow that pharmacy's bounds.
-
 ## Rules that must always hold
 1. A pharmacy is cleared only when the records leave no way for it to hold the batch, or for its
-   patients to have it. Every other pharmacy has a notice, or is told that the recall is too large to
-   work out.
+   patients to have it. Its list leaves out only the recalls that cleared it. Each other one is there
+   as a notice or is named as too large to work out, however large any one of them grows.
 2. A pharmacy's real share is within its bounds, and so is what it dispensed, and what all of them
    dispensed. Every bound is as tight as the records allow.
 3. A loan made before the lender could have received the batch spreads nothing.
 4. Counts that exceed the number shipped are flagged as a contradiction, and clear nobody.
-5. Every carton that was shipped is found, certainly dispensed or shown as unaccounted for, and none
+5. True counts are never flagged while the records are true, complete and confirmed, however many
+   batches are recalled.
+6. Every carton that was shipped is found, certainly dispensed or shown as unaccounted for, and none
    is counted twice.
-6. Only a pharmacy's own pharmacists read its notices and reply for it. Only an officer records a
-   shipment, posts a recall or voids a record. Only an officer or a pharmacy's own pharmacists record
-   or list its dispensings.
-7. A record that the service has accepted is never lost, except that a count replaces the last.
-8. Cartons that were found are never taken back by the count of an earlier search.
-9. A loan that only its borrower vouches for never narrows anyone's bounds or changes a flag, and
+7. A loan that only its borrower vouches for never narrows anyone's bounds or changes a flag, and
    notices still follow it, even if it's denied.
-10. Only the lender or an officer confirms a loan, and a confirmation is never lost.
-11. At least one officer always remains, even when two remove each other at once.
-12. A dispensing never changes a contradiction, and narrows nobody's bounds unless it lessens a
-    shortfall, in its size or in the pharmacies that it names.
-13. Only the lender or an officer denies a loan.
-14. No loan is ever both denied and confirmed.
-15. However large one recall grows, a pharmacy's list still reaches its other notices, and leaves out
-    only recalls that cleared it.
-16. True counts are never flagged while the records are true, complete and confirmed, however many
-    batches are recalled.
-17. The check across batches never changes the bounds or flags of a product's only recall.
+8. A dispensing never changes a contradiction, and narrows nobody's bounds unless it lessens a
+   shortfall. Taking a name off a shortfall lessens it, even if its size stays the same.
+9. The check across batches never changes the bounds or flags of a product's only recall.
+10. Only a pharmacy's own pharmacists read its notices and reply for it. Only an officer records a
+    shipment, posts a recall or voids a record. Only an officer or a pharmacy's own pharmacists record
+    or list its dispensings.
+11. Only the lender or an officer confirms or denies a loan. A confirmation is never lost, and no loan
+    is ever both denied and confirmed.
+12. A record that the service has accepted is never lost, except that a count replaces the last. Even
+    then, cartons that were found are never taken back by the count of an earlier search.
+13. At least one officer always remains, even when two remove each other at once.
 
 ## Other rules
 - Any number of a loan's cartons may be of the batch, so repaying a loan doesn't clear the borrower.
@@ -107,14 +96,15 @@
   bounds, unless someone confirms it too.
 - Codes are 1 to 40 capital letters, digits or hyphens. Pharmacies and products are never removed.
 - A batch, a loan, a dispensing or a count has at most 1,000,000,000 cartons. A pharmacist's account can
-  record 20,000 loans in all, and 20,000 dispensings in each calendar month (UTC), including any that are
-  then voided. A dispensing counts toward the month in which it's recorded, whatever its `date`, and one
-  that was stored without that time counts toward none.
-- README.md's limits on size stand. A recall that's too large is named to every pharmacy, even one that
-  never had the product, and counts toward a page's `limit`.
+  record 20,000 loans in its life, and 20,000 dispensings in each calendar month (UTC), including any
+  that are then voided. One that has used up either quota can still send a count.
+- A dispensing counts toward the month in which it's recorded, whatever its `date`, and one that was
+  stored without that time counts toward none.
+- A recall that's too large is named to every pharmacy, even one that never had the product, and counts
+  toward a page's `limit`.
 - An officer chooses a pharmacist's first password, and can sign in as them until they change it, even
   after being removed. Nobody is forced to change it. An officer can also add an account at any
-  pharmacy, so rule 6 trusts officers.
+  pharmacy, so rule 10 trusts officers.
 - Starting the server with a new `OFFICER_NAME` adds another officer. Each name works only once, so
   one who was removed and comes back needs another.
 - Any officer can remove any other, whose sessions and sign-in end at once. What they recorded or

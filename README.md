@@ -11,7 +11,7 @@ includes what the pharmacy dispensed, and its notice says when patients should b
 | `precautionary` | Some may have. |
 | `cleared` | The records leave no way. The recall isn't in that pharmacy's list of notices. |
 
-NOTES.md has the finer rules, and the questions that the spec leaves open.
+NOTES.md has the finer rules.
 
 ## Running it
 
