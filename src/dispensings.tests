@@ -1,7 +1,8 @@
 import time { Date }
 import server/scenarios { kill, start, TestClient, wait }
 import ./scenes {
-  dispense, lend, listed_ids, log_in, notice, open_town, send_count, totals, Town, with_server,
+  dispense, instruction, lend, listed_ids, log_in, notice, open_town, send_count, totals, Town,
+  with_server,
 }
 
 test "a dispensing is recorded and seen by its pharmacy and the officer, and nobody else"
@@ -100,10 +101,6 @@ fn recall_ten(town: Town) -> Text {
 
 fn since(pharmacist: TestClient, id: Str) -> Text {
   pharmacist.get("/notices/{id}").json_at("since")
-}
-
-fn instruction(pharmacist: TestClient, id: Str) -> Text {
-  pharmacist.get("/notices/{id}").text_at("instruction")
 }
 
 test "a lender's dispensing may explain its count, until the borrower finds none" with scenarios {

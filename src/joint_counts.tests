@@ -1,5 +1,7 @@
-import server/scenarios { TestClient }
-import ./scenes { dispense, lend, notice, open_town, send_count, totals, Town, with_server }
+import server/scenarios { day, TestClient, wait }
+import ./scenes {
+  confirm_loan, deny_loan, dispense, lend, notice, open_town, send_count, totals, Town, with_server,
+}
 
 // Ships Alder this many of each of the batches B1, B2 and so on, and returns their recalls' ids.
 fn recall_batches(town: Town, batches: Int, cartons: Int) -> List<Text> {
@@ -105,5 +107,59 @@ test "a batch that's all found has no shortfall" with scenarios {
     expect send_count(town.birch, ids[0], 4).status() == 204
     expect totals(town, ids[0]) == "dispensed 0-0, 0 unaccounted"
     expect totals(town, ids[1]) == `dispensed 0-0, 2 unaccounted, shortfall of 2 at ["ALDER"]`
+  })
+}
+
+test "recounting one batch on a later day takes it out of the check, until the other is recounted"
+    with scenarios {
+  with_server(() => {
+    town = open_town()
+    ids = recall_batches(town, 2, cartons: 10)
+    expect dispense(town.alder, "ALDER", 10, "2026-12-20").status() == 201
+    count_each(town.alder, ids, [0, 0])
+    short = `dispensed 0-10, 10 unaccounted, shortfall of 10 at ["ALDER"]`
+    for id in ids { expect totals(town, id) == short }
+
+    wait(day)
+    expect send_count(town.alder, ids[1], 0, date: "2027-03-02").status() == 204
+    for id in ids { expect totals(town, id) == "dispensed 10-10, 0 unaccounted" }
+
+    expect send_count(town.alder, ids[0], 0, date: "2027-03-02").status() == 204
+    for id in ids { expect totals(town, id) == short }
+  })
+}
+
+test "a loan explains the counts only once it's confirmed, and a dispensing until it's void"
+    with scenarios {
+  with_server(() => {
+    town = open_town()
+    ids = recall_batches(town, 2, cartons: 10)
+    dispensing = dispense(town.alder, "ALDER", 4, "2026-12-20").text_at("id")
+    count_each(town.alder, ids, [6, 6])
+    loan = lend(town.birch, "ALDER", "BIRCH", 4, "2026-12-15").text_at("id")
+    bounds = "definite 6-10, precautionary 0-4, cleared 0-0"
+    before = ids.map(id => town.officer.get("/recalls/{id}"))
+    for index, id in ids {
+      expect totals(town, id) == `dispensed 0-4, 4 unaccounted, shortfall of 4 at ["ALDER"]`
+      expect town.standings(id) == bounds and before[index].int_at("unconfirmed_loans") == 1
+    }
+
+    expect deny_loan(town.officer, loan).status() == 204
+    for index, id in ids {
+      expect town.officer.get("/recalls/{id}").body
+        == before[index].body.replace(`"unconfirmed_loans":1`, `"unconfirmed_loans":0`)
+    }
+
+    expect confirm_loan(town.officer, loan).status() == 204
+    for id in ids {
+      expect totals(town, id) == "dispensed 0-4, 4 unaccounted" and town.standings(id) == bounds
+      expect notice(town.alder, id) == "definite 6-10, dispensed 0-4"
+    }
+
+    expect town.officer.post("/dispensings/{dispensing}/void", "").status() == 204
+    for id in ids {
+      expect totals(town, id) == `dispensed 0-0, 4 unaccounted, shortfall of 4 at ["ALDER"]`
+      expect town.standings(id) == bounds
+    }
   })
 }

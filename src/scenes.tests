@@ -158,6 +158,10 @@ pub fn notice(pharmacist: TestClient, id: Str) -> Text {
     + if shown.json_at("needs_count") == "true" { ", needs a count" } else { "" }
 }
 
+pub fn instruction(pharmacist: TestClient, id: Str) -> Text {
+  pharmacist.get("/notices/{id}").text_at("instruction")
+}
+
 // What the report says of the whole batch.
 pub fn totals(town: Town, id: Str) -> Text {
   report = town.officer.get("/recalls/{id}")
