@@ -8,7 +8,8 @@ import ./access
 import ./calendar
 import ./paging { Page, Wanted }
 import ./records { Cartons, Dispensing }
-import ./state { Code, database, DispensingRow, officer_role, State }
+import ./state { database, DispensingRow, officer_role, State }
+import ./fields
 
 pub fn add_routes(edit router: http.Router<Text>) {
   router.write("POST /dispensings", record)
@@ -16,7 +17,12 @@ pub fn add_routes(edit router: http.Router<Text>) {
   router.write("POST /dispensings/:id/void", void)
 }
 
-data NewDispensing is Json { product: Code, pharmacy: Code, date: Date, cartons: Cartons }
+data NewDispensing is Json {
+  product: fields.Code,
+  pharmacy: fields.Code,
+  date: Date,
+  cartons: Cartons,
+}
 
 data DispensingView is Json {
   id: Text,

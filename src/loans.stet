@@ -8,7 +8,8 @@ import ./access
 import ./calendar
 import ./paging { Page, Wanted }
 import ./records { Cartons, Loan }
-import ./state { Code, database, LoanRow, officer_role, State }
+import ./state { database, LoanRow, officer_role, State }
+import ./fields
 
 pub fn add_routes(edit router: http.Router<Text>) {
   router.write("POST /loans", record)
@@ -18,7 +19,13 @@ pub fn add_routes(edit router: http.Router<Text>) {
   router.write("POST /loans/:id/void", void)
 }
 
-data NewLoan is Json { product: Code, lender: Code, borrower: Code, date: Date, cartons: Cartons }
+data NewLoan is Json {
+  product: fields.Code,
+  lender: fields.Code,
+  borrower: fields.Code,
+  date: Date,
+  cartons: Cartons,
+}
 
 data LoanView is Json {
   id: Text,

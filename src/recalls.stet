@@ -7,9 +7,10 @@ import server/verbs { Verbs }
 import ./histories
 import ./paging { Page, Wanted }
 import ./standing { Standing }
-import ./state { Batch, BatchNumber, Code, database, Reason, Recall, State }
+import ./state { Batch, database, Recall, State }
 import ./tracing { Share, Trace }
 import ./verdicts { Mismatch }
+import ./fields
 
 // What one request may use to trace a recall. The server's default runs out at 400,000 loans.
 pub const max_memory = 1 << 30
@@ -48,7 +49,7 @@ pub fn view(state: State, id: Str, recall: Recall) -> RecallView {
   }
 }
 
-data NewRecall is Json { product: Code, batch: BatchNumber, reason: Reason }
+data NewRecall is Json { product: fields.Code, batch: fields.BatchNumber, reason: fields.Reason }
 
 fn post(officer: Staff<Text>, request: Request, new: NewRecall) -> Response {
   database.write(request, officer, (state, tx) => {

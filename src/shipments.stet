@@ -7,7 +7,8 @@ import server/verbs { Verbs }
 import ./calendar
 import ./paging { Page, Wanted }
 import ./records { Cartons, max_cartons, Shipment }
-import ./state { Batch, BatchNumber, Code, database, ShipmentRow }
+import ./state { Batch, database, ShipmentRow }
+import ./fields
 
 pub fn add_routes(edit router: http.Router<Text>) {
   router.write("POST /shipments", record)
@@ -16,9 +17,9 @@ pub fn add_routes(edit router: http.Router<Text>) {
 }
 
 data NewShipment is Json {
-  product: Code,
-  batch: BatchNumber,
-  pharmacy: Code,
+  product: fields.Code,
+  batch: fields.BatchNumber,
+  pharmacy: fields.Code,
   date: Date,
   cartons: Cartons,
 }

@@ -5,31 +5,16 @@ import server/saved_state { Tx }
 import server/store
 import ./joint_counts { joint_check }
 import ./records { Count, Dispensing, Loan, Records, Shipment }
+import ./fields
 
 pub const officer_role = 1
 
 const max_loans_per_pharmacist = 20_000
 const max_dispensings_per_month = 20_000  // for each pharmacist
 
-// The wholesaler's own identifier for a pharmacy or a product. It's safe to put in a path.
-pub type Code = Text where is_code(it), "must be 1 to 40 capital letters, digits or hyphens"
-
-fn is_code(text: Str) -> Bool {
-  1 <= text.size <= 40 and text.bytes.all(byte => byte is 'A'..='Z' | '0'..='9' | '-')
-}
-
-pub type Name = Text where 1 <= it.size <= 200
-
-pub data Pharmacy { name: Name }
-pub data Pharmacist { pharmacy: Text, name: Name }
-pub data Product { name: Name }
-
-pub type BatchNumber = Text
-  where is_batch_number(it), "must be 1 to 40 ASCII characters, with no spaces"
-
-fn is_batch_number(text: Str) -> Bool {
-  1 <= text.size <= 40 and text.bytes.all(byte => byte is '!'..='~')
-}
+pub data Pharmacy { name: fields.Name }
+pub data Pharmacist { pharmacy: Text, name: fields.Name }
+pub data Product { name: fields.Name }
 
 // Two products may use the same batch number.
 pub data Batch { product: Text, number: Text }
@@ -141,8 +126,7 @@ pub DispensingIndexes is store.Indexes<Text, DispensingRow> {
   }
 }
 
-pub type Reason = Text where 1 <= it.size <= 4_000
-pub data Recall { batch: Batch, reason: Reason, posted_at: Moment }
+pub data Recall { batch: Batch, reason: fields.Reason, posted_at: Moment }
 
 pub data RecallIndexes { batch: store.Index<Batch> }
 
