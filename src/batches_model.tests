@@ -2,6 +2,7 @@
 // simulated pharmacies where the truth is known, and a plain model of the rule in README.md.
 import random { Rng }
 import time { Date }
+import ./gathering
 import ./records { Cartons, Count, Dispensing, Found, Loan, Records, Shipment }
 import ./standing { Standing }
 import ./state { Batch, DispensingRow, LoanRow, Recall, ShipmentRow, State }
@@ -109,7 +110,7 @@ fn traces(batches: [Records]) -> List<Trace> {
   store_product(edit state, "AMOX-2", batches)
   List.filled_by(batches.size, index => {
     recall = state.recalls.get("AMOX{index}") else panic("each batch is recalled")
-    Trace(state.records_of("AMOX{index}", recall))
+    Trace(gathering.records_of(state, "AMOX{index}", recall))
   })
 }
 

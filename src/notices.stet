@@ -10,6 +10,7 @@ import server/http { Request, Response, SignedIn }
 import server/verbs { Verbs }
 import ./access
 import ./calendar
+import ./gathering
 import ./histories
 import ./paging { Wanted }
 import ./recalls { RecallView }
@@ -32,11 +33,11 @@ pub fn add_routes(edit router: http.Router<Text>) {
 data Notice is Json { recall: RecallView, standing: format.Flat<Standing>, instruction: Text }
 
 fn Notice.new(state: State, id: Str, recall: Recall, pharmacy: Str) -> Notice {
-  spec known = state.records_of(id, recall)
+  spec known = gathering.records_of(state, id, recall)
   claim result.recall.id == id
   claim result.standing.value.is_right(known, Trace(known).verdict, pharmacy)
 
-  traced = Trace(state.records_of(id, recall))
+  traced = Trace(gathering.records_of(state, id, recall))
   standing = Standing(traced, pharmacy)
   Notice {
     recall: recalls.view(state, id, recall),
@@ -47,7 +48,7 @@ fn Notice.new(state: State, id: Str, recall: Recall, pharmacy: Str) -> Notice {
 
 // The notice for a pharmacy's list, which leaves out the recalls in which it's cleared.
 fn listed(state: State, id: Str, recall: Recall, pharmacy: Str) -> Notice? {
-  spec known = state.records_of(id, recall)
+  spec known = gathering.records_of(state, id, recall)
 
   // A recall is left out only if the records leave no way for the pharmacy to hold its batch.
   claim if result is some(notice) {
@@ -118,7 +119,7 @@ fn page_of(state: State, pharmacy: Str, wanted: Wanted, budget: Budget) -> Notic
     invariant every i in 0..done { page.has(ids[i]) or is_cleared(state, ids[i], pharmacy) }
 
     recall = state.recalls.get(id) else panic("the id is a recall's")
-    records = state.record_count(id, recall)
+    records = gathering.record_count(state, id, recall)
     is_too_large = records > budget.per_recall
     size = 1 + if is_too_large { 0 } else { records }  // The recall itself counts as one.
     if page.items.size + page.too_large.size == wanted.limit
@@ -143,7 +144,7 @@ spec fn NoticePage.has(self, id: Text) -> Bool {
 
 spec fn is_cleared(state: State, id: Text, pharmacy: Str) -> Bool {
   recall = state.recalls.row(id) else return false
-  known = state.records_of(id, recall)
+  known = gathering.records_of(state, id, recall)
   histories.are_bounds(known, Trace(known).verdict, :pharmacy(pharmacy), 0, 0)
 }
 

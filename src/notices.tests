@@ -302,7 +302,7 @@ test "the pages name each recall that has too many records once, and reach all t
 
   var items = List<Text>(), too_large = List<Text>()
   for (id, recall) in state.recalls.all().reversed().to_list() {
-    known = state.records_of(id, recall)
+    known = gathering.records_of(state, id, recall)
     size = known.shipments.size + known.loans.size + known.dispensings.size + known.counts.size
     if size > budget.per_recall {
       too_large.push(id)

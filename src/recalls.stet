@@ -4,6 +4,7 @@ import format
 import json { Json }
 import server/http { Created, Reply, Request, Response, Staff }
 import server/verbs { Verbs }
+import ./gathering
 import ./histories
 import ./paging { Page, Wanted }
 import ./standing { Standing }
@@ -104,7 +105,7 @@ fn show(_: Staff<Text>, request: Request, id: Str) -> Report {
 }
 
 fn report(state: State, id: Str, recall: Recall) -> Report {
-  spec known = state.records_of(id, recall)
+  spec known = gathering.records_of(state, id, recall)
   spec verdict = Trace(known).verdict
 
   // Every registered pharmacy has a line, and each line has that pharmacy's bounds.
@@ -149,7 +150,7 @@ fn report(state: State, id: Str, recall: Recall) -> Report {
   claim result.unaccounted >= 0
   claim if result.contradiction is some(excess) { excess.cartons > 0 }
 
-  traced = Trace(state.records_of(id, recall))
+  traced = Trace(gathering.records_of(state, id, recall))
   var pharmacies = List<ReportLine>()
   registered = state.pharmacies.all().to_list()
   for done, (code, pharmacy) in registered {

@@ -3,7 +3,6 @@ import error
 import time { Date }
 import server/saved_state { Tx }
 import server/store
-import ./joint_counts { joint_check }
 import ./records { Count, Dispensing, Loan, Records, Shipment }
 import ./fields
 
@@ -171,135 +170,23 @@ pub fn State.cartons_shipped(self, batch: Batch) -> Size {
 }
 
 pub fn State.first_shipment(self, batch: Batch) -> Date? {
-  (try @shipments.all_by(it => it.batch_and_day).under(batch).first()).value().shipment.date
-}
-
-// How many records `records_of` would give, without loading them.
-pub fn State.record_count(self, recall_id: Str, recall: Recall) -> Int {
-  var dates = @counts.all().under(recall_id).map(row => row.value().date)
-  own = dates.size + @shipments.count_by(it => it.batch, recall.batch)
-  if @first_shipment(recall.batch) is some(date) { dates.push(date) }
-  (product, first_day) = (recall.batch.product, Int(dates.min()?.day_number() else 0))
-  own
-    + @loans.all_by(it => it.product_and_day).under(product).from((product, first_day)).count()
-    + @dispensings
-      .all_by(it => it.product_and_day)
-      .under(product)
-      .from((product, first_day))
-      .count()
-}
-
-pub fn State.records_of(self, recall_id: Str, recall: Recall) -> Records {
-  claim result.shipments == @shipments_of(recall.batch).map(((_, row)) => row.shipment)
-  claim every pharmacy: Text {
-    result.counts.get(pharmacy) == @counts.row((recall_id, pharmacy))
-  }
-
-  claim result.loans
-    == @loans_since(recall.batch.product, result.first_day()).map(((_, row)) => row.loan)
-  claim {
-    ids = @dispensings_since(recall.batch.product, result.first_day())
-    result.dispensings.size == ids.size
-      and every i, id in ids { @dispensings.row(id)?.dispensing == result.dispensings[i] }
-  }
-
-  shipments = @shipments_of(recall.batch).map(((_, row)) => row.shipment)
-  var known = Records { shipments, counts: @counts_of(recall_id) }
-  (product, first_day) = (recall.batch.product, known.first_day())
-  known.loans = @loans_since(product, first_day).map(((_, row)) => row.loan)
-  known.dispensings = @dispensings_with(@dispensings_since(product, first_day))
-  known.joint_check = joint_check(self, recall.batch, known.counts)
-  known
-}
-
-fn State.dispensings_with(self, ids: [Text]) -> List<Dispensing> {
-  claim result.size == ids.size
-    and every i, id in ids { @dispensings.row(id)?.dispensing == result[i] }
-
-  var dispensings = List<Dispensing>()
-  for id in ids {
-    row = @dispensings.get(id) else panic("the id is a dispensing's")
-    dispensings.push(row.dispensing)
-  }
-
-  dispensings
-}
-
-fn State.shipments_of(self, batch: Batch) -> List<(Text, ShipmentRow)> {
-  // It has each of the batch's shipments that isn't void, once, and no others.
   claim every id: Text {
     if @shipments.row(id) is some(row) and row.batch == batch and not row.is_void {
-      result.any(it => it.0 == id)
+      result is some(date) and date.day_number() <= row.shipment.date.day_number()
     }
   }
 
-  claim every (id, row) in result {
-    @shipments.row(id) == row and row.batch == batch and not row.is_void
-  }
-
-  claim every j in 0..result.size {
-    every i in 0..j { result[i].0 != result[j].0 }
-  }
-
-  @shipments.all_with_key(it => it.batch, batch).to_list()
-}
-
-fn State.loans_since(self, product: Text, first_day: Int) -> List<(Text, LoanRow)> {
-  // It has each of the product's loans from that day on that isn't void, and no others.
-  claim every id: Text {
-    if @loans.row(id) is some(row)
-        and row.product == product
+  claim if result is some(date) {
+    any id: Text {
+      @shipments.row(id) is some(row)
+        and row.batch == batch
         and not row.is_void
-        and row.loan.date.day_number() >= first_day {
-      result.any(it => it.0 == id)
+        and row.shipment.date == date
     }
   }
 
-  claim every (id, row) in result {
-    @loans.row(id) == row
-      and row.product == product
-      and not row.is_void
-      and row.loan.date.day_number() >= first_day
-  }
-
-  @loans.all_by(it => it.product_and_day).under(product).from((product, first_day)).to_list()
-}
-
-// These are just ids, since a request hasn't the memory for a million whole rows.
-fn State.dispensings_since(self, product: Text, first_day: Int) -> List<Text> {
-  // It has each of the product's dispensings from that day on that isn't void, and no others.
-  claim every id: Text {
-    if @dispensings.row(id) is some(row)
-        and row.product == product
-        and not row.is_void
-        and row.dispensing.date.day_number() >= first_day {
-      result.has(id)
-    }
-  }
-
-  claim every id in result {
-    @dispensings.row(id) is some(row)
-      and row.product == product
-      and not row.is_void
-      and row.dispensing.date.day_number() >= first_day
-  }
-
-  @dispensings.all_by(it => it.product_and_day).under(product).from((product, first_day)).keys()
-}
-
-fn State.counts_of(self, recall_id: Str) -> Map<Text, Count> {
-  claim every pharmacy: Text { result.get(pharmacy) == @counts.row((recall_id, pharmacy)) }
-
-  var counts = Map<Text, Count>()
-  rows = @counts.all().under(recall_id).to_list()
-  for done, (key, count) in rows {
-    invariant every pharmacy, kept in counts { @counts.row((recall_id, pharmacy)) == kept }
-    invariant every i in 0..done { counts.has(rows[i].0.1) }
-
-    counts[key.1] = count
-  }
-
-  counts
+  rows = @shipments.all_by(it => it.batch_and_day).under(batch).limit(1).to_list()
+  (try rows.first()).1.shipment.date
 }
 
 pub const database = saved_state.Database<State>.new()
