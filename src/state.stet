@@ -1,4 +1,4 @@
-// The stored data, and the rules that every change to it has to pass.
+// The stored data: its rows, their indexes and the tables. src/rules.stet says how they may change.
 import error
 import time { Date }
 import server/saved_state { Tx }
@@ -6,10 +6,9 @@ import server/store
 import ./records { Count, Dispensing, Loan, Records, Shipment }
 import ./fields
 
-pub const officer_role = 1
+part rules
 
-const max_loans_per_pharmacist = 20_000
-const max_dispensings_per_month = 20_000  // for each pharmacist
+pub const officer_role = 1
 
 pub data Pharmacy { name: fields.Name }
 pub data Pharmacist { pharmacy: Text, name: fields.Name }
@@ -190,175 +189,3 @@ pub fn State.first_shipment(self, batch: Batch) -> Date? {
 }
 
 pub const database = saved_state.Database<State>.new()
-
-pub State is saved_state.Stored {
-  keeps_members = true
-
-  fn rules(before: State, after: State, edit tx: Tx) {
-    // A new table won't compile until it's listed here.
-    State { pharmacies, pharmacists, products, shipments, loans, recalls, counts, dispensings } =
-      after
-    is_officer = tx.role >= officer_role
-
-    kept_pharmacies = tx.keeps_rule(
-      "only an officer registers a pharmacy, and it's never removed",
-      pharmacies.all_changes(before.pharmacies, (_, _, row) => is_officer and row is not none),
-    )
-    proved require kept_pharmacies
-
-    kept_pharmacists = tx.keeps_rule(
-      "only an officer says where a pharmacist works",
-      pharmacists.all_changes(before.pharmacists, (_, _, _) => is_officer),
-    )
-    proved require kept_pharmacists
-
-    kept_products = tx.keeps_rule(
-      "only an officer registers a product, and it's never removed",
-      products.all_changes(before.products, (_, _, row) => is_officer and row is not none),
-    )
-    proved require kept_products
-
-    kept_shipments = tx.keeps_rule(
-      "only an officer records a shipment, and after that it can only be voided",
-      shipments.all_changes(before.shipments, (_, old_row, row) => match old_row {
-        none => is_officer
-        some(recorded) => is_officer and row == ShipmentRow { ..recorded, is_void: true }
-      }),
-    )
-    proved require kept_shipments
-
-    workplace = before.pharmacists.get(tx.user_id)?.pharmacy
-
-    // To answer a loan is to confirm or deny it. The next two rules say who may.
-    kept_loans = tx.keeps_rule(
-      "an officer or a party records a loan, which is only answered, or voided by an officer",
-      loans.all_changes(before.loans, (_, old_row, row) => match (old_row, row) {
-        (_, none) => false
-        (none, some(new)) => is_officer or (workplace is some(code) and new.loan.involves(code))
-        (some(recorded), some(new)) => (is_officer and new == LoanRow { ..recorded, is_void: true })
-          or (not recorded.is_void and new == recorded.confirmed())
-          or (not recorded.is_void and not recorded.loan.is_confirmed and new == recorded.denied())
-      }),
-    )
-    proved require kept_loans
-
-    kept_confirmations = tx.keeps_rule(
-      "only the lender or an officer confirms a loan, and a confirmation is never lost",
-      loans.all_changes(before.loans, (_, old_row, row) => {
-        match (old_row?.loan.is_confirmed else false, row?.loan.is_confirmed else false) {
-          (false, true) => is_officer or workplace == row?.loan.lender
-          (true, false) => false
-          else => true
-        }
-      }),
-    )
-    proved require kept_confirmations
-
-    kept_denials = tx.keeps_rule(
-      "only the lender or an officer denies a loan",
-      loans.all_changes(before.loans, (_, old_row, row) => {
-        match (old_row?.loan.is_denied else false, row?.loan.is_denied else false) {
-          (false, true) => is_officer or workplace == row?.loan.lender
-          else => true
-        }
-      }),
-    )
-    proved require kept_denials
-
-    // The quota goes by this name.
-    kept_recorder = tx.keeps_rule(
-      "a loan has the name of whoever recorded it",
-      loans.all_new_values(before.loans, row => row.recorded_by, name => name == tx.user_id),
-    )
-    proved require kept_recorder
-
-    tx.guard_rule(
-      "a pharmacist's loans are within their quota",
-      is_officer or loans.count_by(it => it.recorder, tx.user_id) <= max_loans_per_pharmacist,
-      message: "You have recorded too many loans.",
-    )
-
-    kept_dispensings = tx.keeps_rule(
-      "an officer or its pharmacy records a dispensing, which is only voided, and by an officer",
-      dispensings.all_changes(before.dispensings, (_, old_row, row) => match (old_row, row) {
-        (_, none) => false
-        (none, some(new)) => is_officer or workplace == new.dispensing.pharmacy
-        (some(recorded), some(new)) => is_officer
-          and new == DispensingRow { ..recorded, is_void: true }
-      }),
-    )
-    proved require kept_dispensings
-
-    kept_dispenser = tx.keeps_rule(
-      "a dispensing names a registered pharmacy, and whoever recorded it",
-      dispensings.all_new_values(
-        before.dispensings,
-        row => row.dispensing.pharmacy,
-        code => pharmacies.has(code),
-      )
-        and dispensings.all_new_values(
-          before.dispensings,
-          row => row.recorded_by,
-          name => name == tx.user_id,
-        ),
-    )
-    proved require kept_dispenser
-
-    kept_time = tx.keeps_rule(
-      "a new dispensing has the time at which it was recorded",
-      dispensings.all_changes(
-        before.dispensings,
-        (_, old_row, row) => old_row is not none or row?.recorded_at == tx.now,
-      ),
-    )
-    proved require kept_time
-
-    this_month = dispensings.count_by(it => it.recorder_and_month, (tx.user_id, month_of(tx.now)))
-    tx.guard_rule(
-      "a pharmacist's dispensings are within their quota",
-      is_officer or this_month <= max_dispensings_per_month,
-      message: "You have recorded too many dispensings this month.",
-    )
-
-    kept_recalls = tx.keeps_rule(
-      "only an officer posts a recall, and it's never changed",
-      recalls.all_changes(before.recalls, (_, old_row, _) => is_officer and old_row is none),
-    )
-    proved require kept_recalls
-
-    kept_counts = tx.keeps_rule(
-      "only its own pharmacists give a pharmacy's count, and it's never removed",
-      counts.all_changes(
-        before.counts,
-        ((_, code), _, row) => workplace == code and row is not none,
-      ),
-    )
-    proved require kept_counts
-
-    kept_finds = tx.keeps_rule(
-      "cartons that were found aren't taken back by an earlier search",
-      counts.all_changes(before.counts, (_, old_row, row) => match (old_row, row) {
-        (some(last), some(new)) => new.found >= last.found or new.date >= last.date
-        else => true
-      }),
-    )
-    proved require kept_finds
-
-    // Only a registered pharmacy has a line in a report, so cartons can't be sent to any other.
-    kept_register = tx.keeps_rule(
-      "a shipment or a loan names registered pharmacies",
-      shipments.all_new_values(
-        before.shipments,
-        row => row.shipment.pharmacy,
-        code => pharmacies.has(code),
-      )
-        and loans.all_new_values(before.loans, row => row.loan.lender, code => pharmacies.has(code))
-        and loans.all_new_values(
-          before.loans,
-          row => row.loan.borrower,
-          code => pharmacies.has(code),
-        ),
-    )
-    proved require kept_register
-  }
-}

@@ -92,6 +92,12 @@ test "only an officer records a shipment, and after that it can only be voided" 
   expect not is_allowed("olive", state => state.shipments.remove("1"))
 }
 
+test "a shipment names a registered pharmacy" {
+  var stray = shipment
+  stray.shipment.pharmacy = "ELM"
+  expect not is_allowed("olive", state => state.shipments.put("2", stray))
+}
+
 test "an officer or a party records a loan, which is only answered, or voided by an officer" {
   voided = LoanRow { ..loan, is_void: true }
   for user in ["olive", "ann", "bo"] {
@@ -159,6 +165,15 @@ test "only the lender or an officer denies a loan, and not one that's confirmed"
   }))
 }
 
+test "a loan names registered pharmacies" {
+  olives = LoanRow { ..loan, recorded_by: "olive" }
+  var from_stranger = olives, to_stranger = olives
+  from_stranger.loan.lender = "ELM"
+  to_stranger.loan.borrower = "ELM"
+  expect not is_allowed("olive", state => state.loans.put("2", from_stranger))
+  expect not is_allowed("olive", state => state.loans.put("2", to_stranger))
+}
+
 test "a loan has the name of whoever recorded it" {
   expect not is_allowed("ann", state => state.loans.put("2", unconfirmed))
 }
@@ -184,10 +199,13 @@ test "an officer or its pharmacy records a dispensing, which is only voided, and
   expect not is_allowed(user, state => state.dispensings.remove("1"))
 }
 
-test "a dispensing names a registered pharmacy, and whoever recorded it" {
+test "a dispensing names a registered pharmacy" {
   var stray = DispensingRow { ..dispensing, recorded_by: "olive" }
   stray.dispensing.pharmacy = "ELM"
   expect not is_allowed("olive", state => state.dispensings.put("2", stray))
+}
+
+test "a dispensing has the name of whoever recorded it" {
   expect not is_allowed("olive", state => state.dispensings.put("2", dispensing))
 }
 
@@ -266,15 +284,4 @@ test "cartons that were found aren't taken back by an earlier search" {
   new = Count { date: Date { ..date, day }, found: Found(found) }
   expect is_allowed("ann", state => state.counts.put(("1", "ALDER"), new))
     == ((day, found) != (4, 6))
-}
-
-test "a shipment or a loan names registered pharmacies" {
-  olives = LoanRow { ..loan, recorded_by: "olive" }
-  var stray = shipment, from_stranger = olives, to_stranger = olives
-  stray.shipment.pharmacy = "ELM"
-  from_stranger.loan.lender = "ELM"
-  to_stranger.loan.borrower = "ELM"
-  expect not is_allowed("olive", state => state.shipments.put("2", stray))
-  expect not is_allowed("olive", state => state.loans.put("2", from_stranger))
-  expect not is_allowed("olive", state => state.loans.put("2", to_stranger))
 }
