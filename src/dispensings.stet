@@ -6,10 +6,10 @@ import server/http { Created, Reply, Request, Response, SignedIn, Staff }
 import server/verbs { Verbs }
 import ./access
 import ./calendar
+import ./fields { Code }
 import ./paging { Page, Wanted }
 import ./records { Cartons, Dispensing }
 import ./state { database, DispensingRow, officer_role, State }
-import ./fields
 
 pub fn add_routes(edit router: http.Router<Text>) {
   router.write("POST /dispensings", record)
@@ -17,12 +17,7 @@ pub fn add_routes(edit router: http.Router<Text>) {
   router.write("POST /dispensings/:id/void", void)
 }
 
-data NewDispensing is Json {
-  product: fields.Code,
-  pharmacy: fields.Code,
-  date: Date,
-  cartons: Cartons,
-}
+data NewDispensing is Json { product: Code, pharmacy: Code, date: Date, cartons: Cartons }
 
 data DispensingView is Json {
   id: Text,

@@ -40,10 +40,12 @@ pub fn joint_check(state: State, batch: Batch, counts: Map<Text, Count>) -> Join
 
 // The pharmacy's counts of that date in the product's recalls.
 fn counted_on(state: State, product: Str, pharmacy: Str, date: Date) -> List<(Batch, Count)> {
-  state.counts.all_with_key(it => it.pharmacy_and_date, (pharmacy, date)).filter_map(row => {
-    recall = state.recalls.get(row.key().0) else panic("a count is for a recall")
-    if recall.batch.product == product { (recall.batch, row.value()) } else { none }
-  })
+  state.counts
+    .all_with_key(it => it.pharmacy_and_day, (pharmacy, date.day_number()))
+    .filter_map(row => {
+      recall = state.recalls.get(row.key().0) else panic("a count is for a recall")
+      if recall.batch.product == product { (recall.batch, row.value()) } else { none }
+    })
 }
 
 // The counts' gaps in all, less what the pharmacy's confirmed loans and its dispensings explain.
@@ -58,8 +60,8 @@ fn unexplained(
   (under, over) = (gaps.sum(gap => gap.under), gaps.sum(gap => gap.over))
   first_date = counts.filter_map(((batch, _)) => state.first_shipment(batch)).min()
     else return Gap { under, over }
-  first = (product, pharmacy, first_date)
-  last = (product, pharmacy, date)
+  first = (product, pharmacy, first_date.day_number())
+  last = (product, pharmacy, date.day_number())
 
   // Each record has at least one carton, so there's no need to read more of them than the gap. An
   // old recall's millions of records then don't slow a new one.

@@ -6,10 +6,10 @@ import server/http { Created, Reply, Request, Response, SignedIn, Staff }
 import server/verbs { Verbs }
 import ./access
 import ./calendar
+import ./fields { Code }
 import ./paging { Page, Wanted }
 import ./records { Cartons, Loan }
 import ./state { database, LoanRow, officer_role, State }
-import ./fields
 
 pub fn add_routes(edit router: http.Router<Text>) {
   router.write("POST /loans", record)
@@ -19,13 +19,7 @@ pub fn add_routes(edit router: http.Router<Text>) {
   router.write("POST /loans/:id/void", void)
 }
 
-data NewLoan is Json {
-  product: fields.Code,
-  lender: fields.Code,
-  borrower: fields.Code,
-  date: Date,
-  cartons: Cartons,
-}
+data NewLoan is Json { product: Code, lender: Code, borrower: Code, date: Date, cartons: Cartons }
 
 data LoanView is Json {
   id: Text,
@@ -81,7 +75,8 @@ fn record(caller: SignedIn<Text>, request: Request, new: NewLoan) -> Response {
   })
 }
 
-data Filter is http.Query { unconfirmed: Bool = false, denied: Bool = false }
+data Filter { unanswered: Bool = false, denied: Bool = false }
+Filter is http.Query { unanswered as "unconfirmed" }
 
 fn list(
   caller: SignedIn<Text>,
@@ -106,7 +101,7 @@ fn visible_to(
     }
   }
 
-  claim if succeeds and filter.unconfirmed {
+  claim if succeeds and filter.unanswered {
     every item in result.items {
       not item.is_confirmed and not item.is_denied and not item.is_void
     }
@@ -121,11 +116,11 @@ fn visible_to(
   }
 
   viewer = access.viewer(state, user_id, role)
-  if filter.unconfirmed and filter.denied { return Page { items: [], next: none } }
+  if filter.unanswered and filter.denied { return Page { items: [], next: none } }
 
   page = match viewer {
-    :officer if filter.unconfirmed => {
-      rows = state.loans.all_with_key(it => it.awaits_confirmation, true).reversed()
+    :officer if filter.unanswered => {
+      rows = state.loans.all_with_key(it => it.unanswered, true).reversed()
       rows.page(wanted.from, wanted.limit, (id, row) => view(id, row))
     }
     :officer if filter.denied => {
@@ -135,8 +130,8 @@ fn visible_to(
     :officer =>
       state.loans.all().reversed().page(wanted.from, wanted.limit, (id, row) => view(id, row))
     :pharmacist(pharmacy) => {
-      rows = if filter.unconfirmed {
-        state.loans.all_with_key(it => it.awaiting_party, pharmacy)
+      rows = if filter.unanswered {
+        state.loans.all_with_key(it => it.unanswered_party, pharmacy)
       } else if filter.denied {
         state.loans.all_with_key(it => it.denied_party, pharmacy)
       } else {

@@ -185,14 +185,14 @@ fn Ledger.compare(self, town: Town) {
     expect (report.json_at("shortfall") != "null") == (traced.verdict is :shortfall(_))
   }
 
-  unconfirmed = @loans.filter(it => not it.loan.is_confirmed and not it.loan.is_denied).reversed()
-  expect listed_ids(town.officer, "/loans?unconfirmed=true&") == unconfirmed.map(it => it.id)
+  unanswered = @loans.filter(it => not it.loan.is_confirmed and not it.loan.is_denied).reversed()
+  expect listed_ids(town.officer, "/loans?unconfirmed=true&") == unanswered.map(it => it.id)
   denied = @loans.filter(it => it.loan.is_denied).reversed()
   expect listed_ids(town.officer, "/loans?denied=true&") == denied.map(it => it.id)
   for index, code in codes {
     expect listed_notices(town.pharmacist(code)) == notices[index]
     expect listed_ids(town.pharmacist(code), "/loans?unconfirmed=true&")
-      == unconfirmed.filter(it => it.loan.involves(code)).map(it => it.id)
+      == unanswered.filter(it => it.loan.involves(code)).map(it => it.id)
     expect listed_ids(town.pharmacist(code), "/loans?denied=true&")
       == denied.filter(it => it.loan.involves(code)).map(it => it.id)
   }

@@ -4,9 +4,9 @@ import json { Json }
 import server/http { Created, Reply, Request, Response, SignedIn, Staff }
 import server/members
 import server/verbs { Verbs }
+import ./fields { Code, Name }
 import ./paging { Page, Wanted }
 import ./state { database, Pharmacist, Pharmacy }
-import ./fields
 
 pub fn add_routes(edit router: http.Router<Text>) {
   router.write("POST /pharmacies", register)
@@ -16,7 +16,7 @@ pub fn add_routes(edit router: http.Router<Text>) {
   router.write("DELETE /pharmacists/:id", remove_pharmacist)
 }
 
-data PharmacyView is Json { code: fields.Code, name: fields.Name }
+data PharmacyView is Json { code: Code, name: Name }
 
 fn register(officer: Staff<Text>, request: Request, new: PharmacyView) -> Response {
   database.write(request, officer, (state, _) => {
@@ -40,7 +40,7 @@ fn list(_: SignedIn<Text>, request: Request, wanted: Wanted) -> Page<PharmacyVie
   })
 }
 
-data NewPharmacist is Json { pharmacy: fields.Code, name: fields.Name, password: Text }
+data NewPharmacist is Json { pharmacy: Code, name: Name, password: Text }
 data PharmacistView is Json { id: Text, pharmacy: Text, name: Text }
 
 fn add_pharmacist(officer: Staff<Text>, request: Request, new: NewPharmacist) -> Response {

@@ -4,16 +4,16 @@ import error
 import json { Json }
 import server/http { Created, Reply, Request, Response, SignedIn, Staff }
 import server/verbs { Verbs }
+import ./fields { Code, Name }
 import ./paging { Page, Wanted }
 import ./state { database, Product }
-import ./fields
 
 pub fn add_routes(edit router: http.Router<Text>) {
   router.write("POST /products", register)
   router.read("GET /products", list)
 }
 
-data ProductView is Json { code: fields.Code, name: fields.Name }
+data ProductView is Json { code: Code, name: Name }
 
 fn register(officer: Staff<Text>, request: Request, new: ProductView) -> Response {
   database.write(request, officer, (state, _) => {

@@ -4,6 +4,7 @@ import format
 import json { Json }
 import server/http { Created, Reply, Request, Response, Staff }
 import server/verbs { Verbs }
+import ./fields { BatchNumber, Code, Reason }
 import ./gathering
 import ./histories
 import ./paging { Page, Wanted }
@@ -11,7 +12,6 @@ import ./standing { Standing }
 import ./state { Batch, database, Recall, State }
 import ./tracing { Share, Trace }
 import ./verdicts { Mismatch }
-import ./fields
 
 // What one request may use to trace a recall. The server's default runs out at 400,000 loans.
 pub const max_memory = 1 << 30
@@ -50,7 +50,7 @@ pub fn view(state: State, id: Str, recall: Recall) -> RecallView {
   }
 }
 
-data NewRecall is Json { product: fields.Code, batch: fields.BatchNumber, reason: fields.Reason }
+data NewRecall is Json { product: Code, batch: BatchNumber, reason: Reason }
 
 fn post(officer: Staff<Text>, request: Request, new: NewRecall) -> Response {
   database.write(request, officer, (state, tx) => {
@@ -86,12 +86,15 @@ data Report {
   unaccounted: Int,
   contradiction: MismatchView?,
   shortfall: MismatchView?,
-  unconfirmed_loans: Int,
+  unanswered_loans: Int,
   audience: Int,  // How many pharmacies have a notice.
   pharmacies: List<ReportLine>,
 }
 
-Report is Json { writes_null = true }
+Report is Json {
+  writes_null = true
+  unanswered_loans as "unconfirmed_loans"
+}
 
 data MismatchView is Json { cartons: Int, pharmacies: List<Text> }
 data ReportLine is Json { code: Text, name: Text, standing: format.Flat<Standing> }
@@ -131,7 +134,7 @@ fn report(state: State, id: Str, recall: Recall) -> Report {
   // The totals are those of the records, and a flag is up whenever some count isn't trusted.
   claim result.shipped == known.shipments.sum(shipment => Int(shipment.cartons))
   claim result.found == known.counts.values().sum(count => Int(count.found))
-  claim result.unconfirmed_loans
+  claim result.unanswered_loans
     == known.loans.count(loan => not loan.is_confirmed and not loan.is_denied)
   claim result.contradiction?.cartons
     == if verdict is :contradiction(excess) { some(excess.cartons) } else { none }
@@ -176,7 +179,7 @@ fn report(state: State, id: Str, recall: Recall) -> Report {
       none
     },
     shortfall: if traced.verdict is :shortfall(short) { MismatchView(short) } else { none },
-    unconfirmed_loans: traced.records.unanswered_loans(),
+    unanswered_loans: traced.records.unanswered_loans(),
     audience: pharmacies.count(line => line.standing.value.status is not :cleared),
     pharmacies,
   }

@@ -25,6 +25,9 @@ pub data Loan {
 } where not (is_confirmed and is_denied)
 
 pub fn Loan.involves(self, pharmacy: Str) -> Bool { pharmacy == @lender or pharmacy == @borrower }
+
+// A loan is unconfirmed until it's confirmed, and unanswered until it's either confirmed or denied.
+// So a denied loan is still unconfirmed. Only the API says "unconfirmed" for the unanswered ones.
 pub fn Loan.is_unanswered(self) -> Bool { not @is_confirmed and not @is_denied }
 
 // Cartons that went to patients. As with a loan, any number of them may be of the batch.

@@ -18,7 +18,7 @@ const loan = LoanRow {
   recorded_by: "ann",
 }
 
-const unconfirmed = LoanRow {
+const unanswered = LoanRow {
   ..loan,
   loan: Loan { ..loan.loan, is_confirmed: false },
   recorded_by: "bo",
@@ -44,9 +44,9 @@ fn example_state() -> State {
   state.products.put("AMOX", product)
   state.shipments.put("1", shipment)
   state.loans.put("1", loan)
-  state.loans.put("unconfirmed", unconfirmed)
-  state.loans.put("denied", unconfirmed.denied())
-  state.loans.put("void", LoanRow { ..unconfirmed, is_void: true })
+  state.loans.put("unanswered", unanswered)
+  state.loans.put("denied", unanswered.denied())
+  state.loans.put("void", LoanRow { ..unanswered, is_void: true })
   state.dispensings.put("1", dispensing)
   state.recalls.put("1", recall)
   state.counts.put(("1", "ALDER"), count)
@@ -102,32 +102,32 @@ test "an officer or a party records a loan, which is only answered, or voided by
   voided = LoanRow { ..loan, is_void: true }
   for user in ["olive", "ann", "bo"] {
     expect is_allowed(user, state => state.loans.put("2", LoanRow {
-      ..unconfirmed,
+      ..unanswered,
       recorded_by: user,
     }))
   }
 
   expect is_allowed("olive", state => state.loans.put("1", voided))
   expect not is_allowed("cy", state => state.loans.put("2", LoanRow {
-    ..unconfirmed,
+    ..unanswered,
     recorded_by: "cy",
   }))
 
   expect not is_allowed("ann", state => state.loans.put("1", voided))
   expect not is_allowed("olive", state => state.loans.put("1", LoanRow { ..loan, product: "IBU" }))
   expect not is_allowed("olive", state => state.loans.remove("1"))
-  expect not is_allowed("ann", state => state.loans.put("unconfirmed", LoanRow {
-    ..unconfirmed.confirmed(),
+  expect not is_allowed("ann", state => state.loans.put("unanswered", LoanRow {
+    ..unanswered.confirmed(),
     product: "IBU",
   }))
 
   expect not is_allowed("ann", state => state.loans.put("void", LoanRow {
-    ..unconfirmed.confirmed(),
+    ..unanswered.confirmed(),
     is_void: true,
   }))
 
-  denied = unconfirmed.denied()
-  expect not is_allowed("ann", state => state.loans.put("unconfirmed", LoanRow {
+  denied = unanswered.denied()
+  expect not is_allowed("ann", state => state.loans.put("unanswered", LoanRow {
     ..denied,
     product: "IBU",
   }))
@@ -137,7 +137,7 @@ test "an officer or a party records a loan, which is only answered, or voided by
     is_void: true,
   }))
 
-  expect not is_allowed("bo", state => state.loans.put("denied", unconfirmed))
+  expect not is_allowed("bo", state => state.loans.put("denied", unanswered))
 }
 
 test "only the lender or an officer confirms a loan, and a confirmation is never lost" {
@@ -145,18 +145,18 @@ test "only the lender or an officer confirms a loan, and a confirmation is never
   may_confirm = user == "olive" or user == "ann"
   expect is_allowed(user, state => state.loans.put("2", LoanRow { ..loan, recorded_by: user }))
     == may_confirm
-  expect is_allowed(user, state => state.loans.put("unconfirmed", unconfirmed.confirmed()))
+  expect is_allowed(user, state => state.loans.put("unanswered", unanswered.confirmed()))
     == may_confirm
   expect not is_allowed(user, state => state.loans.put("1", LoanRow {
-    ..unconfirmed,
+    ..unanswered,
     recorded_by: "ann",
   }))
 }
 
 test "only the lender or an officer denies a loan, and not one that's confirmed" {
   user = each("olive", "ann", "bo", "cy")
-  (denied, may_deny) = (unconfirmed.denied(), user == "olive" or user == "ann")
-  expect is_allowed(user, state => state.loans.put("unconfirmed", denied)) == may_deny
+  (denied, may_deny) = (unanswered.denied(), user == "olive" or user == "ann")
+  expect is_allowed(user, state => state.loans.put("unanswered", denied)) == may_deny
   expect is_allowed(user, state => state.loans.put("2", LoanRow { ..denied, recorded_by: user }))
     == may_deny
   expect not is_allowed(user, state => state.loans.put("1", LoanRow {
@@ -175,7 +175,7 @@ test "a loan names registered pharmacies" {
 }
 
 test "a loan has the name of whoever recorded it" {
-  expect not is_allowed("ann", state => state.loans.put("2", unconfirmed))
+  expect not is_allowed("ann", state => state.loans.put("2", unanswered))
 }
 
 test "a pharmacist records at most 20,000 loans" {

@@ -5,10 +5,10 @@ import time { Date }
 import server/http { Created, Reply, Request, Response, Staff }
 import server/verbs { Verbs }
 import ./calendar
+import ./fields { BatchNumber, Code }
 import ./paging { Page, Wanted }
 import ./records { Cartons, max_cartons, Shipment }
 import ./state { Batch, database, ShipmentRow }
-import ./fields
 
 pub fn add_routes(edit router: http.Router<Text>) {
   router.write("POST /shipments", record)
@@ -17,9 +17,9 @@ pub fn add_routes(edit router: http.Router<Text>) {
 }
 
 data NewShipment is Json {
-  product: fields.Code,
-  batch: fields.BatchNumber,
-  pharmacy: fields.Code,
+  product: Code,
+  batch: BatchNumber,
+  pharmacy: Code,
   date: Date,
   cartons: Cartons,
 }

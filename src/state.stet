@@ -1,18 +1,19 @@
 // The stored data: its rows, their indexes and the tables. src/rules.stet says how they may change.
+// Every index keys a day by its number, as tracing and its proofs do.
 import error
-import time { Date }
+import time { Date, DayNumber }
 import server/saved_state { Tx }
 import server/store
-import ./records { Count, Dispensing, Loan, Records, Shipment }
-import ./fields
+import ./fields { Name, Reason }
+import ./records { Count, Dispensing, Loan, Shipment }
 
 part rules
 
 pub const officer_role = 1
 
-pub data Pharmacy { name: fields.Name }
-pub data Pharmacist { pharmacy: Text, name: fields.Name }
-pub data Product { name: fields.Name }
+pub data Pharmacy { name: Name }
+pub data Pharmacist { pharmacy: Text, name: Name }
+pub data Product { name: Name }
 
 // Two products may use the same batch number.
 pub data Batch { product: Text, number: Text }
@@ -27,7 +28,7 @@ pub data ShipmentRow { batch: Batch, shipment: Shipment, is_void: Bool = false }
 
 pub data ShipmentIndexes {
   batch: store.Index<Batch>,
-  batch_and_day: store.Index<(Batch, Int)>,
+  batch_and_day: store.Index<(Batch, DayNumber)>,
   batch_and_pharmacy: store.Index<(Batch, Text)>,
 }
 
@@ -53,15 +54,15 @@ pub fn LoanRow.denied(self) -> LoanRow {
 }
 
 pub data LoanIndexes {
-  product_and_day: store.Index<(Text, Int)>,
+  product_and_day: store.Index<(Text, DayNumber)>,
   party: store.Index<Text>,
   recorder: store.Index<Text>,
-  awaits_confirmation: store.Index<Bool>,
-  awaiting_party: store.Index<Text>,
+  unanswered: store.Index<Bool>,
+  unanswered_party: store.Index<Text>,
   denied: store.Index<Bool>,
   denied_party: store.Index<Text>,
-  confirmed_lender: store.Index<(Text, Text, Date)>,    // by product, pharmacy and date
-  confirmed_borrower: store.Index<(Text, Text, Date)>,  // the same
+  confirmed_lender: store.Index<(Text, Text, DayNumber)>,    // by product, pharmacy and day
+  confirmed_borrower: store.Index<(Text, Text, DayNumber)>,  // the same
 }
 
 pub LoanIndexes is store.Indexes<Text, LoanRow> {
@@ -74,9 +75,9 @@ pub LoanIndexes is store.Indexes<Text, LoanRow> {
     @party.add(row.loan.borrower)
     @recorder.add(row.recorded_by)
     if not row.is_void and row.loan.is_unanswered() {
-      @awaits_confirmation.add(true)
-      @awaiting_party.add(row.loan.lender)
-      @awaiting_party.add(row.loan.borrower)
+      @unanswered.add(true)
+      @unanswered_party.add(row.loan.lender)
+      @unanswered_party.add(row.loan.borrower)
     }
 
     if not row.is_void and row.loan.is_denied {
@@ -86,8 +87,8 @@ pub LoanIndexes is store.Indexes<Text, LoanRow> {
     }
 
     if not row.is_void and row.loan.is_confirmed {
-      @confirmed_lender.add((row.product, row.loan.lender, row.loan.date))
-      @confirmed_borrower.add((row.product, row.loan.borrower, row.loan.date))
+      @confirmed_lender.add((row.product, row.loan.lender, row.loan.date.day_number()))
+      @confirmed_borrower.add((row.product, row.loan.borrower, row.loan.date.day_number()))
     }
   }
 }
@@ -101,20 +102,20 @@ pub data DispensingRow {
 }
 
 // The first day of the month, in UTC.
-fn month_of(moment: Moment) -> Date { time.date(moment).with_day(1) }
+fn month_of(moment: Moment) -> DayNumber { time.date(moment).with_day(1).day_number() }
 
 pub data DispensingIndexes {
-  product_and_day: store.Index<(Text, Int)>,
-  dispenser: store.Index<(Text, Text, Date)>,  // by product, pharmacy and date
+  product_and_day: store.Index<(Text, DayNumber)>,
+  dispenser: store.Index<(Text, Text, DayNumber)>,  // by product, pharmacy and day
   pharmacy: store.Index<Text>,
-  recorder_and_month: store.Index<(Text, Date)>,
+  recorder_and_month: store.Index<(Text, DayNumber)>,
 }
 
 pub DispensingIndexes is store.Indexes<Text, DispensingRow> {
   fn add_keys(edit self, _id: Text, row: DispensingRow) {
     if not row.is_void {
       @product_and_day.add((row.product, row.dispensing.date.day_number()))
-      @dispenser.add((row.product, row.dispensing.pharmacy, row.dispensing.date))
+      @dispenser.add((row.product, row.dispensing.pharmacy, row.dispensing.date.day_number()))
     }
 
     @pharmacy.add(row.dispensing.pharmacy)
@@ -124,7 +125,7 @@ pub DispensingIndexes is store.Indexes<Text, DispensingRow> {
   }
 }
 
-pub data Recall { batch: Batch, reason: fields.Reason, posted_at: Moment }
+pub data Recall { batch: Batch, reason: Reason, posted_at: Moment }
 
 pub data RecallIndexes { batch: store.Index<Batch> }
 
@@ -132,11 +133,11 @@ pub RecallIndexes is store.Indexes<Text, Recall> {
   fn add_keys(edit self, _id: Text, recall: Recall) { @batch.add_unique(recall.batch) }
 }
 
-pub data CountIndexes { pharmacy_and_date: store.Index<(Text, Date)> }
+pub data CountIndexes { pharmacy_and_day: store.Index<(Text, DayNumber)> }
 
 pub CountIndexes is store.Indexes<(Text, Text), Count> {
   fn add_keys(edit self, id: (Text, Text), count: Count) {
-    @pharmacy_and_date.add((id.1, count.date))
+    @pharmacy_and_day.add((id.1, count.date.day_number()))
   }
 }
 
