@@ -16,7 +16,7 @@
    notices still follow it, even if it's denied.
 8. A dispensing never changes a contradiction, and narrows nobody's bounds unless it lessens a
    shortfall. Taking a name off a shortfall lessens it, even if its size stays the same.
-9. The check across batches never changes the bounds or flags of a product's only recall.
+9. The cross-check never changes the bounds or flags of a product's only recall.
 10. Only a pharmacy's own pharmacists read its notices and reply for it. Only an officer records a
     shipment, posts a recall or voids a record. Only an officer or a pharmacy's own pharmacists record
     or list its dispensings.
@@ -61,7 +61,7 @@
   and gets 409 `later_count`. To correct both, correct one and then the other.
 - In a shortfall, the counts of the pharmacies that could have the missing cartons mean "at least
   this many". Those pharmacies keep their notices.
-- In the check across batches, "those batches" are all that the pharmacy counted on that date, even one
+- In the cross-check, "those batches" are all that the pharmacy counted on that date, even one
   whose count is neither under nor over. A shortfall from it names only that pharmacy.
 - In a contradiction, the bounds come from the shipments and loans, raised to what each pharmacy
   found. One that it names is treated as if it could have had the contradiction's `cartons` more since

@@ -112,7 +112,7 @@ pharmacies', and its `at_least` counts as accounted for. Two more fields are nul
 
 ### Several recalled batches of one product
 
-Each recall is traced alone, so one loan or dispensing could explain a count in each. One more check
+Each recall is traced alone, so one loan or dispensing could explain a count in each. The cross-check
 takes a pharmacy's counts of one date in two or more of a product's recalls. A count is *under* if it's
 below that batch's shipments to it before that date, and *over* if it's above those through that date.
 The check uses confirmed loans, and dispensings, from those batches' first shipment through that date.
@@ -155,7 +155,7 @@ All of the proofs have these limits:
 - **They take the records to be true.** A false count or confirmed loan, or a wrong date, batch number or
   lender, can clear a pharmacy that has the batch. A dispensing that nobody recorded can clear one whose
   patients have it.
-- **They're about one recall at a time,** and take what the check across batches found as given.
+- **They're about one recall at a time,** and take what the cross-check found as given.
 - **Which counts are trusted is only tested.** The bounds are proved for whichever flag the report shows.
 - **They don't promise an answer.** A request can still panic, time out or run out of memory.
 - They rely on the store for its tables and indexes, and on the server library for who is signed in.
@@ -174,7 +174,7 @@ All of the proofs have these limits:
   was shipped.
 - During a contradiction, no upper bound is lower than it would be if nobody had counted.
 - Adding an unconfirmed loan changes no flag, narrows no bounds, and never lowers the number
-  unaccounted for. Notices still follow it. That the check across batches ignores it is only tested.
+  unaccounted for. Notices still follow it. That the cross-check ignores it is only tested.
 - Whether an unconfirmed loan is marked as denied makes no difference to any flag or bound.
 - Adding a dispensing narrows no bounds, as long as the flags stay just as they were.
 
@@ -229,7 +229,7 @@ If one of these checks fails, so does the request.
 - That counts which fit a history of the confirmed loans aren't flagged, which flag the others get, and
   its exact size and pharmacies. Thirty thousand small cases compare all of that, the bounds and `since`
   with a model that lists every journey of every carton.
-- The check across batches: that it gives the flags above, that it ignores unconfirmed and void loans,
+- The cross-check: that it gives the flags above, that it ignores unconfirmed and void loans,
   that true counts are never flagged, and that a product's only recall keeps its own flags.
 - That the list reaches a pharmacy's other notices, however one recall grows.
 - The replies' JSON, and the wording of an instruction. That the dispensings it asks for are enough,
@@ -269,8 +269,7 @@ Bounds are worked out on each read. A report gets 5 minutes, a page of notices o
 | 730,000 small ones over a year, with no loans | 0.5 s | 0.6 s |
 | 1,200,000 small ones, which is too many for the list | 2 s | 20 s |
 
-A page of notices traces one recall, or as many as have 100,000 records between them. The check across
-batches adds about 1.5 s to a page of 50 if 200 pharmacies each count 100 batches short on one date.
+A page of notices traces one recall, or as many as have 100,000 records between them. The cross-check adds about 1.5 s to a page of 50 if 200 pharmacies each count 100 batches short on one date.
 
 test/many_dispensings.stet holds the first of those rows to 10 s and 60 s, and test/long_recall.stet does
 the same for a year of daily dispensings. slow/any_town.stet times towns of many shapes,

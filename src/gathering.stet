@@ -1,8 +1,8 @@
 // Gathers from the store the records that one recall is traced from.
 import time { DayNumber }
 import server/store
+import ./cross_check
 import ./histories
-import ./joint_counts { joint_check }
 import ./records { Count, Dispensing, Records }
 import ./state { Batch, DispensingRow, LoanRow, Recall, ShipmentRow, State }
 
@@ -38,7 +38,7 @@ pub fn records_of(state: State, id: Str, recall: Recall) -> Records {
   proof first_days_agree(state, id, recall.batch, known, from)
   known.loans = loans_since(state, product, from).map(((_, row)) => row.loan)
   known.dispensings = dispensings_with(state, dispensings_since(state, product, from))
-  known.joint_check = joint_check(state, recall.batch, known.counts)
+  known.cross_check = cross_check.run(state, recall.batch, known.counts)
   known
 }
 

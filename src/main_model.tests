@@ -5,13 +5,13 @@ import json
 import random { Rng }
 import time { Date }
 import server/scenarios { kill, start, TestClient }
-import ./batches_model { model_mismatches }
+import ./cross_check_model { model_mismatches }
 import ./records { Cartons, Count, Dispensing, Found, Loan, Records, Shipment }
 import ./scenes {
   confirm_loan, deny_loan, dispense, lend, listed_ids, open_town, send_count, Town, with_server,
 }
 import ./tracing { Trace }
-import ./verdicts { JointCheck }
+import ./verdicts { CrossCheck }
 
 const codes: List<Text> = ["ALDER", "BIRCH", "CEDAR"]
 
@@ -151,7 +151,7 @@ fn Ledger.compare(self, town: Town) {
   for recall in @recalls {
     records = @records(recall)
     (shortfall, excess) = model_mismatches(@recalls.map(it => @records(it)), records)
-    traced = Trace(Records { ..records, joint_check: JointCheck { shortfall, excess } })
+    traced = Trace(Records { ..records, cross_check: CrossCheck { shortfall, excess } })
     var standings = List<Text>()
     for index, code in codes {
       share = traced.share_of(code)

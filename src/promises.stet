@@ -182,7 +182,7 @@ pub spec fn is_without_loan(records: Records, index: Int, others: Records) -> Bo
     and identical(others.shipments, records.shipments)
     and identical(others.dispensings, records.dispensings)
     and identical(others.counts, records.counts)
-    and identical(others.joint_check, records.joint_check)
+    and identical(others.cross_check, records.cross_check)
 }
 
 // A lender can't get anyone out of a recall by denying a loan. No flag or bound changes.
@@ -223,7 +223,7 @@ pub spec fn is_with_denial(before: Records, index: Int, after: Records) -> Bool 
     and identical(after.shipments, before.shipments)
     and identical(after.dispensings, before.dispensings)
     and identical(after.counts, before.counts)
-    and identical(after.joint_check, before.joint_check)
+    and identical(after.cross_check, before.cross_check)
 }
 
 // A dispensing that leaves the verdict as it was narrows no bounds.

@@ -75,13 +75,17 @@ pub fn Trace.new(take records: Records) -> Trace {
 }
 
 fn judge(network: Network, shipped: Int, found: Int) -> Verdict {
-  joint = network.records.joint_check
-  if joint.excess.cartons > found { panic("no count is over by more than it found") }
-  excess = network.excess(shipped, found).joined(joint.excess)
+  cross_check = network.records.cross_check
+  if cross_check.excess.cartons > found { panic("no count is over by more than it found") }
+  excess = network.excess(shipped, found).joined(cross_check.excess)
   if excess.cartons > 0 { return :contradiction(excess) }
 
   // Cartons that were found somewhere else aren't missing.
-  missing = Mismatch { ..joint.shortfall, cartons: min(joint.shortfall.cartons, shipped - found) }
+  missing = Mismatch {
+    ..cross_check.shortfall,
+    cartons: min(cross_check.shortfall.cartons, shipped - found),
+  }
+
   short = network.shortfall(shipped, found).joined(missing)
   if short.cartons > 0 { :shortfall(short) } else { :consistent }
 }

@@ -19,7 +19,7 @@ pub fn Mismatch.joined(self, other: Mismatch) -> Mismatch {
 }
 
 // What's amiss with a recall's counts when they're taken with those of the product's other recalls.
-pub data JointCheck { shortfall: Mismatch = Mismatch {}, excess: Mismatch = Mismatch {} }
+pub data CrossCheck { shortfall: Mismatch = Mismatch {}, excess: Mismatch = Mismatch {} }
 
 pub type Verdict =
   | consistent

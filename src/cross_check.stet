@@ -1,10 +1,10 @@
-// A check across a product's recalls. Each is traced alone, so one loan or dispensing could explain
-// a pharmacy's counts in all of them. This adds up its counts of one date, and compares them with
-// what it lent, dispensed and borrowed.
+// The cross-check of a product's recalls. Each is traced alone, so one loan or dispensing could
+// explain a pharmacy's counts in all of them. This adds up its counts of one date, and compares
+// them with what it lent, dispensed and borrowed.
 import time { Date }
 import ./records { Count }
 import ./state { Batch, State }
-import ./verdicts { JointCheck }
+import ./verdicts { CrossCheck }
 
 // How far a count is below the batch's shipments to the pharmacy, and how far above. Those of its
 // own date may have come before the search or after it.
@@ -21,21 +21,21 @@ fn Gap.new(state: State, batch: Batch, pharmacy: Str, count: Count) -> Gap {
   Gap { under: max(earlier - count.found, 0), over: max(count.found - earlier - same_day, 0) }
 }
 
-// What the check finds for the recall of `batch`, which has these counts.
-pub fn joint_check(state: State, batch: Batch, counts: Map<Text, Count>) -> JointCheck {
-  var found = JointCheck {}
+// What the cross-check says of the recall of `batch`, which has these counts.
+pub fn run(state: State, batch: Batch, counts: Map<Text, Count>) -> CrossCheck {
+  var checked = CrossCheck {}
   for pharmacy, count in counts {
     own = Gap(state, batch, pharmacy, count)
     if own.under == 0 and own.over == 0 { continue }
     several = counted_on(state, batch.product, pharmacy, count.date)
     if several.size < 2 { continue }
 
-    all = unexplained(state, batch.product, pharmacy, count.date, several)
-    found.shortfall.add(pharmacy, min(all.under, own.under))
-    found.excess.add(pharmacy, min(all.over, own.over))
+    remaining = remaining_gap(state, batch.product, pharmacy, count.date, several)
+    checked.shortfall.add(pharmacy, min(remaining.under, own.under))
+    checked.excess.add(pharmacy, min(remaining.over, own.over))
   }
 
-  found
+  checked
 }
 
 // The pharmacy's counts of that date in the product's recalls.
@@ -48,8 +48,8 @@ fn counted_on(state: State, product: Str, pharmacy: Str, date: Date) -> List<(Ba
     })
 }
 
-// The counts' gaps in all, less what the pharmacy's confirmed loans and its dispensings explain.
-fn unexplained(
+// The counts' gaps in all, less the cartons of the pharmacy's confirmed loans and dispensings.
+fn remaining_gap(
   state: State,
   product: Text,
   pharmacy: Text,

@@ -110,7 +110,7 @@ test "a batch that's all found has no shortfall" with scenarios {
   })
 }
 
-test "recounting one batch on a later day takes it out of the check, until the other is recounted"
+test "recounting one batch on a later day takes it out of the cross-check, until both are"
     with scenarios {
   with_server(() => {
     town = open_town()

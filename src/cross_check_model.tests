@@ -1,5 +1,5 @@
-// Checks the flags of several recalled batches of one product, as they come from the store, against
-// simulated pharmacies where the truth is known, and a plain model of the rule in README.md.
+// Tests the cross-check, on several recalled batches as they come from the store, against simulated
+// pharmacies where the truth is known, and a plain model of the rule in README.md.
 import random { Rng }
 import time { Date }
 import ./gathering
@@ -157,7 +157,7 @@ fn off_by(records: Records, pharmacy: Str) -> (Int, Int) {
   )
 }
 
-// The shortfall and the contradiction that the check across `batches` gives one of them.
+// The shortfall and the contradiction that the cross-check of `batches` gives one of them.
 pub fn model_mismatches(batches: [Records], records: Records) -> (Mismatch, Mismatch) {
   var short = Mismatch {}, excess = Mismatch {}
   for pharmacy, count in records.counts {
