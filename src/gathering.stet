@@ -43,7 +43,7 @@ pub fn records_of(state: State, id: Str, recall: Recall) -> Records {
 }
 
 // The day of the recall's first shipment or count, or 0 if it has neither.
-fn first_day_of(state: State, id: Str, batch: Batch) -> DayNumber {
+fn first_day_of(state: State, id: Str, batch: Batch) -> Int {
   claim is_first_day(state, id, batch, result)
 
   shipped = state.first_shipment(batch)?.day_number()
@@ -78,20 +78,15 @@ inline fn count_rows(state: State, recall_id: Str) -> store.Iter<(Text, Text), C
   state.counts.all().under(recall_id)
 }
 
-inline fn loan_rows(state: State, product: Text, first_day: DayNumber) -> ByDay<LoanRow> {
+inline fn loan_rows(state: State, product: Text, first_day: Int) -> ByDay<LoanRow> {
   state.loans.all_by(it => it.product_and_day).under(product).from((product, first_day))
 }
 
-inline fn dispensing_rows(
-  state: State,
-  product: Text,
-  first_day: DayNumber,
-) -> ByDay<DispensingRow> {
+inline fn dispensing_rows(state: State, product: Text, first_day: Int) -> ByDay<DispensingRow> {
   state.dispensings.all_by(it => it.product_and_day).under(product).from((product, first_day))
 }
 
-type ByDay<Row: Copy + Owned> =
-  store.Iter<Text, Row, store.InMemory, store.ByIndex<(Text, DayNumber)>>
+type ByDay<Row: Copy + Owned> = store.Iter<Text, Row, store.InMemory, store.ByIndex<(Text, Int)>>
 
 fn shipments_of(state: State, batch: Batch) -> List<(Text, ShipmentRow)> {
   // It has each of the batch's shipments that isn't void, once, and no others.
@@ -112,7 +107,7 @@ fn shipments_of(state: State, batch: Batch) -> List<(Text, ShipmentRow)> {
   shipment_rows(state, batch).to_list()
 }
 
-fn loans_since(state: State, product: Text, first_day: DayNumber) -> List<(Text, LoanRow)> {
+fn loans_since(state: State, product: Text, first_day: Int) -> List<(Text, LoanRow)> {
   // It has each of the product's loans from that day on that isn't void, and no others.
   claim every id: Text {
     if state.loans.row(id) is some(row)
@@ -134,7 +129,7 @@ fn loans_since(state: State, product: Text, first_day: DayNumber) -> List<(Text,
 }
 
 // These are just ids, since a request hasn't the memory for a million whole rows.
-fn dispensings_since(state: State, product: Text, first_day: DayNumber) -> List<Text> {
+fn dispensings_since(state: State, product: Text, first_day: Int) -> List<Text> {
   // It has each of the product's dispensings from that day on that isn't void, and no others.
   claim every id: Text {
     if state.dispensings.row(id) is some(row)

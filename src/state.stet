@@ -1,7 +1,7 @@
 // The stored data: its rows, their indexes and the tables. src/rules.stet says how they may change.
 // Every index keys a day by its number, as tracing and its proofs do.
 import error
-import time { Date, DayNumber }
+import time { Date }
 import server/saved_state { Tx }
 import server/store
 import ./fields { Name, Reason }
@@ -28,7 +28,7 @@ pub data ShipmentRow { batch: Batch, shipment: Shipment, is_void: Bool = false }
 
 pub data ShipmentIndexes {
   batch: store.Index<Batch>,
-  batch_and_day: store.Index<(Batch, DayNumber)>,
+  batch_and_day: store.Index<(Batch, Int)>,
   batch_and_pharmacy: store.Index<(Batch, Text)>,
 }
 
@@ -54,15 +54,15 @@ pub fn LoanRow.denied(self) -> LoanRow {
 }
 
 pub data LoanIndexes {
-  product_and_day: store.Index<(Text, DayNumber)>,
+  product_and_day: store.Index<(Text, Int)>,
   party: store.Index<Text>,
   recorder: store.Index<Text>,
   unanswered: store.Index<Bool>,
   unanswered_party: store.Index<Text>,
   denied: store.Index<Bool>,
   denied_party: store.Index<Text>,
-  confirmed_lender: store.Index<(Text, Text, DayNumber)>,    // by product, pharmacy and day
-  confirmed_borrower: store.Index<(Text, Text, DayNumber)>,  // the same
+  confirmed_lender: store.Index<(Text, Text, Int)>,    // by product, pharmacy and day
+  confirmed_borrower: store.Index<(Text, Text, Int)>,  // the same
 }
 
 pub LoanIndexes is store.Indexes<Text, LoanRow> {
@@ -102,13 +102,13 @@ pub data DispensingRow {
 }
 
 // The first day of the month, in UTC.
-fn month_of(moment: Moment) -> DayNumber { time.date(moment).with_day(1).day_number() }
+fn month_of(moment: Moment) -> Int { time.date(moment).with_day(1).day_number() }
 
 pub data DispensingIndexes {
-  product_and_day: store.Index<(Text, DayNumber)>,
-  dispenser: store.Index<(Text, Text, DayNumber)>,  // by product, pharmacy and day
+  product_and_day: store.Index<(Text, Int)>,
+  dispenser: store.Index<(Text, Text, Int)>,  // by product, pharmacy and day
   pharmacy: store.Index<Text>,
-  recorder_and_month: store.Index<(Text, DayNumber)>,
+  recorder_and_month: store.Index<(Text, Int)>,
 }
 
 pub DispensingIndexes is store.Indexes<Text, DispensingRow> {
@@ -133,7 +133,7 @@ pub RecallIndexes is store.Indexes<Text, Recall> {
   fn add_keys(edit self, _id: Text, recall: Recall) { @batch.add_unique(recall.batch) }
 }
 
-pub data CountIndexes { pharmacy_and_day: store.Index<(Text, DayNumber)> }
+pub data CountIndexes { pharmacy_and_day: store.Index<(Text, Int)> }
 
 pub CountIndexes is store.Indexes<(Text, Text), Count> {
   fn add_keys(edit self, id: (Text, Text), count: Count) {
