@@ -110,7 +110,7 @@ fn traces(batches: [Records]) -> List<Trace> {
   store_product(edit state, "AMOX-2", batches)
   List.filled_by(batches.size, index => {
     recall = state.recalls.get("AMOX{index}") else panic("each batch is recalled")
-    Trace(gathering.records_of(state, "AMOX{index}", recall))
+    gathering.trace_of(state, "AMOX{index}", recall)
   })
 }
 

@@ -1,12 +1,26 @@
-// Gathers from the store the records that one recall is traced from.
+// Gathers one recall's records from the store, and traces them.
 import time { DayNumber }
 import server/store
 import ./cross_check
 import ./histories
 import ./records { Count, Dispensing, Records }
 import ./state { Batch, DispensingRow, LoanRow, Recall, ShipmentRow, State }
+import ./tracing { Trace }
+import ./verdicts { Verdict }
 
 part proofs/gathering
+
+pub inline fn trace_of(state: State, id: Str, recall: Recall) -> Trace {
+  known = records_of(state, id, recall)
+  checked = cross_check.run(state, recall.batch, known.counts)
+  Trace(known, checked)
+}
+
+// The verdict on a recall's counts, for which the routes' claims say that the bounds are right.
+pub spec fn verdict_of(state: State, id: Str, recall: Recall) -> Verdict {
+  known = records_of(state, id, recall)
+  Trace(known, cross_check.run(state, recall.batch, known.counts)).verdict
+}
 
 // How many records `records_of` gives, found without loading them.
 pub fn record_count(state: State, id: Str, recall: Recall) -> Int {
@@ -38,7 +52,6 @@ pub fn records_of(state: State, id: Str, recall: Recall) -> Records {
   proof first_days_agree(state, id, recall.batch, known, from)
   known.loans = loans_since(state, product, from).map(((_, row)) => row.loan)
   known.dispensings = dispensings_with(state, dispensings_since(state, product, from))
-  known.cross_check = cross_check.run(state, recall.batch, known.counts)
   known
 }
 

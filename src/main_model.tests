@@ -151,7 +151,7 @@ fn Ledger.compare(self, town: Town) {
   for recall in @recalls {
     records = @records(recall)
     (shortfall, excess) = model_mismatches(@recalls.map(it => @records(it)), records)
-    traced = Trace(Records { ..records, cross_check: CrossCheck { shortfall, excess } })
+    traced = Trace(records, CrossCheck { shortfall, excess })
     var standings = List<Text>()
     for index, code in codes {
       share = traced.share_of(code)

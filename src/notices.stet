@@ -34,10 +34,11 @@ data Notice is Json { recall: RecallView, standing: format.Flat<Standing>, instr
 
 fn Notice.new(state: State, id: Str, recall: Recall, pharmacy: Str) -> Notice {
   spec known = gathering.records_of(state, id, recall)
+  spec verdict = gathering.verdict_of(state, id, recall)
   claim result.recall.id == id
-  claim result.standing.value.is_right(known, Trace(known).verdict, pharmacy)
+  claim result.standing.value.is_right(known, verdict, pharmacy)
 
-  traced = Trace(gathering.records_of(state, id, recall))
+  traced = gathering.trace_of(state, id, recall)
   standing = Standing(traced, pharmacy)
   Notice {
     recall: recalls.view(state, id, recall),
@@ -49,14 +50,15 @@ fn Notice.new(state: State, id: Str, recall: Recall, pharmacy: Str) -> Notice {
 // The notice for a pharmacy's list, which leaves out the recalls in which it's cleared.
 fn listed(state: State, id: Str, recall: Recall, pharmacy: Str) -> Notice? {
   spec known = gathering.records_of(state, id, recall)
+  spec verdict = gathering.verdict_of(state, id, recall)
 
   // A recall is left out only if the records leave no way for the pharmacy to hold its batch.
   claim if result is some(notice) {
     notice.recall.id == id
       and notice.standing.value.status is not :cleared
-      and notice.standing.value.is_right(known, Trace(known).verdict, pharmacy)
+      and notice.standing.value.is_right(known, verdict, pharmacy)
   } else {
-    histories.are_bounds(known, Trace(known).verdict, :pharmacy(pharmacy), 0, 0)
+    histories.are_bounds(known, verdict, :pharmacy(pharmacy), 0, 0)
   }
 
   notice = Notice(state, id, recall, pharmacy)
@@ -145,7 +147,8 @@ spec fn NoticePage.has(self, id: Text) -> Bool {
 spec fn is_cleared(state: State, id: Text, pharmacy: Str) -> Bool {
   recall = state.recalls.row(id) else return false
   known = gathering.records_of(state, id, recall)
-  histories.are_bounds(known, Trace(known).verdict, :pharmacy(pharmacy), 0, 0)
+  verdict = gathering.verdict_of(state, id, recall)
+  histories.are_bounds(known, verdict, :pharmacy(pharmacy), 0, 0)
 }
 
 // The recalls from this one back to the oldest. Any other cursor gets them all, as in other lists.

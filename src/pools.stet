@@ -27,7 +27,6 @@ pub spec fn has_bounds_of(one: Records, other: Records) -> Bool {
 // takes them in the order given, so it works best if they're sorted by date.
 pub fn pooled(records: Records) -> Records {
   claim has_bounds_of(result, records)
-  claim identical(result.cross_check, records.cross_check)
 
   turns = by_pharmacy(turning_days(records))
   var pools = List<Dispensing>(), latest = Map<Text, Size>()

@@ -5,7 +5,7 @@ import ./histories { could_have, end_of_time, History, is_never_sooner }
 import ./places { Place }
 import ./records { Loan, Records }
 import ./tracing { Share, Trace }
-import ./verdicts { Verdict }
+import ./verdicts { CrossCheck, Verdict }
 
 part proofs/denials, proofs/dispensings, proofs/promises, proofs/totals, proofs/unconfirmed
 
@@ -142,22 +142,24 @@ pub proof fn unconfirmed_loan_clears_nobody(
   records: Records,
   index: Int,
   others: Records,
+  cross_check: CrossCheck,
   place: Place,
 ) {
   require is_without_loan(records, index, others) and not records.loans[index].is_confirmed
-  claim if Trace(records) returns traced and Trace(others) returns without {
+  claim if Trace(records, cross_check) returns traced
+      and Trace(others, cross_check) returns without {
     identical(traced.verdict, without.verdict)
   }
 
-  claim if Trace(records) returns traced
-      and Trace(others) returns without
+  claim if Trace(records, cross_check) returns traced
+      and Trace(others, cross_check) returns without
       and traced.unaccounted() returns more
       and without.unaccounted() returns fewer {
     more >= fewer and if records.dispensings.is_empty() { more == fewer }
   }
 
-  claim if Trace(records) returns traced
-      and Trace(others) returns without
+  claim if Trace(records, cross_check) returns traced
+      and Trace(others, cross_check) returns without
       and traced.share_at(place) returns wide
       and without.share_at(place) returns narrow {
     wide.at_least <= narrow.at_least and wide.at_most >= narrow.at_most
@@ -182,18 +184,23 @@ pub spec fn is_without_loan(records: Records, index: Int, others: Records) -> Bo
     and identical(others.shipments, records.shipments)
     and identical(others.dispensings, records.dispensings)
     and identical(others.counts, records.counts)
-    and identical(others.cross_check, records.cross_check)
 }
 
 // A lender can't get anyone out of a recall by denying a loan. No flag or bound changes.
-pub proof fn denial_clears_nobody(before: Records, index: Int, after: Records, place: Place) {
+pub proof fn denial_clears_nobody(
+  before: Records,
+  index: Int,
+  after: Records,
+  cross_check: CrossCheck,
+  place: Place,
+) {
   require is_with_denial(before, index, after)
-  claim if Trace(before) returns first and Trace(after) returns second {
+  claim if Trace(before, cross_check) returns first and Trace(after, cross_check) returns second {
     identical(first.verdict, second.verdict)
   }
 
-  claim if Trace(before) returns first
-      and Trace(after) returns second
+  claim if Trace(before, cross_check) returns first
+      and Trace(after, cross_check) returns second
       and first.share_at(place) returns was
       and second.share_at(place) returns now {
     now == was
@@ -223,7 +230,6 @@ pub spec fn is_with_denial(before: Records, index: Int, after: Records) -> Bool 
     and identical(after.shipments, before.shipments)
     and identical(after.dispensings, before.dispensings)
     and identical(after.counts, before.counts)
-    and identical(after.cross_check, before.cross_check)
 }
 
 // A dispensing that leaves the verdict as it was narrows no bounds.

@@ -109,7 +109,7 @@ fn show(_: Staff<Text>, request: Request, id: Str) -> Report {
 
 fn report(state: State, id: Str, recall: Recall) -> Report {
   spec known = gathering.records_of(state, id, recall)
-  spec verdict = Trace(known).verdict
+  spec verdict = gathering.verdict_of(state, id, recall)
 
   // Every registered pharmacy has a line, and each line has that pharmacy's bounds.
   claim every code: Text {
@@ -153,7 +153,7 @@ fn report(state: State, id: Str, recall: Recall) -> Report {
   claim result.unaccounted >= 0
   claim if result.contradiction is some(excess) { excess.cartons > 0 }
 
-  traced = Trace(gathering.records_of(state, id, recall))
+  traced = gathering.trace_of(state, id, recall)
   var pharmacies = List<ReportLine>()
   registered = state.pharmacies.all().to_list()
   for done, (code, pharmacy) in registered {

@@ -1,7 +1,6 @@
 // What's known about where one batch went.
 import time { Date, DayNumber }
 import ./histories
-import ./verdicts { CrossCheck }
 
 // This also limits a batch's total, which has to fit in the u32 of a network's edge.
 pub const max_cartons = 1_000_000_000
@@ -43,7 +42,6 @@ pub data Records {
   loans: List<Loan> = [],
   dispensings: List<Dispensing> = [],
   counts: Map<Text, Count> = Map(),
-  cross_check: CrossCheck = CrossCheck {},
 }
 
 pub fn Records.unanswered_loans(self) -> Int { @loans.count(loan => loan.is_unanswered()) }

@@ -9,7 +9,7 @@ import ./places { Place }
 import ./pools { pooled }
 import ./promises
 import ./records { Records }
-import ./verdicts { Mismatch, Verdict }
+import ./verdicts { CrossCheck, Mismatch, Verdict }
 
 pub type Status = definite | precautionary | cleared
 
@@ -38,14 +38,20 @@ pub type Trace {
   claim histories.are_earliest(@records, @verdict, @earliest)
   claim pools.has_bounds_of(@network.records, @records) and identical(@verdict, @network.verdict)
 
-pub fn Trace.new(take records: Records) -> Trace {
+// `cross_check` is all that a trace knows of other batches. It's empty for a product's only recall.
+pub fn Trace.new(take records: Records, cross_check: CrossCheck = CrossCheck {}) -> Trace {
   claim result.shipped == records.shipments.sum(shipment => Int(shipment.cartons))
   claim result.found == records.counts.values().sum(count => Int(count.found))
   claim identical(result.records, records)
   claim if result.found > result.shipped { result.verdict is :contradiction(_) }
   claim identical(
     result.verdict,
-    judge(Network(pooled(records.confirmed_only()), :consistent), result.shipped, result.found),
+    judge(
+      Network(pooled(records.confirmed_only()), :consistent),
+      cross_check,
+      result.shipped,
+      result.found,
+    ),
   )
 
   shipped = records.shipments.sum(shipment => Int(shipment.cartons))
@@ -53,7 +59,7 @@ pub fn Trace.new(take records: Records) -> Trace {
 
   // Only confirmed loans can explain a count, but any loan may have carried the batch.
   trusting = Network(pooled(records.confirmed_only()), :consistent)
-  verdict = judge(trusting, shipped, found)
+  verdict = judge(trusting, cross_check, shipped, found)
   network = if verdict is :consistent and records.loans.all(loan => loan.is_confirmed) {
     trusting
   } else {
@@ -74,8 +80,7 @@ pub fn Trace.new(take records: Records) -> Trace {
   }
 }
 
-fn judge(network: Network, shipped: Int, found: Int) -> Verdict {
-  cross_check = network.records.cross_check
+fn judge(network: Network, cross_check: CrossCheck, shipped: Int, found: Int) -> Verdict {
   if cross_check.excess.cartons > found { panic("no count is over by more than it found") }
   excess = network.excess(shipped, found).joined(cross_check.excess)
   if excess.cartons > 0 { return :contradiction(excess) }

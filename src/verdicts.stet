@@ -19,6 +19,7 @@ pub fn Mismatch.joined(self, other: Mismatch) -> Mismatch {
 }
 
 // What's amiss with a recall's counts when they're taken with those of the product's other recalls.
+// src/cross_check.stet works it out.
 pub data CrossCheck { shortfall: Mismatch = Mismatch {}, excess: Mismatch = Mismatch {} }
 
 pub type Verdict =
