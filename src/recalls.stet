@@ -11,20 +11,13 @@ import ./paging { Page, Wanted }
 import ./standing { Standing }
 import ./state { Batch, database, Recall, State }
 import ./tracing { Share, Trace }
+import ./tracing_limits
 import ./verdicts { Mismatch }
-
-// What one request may use to trace a recall. The server's default runs out at 400,000 loans.
-pub const max_memory = 1 << 30
 
 pub fn add_routes(edit router: http.Router<Text>) {
   router.write("POST /recalls", post)
   router.read("GET /recalls", list)
-
-  // A report takes up to six maximum flows for each pharmacy.
-  router.with(
-    http.Options { time_limit: 5m, memory: max_memory },
-    group => group.read("GET /recalls/:id", show),
-  )
+  router.with(tracing_limits.for_report, group => group.read("GET /recalls/:id", show))
 }
 
 pub data RecallView {
