@@ -271,9 +271,9 @@ Bounds are worked out on each read. A report gets 5 minutes, a page of notices o
 
 A page of notices traces one recall, or as many as have 100,000 records between them. The cross-check adds about 1.5 s to a page of 50 if 200 pharmacies each count 100 batches short on one date.
 
-test/many_dispensings.stet holds the first of those rows to 10 s and 60 s, and test/long_recall.stet does
+test/many_dispensings.stet holds the first of those rows to 10 s and 60 s, and test/year_of_dispensings.stet does
 the same for a year of daily dispensings. slow/any_town.stet times towns of many shapes,
-slow/any_archive.stet long lists of recalls, and slow/any_size.stet lists with recalls that are too large.
+slow/any_archive.stet long lists of recalls, and slow/oversized_recalls.stet lists with recalls that are too large.
 Each takes minutes, so the gate leaves them out. Run one like this:
 
     stet build && PROGRAM=$PWD/tmp/main DATA=$(mktemp -d) PORT=8099 URL=http://127.0.0.1:8099 stet run slow/any_town.stet
