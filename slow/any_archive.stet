@@ -1,29 +1,12 @@
 // However many recalls there have been, and however often their products are lent, a pharmacist
 // gets every notice, and each page within 10 s. README.md says how to run this.
-import json { Json }
 import random
-import web
-import /test/steps/built { Loan, Posted, Shipment }
+import /test/steps/built { Loan, Shipment }
 
 const lender_count = 100
 
 // It never borrows, so it has a notice only if it's shipped a batch.
 const bystander = lender_count
-
-data Notice { recall: Posted }
-data Page is Json { items: List<Notice>, next: Text? }
-
-fn listed_ids(pharmacist: web.Client) -> List<Text> {
-  var ids = List<Text>(), cursor = ""
-  loop {
-    start = Clock.monotonic()
-    page = pharmacist.get_json<Page>("/notices?from={cursor}")
-    taken = Clock.monotonic() - start
-    if taken > 10s { panic("a page took {taken.ms()} ms") }
-    ids += page.items.map(notice => notice.recall.id)
-    cursor = page.next else return ids
-  }
-}
 
 fn main() {
   server = built.start()
@@ -49,7 +32,8 @@ fn main() {
       if to == bystander { expected.insert(0, id) }
     }
 
-    if listed_ids(pharmacist) != expected { panic("the notices are wrong") }
+    listed = built.notices(pharmacist, page_limit: 10s)
+    if listed.recall_ids() != expected { panic("the notices are wrong") }
   }
 
   built.stop(server)

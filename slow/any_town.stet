@@ -48,12 +48,14 @@ fn Town.dispensing(self, product: Str, seed: Int) -> Dispensing {
   }
 }
 
+// A late or missing reply is only printed, so that the other towns are still timed.
 fn is_answered(client: web.Client, path: Url, limit: Duration) -> Bool {
-  start = Clock.monotonic()
-  reply = client.get_json<json.Tree>(path) catch _ { none }
-  taken = Clock.monotonic() - start
-  Console.print("  {if reply is none { "failed" } else { "answered" }} after {taken.ms()} ms")
-  reply is not none and taken <= limit
+  _ = built.get_within<json.Tree>(client, path, limit) catch e {
+    Console.print("  {Str(path)} failed: {e}")
+    return false
+  }
+
+  true
 }
 
 fn main() {

@@ -1,14 +1,10 @@
 // However one recall grows, a pharmacist's list reaches the recalls on either side of it, and has
 // that one too, as a notice or as too large. README.md says how to run this.
-import json { Json }
 import random
 import web
-import /test/steps/built { Dispensing, Loan, Posted, Shipment }
+import /test/steps/built { Dispensing, Loan, Shipment }
 
 const pharmacy_count = 2_000
-
-data Notice { recall: Posted }
-data Page is Json { items: List<Notice>, too_large: List<Posted> = [], next: Text? }
 
 // The records that pile up for one recall, among the first `size` pharmacies.
 data Growth { size: Int, shipments: Int = 0, loans: Int = 0, dispensings: Int = 0, most: Int }
@@ -31,17 +27,6 @@ fn Growth.record(self, officer: web.Client, product: Str, number: Int) {
     built.lend(officer, Loan { product, lender: pharmacy, borrower, day, cartons })
   } else {
     built.dispense(officer, Dispensing { product, pharmacy, day, cartons })
-  }
-}
-
-// The recalls in `items`, and those in `too_large`.
-fn listed(pharmacist: web.Client) -> (List<Text>, List<Text>) {
-  var items = List<Text>(), too_large = List<Text>(), cursor = ""
-  loop {
-    page = built.get_within<Page>(pharmacist, "/notices?from={cursor}", 60s)
-    items += page.items.map(notice => notice.recall.id)
-    too_large += page.too_large.map(recall => recall.id)
-    cursor = page.next else return (items, too_large)
   }
 }
 
@@ -69,7 +54,8 @@ fn main() {
       n => growth.record(officer, product, n),
     )
 
-    (items, too_large) = listed(pharmacist)
+    listed = built.notices(pharmacist, page_limit: 60s)
+    (items, too_large) = (listed.recall_ids(), listed.too_large)
     if items.filter(id => not large.has(id)) != small { panic("a small recall is missing") }
     if (items + too_large).sorted() != (copy small + copy large).sorted() {
       panic("the list is wrong")

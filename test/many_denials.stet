@@ -2,24 +2,11 @@
 // list to the other, and the borrower has to keep its notice.
 import json { Json }
 import web
-import ./steps/built { Loan, Posted, Shipment }
+import ./steps/built { Bounds, Loan, Shipment }
 
 const loan_count = 20_000
 
-data Page is Json { items: List<Posted>, next: Text? }
-data Line { at_least: Int, at_most: Int }
-data Report is Json { unconfirmed_loans: Int, pharmacies: List<Line> }
-
-fn listed_ids(client: web.Client, unconfirmed: Bool = false, denied: Bool = false) -> List<Text> {
-  var ids = List<Text>(), cursor = ""
-  loop {
-    page = client.get_json<Page>(
-      "/loans?unconfirmed={unconfirmed}&denied={denied}&limit=200&from={cursor}"
-    )
-    ids += page.items.map(item => item.id)
-    cursor = page.next else return ids
-  }
-}
+data Report is Json { unconfirmed_loans: Int, pharmacies: List<Bounds> }
 
 fn main() {
   server = built.start()
@@ -35,20 +22,20 @@ fn main() {
     cartons: 1,
   }))
 
-  ids = listed_ids(lender, unconfirmed: true)
+  ids = built.loan_ids(lender, unconfirmed: true)
   if ids.size != loan_count { panic("a loan isn't listed") }
   built.for_each(loan_count, index => {
     _ = lender.request("/loans/{ids[index]}/deny", web.Request { method: "POST" })
   })
 
-  line = Line { at_least: 0, at_most: loan_count }
+  line = Bounds { at_least: 0, at_most: loan_count }
   report = officer.get_json<Report>("/recalls/{built.recall(officer)}")
   expected = Report { unconfirmed_loans: 0, pharmacies: [line, line] }
   if report != expected { panic("the report is wrong") }
 
   for reader in [officer, lender, borrower] {
-    if listed_ids(reader, denied: true) != ids { panic("the denied loans are wrong") }
-    if not listed_ids(reader, unconfirmed: true).is_empty() { panic("a loan is still waiting") }
+    if built.loan_ids(reader, denied: true) != ids { panic("the denied loans are wrong") }
+    if not built.loan_ids(reader, unconfirmed: true).is_empty() { panic("a loan is still waiting") }
   }
 
   built.stop(server)

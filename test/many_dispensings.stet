@@ -2,13 +2,12 @@
 // their notice within 10 s, and the officer the report within 60 s.
 import json { Json }
 import random
-import ./steps/built { Dispensing, Loan, Shipment }
+import ./steps/built { Bounds, Dispensing, Loan, Shipment }
 
 const pharmacy_count = 2_000
 const stocked = 600
 const days = 200
 
-data Bounds { at_least: Int, at_most: Int }
 data Line is Json { at_least: Int, at_most: Int, dispensed: Bounds }
 data Report is Json { shipped: Int, unaccounted: Int, dispensed: Bounds, pharmacies: List<Line> }
 

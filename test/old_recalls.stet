@@ -1,12 +1,8 @@
 // A pharmacy has been cleared in many recalls of a product that's often lent. It still has to get
 // the notice of a new one.
-import json { Json }
-import ./steps/built { Loan, Posted, Shipment }
+import ./steps/built { Loan, Notice, Page, Shipment }
 
 const lender_count = 100
-
-data Notice { recall: Posted }
-data Page is Json { items: List<Notice> }
 
 fn main() {
   server = built.start()
@@ -26,7 +22,7 @@ fn main() {
 
   built.ship(officer, Shipment { to: lender_count, day: 1_000, cartons: 50 })
   id = built.recall(officer)
-  page = built.hire(officer, lender_count).get_json<Page>("/notices")
-  if page.items != [Notice { recall: Posted { id } }] { panic("the notice is missing") }
+  page = built.hire(officer, lender_count).get_json<Page<Notice>>("/notices")
+  if page.items.map(notice => notice.recall.id) != [id] { panic("the notice is missing") }
   built.stop(server)
 }

@@ -2,15 +2,11 @@
 // have to be answered. Once it has over a million records, the list names it and goes on.
 import json { Json }
 import web
-import ./steps/built { Dispensing, Posted, Shipment }
+import ./steps/built { Bounds, Dispensing, Notice, Posted, Shipment }
 
 const pharmacy_count = 2_000
 const last = pharmacy_count - 1
 
-data Bounds { at_least: Int, at_most: Int }
-data Notice { recall: Posted, status: Text, at_least: Int, at_most: Int, dispensed: Bounds }
-Notice is Json
-data Page is Json { items: List<Notice>, too_large: List<Posted>, next: Text? }
 data Report is Json { shipped: Int, audience: Int, dispensed: Bounds, unaccounted: Int }
 
 fn definite(id: Str, cartons: Int, most_dispensed: Int = 0) -> Notice {
@@ -24,15 +20,8 @@ fn definite(id: Str, cartons: Int, most_dispensed: Int = 0) -> Notice {
 }
 
 fn check_list(pharmacist: web.Client, items: [Notice], too_large: [Text] = []) {
-  var all = Page { items: [], too_large: [], next: "" }
-  while all.next is some(cursor) {
-    page = built.get_within<Page>(pharmacist, "/notices?from={cursor}", 10s)
-    all = Page { ..page, items: all.items + page.items, too_large: all.too_large + page.too_large }
-  }
-
-  if all.items != items or all.too_large.map(it => it.id) != too_large {
-    panic("the list is wrong")
-  }
+  listed = built.notices(pharmacist, page_limit: 10s)
+  if listed.items != items or listed.too_large != too_large { panic("the list is wrong") }
 }
 
 fn check_report(officer: web.Client, id: Str, stocked: Int) {

@@ -32,22 +32,71 @@ pub fn stop(server: exec.Child) {
   if exec.stop(server, :term, 10s) is not :exited(0) { panic("the server didn't stop cleanly") }
 }
 
-// The client waits as long for each reply as a person might.
+// A client waits as long for each reply as a person might.
+const patience = 60s
+
 pub fn log_in(name: Str) -> web.Client {
   url = settings.url("URL") else panic("URL isn't set")
-  var client = web.Client { site: web.site(url), timeout: 60s }
+  var client = web.Client { site: web.site(url), timeout: patience }
   login = json.object().put("name", name).put("password", password).finish()
   client.auth = web.bearer_from_secret(client.post_json<Session>("/login", login).token, url)
   client
 }
 
+// Fails if the reply takes longer than `limit`. A slow one is printed, with its time.
 pub fn get_within<T: Json + Owned>(client: web.Client, path: Url, limit: Duration) -> T {
   start = Clock.monotonic()
   reply = client.get_json<T>(path)
   taken = Clock.monotonic() - start
-  Console.print("answered after {taken.ms()} ms")
-  if taken > limit { panic("the reply was late") }
+  if taken >= 50ms { Console.print("  {Str(path)} took {taken.ms()} ms") }
+  if taken > limit { fail LateReply { taken, limit } }
   reply
+}
+
+pub data LateReply { taken: Duration, limit: Duration }
+
+// Only a page of notices has `too_large`.
+pub data Page<T> { items: List<T>, too_large: List<Posted>?, next: Text? }
+pub Page<T: Json> is Json
+
+// Follows `next` to the end of a list. Each page has to come within `limit`.
+fn all_pages<T: Json + Owned + Copy>(
+  client: web.Client,
+  path_from: fn(Str) -> Url,
+  limit: Duration,
+) -> List<Page<T>> {
+  var pages = List<Page<T>>(), cursor: Text? = ""
+  while cursor is some(from) {
+    page = get_within<Page<T>>(client, path_from(from), limit)
+    cursor = page.next
+    pages.push(page)
+  }
+
+  pages
+}
+
+pub fn loan_ids(client: web.Client, unconfirmed: Bool = false, denied: Bool = false) -> List<Text> {
+  pages = all_pages<Posted>(
+    client,
+    from => "/loans?unconfirmed={unconfirmed}&denied={denied}&limit=200&from={from}",
+    patience,
+  )
+  pages.flat_map(page => page.items).map(loan => loan.id)
+}
+
+pub data Bounds { at_least: Int, at_most: Int }
+pub data Notice { recall: Posted, status: Text, at_least: Int, at_most: Int, dispensed: Bounds }
+pub Notice is Json
+
+// A pharmacist's whole list. `too_large` has the ids of recalls.
+pub data NoticeList { items: List<Notice>, too_large: List<Text> }
+
+pub fn NoticeList.recall_ids(self) -> List<Text> { @items.map(notice => notice.recall.id) }
+
+pub fn notices(pharmacist: web.Client, page_limit: Duration) -> NoticeList {
+  pages = all_pages<Notice>(pharmacist, from => "/notices?from={from}", page_limit)
+  too_large = pages.flat_map(page => page.too_large else panic("a page has no `too_large`"))
+  NoticeList { items: pages.flat_map(page => page.items), too_large: too_large.map(it => it.id) }
 }
 
 pub fn code(pharmacy: Int) -> Text { "P{pharmacy.zero_pad(4)}" }
