@@ -71,8 +71,7 @@ test "at 18:00 UTC, the next day has begun at +06:00, but not at +05:30 or by de
   with_server(() => {
     set_clock(at("2027-01-08T18:00:00Z"))
     town = open_town()
-    expect town.ship("ALDER", 10, "2026-12-01").status() == 201
-    id = town.recall("B7").text_at("id")
+    id = town.recall_ten()
     expect not town.accepts(id, "2027-01-09")
     start(["UTC_OFFSET=+06:00"])
     expect town.accepts(id, "2027-01-09")

@@ -4,6 +4,7 @@ import random { Rng }
 import time { Date }
 import ./gathering
 import ./records { Cartons, Count, Dispensing, Found, Loan, Records, Shipment }
+import ./sample_records { march }
 import ./standing { Standing }
 import ./state { Batch, DispensingRow, LoanRow, Recall, ShipmentRow, State }
 import ./tracing { Trace }
@@ -11,8 +12,6 @@ import ./verdicts { Mismatch, Verdict }
 
 const pharmacies: List<Text> = ["A", "B", "C"]
 const last_day = 5
-
-fn march(day: Int) -> Date { Date.of(2027, 3, day) else panic("that's a date") }
 
 // What really happened to some batches. Each one's records have all of the loans and dispensings.
 data World { batches: List<Records>, shelves: Map<(Text, Int), Int> = Map() }

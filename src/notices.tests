@@ -1,5 +1,5 @@
 import server/scenarios { day, wait }
-import ./scenes { deny_loan, lend, open_town, send_count, with_server }
+import ./scenes { deny_loan, instruction, lend, open_town, send_count, with_server }
 
 test "notices go to those who might hold the batch, and a count narrows the audience"
     with scenarios {
@@ -15,7 +15,7 @@ test "notices go to those who might hold the batch, and a count narrows the audi
     expect send_count(town.alder, id, 10).status() == 204
     expect town.birch.get("/notices").int_at("items.size") == 0
     expect town.birch.get("/notices/{id}").text_at("status") == "cleared"
-    expect town.alder.get("/notices/{id}").text_at("instruction").starts_with("Keep the cartons")
+    expect instruction(town.alder, id).starts_with("Keep the cartons")
 
     report = town.officer.get("/recalls/{id}")
     expect report.int_at("audience") == 1 and report.int_at("unaccounted") == 0
@@ -80,8 +80,7 @@ test "a pharmacy that borrows after its count is asked to search again" with sce
 test "a count that's dated tomorrow doesn't clear a pharmacy that borrows today" with scenarios {
   with_server(() => {
     town = open_town()
-    expect town.ship("ALDER", 10, "2027-02-05").status() == 201
-    id = town.recall("B7").text_at("id")
+    id = town.recall_ten(shipped_on: "2027-02-05")
     wait(9h)
     early = send_count(town.birch, id, 0, date: "2027-03-02")
     expect lend(town.alder, "ALDER", "BIRCH", 4, "2027-03-01").status() == 201
@@ -124,9 +123,8 @@ test "a pharmacy that lent after counting all it had is asked to search again" w
       == `{"cartons":4,"pharmacies":["BIRCH"]}`
     expect town.cedar.get("/notices/{id}").json_at("needs_count") == "false"
     for pharmacist in [town.alder, town.birch] {
-      notice = pharmacist.get("/notices/{id}")
-      expect notice.json_at("needs_count") == "true"
-      expect notice.text_at("instruction").contains("Search again")
+      expect pharmacist.get("/notices/{id}").json_at("needs_count") == "true"
+      expect instruction(pharmacist, id).contains("Search again")
     }
 
     expect send_count(town.alder, id, 6, date: "2027-03-02").status() == 204
@@ -142,8 +140,7 @@ test "any loan on a later day puts a find in doubt, but only during a contradict
     with scenarios {
   with_server(() => {
     town = open_town()
-    expect town.ship("ALDER", 10, "2026-12-10").status() == 201
-    id = town.recall("B7").text_at("id")
+    id = town.recall_ten(shipped_on: "2026-12-10")
     expect send_count(town.alder, id, 10).status() == 204
     expect lend(town.alder, "ALDER", "BIRCH", 4, "2027-03-01").status() == 201
     expect send_count(town.cedar, id, 1).status() == 204

@@ -1,8 +1,6 @@
 // src/tracing_model.tests checks that pooling changes no flag or bound. These check that it pools.
-import time { Date }
 import ./records { Cartons, Count, Loan, Shipment }
-
-fn march(day: Int) -> Date { Date.of(2027, 3, day) else panic("that's a date") }
+import ./sample_records { march }
 
 fn daily(pharmacies: [Text], cartons: Cartons) -> List<Dispensing> {
   march(1).through(march(10)).flat_map(date => {

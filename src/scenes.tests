@@ -79,6 +79,11 @@ pub fn lend(
   client.post("/loans", body.put("date", date).put("cartons", cartons).finish())
 }
 
+// Birch records a loan from Cedar. Returns its id.
+pub fn Town.borrow_from_cedar(self, cartons: Int) -> Text {
+  lend(@birch, "CEDAR", "BIRCH", cartons, "2026-12-05").text_at("id")
+}
+
 pub fn confirm_loan(client: TestClient, id: Str) -> Reply { client.post("/loans/{id}/confirm", "") }
 pub fn deny_loan(client: TestClient, id: Str) -> Reply { client.post("/loans/{id}/deny", "") }
 
@@ -115,6 +120,12 @@ pub fn listed_ids(client: TestClient, path: Str) -> List<Text> {
 pub fn Town.recall(self, batch: Str) -> Reply {
   body = json.object().put("product", "AMOX").put("batch", batch).put("reason", "Wrong label")
   @officer.post("/recalls", body.finish())
+}
+
+// Alder gets ten cartons of B7. Returns the id of B7's recall.
+pub fn Town.recall_ten(self, shipped_on: Str = "2026-12-01") -> Text {
+  expect @ship("ALDER", 10, shipped_on).status() == 201
+  @recall("B7").text_at("id")
 }
 
 // Alder gets ten cartons of B7 and lends four cartons to Birch. Returns the id of B7's recall.

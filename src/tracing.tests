@@ -1,7 +1,5 @@
-import time { Date }
 import ./records { Cartons, Count, Found, Loan, max_cartons, Shipment }
-
-fn march(day: Int) -> Date { Date.of(2027, 3, day) else panic("that's a date") }
+import ./sample_records { march }
 
 fn ship(pharmacy: Str, cartons: Cartons, day: Int) -> Shipment {
   Shipment { pharmacy, date: march(day), cartons }
