@@ -53,11 +53,15 @@ fn example_state() -> State {
   state
 }
 
-// Whether the rules let `user` make this edit to the example. Olive is the officer.
-fn is_allowed(user: Str, make_edit: fn(edit State)) -> Bool {
-  before = example_state()
+// Whether the rules let `user` make this edit to `before`. Olive is the officer.
+fn is_allowed(
+  user: Str,
+  before: State = example_state(),
+  now: Moment = Moment.epoch(),
+  make_edit: fn(edit State),
+) -> Bool {
   role = if user == "olive" { officer_role } else { 0 }
-  var after = copy before, tx = saved_state.fake_tx(user, Moment.epoch(), role)
+  var after = copy before, tx = saved_state.fake_tx(user, now, role)
   make_edit(edit after)
   saved_state.run_rules(before, after, edit tx)
   tx.broken_rule is none
@@ -242,10 +246,9 @@ test "a full quota of dispensings refuses another only in the month when they we
   }
 
   for now in month_edges() {
-    var after = copy before, tx = saved_state.fake_tx("ann", now)
-    after.dispensings.put("new", DispensingRow { ..dispensing, recorded_at: now })
-    saved_state.run_rules(before, after, edit tx)
-    expect (tx.broken_rule is none) == ("{now}"[..7] != "{filled_at}"[..7])
+    new = DispensingRow { ..dispensing, recorded_at: now }
+    expect is_allowed("ann", before, now, state => state.dispensings.put("new", new))
+      == ("{now}"[..7] != "{filled_at}"[..7])
   }
 }
 
@@ -253,15 +256,9 @@ test "dispensings that were stored with no time count toward no month, and can b
   var before = example_state()
   stored = DispensingRow { ..dispensing, recorded_at: none }
   for id in 1..=20_000 { before.dispensings.put("{id}", stored) }
-  for (user, role, id, row) in [
-    ("ann", 0, "new", dispensing),
-    ("olive", officer_role, "1", DispensingRow { ..stored, is_void: true }),
-  ] {
-    var after = copy before, tx = saved_state.fake_tx(user, Moment.epoch(), role)
-    after.dispensings.put(id, row)
-    saved_state.run_rules(before, after, edit tx)
-    expect tx.broken_rule is none
-  }
+  voided = DispensingRow { ..stored, is_void: true }
+  expect is_allowed("ann", before, state => state.dispensings.put("new", dispensing))
+  expect is_allowed("olive", before, state => state.dispensings.put("1", voided))
 }
 
 test "only an officer posts a recall, and it's never changed" {
