@@ -34,7 +34,7 @@ pub fn Network.new(take records: Records, take verdict: Verdict) -> Network {
 fn Network.first_dispensing(self) -> Size { @timeline.moves.size - @records.dispensings.size }
 
 // The least and the most of the batch that can have ended up at a place.
-pub fn Network.share_of(self, circulation: Circulation, place: Place, batch_size: Int) -> Range {
+pub fn Network.share_at(self, circulation: Circulation, place: Place, batch_size: Int) -> Range {
   proved require circulation.edges == @timeline.edges
   proved require batch_size == histories.batch_size(@records)
   claim histories.are_bounds(@records, @verdict, place, result.least, result.most)

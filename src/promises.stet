@@ -1,13 +1,14 @@
-// SPEC.md's promises, proved of any bounds for which `histories.are_bounds` holds. They would fail
-// if `histories.is_possible` let cartons go back in time, or let a disputed count clear anyone.
-// Those about unconfirmed and denied loans are proved of `Trace` itself, which judges the counts.
+// What SPEC.md and the rules in NOTES.md promise about bounds, proved of any for which
+// `histories.are_bounds` holds. They would fail if `histories.is_possible` let cartons go back in
+// time, or let a disputed count clear anyone. Those about unconfirmed and denied loans are proved
+// of `Trace` itself, which judges the counts. Their lemmas are in the parts below.
 import ./histories { could_have, end_of_time, History, is_never_sooner }
 import ./places { Place }
 import ./records { Loan, Records }
 import ./tracing { Share, Trace }
 import ./verdicts { CrossCheck, Verdict }
 
-part proofs/denials, proofs/dispensings, proofs/promises, proofs/totals, proofs/unconfirmed
+part proofs/denials, proofs/dispensings, proofs/early_loans, proofs/totals, proofs/unconfirmed
 
 // A pharmacy that's cleared found none, and in every history has lent on all that it received, and
 // given none to patients.
@@ -24,22 +25,10 @@ pub proof fn cleared_holds_none(
     == histories.lent_before(records, history, pharmacy, end_of_time)
   claim histories.dispensed_before(records, history, pharmacy, end_of_time) == 0
 
-  dispenses_what_it_keeps(records, verdict, history, pharmacy)
+  dispenses_no_more_than_it_keeps(records, verdict, history, pharmacy)
   if histories.batch_size(records) == 0 {
     has_no_more_than_shipped(records, verdict, history, :pharmacy(pharmacy))
   }
-}
-
-pub proof fn dispenses_what_it_keeps(
-  records: Records,
-  verdict: Verdict,
-  history: History,
-  pharmacy: Str,
-) {
-  require histories.is_possible(records, verdict, history)
-  claim 0
-    <= histories.dispensed_before(records, history, pharmacy, end_of_time)
-    <= histories.kept(records, history, pharmacy)
 }
 
 // Without unexplained cartons, no place can end up with more than was shipped. So limiting a share

@@ -122,7 +122,7 @@ pub fn Trace.share_of(self, pharmacy: Str) -> Share {
 pub fn Trace.share_at(self, place: Place) -> Share {
   claim histories.are_bounds(@records, @verdict, place, result.at_least, result.at_most)
 
-  range = @network.share_of(@circulation, place, batch_size: max(@shipped, @found))
+  range = @network.share_at(@circulation, place, batch_size: max(@shipped, @found))
   Share { at_least: range.least, at_most: range.most }
 }
 

@@ -30,6 +30,18 @@ spec fn used_by(records: Records, verdict: Verdict, history: History, group: [Te
     + if verdict is :contradiction(_) { 0 } else { found_by(records, group) }
 }
 
+proof fn dispenses_no_more_than_it_keeps(
+  records: Records,
+  verdict: Verdict,
+  history: History,
+  pharmacy: Str,
+) {
+  require histories.is_possible(records, verdict, history)
+  claim 0
+    <= histories.dispensed_before(records, history, pharmacy, end_of_time)
+    <= histories.kept(records, history, pharmacy)
+}
+
 proof fn member_adds_own_use(
   records: Records,
   verdict: Verdict,
@@ -96,7 +108,7 @@ proof fn group_keeps_what_enters(
     prove shipped_to(records, group)
       == shipped_to(records, rest)
         + if rest.has(last) { 0 } else { histories.shipped_before(records, last, end_of_time) }
-    dispenses_what_it_keeps(records, verdict, history, last)
+    dispenses_no_more_than_it_keeps(records, verdict, history, last)
     prove histories.kept(records, history, last)
       == histories.shipped_before(records, last, end_of_time)
         + own_gain(records, Map(), history, last)
