@@ -3,6 +3,7 @@ import error
 import json { Json }
 import time { Date }
 import server/http { Created, Reply, Request, Response, SignedIn, Staff }
+import server/store
 import server/verbs { Verbs }
 import ./access
 import ./calendar
@@ -118,31 +119,24 @@ fn visible_to(
   viewer = access.viewer(state, user_id, role)
   if filter.unanswered and filter.denied { return Page { items: [], next: none } }
 
-  page = match viewer {
-    :officer if filter.unanswered => {
-      rows = state.loans.all_with_key(it => it.unanswered, true).reversed()
-      rows.page(wanted.from, wanted.limit, (id, row) => view(id, row))
-    }
-    :officer if filter.denied => {
-      rows = state.loans.all_with_key(it => it.denied, true).reversed()
-      rows.page(wanted.from, wanted.limit, (id, row) => view(id, row))
-    }
-    :officer =>
-      state.loans.all().reversed().page(wanted.from, wanted.limit, (id, row) => view(id, row))
-    :pharmacist(pharmacy) => {
-      rows = if filter.unanswered {
-        state.loans.all_with_key(it => it.unanswered_party, pharmacy)
-      } else if filter.denied {
-        state.loans.all_with_key(it => it.denied_party, pharmacy)
-      } else {
-        state.loans.all_with_key(it => it.party, pharmacy)
-      }
-
-      rows.reversed().page(wanted.from, wanted.limit, (id, row) => view(id, row))
-    }
+  rows = match viewer {
+    :officer if filter.unanswered => state.loans.all_with_key(it => it.unanswered, true)
+    :officer if filter.denied => state.loans.all_with_key(it => it.denied, true)
+    :officer => return newest_first(state.loans.all(), wanted)  // A table's walk has its own type.
+    :pharmacist(code) if filter.unanswered =>
+      state.loans.all_with_key(it => it.unanswered_party, code)
+    :pharmacist(code) if filter.denied => state.loans.all_with_key(it => it.denied_party, code)
+    :pharmacist(code) => state.loans.all_with_key(it => it.party, code)
   }
 
-  paging.reply(page)
+  newest_first(rows, wanted)
+}
+
+inline fn newest_first<By: store.Order<Text, LoanRow, store.InMemory>>(
+  take rows: store.Iter<Text, LoanRow, store.InMemory, By>,
+  wanted: Wanted,
+) -> Page<LoanView> {
+  paging.reply(rows.reversed().page(wanted.from, wanted.limit, (id, row) => view(id, row)))
 }
 
 // Fails unless this user may confirm or deny the loan.
