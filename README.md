@@ -1,30 +1,37 @@
 # A Recall Follows the Cartons
 
-An HTTP service that takes a wholesaler's recall to every pharmacy that might hold the batch.
-Pharmacies lend each other cartons without noting the batch, so the service follows dated shipments
-and loans to put bounds on each one's share. Their counts then tighten everyone else's bounds. A share
-includes what the pharmacy dispensed, and its notice says when patients should be contacted.
+This is an HTTP service for a medicine wholesaler that has to recall a batch. It has a notice for every
+pharmacy that might have the batch, and shows the wholesaler how many cartons are still missing.
 
-| Status | Means |
-|-|-|
-| `definite` | At least one carton of the batch ended up there, or with its patients. |
-| `precautionary` | Some may have. |
-| `cleared` | The records leave no way. The recall isn't in that pharmacy's list of notices. |
+The wholesaler knows where it shipped each batch. But pharmacies lend each other cartons, and dispense them
+to patients, without noting the batch number. So the service follows the dates of shipments, loans and
+dispensings, and works out the least and the most that can have ended up at each pharmacy. Those are the
+*bounds* on its share, which includes what it gave to patients. As pharmacies search their shelves and send
+in counts, everyone's bounds tighten, and some pharmacies are cleared.
 
-NOTES.md has the finer rules.
+There are two kinds of user. An *officer* works for the wholesaler, records its shipments and posts recalls.
+A *pharmacist* works at one pharmacy, records its loans and dispensings, and replies to its notices.
 
-## Running it
+## Starting the server
 
-Build it with `stet build`, and start it with the first officer's name and password. It listens on
-`HOST` and `PORT` (127.0.0.1:8080), and keeps its data in the folder `DATA` (data/).
+Build it, and start it with the first officer's name and password.
 
-Set `UTC_OFFSET` to the pharmacies' time zone, written like `+05:30`, from `-12:00` to `+14:00`. It
-says which day is today, and is `+00:00` if unset. Any other value, even an empty one, stops the server
-from starting. Change it when the clocks change.
-
+    stet build
     OFFICER_NAME=olive OFFICER_PASSWORD='a long password' tmp/main
 
-In this example, Alder is shipped ten cartons, lends four to Birch and dispenses two.
+It listens on `HOST` and `PORT`, which default to 127.0.0.1 and 8080. It keeps its data in the folder that
+`DATA` names, or else in data/.
+
+Set `UTC_OFFSET` to the pharmacies' time zone, written like `+05:30`, from `-12:00` to `+14:00`. It says
+which day is today, and is `+00:00` if unset. Any other value, even an empty one, stops the server from
+starting. Change it when the clocks change.
+
+## A recall from start to end
+
+With a new server running, paste these steps into another shell, in order.
+
+**1. The officer sets things up.** Olive signs in, and registers a product, two pharmacies and a pharmacist
+at each.
 
 ```sh
 api() { curl -s -w '\n' -H "Authorization: Bearer $1" -X "$2" "127.0.0.1:8080$3" ${4:+--json} ${4:+"$4"}; }
@@ -36,17 +43,124 @@ api $olive POST /products '{"code":"AMOX","name":"Amoxicillin 500 mg"}'
 api $olive POST /pharmacies '{"code":"ALDER","name":"Alder Pharmacy"}'
 api $olive POST /pharmacies '{"code":"BIRCH","name":"Birch Pharmacy"}'
 api $olive POST /pharmacists '{"pharmacy":"ALDER","name":"ann","password":"another password"}'
-api $olive POST /shipments '{"product":"AMOX","batch":"B7","pharmacy":"ALDER","date":"2026-11-05","cartons":10}'
-
+api $olive POST /pharmacists '{"pharmacy":"BIRCH","name":"bo","password":"a third password"}'
 ann=$(login '{"name":"ann","password":"another password"}')
+bo=$(login '{"name":"bo","password":"a third password"}')
+```
+
+**2. Everyone records what moves.** Alder is shipped ten cartons of batch B7. It lends four cartons of the
+product to Birch, and dispenses two.
+
+```sh
+api $olive POST /shipments '{"product":"AMOX","batch":"B7","pharmacy":"ALDER","date":"2026-11-05","cartons":10}'
 api $ann POST /loans '{"product":"AMOX","lender":"ALDER","borrower":"BIRCH","date":"2026-11-06","cartons":4}'
 api $ann POST /dispensings '{"product":"AMOX","pharmacy":"ALDER","date":"2026-11-07","cartons":2}'
-
-id=$(api $olive POST /recalls '{"product":"AMOX","batch":"B7","reason":"Wrong label"}' | field id)
-api $ann GET /notices        # Definite: 6 to 10 cartons, and patients may have 0 to 2 of them.
-api $ann PUT /notices/$id/count "{\"date\":\"$(date +%F)\",\"found\":4}"
-api $olive GET /recalls/$id  # Patients were given 2, and the 4 that are unaccounted for are at Birch.
 ```
+
+**3. The officer posts the recall, and pharmacists fetch their notices.** Nothing is sent to them unasked.
+Alder's notice is definite, for 6 to 10 cartons, of which its patients may have 0 to 2. Birch's is
+precautionary, for 0 to 4.
+
+```sh
+id=$(api $olive POST /recalls '{"product":"AMOX","batch":"B7","reason":"Wrong label"}' | field id)
+api $ann GET /notices
+api $bo GET /notices
+```
+
+**4. Pharmacists search, and reply with a count.** Alder finds four. So the two that it dispensed and the
+four that it lent were all of the batch, and Birch's notice becomes definite. The officer's report has four
+cartons unaccounted for.
+
+```sh
+api $ann PUT /notices/$id/count "{\"date\":\"$(date -u +%F)\",\"found\":4}"
+api $bo GET /notices/$id
+api $olive GET /recalls/$id
+```
+
+**5. The officer follows the report until nothing is missing.** Birch finds its four. The report now has 8
+found, 2 dispensed and 0 unaccounted for. It has no flag, and nobody needs to count again. Alder's notice
+tells it to contact its patients.
+
+```sh
+api $bo PUT /notices/$id/count "{\"date\":\"$(date -u +%F)\",\"found\":4}"
+api $olive GET /recalls/$id
+api $ann GET /notices/$id
+```
+
+There's no step that closes a recall. It follows any record that's added or voided later, so a cleared
+pharmacy can get its notice back.
+
+## Reading a notice
+
+A notice has an `instruction`, which tells the pharmacist in words what to do, and whether patients should
+be contacted. It also has one of three statuses.
+
+| `status` | What it means |
+|-|-|
+| `definite` | At least one carton of the batch ended up there, or with its patients. |
+| `precautionary` | Some cartons may have. |
+| `cleared` | The records leave no way for that, so the recall isn't in the pharmacy's list of notices. |
+
+Its other fields give the details.
+
+- `at_least` and `at_most` are the bounds on the pharmacy's share, including what it dispensed.
+- `dispensed` has the `at_least` and `at_most` of the cartons that went to its patients.
+- `since` is the first date on which it could have had the batch, or null.
+- `count` is its latest count, and `needs_count` says whether the recall is waiting for one.
+
+Before it asks for a count, an instruction asks for the pharmacy's dispensings from the batch's first
+shipment to anyone, or from `since` if that's earlier. They're then on record if a forgotten loan turns up.
+
+## Reading the report
+
+The officer's report has a line for each registered pharmacy, with the same status and fields as its notice.
+It also has these totals.
+
+- `shipped`, `found` and `unaccounted` are numbers of cartons.
+- `dispensed` has bounds for the whole batch, which can be tighter than the sum of the pharmacies'. Its
+  `at_least` counts as accounted for.
+- `audience` is the number of pharmacies that aren't cleared.
+- `unconfirmed_loans` is the number of the recall's loans that nobody has confirmed or denied.
+
+Two *flags* say that the counts don't fit the records. Each is null, or gives a number of `cartons` and the
+`pharmacies` to ask.
+
+- A `contradiction` means that more were counted than were shipped, or than could have reached those
+  pharmacies.
+- A `shortfall` means that cartons weren't found where they have to be, and no recorded dispensing explains
+  it.
+
+A contradiction hides any shortfall, so one may appear once the contradiction is settled.
+
+## Confirming and correcting records
+
+A loan that its borrower records has `is_confirmed` false until the lender or an officer confirms it. Until
+then it can spread a notice, but can't explain a count. `GET /loans?unconfirmed=true` lists the loans that
+are waiting for an answer, which are those that aren't confirmed, denied or void.
+
+A lender that never made such a loan can deny it, as can an officer. That sets `is_denied`, and confirming it
+later sets it back. **A denied loan still spreads a notice** until an officer voids it.
+`GET /loans?denied=true` lists those that are denied and not void, for the officer to take up with their
+borrowers. Denying a loan that's already confirmed gets 409 `loan_confirmed`.
+
+To correct a shipment, a loan or a dispensing, an officer voids it, and it's entered again. A void record
+stays in its list, marked `is_void`, and counts for nothing. To correct a count, the pharmacist sends
+another. A count is the pharmacy's total so far, and replaces its last one.
+
+## Several recalled batches of one product
+
+Each recall is traced alone, so one loan or dispensing could explain a count in each. The *cross-check*
+looks for that. It takes a pharmacy's counts of one date in two or more of a product's recalls. A count is
+*under* if it's below that batch's shipments to it before that date, and *over* if it's above those through
+that date. The cross-check uses confirmed loans, and dispensings, from those batches' first shipment through
+that date.
+
+- If its counts are under by more, in all, than it lent and dispensed, the difference is a shortfall.
+- If they're over by more, in all, than it borrowed, the difference is a contradiction.
+
+Each recall whose count is under (or over) shows that difference, up to the amount by which its count is,
+and names the pharmacy. Several pharmacies' amounts add up. If the recall has that flag already, the names
+are joined and the larger size stands. A shortfall is at most `shipped` less `found`, and is null if that's 0.
 
 ## Routes
 
@@ -67,76 +181,67 @@ api $olive GET /recalls/$id  # Patients were given 2, and the 4 that are unaccou
 | Pharmacist | `GET /notices`, `GET /notices/:id` (the recall's id) | |
 | Pharmacist | `PUT /notices/:id/count` | `date` of the search, total `found` |
 
-A list has `items` and `next`, and takes `?from=NEXT&limit=50`. **Keep going until `next` is null,**
-since a page of notices may be short, or even empty, with more to come. To retry a write safely, send
-an `idempotency-key` header.
+A list has `items` and `next`, and takes `?from=NEXT&limit=50`. **Keep going until `next` is null,** since a
+page of notices may be short, or even empty, with more to come. That page also has `too_large`, which is
+usually empty, and is explained under Limits. To retry a write safely, send an `idempotency-key` header.
 
-A page of notices also has `too_large`, which is usually empty. It has the `recall` of each one that's
-too large to work out, and the listing goes on. **The pharmacy isn't cleared in those.** A recall is too
-large once it has **more than 1,000,000 records**: its shipments and counts, and its product's loans and
-dispensings since the first of those, leaving out void ones. So is one that takes over 20 s of computing
-or runs out of memory, as can happen with a great many loans (see Speed). Its own notice and its report
-are still attempted, and get 504 or 507 if they can't be worked out.
+NOTES.md has the finer rules.
 
-A loan that its borrower records has `is_confirmed` false until the lender or an officer confirms it.
-Until then it can spread a notice, but can't explain a count. `GET /loans?unconfirmed=true` lists just
-those that aren't confirmed, denied or void.
+## Limits
 
-A lender that never made such a loan can deny it, as can an officer. That sets `is_denied`, and
-confirming it later sets it back. Denying a loan that's already confirmed gets 409 `loan_confirmed`.
-`GET /loans?denied=true` lists just those that are denied and not void, for the officer to take up with
-their borrowers. **A denied loan still spreads a notice** until an officer voids it.
+### What the records can't show
 
-A notice has an `instruction`, and these fields, which the report also has for each pharmacy:
+- **The service takes the records to be true.** A false count or confirmed loan, or a wrong date, batch
+  number or lender, can clear a pharmacy that has the batch. A dispensing that nobody recorded can clear one
+  whose patients have it.
+- **An earlier shipment may be entered late.** A pharmacy that has counted isn't asked again for its
+  dispensings on the days that this adds, and may stay cleared.
+- **A recall whose shipments are all void looks finished.** Its report has nothing shipped, nothing
+  unaccounted for and no flag. So after voiding a shipment, take care to enter the same batch number again.
+- **The report doesn't show who sent a count, or that a pharmacy has no account.** One that can't read its
+  notice looks like one that hasn't replied yet.
 
-- `status`, `at_least` and `at_most`: the cartons that ended up there, including those it dispensed.
-- `dispensed`: the `at_least` and `at_most` of those that went to its patients.
-- `since`: the first date on which it could have had the batch, or null.
-- `count` and `needs_count`: its latest count, and whether the recall is waiting for one.
+### What the cross-check misses
 
-Before it asks for a count, an instruction asks for the pharmacy's dispensings from the batch's first
-shipment to anyone, or from `since` if that's earlier. So they're on record if a forgotten loan turns up.
-**That doesn't cover an earlier shipment that's entered late.** A pharmacy that has counted isn't asked
-again for the days that this adds, and may stay cleared.
+The same cartons can still account for two batches in these cases.
 
-The officer's report, `GET /recalls/:id`, has the cartons `shipped`, `found` and `unaccounted` for,
-the number of `unconfirmed_loans` that the recall follows and nobody has denied, and the size of the
-`audience`. Its `dispensed` has bounds for the whole batch, which can be tighter than the sum of the
-pharmacies', and its `at_least` counts as accounted for. Two more fields are null, or give a number of
-`cartons` and the `pharmacies` to ask:
-
-- `contradiction`: more were counted than were shipped, or than could have reached those pharmacies.
-- `shortfall`: cartons weren't found where they have to be, and no recorded dispensing explains it.
-
-**A contradiction hides any shortfall,** so one may appear once the contradiction is settled.
-
-### Several recalled batches of one product
-
-Each recall is traced alone, so one loan or dispensing could explain a count in each. The cross-check
-takes a pharmacy's counts of one date in two or more of a product's recalls. A count is *under* if it's
-below that batch's shipments to it before that date, and *over* if it's above those through that date.
-The check uses confirmed loans, and dispensings, from those batches' first shipment through that date.
-
-- If its counts are under by more, in all, than it lent and dispensed, the difference is a shortfall.
-- If they're over by more, in all, than it borrowed, the difference is a contradiction.
-
-Each recall whose count is under (or over) shows that difference, up to the amount by which its count is,
-and names the pharmacy. Several pharmacies' amounts add up. If the recall has that flag already, the
-names are joined and the larger size stands. A shortfall is at most `shipped` less `found`, and null if
-that's 0.
-
-It's a simple check, and **the same cartons can still account for two batches** in these cases:
-
-- The counts have different dates, or some are still to come. Recounting one batch on a later day takes
-  it out of the check, so have a pharmacy count all of the batches each time.
-- The pharmacy borrowed the missing cartons, since only shipments make a count under. Nor does the check
-  follow cartons along a chain of loans.
+- The counts have different dates, or some are still to come. Recounting one batch on a later day takes it
+  out of the cross-check, so have a pharmacy count all of the batches each time.
+- The pharmacy borrowed the missing cartons, since only shipments make a count under. Nor does the
+  cross-check follow cartons along a chain of loans.
 - A loan or a dispensing came before one of the batches arrived, but after the first shipment of any.
 
 It can't tell which batch is miscounted, so several recalls may show the same missing cartons. Where it
 raises no flag, each recall's bounds are still those of that batch alone.
 
+### Sizes and quotas
+
+- A batch, a loan, a dispensing or a count has at most 1,000,000,000 cartons.
+- A code is 1 to 40 capital letters, digits or hyphens, and a list's `limit` is from 1 to 200.
+- A pharmacist's account can record 20,000 loans in its life, and 20,000 dispensings in each calendar month
+  (UTC), including any that are then voided. Any more get 409.
+- **A pharmacist who has used up either quota can still send a count,** which may clear their pharmacy. So
+  an officer or another account has to record what was refused.
+
+### Large recalls and busy times
+
+- Bounds are worked out on each read. A report gets 5 minutes, a page of notices gets one, and any other
+  read gets 30 s. Each may use up to 1 GiB to trace a recall.
+- A page of notices traces one recall, or as many as have 100,000 records between them. A recall's records
+  are its shipments and counts, and its product's loans and dispensings since the first of those, leaving
+  out void ones.
+- **A recall can be too large for the list of notices.** That happens once it has more than 1,000,000
+  records. It also happens if it takes over 20 s of computing or runs out of memory, as it can with a great
+  many loans. The page then has its `recall` in `too_large`, and the list goes on. **The pharmacy isn't
+  cleared in such a recall.** Its own notice and its report are still attempted, and get 504 or 507 if they
+  can't be worked out.
+- **A report can be slow with 20,000 pharmacies,** even if few of them have the batch.
+- **When hundreds of pharmacists list their notices at once, many get 503,** and have to retry.
+
 ## What's proved and what's tested
+
+What's *proved* holds for every input, and `stet prove` shows it. What's *only tested* holds in the cases that
+`stet test` tries.
 
 The records don't say which cartons were of the batch, so the proofs cover every way it could have gone.
 src/histories.stet defines these terms:
@@ -152,9 +257,7 @@ src/histories.stet defines these terms:
 
 All of the proofs have these limits:
 
-- **They take the records to be true.** A false count or confirmed loan, or a wrong date, batch number or
-  lender, can clear a pharmacy that has the batch. A dispensing that nobody recorded can clear one whose
-  patients have it.
+- **They take the records to be true.** Limits, above, says what can happen if they aren't.
 - **They're about one recall at a time,** and take what the cross-check found as given.
 - **Which counts are trusted is only tested.** The bounds are proved for whichever flag the report shows.
 - **They don't promise an answer.** A request can still panic, time out or run out of memory.
@@ -226,30 +329,29 @@ If one of these checks fails, so does the request.
   against the rules above on who may change a record.
 
 **Only tested**
-- That counts which fit a history of the confirmed loans aren't flagged, which flag the others get, and
-  its exact size and pharmacies. Thirty thousand small cases compare all of that, the bounds and `since`
-  with a model that lists every journey of every carton.
-- The cross-check: that it gives the flags above, that it ignores unconfirmed and void loans,
-  that true counts are never flagged, and that a product's only recall keeps its own flags.
-- That the list reaches a pharmacy's other notices, however one recall grows.
-- The replies' JSON, and the wording of an instruction. That the dispensings it asks for are enough,
-  whichever loans are recorded later.
-- That every pharmacy whose next count could end a contradiction is asked for one.
-- That a dispensing never changes a contradiction, and changes a shortfall only by lessening it.
-- That honest counts never clear a pharmacy that still has the batch, even if some loans aren't
-  confirmed or some dispensings aren't recorded.
-- That a valid request is accepted and saved as it was sent. Drawn records go through the real server,
-  and its reports and lists of notices are compared with plain lists of them.
-- Who may call each route, and that a pharmacy can't tell what others lent, dispensed or counted unless
-  it moves its own notice. NOTES.md says how it can make them move.
-- That a date after today at `UTC_OFFSET` is refused, and that a bad offset stops the server.
-- That a removed officer is shut out for good, and that one remains when they remove each other at once.
-- That accepted records, confirmations and denials survive crashes and power failures.
+- Counts that fit a history of the confirmed loans aren't flagged. The others get the right flag, with its
+  exact size and pharmacies. Thirty thousand small cases compare all of that, the bounds and `since` with a
+  model that lists every journey of every carton.
+- The cross-check gives the flags described above, and ignores unconfirmed and void loans. It never flags
+  true counts, and a product's only recall keeps its own flags.
+- The list reaches a pharmacy's other notices, however one recall grows.
+- The replies have the right JSON, and an instruction has the right words. The dispensings that it asks for
+  are enough, whichever loans are recorded later.
+- Every pharmacy whose next count could end a contradiction is asked for one.
+- A dispensing never changes a contradiction, and changes a shortfall only by lessening it.
+- Honest counts never clear a pharmacy that still has the batch, even if some loans aren't confirmed or some
+  dispensings aren't recorded.
+- A valid request is accepted and saved as it was sent. Random records go through the real server, and its
+  reports and lists of notices are compared with plain lists of them.
+- Each route refuses those who may not call it. A pharmacy can't tell what others lent, dispensed or counted
+  unless that moves its own notice, and NOTES.md says how it can make that happen.
+- A date after today at `UTC_OFFSET` is refused, and a bad offset stops the server.
+- A removed officer is shut out for good, and one remains when they remove each other at once.
+- Accepted records, confirmations and denials survive crashes and power failures.
 
 ## Speed
 
-Bounds are worked out on each read. A report gets 5 minutes, a page of notices one, and any other read
-30 s. Each may use up to 1 GiB to trace a recall.
+These times were measured on the built server.
 
 | The product's loans since the batch was shipped | A notice | The report |
 |-|-|-|
@@ -269,11 +371,13 @@ Bounds are worked out on each read. A report gets 5 minutes, a page of notices o
 | 730,000 small ones over a year, with no loans | 0.5 s | 0.6 s |
 | 1,200,000 small ones, which is too many for the list | 2 s | 20 s |
 
-A page of notices traces one recall, or as many as have 100,000 records between them. The cross-check adds about 1.5 s to a page of 50 if 200 pharmacies each count 100 batches short on one date.
+The cross-check adds about 1.5 s to a page of 50 notices if 200 pharmacies each count 100 batches short on
+one date.
 
-test/many_dispensings.stet holds the first of those rows to 10 s and 60 s, and test/year_of_dispensings.stet does
-the same for a year of daily dispensings. slow/any_town.stet times towns of many shapes,
-slow/any_archive.stet long lists of recalls, and slow/oversized_recalls.stet lists with recalls that are too large.
-Each takes minutes, so the gate leaves them out. Run one like this:
+test/many_dispensings.stet holds the second table's first row to 10 s and 60 s, and
+test/year_of_dispensings.stet does the same for a year of daily dispensings. Three more scripts take minutes
+each, so `stet test --scripts` leaves them out. slow/any_town.stet times towns of many shapes,
+slow/any_archive.stet times long lists of recalls, and slow/oversized_recalls.stet times lists with recalls
+that are too large. Run one like this:
 
     stet build && PROGRAM=$PWD/tmp/main DATA=$(mktemp -d) PORT=8099 URL=http://127.0.0.1:8099 stet run slow/any_town.stet
