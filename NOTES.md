@@ -1,5 +1,7 @@
 # Notes
 
+This has the rules that must always hold, and the others that neither SPEC.md nor README.md gives.
+
 ## Rules that must always hold
 1. A pharmacy is cleared only when the records leave no way for it to hold the batch, or for its
    patients to have it. Its list leaves out only the recalls that cleared it. Each other one is there
@@ -34,72 +36,48 @@
   day. Dispensed cartons are never lent or found afterward, and are part of the pharmacy's share.
 - Found cartons are out of use, so a loan or a dispensing after a pharmacy's latest count never carries
   them.
-- A trusted search found all that was left on the shelf. So cartons that could have been dispensed by
-  the end of its day are no shortfall, but a later dispensing explains nothing.
-- `needs_count` is true just while the pharmacy's shelf could have more than it found, or a
-  contradiction names it. During a contradiction, it's also true if the pharmacy found some and has lent
-  the product on a day after its count, by any loan that isn't void, even a denied one. Only then does
-  its instruction ask for a count, and before that for its dispensings.
+- Cartons that could have been dispensed by the end of a search's day are no shortfall, but a later
+  dispensing explains nothing.
+- An instruction asks for dispensings and a count only while `needs_count` is true. During a
+  contradiction, even a denied loan on a day after a pharmacy's find makes that true.
 - An instruction says that patients may have the batch and should be contacted while the upper bound of
   `dispensed` is above 0. If the lower is above 0, it also says that they were given it.
-- `since` is the first date on which shipments and loans, confirmed or not, could have brought the batch.
-  Counts don't move it, so a cleared pharmacy may have one. But one that a contradiction names could
-  have had the batch, and lent it, from the first shipment or count on.
-- Pharmacists fetch their notices. Nothing is sent to them.
+- `since` follows every loan that isn't void, confirmed or not. Counts move it only through a
+  contradiction, so a cleared pharmacy may have one.
 - One day's events may have happened in any order. So a count doesn't cover cartons that arrived on
   the same day, and the pharmacy is asked for another, which it can settle from the next day on.
-- A new shipment, loan, dispensing or count gets 400 if it's dated after today at `UTC_OFFSET`, and one
-  that's already stored stays. A count also gets 400 if its date had ended in every time zone when the
-  recall was posted.
-- A count is a pharmacy's total so far, and replaces its last one. A cleared pharmacy may send one.
-  Only the latest is used, so those who borrowed between two searches may get a notice back.
+- A record that's dated after today gets 400, but one that's already stored stays if `UTC_OFFSET` changes.
+  A count also gets 400 if its date had ended in every time zone when the recall was posted.
+- A cleared pharmacy may send a count. Only a pharmacy's latest count is used, so those who borrowed
+  between two of its searches may get a notice back.
 - By sending a count, a pharmacist vouches that the pharmacy's dispensings are recorded. One that's
   recorded later still counts, and can bring its notice back.
 - No other pharmacy is shown a count, but it may move their bounds. So a pharmacist who records a large
   loan from any pharmacy can read off what its count left over, even if the loan is never confirmed.
 - A count with both an earlier date and a lower total than the last is taken to have arrived late,
   and gets 409 `later_count`. To correct both, correct one and then the other.
-- In a shortfall, the counts of the pharmacies that could have the missing cartons mean "at least
-  this many". Those pharmacies keep their notices.
+- A shortfall names the pharmacies that could have the missing cartons. Their counts then mean "at least
+  this many", and they keep their notices.
 - In the cross-check, "those batches" are all that the pharmacy counted on that date, even one
   whose count is neither under nor over. A shortfall from it names only that pharmacy.
-- In a contradiction, the bounds come from the shipments and loans, raised to what each pharmacy
-  found. One that it names is treated as if it could have had the contradiction's `cartons` more since
-  the first shipment, or its own count more if that's less. So those that it lent to get a notice.
-- No count clears anyone during a contradiction. A pharmacy that nothing could have reached, and that
-  found none, stays cleared.
-- Nor does a count narrow `dispensed` then, even by the cartons that it found, since it may be the one
-  that's wrong. So no carton is certainly dispensed until the contradiction is settled.
+- During a contradiction, no count narrows `dispensed`, even by the cartons that it found, since it may
+  be the one that's wrong. A pharmacy that nothing could have reached, and that found none, stays cleared.
 - A find that can only have passed an earlier search is a contradiction that names the finder, and
   both are asked to search again.
-- No `at_most` is more than the larger of the report's `shipped` and `found`.
-- A recall is never closed or changed, and follows records that are added or voided after it. So a
-  cleared pharmacy can get its notice back.
 - A batch is recalled once, and only if it has a shipment. Batch numbers ignore case.
-- A mistaken shipment, loan or dispensing is voided and entered again. It stays in the lists, marked
-  `is_void`, and counts for nothing.
+- A recall is never changed, and pharmacies and products are never removed.
 - A pharmacist who records a dispensing for any other pharmacy gets 403 `not_your_pharmacy`.
 - A loan is confirmed if its lender or an officer recorded it, or has confirmed it since. So is any
   that was stored before loans could be confirmed. Confirming or denying one gets 403 `not_the_lender`
   for its borrower and 404 for any other pharmacist, and otherwise 409 `loan_void` if it's void. After
   those, denying a confirmed one gets 409 `loan_confirmed`, and an officer voids it instead. Repeating
   either changes nothing.
-- A denied loan is traced like any other unconfirmed one until it's confirmed or voided, since the
-  lender may be the one who's wrong. Confirming it ends the denial, and voiding it doesn't.
-- `contradiction`, `shortfall` and how far each count is trusted ignore unconfirmed loans. The bounds
-  then allow for every loan. `unaccounted` falls by the lower bound of the report's `dispensed`, so an
-  unconfirmed loan may raise it, but never lowers it.
-- A recall follows its product's loans from the day of its first shipment or count on, so
-  `unconfirmed_loans` leaves out earlier ones, as well as void and denied ones.
+- Voiding a denied loan doesn't end the denial.
 - `?unconfirmed=false` and `?denied=false` filter nothing. With both true, the list of loans is empty.
 - If both parties record a loan, it's two loans until one is voided. The borrower's only widens
   bounds, unless someone confirms it too.
-- Codes are 1 to 40 capital letters, digits or hyphens. Pharmacies and products are never removed.
-- A batch, a loan, a dispensing or a count has at most 1,000,000,000 cartons. A pharmacist's account can
-  record 20,000 loans in its life, and 20,000 dispensings in each calendar month (UTC), including any
-  that are then voided. One that has used up either quota can still send a count.
-- A dispensing counts toward the month in which it's recorded, whatever its `date`, and one that was
-  stored without that time counts toward none.
+- A dispensing counts toward the quota of the month in which it's recorded, whatever its `date`, and
+  one that was stored without that time counts toward none.
 - A recall that's too large is named to every pharmacy, even one that never had the product, and counts
   toward a page's `limit`.
 - An officer chooses a pharmacist's first password, and can sign in as them until they change it, even
