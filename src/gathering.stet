@@ -10,6 +10,7 @@ import ./verdicts { Verdict }
 
 part proofs/gathering
 
+// It's inline so that its callers' proofs see which records and which verdict the trace has.
 pub inline fn trace_of(state: State, id: Str, recall: Recall) -> Trace {
   known = records_of(state, id, recall)
   checked = cross_check.run(state, recall.batch, known.counts)

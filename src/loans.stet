@@ -120,11 +120,11 @@ fn visible_to(
   if filter.unanswered and filter.denied { return Page { items: [], next: none } }
 
   rows = match viewer {
-    :officer if filter.unanswered => state.loans.all_with_key(it => it.unanswered, true)
+    :officer if filter.unanswered => state.loans.all_with_key(it => it.awaits_confirmation, true)
     :officer if filter.denied => state.loans.all_with_key(it => it.denied, true)
     :officer => return newest_first(state.loans.all(), wanted)  // A table's walk has its own type.
     :pharmacist(code) if filter.unanswered =>
-      state.loans.all_with_key(it => it.unanswered_party, code)
+      state.loans.all_with_key(it => it.awaiting_party, code)
     :pharmacist(code) if filter.denied => state.loans.all_with_key(it => it.denied_party, code)
     :pharmacist(code) => state.loans.all_with_key(it => it.party, code)
   }

@@ -1,7 +1,9 @@
 import server/scenarios { anonymous, kill, start }
+import ./sample_records { march }
 import ./scenes {
   confirm_loan, deny_loan, lend, listed_ids, newest_loan_marks, open_town, with_server,
 }
+import ./state { Pharmacist }
 
 test "a loan is recorded and seen by its two pharmacies and the officer, and nobody else"
     with scenarios {
@@ -187,4 +189,31 @@ test "denied loans are paged newest first, whatever order they were denied in" w
 
 fn cartons_in(page: scenarios.Reply) -> List<Int> {
   List.filled_by(page.int_at("items.size"), index => page.int_at("items.{index}.cartons"))
+}
+
+// A cursor is marked with the name of its index, and one with another mark gets the first page.
+test "each list of loans keeps the cursors that earlier builds gave out" {
+  var state = State {}
+  state.pharmacists.put("ann", Pharmacist { pharmacy: "ALDER", name: "ann" })
+  for number in 0..4 {
+    loan = Loan {
+      lender: "ALDER",
+      borrower: "BIRCH",
+      date: march(5),
+      cartons: 1,
+      is_confirmed: false,
+      is_denied: number < 2,
+    }
+
+    state.loans.put("{number}", LoanRow { product: "AMOX", loan, recorded_by: "bo" })
+  }
+
+  var cursors = List<Text?>()
+  for role in [officer_role, 0] {
+    for filter in [Filter {}, Filter { unanswered: true }, Filter { denied: true }] {
+      cursors.push(visible_to(state, "ann", role, Wanted { limit: 1 }, filter).next)
+    }
+  }
+
+  expect cursors == ["z9jj_zM", "AQKy9TM", "D4BgzDE", "jUl85jM", "yi7PzTM", "0vsGpDE"]
 }

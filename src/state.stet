@@ -57,8 +57,9 @@ pub data LoanIndexes {
   product_and_day: store.Index<(Text, Int)>,
   party: store.Index<Text>,
   recorder: store.Index<Text>,
-  unanswered: store.Index<Bool>,
-  unanswered_party: store.Index<Text>,
+  // These two have the unanswered loans. Renaming either would void the cursors that clients hold.
+  awaits_confirmation: store.Index<Bool>,
+  awaiting_party: store.Index<Text>,
   denied: store.Index<Bool>,
   denied_party: store.Index<Text>,
   confirmed_lender: store.Index<(Text, Text, Int)>,    // by product, pharmacy and day
@@ -75,9 +76,9 @@ pub LoanIndexes is store.Indexes<Text, LoanRow> {
     @party.add(row.loan.borrower)
     @recorder.add(row.recorded_by)
     if not row.is_void and row.loan.is_unanswered() {
-      @unanswered.add(true)
-      @unanswered_party.add(row.loan.lender)
-      @unanswered_party.add(row.loan.borrower)
+      @awaits_confirmation.add(true)
+      @awaiting_party.add(row.loan.lender)
+      @awaiting_party.add(row.loan.borrower)
     }
 
     if not row.is_void and row.loan.is_denied {
