@@ -49,11 +49,14 @@ pub fn get_within<T: Json + Owned>(client: web.Client, path: Url, limit: Duratio
   reply = client.get_json<T>(path)
   taken = Clock.monotonic() - start
   if taken >= 50ms { Console.print("  {Str(path)} took {taken.ms()} ms") }
-  if taken > limit { fail LateReply { taken, limit } }
+  if taken > limit { fail LateReply { limit } }
   reply
 }
 
-pub data LateReply { taken: Duration, limit: Duration }
+pub data LateReply { limit: Duration }
+pub LateReply is Shown {
+  fn text(self) -> LogLine { "the reply took over {@limit}" }
+}
 
 // Only a page of notices has `too_large`.
 pub data Page<T> { items: List<T>, too_large: List<Posted>?, next: Text? }
