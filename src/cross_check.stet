@@ -58,9 +58,9 @@ fn remaining_gap(
 ) -> Gap {
   gaps = counts.map(((batch, count)) => Gap(state, batch, pharmacy, count))
   (under, over) = (gaps.sum(gap => gap.under), gaps.sum(gap => gap.over))
-  first_date = counts.filter_map(((batch, _)) => state.first_shipment(batch)).min()
+  first_day = counts.filter_map(((batch, _)) => first_shipped(state, batch)).min()
     else return Gap { under, over }
-  first = (product, pharmacy, first_date.day_number())
+  first = (product, pharmacy, first_day)
   last = (product, pharmacy, date.day_number())
 
   // Each record has at least one carton, so there's no need to read more of them than the gap. An
@@ -74,4 +74,8 @@ fn remaining_gap(
     under: max(under - gone, 0),
     over: max(over - borrowed.map(row => Int(row.value().loan.cartons)).sum(), 0),
   }
+}
+
+fn first_shipped(state: State, batch: Batch) -> Int? {
+  (try state.shipments_by_day(batch).first()).value().shipment.date.day_number()
 }

@@ -1,5 +1,5 @@
 // Gathers one recall's records from the store, and traces them.
-import time { DayNumber }
+import time { Date, DayNumber }
 import server/store
 import ./cross_check
 import ./histories
@@ -60,9 +60,30 @@ pub fn records_of(state: State, id: Str, recall: Recall) -> Records {
 fn first_day_of(state: State, id: Str, batch: Batch) -> Int {
   claim is_first_day(state, id, batch, result)
 
-  shipped = state.first_shipment(batch)?.day_number()
+  shipped = first_shipment(state, batch)?.day_number()
   counted = first_count_day(state, id)
   min(shipped else counted else 0, counted else shipped else 0)
+}
+
+fn first_shipment(state: State, batch: Batch) -> Date? {
+  claim every id: Text {
+    if state.shipments.row(id) is some(row) and row.batch == batch and not row.is_void {
+      result is some(date) and date.day_number() <= row.shipment.date.day_number()
+    }
+  }
+
+  claim if result is some(date) {
+    any id: Text {
+      state.shipments.row(id) is some(row)
+        and row.batch == batch
+        and not row.is_void
+        and row.shipment.date == date
+    }
+  }
+
+  // This copies the row, since a proof knows a walk's order only from a list.
+  rows = state.shipments_by_day(batch).limit(1).to_list()
+  (try rows.first()).1.shipment.date
 }
 
 fn first_count_day(state: State, id: Str) -> DayNumber? {

@@ -170,24 +170,12 @@ pub fn State.cartons_shipped(self, batch: Batch) -> Size {
   @shipments.sum_by(it => it.batch, batch)
 }
 
-pub fn State.first_shipment(self, batch: Batch) -> Date? {
-  claim every id: Text {
-    if @shipments.row(id) is some(row) and row.batch == batch and not row.is_void {
-      result is some(date) and date.day_number() <= row.shipment.date.day_number()
-    }
-  }
-
-  claim if result is some(date) {
-    any id: Text {
-      @shipments.row(id) is some(row)
-        and row.batch == batch
-        and not row.is_void
-        and row.shipment.date == date
-    }
-  }
-
-  rows = @shipments.all_by(it => it.batch_and_day).under(batch).limit(1).to_list()
-  (try rows.first()).1.shipment.date
+// The batch's shipments that aren't void, from the earliest on.
+pub inline fn State.shipments_by_day(
+  self,
+  batch: Batch,
+) -> store.Iter<Text, ShipmentRow, store.InMemory, store.ByIndex<(Batch, Int)>> {
+  @shipments.all_by(it => it.batch_and_day).under(batch)
 }
 
 pub const database = saved_state.Database<State>.new()

@@ -54,6 +54,7 @@ pub fn get_within<T: Json + Owned>(client: web.Client, path: Url, limit: Duratio
 }
 
 pub data LateReply { limit: Duration }
+
 pub LateReply is Shown {
   fn text(self) -> LogLine { "the reply took over {@limit}" }
 }
